@@ -1,0 +1,84 @@
+// A screen's nodes as one list in reading order, where a node is known by its position. Walking a
+// list needs no recursion, so a screen can be nested to any depth.
+
+import ./node { Node }
+
+pub data Entry {
+  node: Node,  // It has no children, since they have entries of their own.
+  parent: Size?,
+  descendant_count: Size = 0,  // A node's descendants come straight after it.
+}
+
+pub type Tree { pub readonly entries: List<Entry> }
+  claim parents_come_first(@entries)
+
+spec fn parents_come_first(entries: [Entry]) -> Bool {
+  every at, entry in entries {
+    if entry.parent is some(parent) { parent < at }
+  }
+}
+
+data Pending { node: Node, parent: Size? }
+
+pub fn Tree.new(take root: Node) -> Tree {
+  claim terminates
+
+  var entries = List<Entry>(), pending: List<Pending> = [Pending { node: root, parent: none }]
+  while not pending.is_empty() {
+    decreases pending.sum(next => node_count(next.node))
+
+    Pending { node: whole, parent } = pending.pop() else break
+    var node = whole
+    var children = replace(edit node.children, [])
+    while children.pop() is some(child) {
+      pending.push(Pending { node: child, parent: entries.size })
+    }
+
+    entries.push(Entry { node, parent })
+  }
+
+  for at in reverse 0..entries.size {
+    if entries[at].parent is some(parent) {
+      entries[parent].descendant_count += 1 + entries[at].descendant_count
+    }
+  }
+
+  Tree { entries }
+}
+
+spec fn node_count(node: Node) -> Int {
+  claim result >= 1
+
+  1 + node.children.sum(child => node_count(child))
+}
+
+pub fn Tree.size(self) -> Size { @entries.size }
+
+pub fn Tree.node(self, at: Size) -> read Node { @entries[at].node }
+
+pub fn Tree.parent(self, at: Size) -> Size? { @entries[at].parent }
+
+// The position that follows a node's last descendant.
+pub fn Tree.end(self, at: Size) -> Size { at + 1 + @entries[at].descendant_count }
+
+// For each node, whether it's marked or is inside a node that is.
+pub fn Tree.spread_down(self, marks: [Bool]) -> List<Bool> {
+  require marks.size == @size()
+  claim result.size == @size()
+  claim every at in 0..@size() { result[at] == @is_under_mark(marks, at) }
+
+  var covered = List<Bool>()
+  for at, entry in @entries {
+    covered.push(marks[at] or (entry.parent is some(parent) and covered[parent]))
+  }
+
+  covered
+}
+
+pub spec fn Tree.is_under_mark(self, marks: [Bool], at: Int) -> Bool {
+  decreases max(at, 0)
+
+  if not (0 <= at < @entries.size and at < marks.size) { return false }
+  marks[at]
+    or (@entries[at].parent is some(parent) and parent < at and @is_under_mark(marks, parent))
+}

@@ -1,0 +1,21 @@
+fn sample() -> Tree {
+  Tree(Node {
+    text: "a",
+    children: [
+      Node { text: "b", children: [Node { text: "c" }, Node { text: "d" }] },
+      Node { text: "e" },
+    ],
+  })
+}
+
+test "nodes are listed in reading order, each with its parent and its end" {
+  tree = sample()
+  expect tree.entries.map(entry => entry.node.text) == ["a", "b", "c", "d", "e"]
+  expect tree.entries.map(entry => entry.parent) == [none, 0, 1, 1, 0]
+  expect List.filled_by(5, at => tree.end(at)) == [5, 4, 3, 4, 5]
+}
+
+test "a mark covers a node's descendants, and not its siblings or its parent" {
+  expect sample().spread_down([false, true, false, false, false])
+    == [false, true, true, true, false]
+}
