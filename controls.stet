@@ -3,10 +3,26 @@
 
 pub module
 
+import ./src/element
 import ./src/node
+import ./src/query
+import ./src/screen
 
-pub type Kind = node.Kind
-
+// What a screen is converted into.
 pub type Node = node.Node
 pub type Role = node.Role
+pub type Kind = node.Kind
 pub type State = node.State
+
+// Queries, and what they answer.
+pub type Screen = screen.Screen
+pub type Query = query.Query
+pub type Element = element.Element
+pub type NotFound = element.NotFound
+pub type Ambiguous = element.Ambiguous
+
+// Looks for nodes with a role.
+pub fn by_role(role: Role) -> Query { query.by_role(role) }
+
+// Looks for nodes by id. People don't perceive ids, so keep this for what nothing else can find.
+pub fn by_id(id: Str) -> Query { query.by_id(id) }

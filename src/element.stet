@@ -1,0 +1,46 @@
+// What queries return, and how they fail.
+
+import ./node { Role }
+import ./query { Query }
+
+// A node that was found.
+pub data Element {
+  position: Size,  // How many nodes come before it in reading order, counting hidden ones.
+  id: Text?,
+  role: Role,
+  value: Text,
+}
+
+// Prints as, for example, `button #save`.
+pub Element is Shown {
+  fn text(self) -> Text {
+    var line = copy @role.name
+    if @id is some(id) { line.add(" #{id}") }
+    line
+  }
+}
+
+// A query for one node found none.
+pub data NotFound { query: Query }
+
+pub NotFound is Shown {
+  fn text(self) -> Text { "nothing matches: {@query}" }
+}
+
+// A query for one node found several.
+pub data Ambiguous { query: Query, matches: List<Element> }
+
+// A message lists this many matches, and counts the rest.
+const listed_matches = 10
+
+pub Ambiguous is Shown {
+  fn text(self) -> Text {
+    var message = "{@matches.size} nodes match: {@query}"
+    for element in @matches.first_items(listed_matches) { message.add("\n  {element}") }
+    if @matches.size > listed_matches {
+      message.add("\n  and {@matches.size - listed_matches} more")
+    }
+
+    message
+  }
+}

@@ -1,0 +1,50 @@
+// Decides which nodes fit a query. Each function answers for all of a screen's nodes at once, with
+// a Bool for each position.
+
+part of screen
+
+fn Screen.which_fit(self, query: Query) -> List<Bool> {
+  claim result.size == @size()
+  claim every at in 0..@size() { result[at] == @fits(query, at) }
+
+  @which_meet_all(query.conditions)
+}
+
+fn Screen.which_meet_all(self, conditions: [Condition]) -> List<Bool> {
+  claim result.size == @size()
+  claim every at in 0..@size() { result[at] == @meets_all(conditions, at) }
+
+  var meet_all = List.filled(@size(), true)
+  for condition in conditions {
+    meet_this = @which_meet(condition)
+    meet_all = List.filled_by(@size(), at => meet_all[at] and meet_this[at])
+  }
+
+  meet_all
+}
+
+fn Screen.which_meet(self, condition: Condition) -> List<Bool> {
+  claim result.size == @size()
+  claim every at in 0..@size() { result[at] == @meets(condition, at) }
+
+  match condition {
+    :role(role) => @tree.entries.map(entry => entry.node.role == role)
+    :id(id) => @tree.entries.map(entry => entry.node.id == id)
+  }
+}
+
+// What it means for one node to fit a query. The claims are written in these terms.
+
+pub spec fn Screen.fits(self, query: Query, at: Int) -> Bool { @meets_all(query.conditions, at) }
+
+spec fn Screen.meets_all(self, conditions: [Condition], at: Int) -> Bool {
+  every condition in conditions { @meets(condition, at) }
+}
+
+spec fn Screen.meets(self, condition: Condition, at: Int) -> Bool {
+  entry = @tree.entries.get(at) else return false
+  match condition {
+    :role(role) => entry.node.role == role
+    :id(id) => entry.node.id == id
+  }
+}

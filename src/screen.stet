@@ -1,0 +1,65 @@
+// A screen as a screen reader presents it, and the queries that it answers.
+
+part matching
+
+import ./element { Ambiguous, Element, NotFound }
+import ./node { Node }
+import ./query { Condition, Query }
+import ./tree { Tree }
+
+// A snapshot of an interface. Make a new one after the interface changes.
+pub type Screen { tree: Tree }
+
+pub fn Screen.new(take root: Node) -> Screen { Screen { tree: Tree(root) } }
+
+// Returns the only node that fits the query.
+pub fn Screen.find(self, query: Query) -> Element fails NotFound | Ambiguous {
+  claim if succeeds {
+    result.position < @size()
+      and every at in 0..@size() { @fits(query, at) == (at == result.position) }
+  }
+
+  claim if fails NotFound(_) {
+    every at in 0..@size() { not @fits(query, at) }
+  }
+
+  claim if fails Ambiguous(_) {
+    any second in 0..@size() {
+      @fits(query, second) and any first in 0..second { @fits(query, first) }
+    }
+  }
+
+  matches = @find_all(query)
+  if matches.is_empty() { fail NotFound { query } }
+  if matches.size > 1 { fail Ambiguous { query, matches } }
+  matches[0]
+}
+
+// Returns every node that fits the query, in reading order. There may be none.
+pub fn Screen.find_all(self, query: Query) -> List<Element> {
+  claim every element in result {
+    element.position < @size() and @fits(query, element.position)
+  }
+
+  claim every at in 0..@size() {
+    if @fits(query, at) { result.any(element => element.position == at) }
+  }
+
+  claim every i in 1..result.size { result[i - 1].position < result[i].position }
+
+  var found = List<Element>()
+  for at, is_match in @which_fit(query) {
+    if is_match { found.push(@element(at)) }
+  }
+
+  found
+}
+
+fn Screen.size(self) -> Size { @tree.size() }
+
+fn Screen.element(self, at: Size) -> Element {
+  claim result.position == at
+
+  node = @tree.node(at)
+  Element { position: at, id: node.id, role: node.role, value: node.value }
+}

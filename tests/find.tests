@@ -1,0 +1,29 @@
+import controls { Ambiguous, Node, NotFound, by_id, by_role }
+import ./helpers { button, complaint, ids, screen_of }
+
+test "find returns the only node that fits, however it's nested" {
+  screen = screen_of([Node { role: :link }, Node { children: [button("save", "Save")] }])
+  found = screen.find(by_role(:button))
+  expect found.id == "save" and found.role == :button and found.position == 3
+  expect screen.find(by_id("save")) == found
+}
+
+test "find fails if nothing fits, or if several nodes do" {
+  screen = screen_of([button("a", "Save"), button("b", "Save")])
+  expect screen.find(by_role(:link)) fails NotFound { .. }
+  expect screen.find(by_role(:button)) fails Ambiguous { .. }
+  expect complaint(screen, by_role(:link)) == "nothing matches: role link"
+}
+
+test "find_all lists what fits in reading order, and may list nothing" {
+  screen = screen_of([Node { children: [button("a", "Yes")] }, button("b", "No")])
+  expect ids(screen, by_role(:button)) == ["a", "b"]
+  expect ids(screen, by_role(:link)) == []
+}
+
+test "a message lists the first ten matches, and counts the rest" {
+  screen = screen_of(List.filled_by(12, n => button("b{n}", "")))
+  message = complaint(screen, by_role(:button))
+  expect message.starts_with("12 nodes match: role button\n  button #b0\n")
+  expect message.ends_with("\n  button #b9\n  and 2 more")
+}

@@ -1,0 +1,16 @@
+import controls { Node, Query, Screen }
+
+pub fn screen_of(take children: List<Node>) -> Screen { Screen(Node { children }) }
+
+pub fn button(id: Str, text: Str) -> Node { Node { role: :button, id, text } }
+
+// The ids of the nodes that fit, with "?" for one that has no id.
+pub fn ids(screen: Screen, query: Query) -> List<Text> {
+  screen.find_all(query).map(element => element.id else "?")
+}
+
+// What a query for one node says when it fails.
+pub fn complaint(screen: Screen, query: Query) -> Text {
+  element = screen.find(query) catch failure { return "{failure}" }
+  "found {element}"
+}
