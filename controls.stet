@@ -6,6 +6,7 @@ pub module
 import ./src/element
 import ./src/node
 import ./src/query
+import ./src/reach
 import ./src/screen
 
 // What a screen is converted into.
@@ -17,6 +18,7 @@ pub type State = node.State
 // Queries, and what they answer.
 pub type Screen = screen.Screen
 pub type Query = query.Query
+pub type Barrier = reach.Barrier
 pub type Element = element.Element
 pub type NotFound = element.NotFound
 pub type Ambiguous = element.Ambiguous

@@ -7,7 +7,8 @@ fn Screen.which_fit(self, query: Query) -> List<Bool> {
   claim result.size == @size()
   claim every at in 0..@size() { result[at] == @fits(query, at) }
 
-  @which_meet_all(query.conditions)
+  meet_all = @which_meet_all(query.conditions)
+  List.filled_by(@size(), at => meet_all[at] and @reach.allows(at, query.included))
 }
 
 fn Screen.which_meet_all(self, conditions: [Condition]) -> List<Bool> {
@@ -35,7 +36,11 @@ fn Screen.which_meet(self, condition: Condition) -> List<Bool> {
 
 // What it means for one node to fit a query. The claims are written in these terms.
 
-pub spec fn Screen.fits(self, query: Query, at: Int) -> Bool { @meets_all(query.conditions, at) }
+pub spec fn Screen.fits(self, query: Query, at: Int) -> Bool {
+  @meets_all(query.conditions, at)
+    and (query.included.has(:hidden) or not @tree.inherits(at, :hidden))
+    and (query.included.has(:behind_modal) or not lies_behind_modal(@tree, at))
+}
 
 spec fn Screen.meets_all(self, conditions: [Condition], at: Int) -> Bool {
   every condition in conditions { @meets(condition, at) }

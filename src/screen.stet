@@ -5,12 +5,18 @@ part matching
 import ./element { Ambiguous, Element, NotFound }
 import ./node { Node }
 import ./query { Condition, Query }
+import ./reach { Reach, is_open_modal, lies_behind_modal }
 import ./tree { Tree }
 
 // A snapshot of an interface. Make a new one after the interface changes.
-pub type Screen { tree: Tree }
+pub type Screen { tree: Tree, reach: Reach }
+  claim @reach.describes(@tree)
 
-pub fn Screen.new(take root: Node) -> Screen { Screen { tree: Tree(root) } }
+pub fn Screen.new(take root: Node) -> Screen {
+  tree = Tree(root)
+  reach = Reach(tree)
+  Screen { tree, reach }
+}
 
 // Returns the only node that fits the query.
 pub fn Screen.find(self, query: Query) -> Element fails NotFound | Ambiguous {
@@ -46,6 +52,20 @@ pub fn Screen.find_all(self, query: Query) -> List<Element> {
   }
 
   claim every i in 1..result.size { result[i - 1].position < result[i].position }
+
+  // A test never gets a control that a person couldn't get to, unless it asks.
+  claim query.included.has(:hidden)
+    or every element in result { not @tree.inherits(element.position, :hidden) }
+
+  claim query.included.has(:behind_modal) or every element in result {
+    every open in 0..@size() {
+      if is_open_modal(@tree, open) {
+        any modal in open..@size() {
+          is_open_modal(@tree, modal) and @tree.is_within(element.position, modal)
+        }
+      }
+    }
+  }
 
   var found = List<Element>()
   for at, is_match in @which_fit(query) {

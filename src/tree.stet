@@ -1,7 +1,7 @@
 // A screen's nodes as one list in reading order, where a node is known by its position. Walking a
 // list needs no recursion, so a screen can be nested to any depth.
 
-import ./node { Node }
+import ./node { Node, State }
 
 pub data Entry {
   node: Node,  // It has no children, since they have entries of their own.
@@ -65,20 +65,42 @@ pub fn Tree.end(self, at: Size) -> Size { at + 1 + @entries[at].descendant_count
 pub fn Tree.spread_down(self, marks: [Bool]) -> List<Bool> {
   require marks.size == @size()
   claim result.size == @size()
-  claim every at in 0..@size() { result[at] == @is_under_mark(marks, at) }
+  claim every at in 0..@size() {
+    result[at] == any outer in 0..@size() { marks[outer] and @is_within(at, outer) }
+  }
 
   var covered = List<Bool>()
   for at, entry in @entries {
+    invariant covered.size == at
+    invariant every done in 0..at {
+      covered[done] == any outer in 0..@size() { marks[outer] and @is_within(done, outer) }
+    }
+
+    prove @is_within(at, at)
     covered.push(marks[at] or (entry.parent is some(parent) and covered[parent]))
   }
 
   covered
 }
 
-pub spec fn Tree.is_under_mark(self, marks: [Bool], at: Int) -> Bool {
+// Whether `outer` is the node at `at`, or one of its ancestors.
+pub spec fn Tree.is_within(self, at: Int, outer: Int) -> Bool {
   decreases max(at, 0)
 
-  if not (0 <= at < @entries.size and at < marks.size) { return false }
-  marks[at]
-    or (@entries[at].parent is some(parent) and parent < at and @is_under_mark(marks, parent))
+  entry = @entries.get(at) else return false
+  at == outer or (entry.parent is some(parent) and parent < at and @is_within(parent, outer))
+}
+
+// For each node, whether it has the state or is inside a node that does.
+pub fn Tree.inherit(self, state: State) -> List<Bool> {
+  claim result.size == @size()
+  claim every at in 0..@size() { result[at] == @inherits(at, state) }
+
+  @spread_down(@entries.map(entry => entry.node.states.has(state)))
+}
+
+pub spec fn Tree.inherits(self, at: Int, state: State) -> Bool {
+  any outer in 0..@entries.size {
+    @entries[outer].node.states.has(state) and @is_within(at, outer)
+  }
 }
