@@ -8,6 +8,7 @@ import ./src/node
 import ./src/query
 import ./src/reach
 import ./src/screen
+import ./src/words
 
 // What a screen is converted into.
 pub type Node = node.Node
@@ -18,6 +19,7 @@ pub type State = node.State
 // Queries, and what they answer.
 pub type Screen = screen.Screen
 pub type Query = query.Query
+pub type Extent = words.Extent
 pub type Barrier = reach.Barrier
 pub type Element = element.Element
 pub type NotFound = element.NotFound
@@ -25,6 +27,10 @@ pub type Ambiguous = element.Ambiguous
 
 // Looks for nodes with a role.
 pub fn by_role(role: Role) -> Query { query.by_role(role) }
+
+// Looks for controls of any role by their spoken name, and for other nodes that were given a label.
+// With `:part`, the name only has to have `text` in it.
+pub fn by_label(text: Str, extent: Extent = :whole) -> Query { query.by_label(text, extent) }
 
 // Looks for nodes by id. People don't perceive ids, so keep this for what nothing else can find.
 pub fn by_id(id: Str) -> Query { query.by_id(id) }

@@ -2,19 +2,22 @@
 
 import ./node { Role }
 import ./query { Query }
+import ./words { quote }
 
 // A node that was found.
 pub data Element {
   position: Size,  // How many nodes come before it in reading order, counting hidden ones.
   id: Text?,
   role: Role,
+  name: Text,  // What a screen reader calls it, which is empty if it has no name.
   value: Text,
 }
 
-// Prints as, for example, `button #save`.
+// Prints as, for example, `button "Save" #save`.
 pub Element is Shown {
   fn text(self) -> Text {
     var line = copy @role.name
+    if not @name.is_empty() { line.add(" {quote(@name)}") }
     if @id is some(id) { line.add(" #{id}") }
     line
   }

@@ -31,6 +31,8 @@ fn Screen.which_meet(self, condition: Condition) -> List<Bool> {
   match condition {
     :role(role) => @tree.entries.map(entry => entry.node.role == role)
     :id(id) => @tree.entries.map(entry => entry.node.id == id)
+    :name(wording) => @names.map(name => wording.matches(name.key))
+    :label(wording) => @names.map(name => name.is_label and wording.matches(name.key))
   }
 }
 
@@ -48,8 +50,11 @@ spec fn Screen.meets_all(self, conditions: [Condition], at: Int) -> Bool {
 
 spec fn Screen.meets(self, condition: Condition, at: Int) -> Bool {
   entry = @tree.entries.get(at) else return false
+  name = @names.get(at) else return false
   match condition {
     :role(role) => entry.node.role == role
     :id(id) => entry.node.id == id
+    :name(wording) => wording.matches(name.key)
+    :label(wording) => name.is_label and wording.matches(name.key)
   }
 }

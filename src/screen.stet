@@ -3,19 +3,24 @@
 part matching
 
 import ./element { Ambiguous, Element, NotFound }
+import ./names { Name, name_all }
 import ./node { Node }
 import ./query { Condition, Query }
 import ./reach { Reach, is_open_modal, lies_behind_modal }
 import ./tree { Tree }
 
 // A snapshot of an interface. Make a new one after the interface changes.
-pub type Screen { tree: Tree, reach: Reach }
+pub type Screen { tree: Tree, reach: Reach, names: List<Name> }
+  claim @names.size == @tree.size()
   claim @reach.describes(@tree)
 
 pub fn Screen.new(take root: Node) -> Screen {
+  claim terminates
+
   tree = Tree(root)
   reach = Reach(tree)
-  Screen { tree, reach }
+  names = name_all(tree, reach.is_hidden)
+  Screen { tree, reach, names }
 }
 
 // Returns the only node that fits the query.
@@ -81,5 +86,5 @@ fn Screen.element(self, at: Size) -> Element {
   claim result.position == at
 
   node = @tree.node(at)
-  Element { position: at, id: node.id, role: node.role, value: node.value }
+  Element { position: at, id: node.id, role: node.role, name: @names[at].text, value: node.value }
 }

@@ -1,8 +1,15 @@
-import controls { Node, Query, Screen }
+import controls { Node, Query, Screen, by_id }
 
 pub fn screen_of(take children: List<Node>) -> Screen { Screen(Node { children }) }
 
 pub fn button(id: Str, text: Str) -> Node { Node { role: :button, id, text } }
+
+pub fn text(text: Str) -> Node { Node { role: :text, text } }
+
+// The spoken name of the node whose id is "it".
+pub fn name_in(take children: List<Node>) -> Text {
+  screen_of(children).find(by_id("it").including(:hidden)).name
+}
 
 // The ids of the nodes that fit, with "?" for one that has no id.
 pub fn ids(screen: Screen, query: Query) -> List<Text> {

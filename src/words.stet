@@ -1,0 +1,56 @@
+// Compares text by what a listener hears, and not by how it's stored.
+
+import unicode
+
+// Puts one space between words, and drops any word that has nothing to see or say.
+pub fn tidy(text: Str) -> Text {
+  unicode.words(text)
+    .filter(word => word.chars.any(c => not unicode.is_default_ignorable(c)))
+    .join(" ")
+}
+
+// Adds text to what has been said so far, as words of its own.
+pub fn say(edit said: Text, text: Str) {
+  words = tidy(text)
+  if not said.is_empty() and not words.is_empty() { said.add(" ") }
+  said.add(words)
+}
+
+// Two texts have the same key if they differ only in case, spacing, invisible characters, or how
+// their accents are encoded.
+pub fn key(text: Str) -> Text {
+  var seen = ""
+  for c in tidy(text).chars {
+    if not unicode.is_default_ignorable(c) { seen.push_char(c) }
+  }
+
+  unicode.name_key(seen)
+}
+
+// How much of a name or a text the words in a query have to be.
+pub type Extent = whole | part
+
+// The words that a query looks for.
+pub type Wording { written: Text, key: Text, extent: Extent }
+
+pub fn Wording.new(written: Str, extent: Extent) -> Wording {
+  Wording { written, key: key(written), extent }
+}
+
+pub fn Wording.matches(self, key: Str) -> Bool {
+  match @extent {
+    :whole => key == @key
+    :part => key.contains(@key)
+  }
+}
+
+pub Wording is Shown {
+  fn text(self) -> Text {
+    match @extent {
+      :whole => quote(@written)
+      :part => "with {quote(@written)} in it"
+    }
+  }
+}
+
+pub fn quote(text: Str) -> Text { "\"{tidy(text)}\"" }
