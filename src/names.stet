@@ -1,6 +1,7 @@
 // Works out what a screen reader calls each node, much as the W3C's Accessible Name Computation
 // does.
 
+import ./links { Links }
 import ./node { Role }
 import ./tree { Tree }
 import ./words { key, say, tidy }
@@ -14,22 +15,31 @@ pub data Name {
   is_label: Bool,
 }
 
-pub fn name_all(tree: Tree, is_hidden: [Bool]) -> List<Name> {
+pub fn name_all(tree: Tree, is_hidden: [Bool], links: Links) -> List<Name> {
   claim terminates
   claim result.size == tree.size()
 
-  namer = Namer { tree, is_hidden }
+  namer = Namer { tree, is_hidden, links }
   List.filled_by(tree.size(), at => namer.name(at))
 }
 
-type Namer { tree: read Tree, is_hidden: [Bool] }
+type Namer { tree: read Tree, is_hidden: [Bool], links: read Links }
+
+// One pass over `start` and its descendants, for the name of the node at `named`.
+data Reading { named: Size, start: Size, purpose: Purpose }
+
+// No `labelled_by` is followed while reading what one led to. That's why naming ends, even if
+// labels refer to each other.
+type Purpose = contents | label_node | link_target
 
 // The first source that has something to say gives the name.
 fn Namer.name(self, at: Size) -> Name {
   node = @tree.node(at)
-  var text = tidy(node.label), is_label = true
+  var text = @read_each(@links.labelled_by[at], at, :link_target), is_label = true
+  if text.is_empty() { text = tidy(node.label) }
+  if text.is_empty() { text = @read_each(@links.label_nodes[at], at, :label_node) }
   if text.is_empty() and node.role.is_named_by_contents() {
-    text = @read(at, named: at)
+    text = @read(Reading { named: at, start: at, purpose: :contents })
     is_label = text.is_empty() or node.role.is_control()
   }
 
@@ -37,22 +47,32 @@ fn Namer.name(self, at: Size) -> Name {
   Name { key: key(text), is_label: is_label and not text.is_empty(), text }
 }
 
-// What's said for `start` and its descendants, as part of the name of the node at `named`.
-fn Namer.read(self, start: Size, named: Size) -> Text {
-  var said = "", at = start
+fn Namer.read_each(self, starts: [Size], named: Size, purpose: Purpose) -> Text {
+  decreases (links_left(purpose), 2)
+
+  var said = ""
+  for start in starts { say(edit said, @read(Reading { named, start, purpose })) }
+  said
+}
+
+fn Namer.read(self, reading: Reading) -> Text {
+  claim terminates
+  decreases (links_left(reading.purpose), 1)
+
+  var said = "", at = reading.start
   var hinted: Size? = none  // The innermost node that has a hint, and hasn't said anything yet.
-  end = @tree.end(start)
+  end = @tree.end(reading.start)
   while at < end {
     node = @tree.node(at)
     size_before = said.size
-    if at != start and @is_left_out(at, start) {
+    if at != reading.start and @is_left_out(at, reading) {
       at = @tree.end(at)
-    } else if @stand_in(at, named) is some(text) {
+    } else if @stand_in(at, reading) is some(text) {
       say(edit said, text)
       at = @tree.end(at)
     } else {
       say(edit said, node.text)
-      if at != named and not tidy(node.hint).is_empty() { hinted = at }
+      if at != reading.named and not tidy(node.hint).is_empty() { hinted = at }
       at += 1
     }
 
@@ -66,20 +86,42 @@ fn Namer.read(self, start: Size, named: Size) -> Text {
   said
 }
 
-// Whether a descendant of `start` is no part of what `start` says.
-fn Namer.is_left_out(self, at: Size, start: Size) -> Bool {
-  stands_alone(@tree.node(at).role) or (@is_hidden[at] and not @is_hidden[start])
+// What a node says in place of its text and its descendants', if anything.
+fn Namer.stand_in(self, at: Size, reading: Reading) -> Text? {
+  decreases (links_left(reading.purpose), 0)
+
+  node = @tree.node(at)
+  if node.role.kind is :field {
+    return if at == reading.named { node.label } else { node.value }
+  }
+
+  if reading.purpose != :link_target {
+    targets = @links.labelled_by[at].filter(target => not @is_read_anyway(target, at, reading))
+    linked = @read_each(targets, reading.named, :link_target)
+    if not linked.is_empty() { return linked }
+  }
+
+  if tidy(node.label).is_empty() { none } else { node.label }
+}
+
+// Whether a descendant of the reading's start is no part of what that says.
+fn Namer.is_left_out(self, at: Size, reading: Reading) -> Bool {
+  stands_alone(@tree.node(at).role)
+    or @is_hidden[at] != @is_hidden[reading.start]
+    or (at == reading.named and reading.purpose == :label_node)
 }
 
 // Toolkits nest these in the node that opens them, but they aren't part of its name.
 fn stands_alone(role: Role) -> Bool { role is :menu | :dialog | :alert_dialog | :tree_item }
 
-// What a node says in place of its text and its descendants', if anything.
-fn Namer.stand_in(self, at: Size, named: Size) -> Text? {
-  node = @tree.node(at)
-  if node.role.kind is :field {
-    return if at == named { node.label } else { node.value }
-  }
+// Whether the target of a link at `holder` is elsewhere in what's being read, so that following the
+// link would say it twice.
+fn Namer.is_read_anyway(self, target: Size, holder: Size, reading: Reading) -> Bool {
+  @tree.holds(reading.start, target)
+    and not @tree.holds(holder, target)
+    and @is_hidden[target] == @is_hidden[reading.start]
+}
 
-  if tidy(node.label).is_empty() { none } else { node.label }
+spec fn links_left(purpose: Purpose) -> Int {
+  if purpose == :link_target { 0 } else { 1 }
 }

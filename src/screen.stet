@@ -3,6 +3,7 @@
 part matching
 
 import ./element { Ambiguous, Element, NotFound }
+import ./links { Links }
 import ./names { Name, name_all }
 import ./node { Node }
 import ./query { Condition, Query }
@@ -19,7 +20,8 @@ pub fn Screen.new(take root: Node) -> Screen {
 
   tree = Tree(root)
   reach = Reach(tree)
-  names = name_all(tree, reach.is_hidden)
+  links = Links(tree, reach.is_hidden)
+  names = name_all(tree, reach.is_hidden, links)
   Screen { tree, reach, names }
 }
 

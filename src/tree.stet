@@ -61,6 +61,9 @@ pub fn Tree.parent(self, at: Size) -> Size? { @entries[at].parent }
 // The position that follows a node's last descendant.
 pub fn Tree.end(self, at: Size) -> Size { at + 1 + @entries[at].descendant_count }
 
+// Whether the node at `at` is `outer`, or is inside it.
+pub fn Tree.holds(self, outer: Size, at: Size) -> Bool { outer <= at < @end(outer) }
+
 // For each node, whether it's marked or is inside a node that is.
 pub fn Tree.spread_down(self, marks: [Bool]) -> List<Bool> {
   require marks.size == @size()

@@ -1,0 +1,80 @@
+import controls { Node, by_role }
+import ./helpers { button, name_in, screen_of, text }
+
+fn caption(id: Str, text: Str) -> Node { Node { role: :text, id, text } }
+
+fn field(take labelled_by: List<Text>) -> Node { Node { role: :text_box, id: "it", labelled_by } }
+
+fn label_for(id: Str, text: Str) -> Node { Node { role: :label, label_for: id, text } }
+
+test "labelled_by is read in its own order, and comes before every other source" {
+  box = Node { ..field(["b", "a"]), label: "Label", hint: "Hint" }
+  expect name_in([caption("a", "name"), caption("b", "Family"), label_for("it", "For"), box])
+    == "Family name"
+}
+
+test "a link that leads nowhere, or to nothing, gives way to the next source" {
+  expect name_in([caption("a", " "), Node { ..field(["a", "gone"]), label: "Label" }]) == "Label"
+  expect name_in([caption("a", "Email"), field(["gone", "a"])]) == "Email"
+}
+
+test "if nodes share an id, a link leads to the first" {
+  expect name_in([caption("a", "First"), caption("a", "Second"), field(["a"])]) == "First"
+}
+
+test "a hidden node can be a label" {
+  expect name_in([Node { id: "a", states: [:hidden], children: [text("Email")] }, field(["a"])])
+    == "Email"
+}
+
+test "every label for a control is read, after its own label and before its contents" {
+  expect name_in([label_for("it", "Email"), field([]), label_for("it", "(work)")]) == "Email (work)"
+  expect name_in([label_for("it", "For"), Node { ..field([]), label: "Own" }]) == "Own"
+  expect name_in([label_for("it", "For"), button("it", "Text")]) == "For"
+}
+
+test "a label names the first form control inside it, which adds nothing to its own name" {
+  terms = Node { role: :link, text: "terms" }
+  box = Node { role: :checkbox, id: "it", text: "✓" }
+  label = Node { role: :label, text: "Accept the", children: [terms, Node { children: [box] }] }
+  expect name_in([label]) == "Accept the terms"
+  expect screen_of([label]).find(by_role(:link)).name == "terms"
+  expect name_in([Node { ..label, label_for: "other" }]) == "✓"
+}
+
+test "a node can be part of its own name, but a field's value can't" {
+  file = caption("file", "a.pdf")
+  expect name_in([file, Node { ..button("it", "Delete"), labelled_by: ["it", "file"] }])
+    == "Delete a.pdf"
+  expect name_in([file, Node { ..field(["it", "file"]), label: "Rename", value: "b" }])
+    == "Rename a.pdf"
+}
+
+test "a link inside a control's contents is followed, unless that would repeat them" {
+  icon = Node { role: :image, labelled_by: ["a"] }
+  save = caption("a", "Save")
+  expect name_in([save, Node { role: :button, id: "it", children: [icon] }]) == "Save"
+  expect name_in([Node { role: :button, id: "it", children: [icon, save] }]) == "Save"
+}
+
+test "labels that refer to each other are each followed once" {
+  first = Node { ..button("it", "One"), labelled_by: ["b"] }
+  second = Node { ..button("b", "Two"), labelled_by: ["it"] }
+  expect screen_of([first, second]).find_all(by_role(:button)).map(found => found.name)
+    == ["Two", "One"]
+  expect name_in([
+    Node { ..button("it", "One"), label_for: "b" },
+    Node { ..button("b", "Two"), label_for: "it" },
+  ]) == "Two"
+  expect name_in([field(["it"])]) == ""
+}
+
+test "a control can be labelled by a node that it's inside" {
+  card = Node {
+    id: "card",
+    text: "Otters",
+    children: [Node { ..button("it", "Read"), labelled_by: ["card"] }],
+  }
+
+  expect name_in([card]) == "Otters Read"
+}
