@@ -1,6 +1,6 @@
 // What queries return, and how they fail.
 
-import ./node { Role }
+import ./node { Role, State }
 import ./query { Query }
 import ./words { quote }
 
@@ -11,6 +11,7 @@ pub data Element {
   role: Role,
   name: Text,  // What a screen reader calls it, which is empty if it has no name.
   value: Text,
+  states: List<State>,  // These include `hidden` and `disabled` from the nodes that it's inside.
 }
 
 // Prints as, for example, `button "Save" #save`.

@@ -33,6 +33,9 @@ fn Screen.which_meet(self, condition: Condition) -> List<Bool> {
     :id(id) => @tree.entries.map(entry => entry.node.id == id)
     :name(wording) => @names.map(name => wording.matches(name.key))
     :label(wording) => @names.map(name => name.is_label and wording.matches(name.key))
+    :state(state) => List.filled_by(@size(), at => @is_in_state(at, state))
+    :not_state(state) => List.filled_by(@size(), at => not @is_in_state(at, state))
+    :inside(container) => @tree.which_are_inside(@which_meet_all(container))
   }
 }
 
@@ -56,5 +59,15 @@ spec fn Screen.meets(self, condition: Condition, at: Int) -> Bool {
     :id(id) => entry.node.id == id
     :name(wording) => wording.matches(name.key)
     :label(wording) => name.is_label and wording.matches(name.key)
+    :state(state) => @has_state(at, state)
+    :not_state(state) => not @has_state(at, state)
+    :inside(container) => any outer in 0..@size() {
+      @meets_all(container, outer) and @tree.is_inside(at, outer)
+    }
   }
+}
+
+spec fn Screen.has_state(self, at: Int, state: State) -> Bool {
+  if state is :hidden | :disabled { return @tree.inherits(at, state) }
+  @tree.entries.get(at) is some(entry) and entry.node.states.has(state)
 }

@@ -55,6 +55,7 @@ fn Namer.read_each(self, starts: [Size], named: Size, purpose: Purpose) -> Text 
   said
 }
 
+// allow(deep-input): it calls itself only to read a link's target, and never from there.
 fn Namer.read(self, reading: Reading) -> Text {
   claim terminates
   decreases (links_left(reading.purpose), 1)

@@ -1,10 +1,17 @@
 // What a test is looking for. A query is a plain value, and can be used on any screen.
 
-import ./node { Role }
+import ./node { Role, State }
 import ./reach { Barrier }
 import ./words { Extent, Wording }
 
-internal type Condition = role(Role) | id(Text) | name(Wording) | label(Wording)
+internal type Condition =
+  | role(Role)
+  | id(Text)
+  | name(Wording)
+  | label(Wording)
+  | state(State)
+  | not_state(State)
+  | inside(List<Condition>)
 
 // A node fits a query if it's within reach and meets all of the conditions.
 pub type Query { internal conditions: List<Condition>, internal included: List<Barrier> = [] }
@@ -20,6 +27,29 @@ pub fn by_label(text: Str, extent: Extent) -> Query {
 // Keeps the nodes whose spoken name is `text`, or with `:part`, has `text` in it.
 pub fn Query.named(take self, text: Str, extent: Extent = :whole) -> Query {
   @conditions.push(:name(Wording(text, extent)))
+  self
+}
+
+// Keeps the nodes that are in a state. Asking for `:hidden` ones includes them.
+pub fn Query.that_is(take self, state: State) -> Query {
+  @conditions.push(:state(state))
+  if state == :hidden { @included.push_unique(:hidden) }
+  self
+}
+
+pub fn Query.that_is_not(take self, state: State) -> Query {
+  @conditions.push(:not_state(state))
+  self
+}
+
+// Keeps the nodes that aren't disabled, and aren't inside a node that is.
+pub fn Query.enabled(take self) -> Query { @that_is_not(:disabled) }
+
+// Keeps the nodes that are inside one that `container` describes, at any depth. Several may fit
+// that description. What's within reach is up to this query alone, so `including` has no effect on
+// `container`.
+pub fn Query.inside(take self, container: Query) -> Query {
+  @conditions.push(:inside(container.conditions))
   self
 }
 
@@ -44,5 +74,8 @@ internal fn Condition.describe(self) -> Text {
     :id(id) => "id \"{id}\""
     :name(wording) => "name {wording}"
     :label(wording) => "label {wording}"
+    :state(state) => state.name
+    :not_state(state) => "not {state.name}"
+    :inside(container) => "inside ({container.map(condition => condition.describe()).join(", ")})"
   }
 }

@@ -5,15 +5,17 @@ part matching
 import ./element { Ambiguous, Element, NotFound }
 import ./links { Links }
 import ./names { Name, name_all }
-import ./node { Node }
+import ./node { Node, State }
 import ./query { Condition, Query }
 import ./reach { Reach, is_open_modal, lies_behind_modal }
 import ./tree { Tree }
 
 // A snapshot of an interface. Make a new one after the interface changes.
-pub type Screen { tree: Tree, reach: Reach, names: List<Name> }
+pub type Screen { tree: Tree, reach: Reach, is_disabled: List<Bool>, names: List<Name> }
   claim @names.size == @tree.size()
   claim @reach.describes(@tree)
+  claim @is_disabled.size == @tree.size()
+  claim every at, is_disabled in @is_disabled { is_disabled == @tree.inherits(at, :disabled) }
 
 pub fn Screen.new(take root: Node) -> Screen {
   claim terminates
@@ -22,7 +24,8 @@ pub fn Screen.new(take root: Node) -> Screen {
   reach = Reach(tree)
   links = Links(tree, reach.is_hidden)
   names = name_all(tree, reach.is_hidden, links)
-  Screen { tree, reach, names }
+  is_disabled = tree.inherit(:disabled)
+  Screen { tree, reach, is_disabled, names }
 }
 
 // Returns the only node that fits the query.
@@ -76,6 +79,10 @@ pub fn Screen.find_all(self, query: Query) -> List<Element> {
 
   var found = List<Element>()
   for at, is_match in @which_fit(query) {
+    // Stating this saves the prover a long search for why the result is in order.
+    invariant every element in found { element.position < at }
+    invariant every i in 1..found.size { found[i - 1].position < found[i].position }
+
     if is_match { found.push(@element(at)) }
   }
 
@@ -84,9 +91,24 @@ pub fn Screen.find_all(self, query: Query) -> List<Element> {
 
 fn Screen.size(self) -> Size { @tree.size() }
 
+fn Screen.is_in_state(self, at: Size, state: State) -> Bool {
+  match state {
+    :hidden => @reach.is_hidden[at]
+    :disabled => @is_disabled[at]
+    else => @tree.node(at).states.has(state)
+  }
+}
+
 fn Screen.element(self, at: Size) -> Element {
   claim result.position == at
 
   node = @tree.node(at)
-  Element { position: at, id: node.id, role: node.role, name: @names[at].text, value: node.value }
+  Element {
+    position: at,
+    id: node.id,
+    role: node.role,
+    name: @names[at].text,
+    value: node.value,
+    states: State.all.filter(state => @is_in_state(at, state)),
+  }
 }

@@ -86,6 +86,23 @@ pub fn Tree.spread_down(self, marks: [Bool]) -> List<Bool> {
   covered
 }
 
+// For each node, whether it's inside a node that's marked. Its own mark doesn't count.
+pub fn Tree.which_are_inside(self, marks: [Bool]) -> List<Bool> {
+  require marks.size == @size()
+  claim result.size == @size()
+  claim every at in 0..@size() {
+    result[at] == any outer in 0..@size() { marks[outer] and @is_inside(at, outer) }
+  }
+
+  covered = @spread_down(marks)
+  @entries.map(entry => entry.parent is some(parent) and covered[parent])
+}
+
+// Whether `outer` is one of the ancestors of the node at `at`.
+pub spec fn Tree.is_inside(self, at: Int, outer: Int) -> Bool {
+  @entries.get(at) is some(entry) and entry.parent is some(parent) and @is_within(parent, outer)
+}
+
 // Whether `outer` is the node at `at`, or one of its ancestors.
 pub spec fn Tree.is_within(self, at: Int, outer: Int) -> Bool {
   decreases max(at, 0)

@@ -4,6 +4,10 @@ pub fn screen_of(take children: List<Node>) -> Screen { Screen(Node { children }
 
 pub fn button(id: Str, text: Str) -> Node { Node { role: :button, id, text } }
 
+pub fn dialog(label: Str, take children: List<Node>) -> Node {
+  Node { role: :dialog, label, children }
+}
+
 pub fn text(text: Str) -> Node { Node { role: :text, text } }
 
 // The spoken name of the node whose id is "it".
