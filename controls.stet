@@ -32,5 +32,9 @@ pub fn by_role(role: Role) -> Query { query.by_role(role) }
 // With `:part`, the name only has to have `text` in it.
 pub fn by_label(text: Str, extent: Extent = :whole) -> Query { query.by_label(text, extent) }
 
+// Looks for the nodes where `text` can be seen, and not for those around them. Text inside a
+// control, a heading or a cell finds that. With `:part`, there may be more text on either side.
+pub fn by_text(text: Str, extent: Extent = :whole) -> Query { query.by_text(text, extent) }
+
 // Looks for nodes by id. People don't perceive ids, so keep this for what nothing else can find.
 pub fn by_id(id: Str) -> Query { query.by_id(id) }

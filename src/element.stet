@@ -10,6 +10,7 @@ pub data Element {
   id: Text?,
   role: Role,
   name: Text,  // What a screen reader calls it, which is empty if it has no name.
+  text: Text,  // All that it and its descendants show.
   value: Text,
   states: List<State>,  // These include `hidden` and `disabled` from the nodes that it's inside.
 }
@@ -18,7 +19,12 @@ pub data Element {
 pub Element is Shown {
   fn text(self) -> Text {
     var line = copy @role.name
-    if not @name.is_empty() { line.add(" {quote(@name)}") }
+    if not @name.is_empty() {
+      line.add(" {quote(@name)}")
+    } else if not @text.is_empty() {
+      line.add(" showing {quote(@text)}")
+    }
+
     if @id is some(id) { line.add(" #{id}") }
     line
   }

@@ -33,6 +33,8 @@ fn Screen.which_meet(self, condition: Condition) -> List<Bool> {
     :id(id) => @tree.entries.map(entry => entry.node.id == id)
     :name(wording) => @names.map(name => wording.matches(name.key))
     :label(wording) => @names.map(name => name.is_label and wording.matches(name.key))
+    :text(wording) => @text.look_for(@tree, wording).is_place
+    :showing(wording) => @text.look_for(@tree, wording).is_showing
     :state(state) => List.filled_by(@size(), at => @is_in_state(at, state))
     :not_state(state) => List.filled_by(@size(), at => not @is_in_state(at, state))
     :inside(container) => @tree.which_are_inside(@which_meet_all(container))
@@ -59,6 +61,8 @@ spec fn Screen.meets(self, condition: Condition, at: Int) -> Bool {
     :id(id) => entry.node.id == id
     :name(wording) => wording.matches(name.key)
     :label(wording) => name.is_label and wording.matches(name.key)
+    :text(wording) => @text.look_for(@tree, wording).is_place.get(at) == true
+    :showing(wording) => @text.look_for(@tree, wording).is_showing.get(at) == true
     :state(state) => @has_state(at, state)
     :not_state(state) => not @has_state(at, state)
     :inside(container) => any outer in 0..@size() {

@@ -9,6 +9,8 @@ internal type Condition =
   | id(Text)
   | name(Wording)
   | label(Wording)
+  | text(Wording)
+  | showing(Wording)
   | state(State)
   | not_state(State)
   | inside(List<Condition>)
@@ -24,9 +26,19 @@ pub fn by_label(text: Str, extent: Extent) -> Query {
   Query { conditions: [:label(Wording(text, extent))] }
 }
 
+pub fn by_text(text: Str, extent: Extent) -> Query {
+  Query { conditions: [:text(Wording(text, extent))] }
+}
+
 // Keeps the nodes whose spoken name is `text`, or with `:part`, has `text` in it.
 pub fn Query.named(take self, text: Str, extent: Extent = :whole) -> Query {
   @conditions.push(:name(Wording(text, extent)))
+  self
+}
+
+// Keeps the nodes that show `text`, either themselves or anywhere inside them.
+pub fn Query.showing(take self, text: Str, extent: Extent = :whole) -> Query {
+  @conditions.push(:showing(Wording(text, extent)))
   self
 }
 
@@ -74,6 +86,8 @@ internal fn Condition.describe(self) -> Text {
     :id(id) => "id \"{id}\""
     :name(wording) => "name {wording}"
     :label(wording) => "label {wording}"
+    :text(wording) => "text {wording}"
+    :showing(wording) => "showing text {wording}"
     :state(state) => state.name
     :not_state(state) => "not {state.name}"
     :inside(container) => "inside ({container.map(condition => condition.describe()).join(", ")})"

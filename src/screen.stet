@@ -9,9 +9,16 @@ import ./node { Node, State }
 import ./query { Condition, Query }
 import ./reach { Reach, is_open_modal, lies_behind_modal }
 import ./tree { Tree }
+import ./visible { VisibleText }
 
 // A snapshot of an interface. Make a new one after the interface changes.
-pub type Screen { tree: Tree, reach: Reach, is_disabled: List<Bool>, names: List<Name> }
+pub type Screen {
+  tree: Tree,
+  reach: Reach,
+  is_disabled: List<Bool>,
+  names: List<Name>,
+  text: VisibleText,
+}
   claim @names.size == @tree.size()
   claim @reach.describes(@tree)
   claim @is_disabled.size == @tree.size()
@@ -25,7 +32,8 @@ pub fn Screen.new(take root: Node) -> Screen {
   links = Links(tree, reach.is_hidden)
   names = name_all(tree, reach.is_hidden, links)
   is_disabled = tree.inherit(:disabled)
-  Screen { tree, reach, is_disabled, names }
+  text = VisibleText(tree, reach.is_hidden)
+  Screen { tree, reach, is_disabled, names, text }
 }
 
 // Returns the only node that fits the query.
@@ -108,6 +116,7 @@ fn Screen.element(self, at: Size) -> Element {
     id: node.id,
     role: node.role,
     name: @names[at].text,
+    text: @text.of(@tree, at),
     value: node.value,
     states: State.all.filter(state => @is_in_state(at, state)),
   }

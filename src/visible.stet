@@ -1,0 +1,107 @@
+// The text that a screen shows, and the nodes where given words can be seen.
+
+import ./tree { Tree }
+import ./words { Wording, key, tidy }
+
+pub type VisibleText {
+  written: Layers,
+  keys: Layers,
+
+  // For each node, the one that its text is credited to. Plain text inside a control, a heading or
+  // a cell belongs to that, and any other node keeps its own.
+  owners: List<Size>,
+}
+
+// Where some words are seen, with a Bool for each position.
+pub data Sightings {
+  is_place: List<Bool>,    // The words are in this node, and not just in one that's inside it.
+  is_showing: List<Bool>,  // The words are in this node, or in one that's inside it.
+}
+
+pub fn VisibleText.new(tree: Tree, is_hidden: [Bool]) -> VisibleText {
+  var owners = List<Size>()
+  for at, entry in tree.entries {
+    var owner = at
+    if entry.parent is some(parent) and entry.node.role.kind is :plain {
+      // A modal node is within reach when its parent isn't, so it has to keep its text.
+      is_apart = is_hidden[at] != is_hidden[parent] or entry.node.states.has(:modal)
+      if not is_apart and tree.node(owners[parent]).role.is_named_by_contents() {
+        owner = owners[parent]
+      }
+    }
+
+    owners.push(owner)
+  }
+
+  VisibleText {
+    written: Layers(tree.entries.map(entry => tidy(entry.node.text)), is_hidden),
+    keys: Layers(tree.entries.map(entry => key(entry.node.text)), is_hidden),
+    owners,
+  }
+}
+
+// All that a node and its descendants show.
+pub fn VisibleText.of(self, tree: Tree, at: Size) -> Str {
+  from self
+
+  @written.span(at, tree.end(at))
+}
+
+// Words are seen in a node whose own text matches, and in the innermost nodes whose whole text
+// does.
+pub fn VisibleText.look_for(self, tree: Tree, wording: Wording) -> Sightings {
+  claim result.is_place.size == tree.size() and result.is_showing.size == tree.size()
+
+  var is_place = List.filled(tree.size(), false), is_showing = List.filled(tree.size(), false)
+
+  // Going backward, a node's descendants have all reported to it by the time it's reached.
+  for at in reverse 0..tree.size() {
+    if shows(wording, @keys.span(at, at + 1))
+        or (not is_showing[at] and shows(wording, @keys.span(at, tree.end(at)))) {
+      is_place[@owners[at]] = true
+      is_showing[at] = true
+    }
+
+    if is_showing[at]
+        and tree.parent(at) is some(parent)
+        and @keys.is_hidden[parent] == @keys.is_hidden[at] {
+      is_showing[parent] = true
+    }
+  }
+
+  Sightings { is_place, is_showing }
+}
+
+fn shows(wording: Wording, key: Str) -> Bool { not key.is_empty() and wording.matches(key) }
+
+// A node that's on screen shows nothing of its hidden descendants. A hidden node is taken to show
+// all of them, as it is for names.
+type Layers { is_hidden: List<Bool>, on_screen: Transcript, off_screen: Transcript }
+
+fn Layers.new(texts: [Text], is_hidden: [Bool]) -> Layers {
+  var on_screen = Transcript {}, off_screen = Transcript {}
+  for at, text in texts {
+    on_screen.add(if is_hidden[at] { "" } else { text })
+    off_screen.add(if is_hidden[at] { text } else { "" })
+  }
+
+  Layers { is_hidden: copy is_hidden, on_screen, off_screen }
+}
+
+// The text of the nodes from `start` up to `end`, as the node at `start` shows it.
+fn Layers.span(self, start: Size, end: Size) -> Str {
+  if @is_hidden[start] { @off_screen.span(start, end) } else { @on_screen.span(start, end) }
+}
+
+// Each node's text in reading order, so that the text of any subtree is one slice and needs no
+// copy.
+type Transcript { text: Text = "", offsets: List<Size> = [0] }
+
+fn Transcript.add(edit self, text: Str) {
+  if not text.is_empty() { @text.add("{text} ") }
+  @offsets.push(@text.size)
+}
+
+fn Transcript.span(self, start: Size, end: Size) -> Str {
+  @text[@offsets[start]..@offsets[end]].trim_end()
+}

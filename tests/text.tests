@@ -1,0 +1,71 @@
+import controls { Node, by_id, by_role, by_text }
+import ./helpers { button, ids, screen_of, text }
+
+fn row(id: Str, person: Str) -> Node {
+  Node {
+    role: :row,
+    children: [
+      Node { role: :cell, text: person },
+      Node { role: :cell, children: [button(id, "Delete")] },
+    ],
+  }
+}
+
+test "text is found where it is, and not in the nodes around it" {
+  screen = screen_of([Node { children: [Node { id: "a", text: "Saved  at noon" }] }])
+  expect ids(screen, by_text("saved at noon")) == ["a"]
+  expect ids(screen, by_text("noon", :part)) == ["a"]
+  expect ids(screen, by_text("noon")) == []
+}
+
+test "text inside a control finds the control, once" {
+  save = Node {
+    role: :button,
+    id: "a",
+    children: [Node { children: [text("Save"), text("Ctrl+S")] }],
+  }
+
+  expect ids(screen_of([save]), each(by_text("Save"), by_text("Save Ctrl+S"), by_text("s", :part)))
+    == ["a"]
+}
+
+test "text that's split over several nodes is found in the smallest that has all of it" {
+  total = Node { id: "a", text: "Total:", children: [Node { children: [text("5")] }] }
+  screen = screen_of([total, text("items")])
+  expect ids(screen, each(by_text("Total: 5"), by_text("Total:"))) == ["a"]
+  expect screen.find(by_id("a")).text == "Total: 5"
+}
+
+test "a node and its child both count if each has the text" {
+  screen =
+    screen_of([Node { id: "a", text: "Error 1", children: [Node { id: "b", text: "Error 2" }] }])
+  expect ids(screen, by_text("Error", :part)) == ["a", "b"]
+}
+
+test "labels, hints and values aren't visible text, and no text is blank" {
+  screen = screen_of([Node { role: :text_box, label: "x", hint: "x", value: "x" }])
+  expect ids(screen, by_text(each("x", ""), each(:whole, :part))) == []
+}
+
+test "a node doesn't show the text that's hidden inside it" {
+  draft = Node { id: "b", text: "draft", states: [:hidden] }
+  screen = screen_of([Node { ..button("a", "Save"), children: [draft] }])
+  expect screen.find(by_id("a")).text == "Save"
+  expect ids(screen, by_text("draft", :part)) == []
+  expect ids(screen, by_role(:button).showing("draft").including(:hidden)) == []
+  expect ids(screen, by_text("draft").including(:hidden)) == ["b"]
+}
+
+test "a modal node keeps its text, even inside a control" {
+  screen = screen_of([
+    Node { ..button("a", "More"), children: [Node { id: "b", text: "Sure?", states: [:modal] }] },
+  ])
+  expect ids(screen, by_text("Sure?")) == ["b"]
+}
+
+test "a row is picked out by what it shows" {
+  screen = screen_of([row("joanna", "Joanna"), row("ann", "Ann")])
+  expect ids(screen, by_role(:button).inside(by_role(:row).showing("Ann"))) == ["ann"]
+  expect ids(screen, by_role(:button).inside(by_role(:row).showing("Ann", :part)))
+    == ["joanna", "ann"]
+}
