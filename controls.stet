@@ -23,6 +23,8 @@ pub type Extent = words.Extent
 pub type Barrier = reach.Barrier
 pub type Element = element.Element
 pub type NotFound = element.NotFound
+pub type NearMiss = element.NearMiss
+pub type Reason = element.Reason
 pub type Ambiguous = element.Ambiguous
 
 // Looks for nodes with a role.

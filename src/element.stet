@@ -31,10 +31,63 @@ pub Element is Shown {
 }
 
 // A query for one node found none.
-pub data NotFound { query: Query }
+pub data NotFound {
+  query: Query,
+  near_misses: List<NearMiss>,  // The nearest comes first.
+  unlisted_count: Size,         // How many more there were than `find` was asked to list.
+}
 
 pub NotFound is Shown {
-  fn text(self) -> Text { "nothing matches: {@query}" }
+  fn text(self) -> Text {
+    var message = "nothing matches: {@query}"
+    for miss in @near_misses { message.add("\n  {miss}") }
+    if @unlisted_count > 0 { message.add("\n  and {@unlisted_count} more") }
+    message
+  }
+}
+
+// A node that nearly fits a query, with every reason why it doesn't.
+pub data NearMiss { element: Element, reasons: List<Reason> }
+
+pub NearMiss is Shown {
+  fn text(self) -> Text {
+    "{@element}: {@reasons.map(reason => "{reason}").join("; ")}"
+  }
+}
+
+// Something that's true of a node, and keeps it from fitting a query.
+pub type Reason =
+  | has_role(Role)
+  | has_id(Text?)
+  | has_name(Text)
+  | has_no_label  // Its name is right, but it's a heading or a cell that's named by its contents.
+  | has_text(Text)
+  | not_showing(Text)
+  | in_state(State)
+  | inherits_state(State, Element)  // It's hidden or disabled because this ancestor is.
+  | not_in_state(State)
+  | not_inside(Query)
+  | behind_modal(Element)
+
+pub Reason is Shown {
+  fn text(self) -> Text {
+    match self {
+      :has_role(role) => "its role is {role.name}"
+      :has_id(some(id)) => "its id is \"{id}\""
+      :has_id(none) => "it has no id"
+      :has_name("") => "it has no name"
+      :has_name(name) => "its name is {quote(name)}"
+      :has_no_label => "it has no label, and is named by its contents"
+      :has_text("") => "it shows no text"
+      :has_text(text) => "its text is {quote(text)}"
+      :not_showing(text) => "it doesn't show {text}"
+      :in_state(state) => "it's {state.name}"
+      :inherits_state(state, source) => "it's inside a {state.name} {source}"
+      :not_in_state(state) => "it isn't {state.name}"
+      :not_inside(container) => "it isn't inside ({container})"
+      :behind_modal(modal) => "it's behind the modal {modal}"
+    }
+  }
 }
 
 // A query for one node found several.

@@ -80,7 +80,22 @@ pub Query is Shown {
   }
 }
 
-internal fn Condition.describe(self) -> Text {
+// Whether it's about what a node is, and not about where it is or what state it's in.
+internal fn Condition.is_about_identity(self) -> Bool {
+  match self {
+    :role(_) | :id(_) | :name(_) | :label(_) | :text(_) => true
+    :showing(_) | :state(_) | :not_state(_) | :inside(_) => false
+  }
+}
+
+internal fn Condition.asks_for_words(self) -> Bool {
+  match self {
+    :id(_) | :name(_) | :label(_) | :text(_) | :showing(_) => true
+    :role(_) | :state(_) | :not_state(_) | :inside(_) => false
+  }
+}
+
+fn Condition.describe(self) -> Text {
   match self {
     :role(role) => "role {role.name}"
     :id(id) => "id \"{id}\""

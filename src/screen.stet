@@ -1,8 +1,8 @@
 // A screen as a screen reader presents it, and the queries that it answers.
 
-part matching
+part matching, near_misses
 
-import ./element { Ambiguous, Element, NotFound }
+import ./element { Ambiguous, Element, NearMiss, NotFound, Reason }
 import ./links { Links }
 import ./names { Name, name_all }
 import ./node { Node, State }
@@ -10,6 +10,7 @@ import ./query { Condition, Query }
 import ./reach { Reach, is_open_modal, lies_behind_modal }
 import ./tree { Tree }
 import ./visible { VisibleText }
+import ./words { Wording, key }
 
 // A snapshot of an interface. Make a new one after the interface changes.
 pub type Screen {
@@ -36,8 +37,9 @@ pub fn Screen.new(take root: Node) -> Screen {
   Screen { tree, reach, is_disabled, names, text }
 }
 
-// Returns the only node that fits the query.
-pub fn Screen.find(self, query: Query) -> Element fails NotFound | Ambiguous {
+// Returns the only node that fits the query. If none does, the failure lists the nearest misses.
+pub fn Screen.find(self, query: Query, max_near_misses: Size = 5) -> Element
+    fails NotFound | Ambiguous {
   claim if succeeds {
     result.position < @size()
       and every at in 0..@size() { @fits(query, at) == (at == result.position) }
@@ -54,7 +56,7 @@ pub fn Screen.find(self, query: Query) -> Element fails NotFound | Ambiguous {
   }
 
   matches = @find_all(query)
-  if matches.is_empty() { fail NotFound { query } }
+  if matches.is_empty() { fail @not_found(query, max_near_misses) }
   if matches.size > 1 { fail Ambiguous { query, matches } }
   matches[0]
 }

@@ -86,6 +86,17 @@ pub fn Tree.spread_down(self, marks: [Bool]) -> List<Bool> {
   covered
 }
 
+// For each node, whether it's marked or has a descendant that is.
+pub fn Tree.spread_up(self, take marks: List<Bool>) -> List<Bool> {
+  require marks.size == @size()
+
+  for at, entry in reverse @entries {
+    if marks[at] and entry.parent is some(parent) { marks[parent] = true }
+  }
+
+  marks
+}
+
 // For each node, whether it's inside a node that's marked. Its own mark doesn't count.
 pub fn Tree.which_are_inside(self, marks: [Bool]) -> List<Bool> {
   require marks.size == @size()

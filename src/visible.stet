@@ -72,6 +72,16 @@ pub fn VisibleText.look_for(self, tree: Tree, wording: Wording) -> Sightings {
   Sightings { is_place, is_showing }
 }
 
+// For each node, whether some text that's credited to it resembles the words.
+pub fn VisibleText.which_resemble(self, wording: Wording) -> List<Bool> {
+  var is_alike = List.filled(@owners.size, false)
+  for at, owner in @owners {
+    if wording.resembles(@keys.span(at, at + 1)) { is_alike[owner] = true }
+  }
+
+  is_alike
+}
+
 fn shows(wording: Wording, key: Str) -> Bool { not key.is_empty() and wording.matches(key) }
 
 // A node that's on screen shows nothing of its hidden descendants. A hidden node is taken to show

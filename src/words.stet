@@ -1,5 +1,6 @@
 // Compares text by what a listener hears, and not by how it's stored.
 
+import spelling
 import unicode
 
 // Puts one space between words, and drops any word that has nothing to see or say.
@@ -42,6 +43,16 @@ pub fn Wording.matches(self, key: Str) -> Bool {
     :whole => key == @key
     :part => key.contains(@key)
   }
+}
+
+// Whether someone who wrote these words might have meant the text with this key: it says more, or
+// is a good part of them, or is a typo or two away.
+pub fn Wording.resembles(self, key: Str) -> Bool {
+  if key.is_empty() or @key.is_empty() { return false }
+  max_typos = min(@key.char_count() / 3, 3)
+  key.contains(@key)
+    or (@key.contains(key) and key.size >= @key.size / 3)
+    or spelling.distance(key, @key, max_typos) is not none
 }
 
 pub Wording is Shown {

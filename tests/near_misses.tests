@@ -1,0 +1,90 @@
+import controls { Node, NotFound, Query, by_id, by_label, by_role, by_text }
+import ./helpers { button, complaint, dialog, screen_of, text }
+
+fn save() -> Query { by_role(:button).named("Save") }
+
+// The lines of a failure's message that follow the query.
+fn misses(take children: List<Node>, query: Query) -> List<Text> {
+  complaint(screen_of(children), query).lines()[1..].map(line => Text(line.trim()))
+}
+
+test "the nearest misses come first, and nodes with nothing in common aren't listed" {
+  screen = screen_of([
+    button("a", "Cancel"),
+    Node { role: :link, text: "Help" },
+    Node { text: "Save" },
+    button("b", "Save…"),
+    Node { role: :link, text: "Save" },
+    Node { ..button("c", "Save"), states: [:disabled, :hidden] },
+  ])
+
+  expect complaint(screen, save().enabled()) == """
+    nothing matches: role button, name "Save", not disabled
+      button "Save" #c: it's disabled; it's hidden
+      button "Save…" #b: its name is "Save…"
+      link "Save": its role is link
+      generic showing "Save": its role is generic; it has no name
+      button "Cancel" #a: its name is "Cancel"
+    """
+}
+
+test "a reason names the node that hides, disables or blocks a control" {
+  group = Node { role: :group, label: "Advanced", children: [button("a", "Save")] }
+  confirm = Node { ..dialog("Sure?", []), states: [:modal] }
+  expect misses([Node { ..group, states: [:hidden] }], save())
+    == [`button "Save" #a: it's inside a hidden group "Advanced"`]
+  expect misses([Node { ..group, states: [:disabled] }], save().enabled())
+    == [`button "Save" #a: it's inside a disabled group "Advanced"`]
+  expect misses([group, confirm], save())
+    == [`button "Save" #a: it's behind the modal dialog "Sure?"`]
+}
+
+test "a barrier that the query includes isn't a reason" {
+  nodes: List<Node> = [Node { ..button("a", "Save"), states: [:hidden] }, Node { states: [:modal] }]
+  query =
+    save().including(:hidden).including(:behind_modal).that_is(:pressed).inside(by_role(:form))
+  expect misses(nodes, query) == [`button "Save" #a: it isn't pressed; it isn't inside (role form)`]
+}
+
+test "a typo, a longer name and a shorter one are all near" {
+  query = by_label(each("Setings", "Settnigs", "Set", "Settings page"))
+  expect misses([button("a", "Settings"), button("b", "Help")], query)
+    == [`button "Settings" #a: its name is "Settings"`]
+  expect misses([button("save", ""), button("help", "")], by_id("sav"))
+    == [`button #save: its id is "save"`]
+}
+
+test "a name that's taken for text, or text for a name, is pointed out" {
+  icon = Node { role: :button, label: "Close", text: "X" }
+  expect misses([icon], by_text("Close")) == [`button "Close": its text is "X"`]
+  expect misses([icon], by_label("X")) == [`button "Close": its name is "Close"`]
+  expect misses([Node { role: :heading, text: "Hi" }], by_label("Hi"))
+    == [`heading "Hi": it has no label, and is named by its contents`]
+}
+
+test "the nodes around a text, and inside its control, aren't misses of their own" {
+  cell = Node {
+    role: :cell,
+    children: [Node { role: :button, states: [:disabled], children: [text("Go")] }],
+  }
+
+  expect misses([cell], by_text("Go").enabled()) == [`button "Go": it's disabled`]
+}
+
+test "a node that shows nearly the right text comes before one that doesn't" {
+  items = ["Bo", "Anne"].map(person => Node { role: :list_item, children: [text(person)] })
+  expect misses(items, by_role(:list_item).showing("Ann"))[0]
+    == `list_item showing "Anne": it doesn't show text "Ann"`
+}
+
+test "five misses are listed unless the caller chooses, and the rest are counted" {
+  screen = screen_of(List.filled(8, button("a", "Go")))
+  expect complaint(screen, save()).ends_with("\n  and 3 more")
+  _ = screen.find(save(), max_near_misses: 7) catch NotFound(failure) {
+    expect failure.near_misses.size == 7 and failure.unlisted_count == 1
+    expect failure.near_misses[0].reasons == [:has_name("Go")]
+    return
+  }
+
+  expect false
+}
