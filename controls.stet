@@ -5,6 +5,7 @@ pub module
 
 import ./src/element
 import ./src/node
+import ./src/problem
 import ./src/query
 import ./src/reach
 import ./src/screen
@@ -26,6 +27,12 @@ pub type NotFound = element.NotFound
 pub type NearMiss = element.NearMiss
 pub type Reason = element.Reason
 pub type Ambiguous = element.Ambiguous
+
+// What an audit reports.
+pub type Problem = problem.Problem
+pub type BrokenLink = problem.BrokenLink
+pub type LinkKind = problem.LinkKind
+pub type LinkFault = problem.LinkFault
 
 // Looks for nodes with a role.
 pub fn by_role(role: Role) -> Query { query.by_role(role) }

@@ -1,5 +1,6 @@
 // Turns the ids in label links into positions.
 
+import graph { Graph }
 import ./node { Role }
 import ./tree { Tree }
 
@@ -31,6 +32,21 @@ pub fn Links.new(tree: Tree, is_hidden: [Bool]) -> Links {
   }
 
   Links { holders, labelled_by, label_nodes }
+}
+
+pub fn Links.nodes_with_id(self, id: Str) -> [Size] {
+  from self
+
+  @holders.get(id) else []
+}
+
+// For each node whose labels lead back to it, a number that it shares with the others on the way.
+pub fn Links.cycles(self) -> List<Int?> {
+  Graph
+    .filled_by(@labelled_by.size, (edit labels, at) => {
+      for label in @labelled_by[at] + @label_nodes[at] { labels.add(label) }
+    })
+    .cycles()
 }
 
 // If nodes share an id, a link leads to the first, as it does in a browser.

@@ -23,14 +23,14 @@ pub fn name_all(tree: Tree, is_hidden: [Bool], links: Links) -> List<Name> {
   List.filled_by(tree.size(), at => namer.name(at))
 }
 
-type Namer { tree: read Tree, is_hidden: [Bool], links: read Links }
+pub data Namer { tree: read Tree, is_hidden: [Bool], links: read Links }
 
 // One pass over `start` and its descendants, for the name of the node at `named`.
 data Reading { named: Size, start: Size, purpose: Purpose }
 
 // No `labelled_by` is followed while reading what one led to. That's why naming ends, even if
 // labels refer to each other.
-type Purpose = contents | label_node | link_target
+pub type Purpose = contents | label_node | link_target
 
 // The first source that has something to say gives the name.
 fn Namer.name(self, at: Size) -> Name {
@@ -47,7 +47,8 @@ fn Namer.name(self, at: Size) -> Name {
   Name { key: key(text), is_label: is_label and not text.is_empty(), text }
 }
 
-fn Namer.read_each(self, starts: [Size], named: Size, purpose: Purpose) -> Text {
+// What the nodes at `starts` say, one after another, as part of the name of the node at `named`.
+pub fn Namer.read_each(self, starts: [Size], named: Size, purpose: Purpose) -> Text {
   decreases (links_left(purpose), 2)
 
   var said = ""

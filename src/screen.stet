@@ -1,22 +1,24 @@
 // A screen as a screen reader presents it, and the queries that it answers.
 
-part matching, near_misses
+part matching, near_misses, audit
 
 import ./element { Ambiguous, Element, NearMiss, NotFound, Reason }
 import ./links { Links }
-import ./names { Name, name_all }
-import ./node { Node, State }
+import ./names { Name, Namer, name_all }
+import ./node { Node, Role, State }
+import ./problem { BrokenLink, LinkFault, LinkKind, Problem }
 import ./query { Condition, Query }
-import ./reach { Reach, is_open_modal, lies_behind_modal }
+import ./reach { Barrier, Reach, is_open_modal, lies_behind_modal }
 import ./tree { Tree }
 import ./visible { VisibleText }
-import ./words { Wording, key }
+import ./words { Wording, key, sound }
 
 // A snapshot of an interface. Make a new one after the interface changes.
 pub type Screen {
   tree: Tree,
   reach: Reach,
   is_disabled: List<Bool>,
+  links: Links,
   names: List<Name>,
   text: VisibleText,
 }
@@ -34,7 +36,7 @@ pub fn Screen.new(take root: Node) -> Screen {
   names = name_all(tree, reach.is_hidden, links)
   is_disabled = tree.inherit(:disabled)
   text = VisibleText(tree, reach.is_hidden)
-  Screen { tree, reach, is_disabled, names, text }
+  Screen { tree, reach, is_disabled, links, names, text }
 }
 
 // Returns the only node that fits the query. If none does, the failure lists the nearest misses.

@@ -28,6 +28,17 @@ pub fn key(text: Str) -> Text {
   unicode.name_key(seen)
 }
 
+// A key without the punctuation that closes it, which isn't spoken. Other symbols are, as in "C++",
+// and so is punctuation that's all there is.
+pub fn sound(key: Str) -> Str {
+  var end = key.size
+  for (offset, c) in unicode.char_indices(key) {
+    if c is not '.' | ',' | ':' | ';' | '!' | '?' | '…' | ' ' { end = offset + c.utf8_size() }
+  }
+
+  key[..end]
+}
+
 // How much of a name or a text the words in a query have to be.
 pub type Extent = whole | part
 
