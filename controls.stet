@@ -23,6 +23,7 @@ pub type Query = query.Query
 pub type Extent = words.Extent
 pub type Barrier = reach.Barrier
 pub type Element = element.Element
+pub type Container = element.Container
 pub type NotFound = element.NotFound
 pub type NearMiss = element.NearMiss
 pub type Reason = element.Reason

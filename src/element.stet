@@ -1,5 +1,6 @@
 // What queries return, and how they fail.
 
+import unicode
 import ./node { Role, State }
 import ./query { Query }
 import ./words { quote }
@@ -13,21 +14,37 @@ pub data Element {
   text: Text,  // All that it and its descendants show.
   value: Text,
   states: List<State>,  // These include `hidden` and `disabled` from the nodes that it's inside.
+
+  // The nearest node around it that has a different name, to tell it from others like it.
+  container: Container?,
 }
 
-// Prints as, for example, `button "Save" #save`.
+pub data Container { role: Role, name: Text }
+
+// Prints as, for example, `button "Save" #save in dialog "Settings"`.
 pub Element is Shown {
   fn text(self) -> Text {
-    var line = copy @role.name
-    if not @name.is_empty() {
-      line.add(" {quote(@name)}")
-    } else if not @text.is_empty() {
-      line.add(" showing {quote(@text)}")
-    }
-
-    if @id is some(id) { line.add(" #{id}") }
-    line
+    container = @container else return @summary()
+    "{@summary()} in {container.role.name} {quote_start(container.name)}"
   }
+}
+
+fn Element.summary(self) -> Text {
+  var line = copy @role.name
+  if not @name.is_empty() {
+    line.add(" {quote(@name)}")
+  } else if not @text.is_empty() {
+    line.add(" showing {quote_start(@text)}")
+  }
+
+  if @id is some(id) { line.add(" #{id}") }
+  line
+}
+
+// A container's text may be a whole page, and a message needs only enough to recognize it.
+fn quote_start(text: Str) -> Text {
+  start = unicode.first_graphemes(text, 60)
+  quote(if start.size < text.size { "{start}…" } else { start })
 }
 
 // A query for one node found none.
@@ -82,10 +99,10 @@ pub Reason is Shown {
       :has_text(text) => "its text is {quote(text)}"
       :not_showing(text) => "it doesn't show {text}"
       :in_state(state) => "it's {state.name}"
-      :inherits_state(state, source) => "it's inside a {state.name} {source}"
+      :inherits_state(state, source) => "it's inside a {state.name} {source.summary()}"
       :not_in_state(state) => "it isn't {state.name}"
       :not_inside(container) => "it isn't inside ({container})"
-      :behind_modal(modal) => "it's behind the modal {modal}"
+      :behind_modal(modal) => "it's behind the modal {modal.summary()}"
     }
   }
 }

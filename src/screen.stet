@@ -2,7 +2,7 @@
 
 part matching, near_misses, audit
 
-import ./element { Ambiguous, Element, NearMiss, NotFound, Reason }
+import ./element { Ambiguous, Container, Element, NearMiss, NotFound, Reason }
 import ./links { Links }
 import ./names { Name, Namer, name_all }
 import ./node { Node, Role, State }
@@ -123,5 +123,22 @@ fn Screen.element(self, at: Size) -> Element {
     text: @text.of(@tree, at),
     value: node.value,
     states: State.all.filter(state => @is_in_state(at, state)),
+    container: @container(at),
   }
+}
+
+// A cell that holds just a button has the button's name, so it's passed over for its row.
+fn Screen.container(self, at: Size) -> Container? {
+  var outer = at
+  while @tree.parent(outer) is some(parent) {
+    decreases outer
+
+    outer = parent
+    name = @names[outer]
+    if not name.key.is_empty() and name.key != @names[at].key {
+      return Container { role: @tree.node(outer).role, name: name.text }
+    }
+  }
+
+  none
 }

@@ -1,5 +1,5 @@
 import controls { Ambiguous, Node, NotFound, by_id, by_role }
-import ./helpers { button, complaint, ids, screen_of }
+import ./helpers { button, complaint, dialog, ids, screen_of }
 
 test "find returns the only node that fits, however it's nested" {
   screen = screen_of([Node { role: :link }, Node { children: [button("save", "Save")] }])
@@ -26,4 +26,27 @@ test "a message lists the first ten matches, and counts the rest" {
   message = complaint(screen, by_role(:button))
   expect message.starts_with("12 nodes match: role button\n  button #b0\n")
   expect message.ends_with("\n  button #b9\n  and 2 more")
+}
+
+test "a message says where each match is" {
+  row = Node {
+    role: :row,
+    children: [
+      Node { role: :cell, text: "Ann" },
+      Node { role: :cell, children: [button("b", "Save")] },
+    ],
+  }
+
+  screen = screen_of([dialog("Settings", [Node { children: [button("a", "Save")] }]), row])
+  expect complaint(screen, by_role(:button)) == """
+    2 nodes match: role button
+      button "Save" #a in dialog "Settings"
+      button "Save" #b in row "Ann Save"
+    """
+}
+
+test "a message gives only the start of a long text" {
+  found = screen_of([Node { role: :article, text: "é".repeat(61) }]).find(by_role(:article))
+  expect "{found}" == "article showing \"{"é".repeat(60)}…\""
+  expect found.text.char_count() == 61
 }

@@ -32,11 +32,11 @@ test "a reason names the node that hides, disables or blocks a control" {
   group = Node { role: :group, label: "Advanced", children: [button("a", "Save")] }
   confirm = Node { ..dialog("Sure?", []), states: [:modal] }
   expect misses([Node { ..group, states: [:hidden] }], save())
-    == [`button "Save" #a: it's inside a hidden group "Advanced"`]
+    == [`button "Save" #a in group "Advanced": it's inside a hidden group "Advanced"`]
   expect misses([Node { ..group, states: [:disabled] }], save().enabled())
-    == [`button "Save" #a: it's inside a disabled group "Advanced"`]
+    == [`button "Save" #a in group "Advanced": it's inside a disabled group "Advanced"`]
   expect misses([group, confirm], save())
-    == [`button "Save" #a: it's behind the modal dialog "Sure?"`]
+    == [`button "Save" #a in group "Advanced": it's behind the modal dialog "Sure?"`]
 }
 
 test "a barrier that the query includes isn't a reason" {
