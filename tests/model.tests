@@ -1,0 +1,209 @@
+// A slow, plain version of the rules, for the roles and the ASCII words that samples.tests draws
+// on. It knows a node by its path from the root, and calls none of the package's code.
+
+import controls { Extent, Node, State }
+import ./samples { Request }
+
+pub data Spot { path: List<Int>, node: Node }
+pub data Model { spots: List<Spot> }
+
+pub fn Model.new(root: Node) -> Model { Model { spots: spots_under(root, []) } }
+
+fn spots_under(node: Node, path: List<Int>) -> List<Spot> {
+  var spots: List<Spot> = [Spot { path, node }]
+  for i, child in node.children { spots += spots_under(child, path + [i]) }
+  spots
+}
+
+pub fn Spot.holds(self, other: Spot) -> Bool { other.path.first_items(@path.size) == @path }
+
+pub fn Spot.is_control(self) -> Bool {
+  @node.role is :button | :link | :checkbox | :text_box | :tree_item
+}
+
+pub fn Spot.is_plain(self) -> Bool { @node.role is :generic | :text | :label }
+
+fn Spot.is_named_by_contents(self) -> Bool {
+  @node.role is :button | :link | :checkbox | :tree_item | :cell
+}
+
+// The innermost comes first.
+pub fn Model.ancestors(self, spot: Spot) -> List<Spot> {
+  @spots.filter(outer => outer.holds(spot) and outer.path != spot.path).reversed()
+}
+
+fn children(spot: Spot) -> List<Spot> {
+  List.filled_by(spot.node.children.size, i => Spot {
+    path: spot.path + [i],
+    node: spot.node.children[i],
+  })
+}
+
+pub fn Model.with_id(self, id: Str) -> List<Spot> { @spots.filter(spot => spot.node.id == id) }
+
+pub fn Model.has_state(self, spot: Spot, state: State) -> Bool {
+  if state is not :hidden | :disabled { return spot.node.states.has(state) }
+  @spots.any(outer => outer.holds(spot) and outer.node.states.has(state))
+}
+
+fn Model.same_layer(self, a: Spot, b: Spot) -> Bool {
+  @has_state(a, :hidden) == @has_state(b, :hidden)
+}
+
+pub fn Model.front_modal(self) -> Spot? {
+  @spots.filter(spot => spot.node.states.has(:modal) and not @has_state(spot, :hidden)).last()
+}
+
+pub fn Model.is_in_reach(
+  self,
+  spot: Spot,
+  includes_hidden: Bool,
+  includes_behind_modal: Bool,
+) -> Bool {
+  is_behind = @front_modal() is some(modal) and not modal.holds(spot)
+  (includes_hidden or not @has_state(spot, :hidden)) and (includes_behind_modal or not is_behind)
+}
+
+// Names.
+
+fn joined(texts: List<Text>) -> Text { texts.join(" ").words().list().join(" ") }
+
+pub fn Model.targets(self, spot: Spot) -> List<Spot> {
+  spot.node.labelled_by.flat_map(id => copy @with_id(id).first_items(1))
+}
+
+pub fn Model.labels(self, control: Spot) -> List<Spot> {
+  @spots.filter(label => {
+    labelled = match label.node.label_for {
+      some(id) => @with_id(id)
+      none => @spots.filter(inner => {
+        label.node.role == :label
+          and label.holds(inner)
+          and inner.node.role is :button | :checkbox | :text_box
+          and @same_layer(label, inner)
+      })
+    }
+
+    labelled.first()?.path == control.path
+  })
+}
+
+// What `spot` says, as `start` or a part of it, in the name of `named`.
+pub fn Model.says(self, spot: Spot, start: Spot, named: Spot, is_linked: Bool) -> Text {
+  node = spot.node
+  is_named = spot.path == named.path
+  if spot.path != start.path {
+    if node.role is :menu | :dialog | :tree_item or not @same_layer(spot, start) { return "" }
+    if is_named and not is_linked { return "" }
+  }
+
+  if node.role == :text_box {
+    return joined([if is_named { node.label } else { node.value }])
+  }
+
+  targets = @targets(spot).filter(target => {
+    not is_linked
+      and (spot.holds(target) or not start.holds(target) or not @same_layer(target, start))
+  })
+
+  first_said([
+    joined(targets.map(target => @says(target, target, named, true))),
+    node.label,
+    joined([node.text] + children(spot).map(child => @says(child, start, named, is_linked))),
+    if is_named { "" } else { node.hint },
+  ])
+}
+
+fn first_said(texts: List<Text>) -> Text {
+  joined(copy texts.filter(text => not text.is_blank()).first_items(1))
+}
+
+fn Model.given_name(self, spot: Spot) -> Text {
+  first_said([
+    joined(@targets(spot).map(target => @says(target, target, spot, true))),
+    spot.node.label,
+    joined(@labels(spot).map(label => @says(label, label, spot, false))),
+  ])
+}
+
+fn Model.contents(self, spot: Spot) -> Text {
+  if spot.is_named_by_contents() { @says(spot, spot, spot, false) } else { "" }
+}
+
+pub fn Model.name(self, spot: Spot) -> Text {
+  first_said([@given_name(spot), @contents(spot), spot.node.hint])
+}
+
+pub fn Model.has_label(self, spot: Spot) -> Bool {
+  @name(spot) != "" and (spot.is_control() or @given_name(spot) != "" or @contents(spot) == "")
+}
+
+// Visible text.
+
+fn Model.shown_parts(self, spot: Spot) -> List<Spot> {
+  @spots.filter(part => spot.holds(part) and @same_layer(spot, part))
+}
+
+pub fn Model.text(self, spot: Spot) -> Text {
+  joined(@shown_parts(spot).map(part => part.node.text))
+}
+
+fn is_match(text: Str, wanted: Str, extent: Extent) -> Bool {
+  (seen, sought) = (joined([text]).lower_ascii(), joined([wanted]).lower_ascii())
+  if extent == :whole { seen == sought } else { seen.contains(sought) }
+}
+
+fn is_seen(text: Str, wanted: Str, extent: Extent) -> Bool {
+  not text.is_blank() and is_match(text, wanted, extent)
+}
+
+fn Model.is_showing(self, spot: Spot, wanted: Str, extent: Extent) -> Bool {
+  @shown_parts(spot)
+    .any(part => is_seen(part.node.text, wanted, extent) or is_seen(@text(part), wanted, extent))
+}
+
+fn Model.is_innermost(self, spot: Spot, wanted: Str, extent: Extent) -> Bool {
+  is_seen(spot.node.text, wanted, extent)
+    or (is_seen(@text(spot), wanted, extent)
+      and not children(spot)
+        .any(child => @same_layer(spot, child) and @is_showing(child, wanted, extent)))
+}
+
+fn Model.owner(self, spot: Spot) -> Spot {
+  for outer in [spot] + @ancestors(spot) {
+    if not @same_layer(spot, outer) { break }
+    if outer.is_named_by_contents() { return outer }
+    if not outer.is_plain() or outer.node.states.has(:modal) { break }
+  }
+
+  spot
+}
+
+// Queries.
+
+pub fn Model.meets(self, spot: Spot, request: Request) -> Bool {
+  is_start = match request.start {
+    :role(role) => spot.node.role == role
+    :id(id) => spot.node.id == id
+    :label(text, extent) => @has_label(spot) and is_match(@name(spot), text, extent)
+    :text(text, extent) => @shown_parts(spot)
+      .any(part => @owner(part).path == spot.path and @is_innermost(part, text, extent))
+  }
+
+  is_start and request.filters.all(filter => match filter {
+    :named(text, extent) => is_match(@name(spot), text, extent)
+    :showing(text, extent) => @is_showing(spot, text, extent)
+    :that_is(state) => @has_state(spot, state)
+    :that_is_not(state) => not @has_state(spot, state)
+    :inside(container) => @ancestors(spot).any(outer => @meets(outer, container))
+  })
+}
+
+pub fn Model.fits(self, spot: Spot, request: Request) -> Bool {
+  includes_hidden = request.includes_hidden or request.filters.has(:that_is(:hidden))
+  @is_in_reach(spot, includes_hidden, request.includes_behind_modal) and @meets(spot, request)
+}
+
+pub fn Model.positions(self, test: fn(Spot) -> Bool) -> List<Int> {
+  List.filled_by(@spots.size, at => at).filter(at => test(@spots[at]))
+}

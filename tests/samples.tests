@@ -1,0 +1,116 @@
+// Random screens and queries. They draw on few ids and words, so that links tangle and names clash.
+
+import controls { Extent, Node, Query, Role, State, by_id, by_label, by_role, by_text }
+import random { Rng }
+
+const ids: List<Text> = ["a", "b", "c", "d", "e"]
+const phrases: List<Text> = ["Save", " save ", "Save.", "save  all", "all", "Open", " "]
+
+const roles: List<Role> = [
+  :generic,
+  :generic,
+  :text,
+  :label,
+  :button,
+  :button,
+  :link,
+  :checkbox,
+  :text_box,
+  :tree_item,
+  :cell,
+  :dialog,
+  :menu,
+  :group,
+]
+
+const states: List<State> = [:hidden, :modal, :disabled, :checked]
+
+fn pick<T: Copy>(edit rng: Rng, choices: [T]) -> T { choices[rng.below(choices.size)] }
+
+fn maybe_phrase(edit rng: Rng, chance: F64) -> Text {
+  if rng.chance(chance) { pick(edit rng, phrases) } else { "" }
+}
+
+pub fn random_node(edit rng: Rng, depth: Int = 4) -> Node {
+  var node = Node { role: pick(edit rng, roles) }
+  node.text = maybe_phrase(edit rng, 0.5)
+  node.label = maybe_phrase(edit rng, 0.15)
+  node.hint = maybe_phrase(edit rng, 0.2)
+  node.value = maybe_phrase(edit rng, 0.5)
+  if rng.chance(0.4) { node.id = pick(edit rng, ids) }
+  if rng.chance(0.1) { node.label_for = pick(edit rng, ids) }
+  while rng.chance(0.25) { node.labelled_by.push(pick(edit rng, ids)) }
+  while rng.chance(0.2) { node.states.push(pick(edit rng, states)) }
+  if depth > 0 {
+    for _ in 0..rng.below(4) { node.children.push(random_node(edit rng, depth - 1)) }
+  }
+
+  node
+}
+
+// A query in a form that the model can read.
+pub data Request {
+  start: Start,
+  filters: List<Filter>,
+  includes_hidden: Bool,
+  includes_behind_modal: Bool,
+}
+
+pub type Start = role(Role) | id(Text) | label(Text, Extent) | text(Text, Extent)
+
+pub type Filter =
+  | named(Text, Extent)
+  | showing(Text, Extent)
+  | that_is(State)
+  | that_is_not(State)
+  | inside(Request)
+
+pub fn random_request(edit rng: Rng) -> Request {
+  start: Start = match rng.below(4) {
+    0 => :role(pick(edit rng, roles))
+    1 => :id(pick(edit rng, ids))
+    2 => :label(pick(edit rng, phrases), pick(edit rng, Extent.all))
+    else => :text(pick(edit rng, phrases), pick(edit rng, Extent.all))
+  }
+
+  var filters = List<Filter>()
+  while rng.chance(0.45) {
+    filters.push(match rng.below(5) {
+      0 => :named(pick(edit rng, phrases), pick(edit rng, Extent.all))
+      1 => :showing(pick(edit rng, phrases), pick(edit rng, Extent.all))
+      2 => :that_is(pick(edit rng, states))
+      3 => :that_is_not(pick(edit rng, states))
+      else => :inside(random_request(edit rng))
+    })
+  }
+
+  Request {
+    start,
+    filters,
+    includes_hidden: rng.chance(0.3),
+    includes_behind_modal: rng.chance(0.3),
+  }
+}
+
+pub fn Request.query(self) -> Query {
+  var query = match @start {
+    :role(role) => by_role(role)
+    :id(id) => by_id(id)
+    :label(text, extent) => by_label(text, extent)
+    :text(text, extent) => by_text(text, extent)
+  }
+
+  for filter in @filters {
+    query = match filter {
+      :named(text, extent) => query.named(text, extent)
+      :showing(text, extent) => query.showing(text, extent)
+      :that_is(state) => query.that_is(state)
+      :that_is_not(state) => query.that_is_not(state)
+      :inside(container) => query.inside(container.query())
+    }
+  }
+
+  if @includes_hidden { query = query.including(:hidden) }
+  if @includes_behind_modal { query = query.including(:behind_modal) }
+  query
+}
