@@ -1,9 +1,11 @@
 // Compares the package with the model, on random screens.
 
-import controls { Ambiguous, NotFound, Screen, State, by_role }
+import controls {
+  Ambiguous, Barrier, Element, Node, NotFound, Problem, Reason, Screen, State, by_role,
+}
 import random
-import ./model { Model }
-import ./samples { random_node, random_request }
+import ./model { Model, Spot }
+import ./samples { Request, random_node, random_request }
 
 test "names, text and states agree with the model" (seed: Int) {
   set_time_limit(120s)
@@ -35,5 +37,112 @@ test "queries agree with the model" (seed: Int) {
       [only] => expect screen.find(query).position == only
       else => expect screen.find(query) fails Ambiguous { .. }
     }
+  }
+}
+
+fn is_true(reason: Reason, spot: Spot, model: Model, request: Request) -> Bool {
+  match reason {
+    :has_role(role) => spot.node.role == role and request.start != :role(role)
+    :has_id(id) => spot.node.id == id
+    :has_name(name) => model.name(spot) == name
+    :has_no_label => not model.has_label(spot)
+    :has_text(text) => model.text(spot) == text
+    :in_state(state) => spot.node.states.has(state)
+    :not_in_state(state) => not model.has_state(spot, state)
+    :inherits_state(state, source) => model.spots[source.position].holds(spot)
+      and model.spots[source.position].node.states.has(state)
+    :behind_modal(modal) => model.front_modal() == model.spots[modal.position]
+      and not model.spots[modal.position].holds(spot)
+    :not_showing(_) =>
+      request.filters.any(filter => filter is :showing(..) and not model.meets_filter(spot, filter))
+    :not_inside(_) =>
+      request.filters.any(filter => filter is :inside(_) and not model.meets_filter(spot, filter))
+  }
+}
+
+test "every near miss has true reasons, and none that's only out of reach is overlooked" (
+  seed: Int,
+) {
+  set_time_limit(120s)
+  var rng = random.new(seed)
+  root = random_node(edit rng)
+  (screen, model) = (Screen(root), Model(root))
+  for _ in 0..8 {
+    request = random_request(edit rng)
+    if screen.find_all(request.query()).size > 0 { continue }
+    _ = screen.find(request.query(), model.spots.size) catch NotFound(failure) {
+      for miss in failure.near_misses {
+        expect not miss.reasons.is_empty()
+        expect miss.reasons.all(
+          reason => is_true(reason, model.spots[miss.element.position], model, request)
+        )
+      }
+
+      out_of_reach = model.positions(spot => model.meets(spot, request))
+      expect out_of_reach.all(at => failure.near_misses.any(miss => miss.element.position == at))
+      continue
+    }
+  }
+}
+
+fn outline(problem: Problem) -> Text {
+  match problem {
+    :unnamed(control) => "unnamed {control.position}"
+    :broken_link(link) => "{link.holder.position} {link.kind} {link.id} {link.fault}"
+    :sound_alike(siblings) => "alike {siblings.map(sibling => sibling.position)}"
+  }
+}
+
+test "audits agree with the model" (seed: Int, including: List<Barrier>) {
+  set_time_limit(120s)
+  var rng = random.new(seed)
+  root = random_node(edit rng)
+  model = Model(root)
+  audited = model.positions(
+    spot => model.is_in_reach(spot, including.has(:hidden), including.has(:behind_modal))
+  )
+  var unnamed = List<Text>(), broken = List<Text>(), alike = List<Text>()
+  for at in audited {
+    spot = model.spots[at]
+    if spot.is_control() and model.name(spot) == "" { unnamed.push("unnamed {at}") }
+    for id in spot.node.labelled_by {
+      if model.link_fault(spot, :labelled_by, id) is some(fault) {
+        broken.push("{at} labelled_by {id} {fault}")
+      }
+    }
+
+    if spot.node.label_for is some(id) and model.link_fault(spot, :label_for, id) is some(fault) {
+      broken.push("{at} label_for {id} {fault}")
+    }
+
+    twins = audited.filter(other => model.sound_alike(spot, model.spots[other]))
+    if twins.size > 1 { alike.push_unique("alike {twins}") }
+  }
+
+  expect Screen(root).audit(including).map(outline) == unnamed + broken + alike
+}
+
+fn wrap_some(edit rng: random.Rng, node: Node) -> Node {
+  var wrapped = Node { ..node, children: node.children.map(child => wrap_some(edit rng, child)) }
+  while rng.chance(0.4) { wrapped = Node { children: [wrapped] } }
+  wrapped
+}
+
+fn without_positions(elements: List<Element>) -> List<Element> {
+  elements.map(element => Element { ..element, position: 0 })
+}
+
+test "wrapping widgets in plain containers changes no answer and no audit" (seed: Int) {
+  set_time_limit(120s)
+  var rng = random.new(seed)
+  root = random_node(edit rng)
+  (bare, wrapped) = (Screen(root), Screen(wrap_some(edit rng, root)))
+  expect bare.audit().map(problem => "{problem}") == wrapped.audit().map(problem => "{problem}")
+  for _ in 0..8 {
+    query = random_request(edit rng).query()
+
+    // This one asks for the wrappers themselves.
+    if "{query}".contains("role generic") { continue }
+    expect without_positions(bare.find_all(query)) == without_positions(wrapped.find_all(query))
   }
 }

@@ -1,8 +1,8 @@
 // A slow, plain version of the rules, for the roles and the ASCII words that samples.tests draws
 // on. It knows a node by its path from the root, and calls none of the package's code.
 
-import controls { Extent, Node, State }
-import ./samples { Request }
+import controls { Extent, LinkFault, LinkKind, Node, State }
+import ./samples { Filter, Request }
 
 pub data Spot { path: List<Int>, node: Node }
 pub data Model { spots: List<Spot> }
@@ -190,13 +190,17 @@ pub fn Model.meets(self, spot: Spot, request: Request) -> Bool {
       .any(part => @owner(part).path == spot.path and @is_innermost(part, text, extent))
   }
 
-  is_start and request.filters.all(filter => match filter {
+  is_start and request.filters.all(filter => @meets_filter(spot, filter))
+}
+
+pub fn Model.meets_filter(self, spot: Spot, filter: Filter) -> Bool {
+  match filter {
     :named(text, extent) => is_match(@name(spot), text, extent)
     :showing(text, extent) => @is_showing(spot, text, extent)
     :that_is(state) => @has_state(spot, state)
     :that_is_not(state) => not @has_state(spot, state)
     :inside(container) => @ancestors(spot).any(outer => @meets(outer, container))
-  })
+  }
 }
 
 pub fn Model.fits(self, spot: Spot, request: Request) -> Bool {
@@ -206,4 +210,46 @@ pub fn Model.fits(self, spot: Spot, request: Request) -> Bool {
 
 pub fn Model.positions(self, test: fn(Spot) -> Bool) -> List<Int> {
   List.filled_by(@spots.size, at => at).filter(at => test(@spots[at]))
+}
+
+// Audits.
+
+fn Model.leads_to(self, start: Spot, goal: Spot) -> Bool {
+  var reached: List<Spot> = [start], next = 0
+  while next < reached.size {
+    for label in @targets(reached[next]) + @labels(reached[next]) { reached.push_unique(label) }
+    next += 1
+  }
+
+  reached.has(goal)
+}
+
+pub fn Model.link_fault(self, holder: Spot, kind: LinkKind, id: Str) -> LinkFault? {
+  [target] = @with_id(id) else {
+    return if @with_id(id).is_empty() { :missing } else { :duplicated }
+  }
+
+  match kind {
+    :labelled_by if target != holder and @leads_to(target, holder) => :circular
+    :labelled_by if target.node.role != :text_box and @says(target, target, holder, true) == "" =>
+      :blank
+    :label_for if @leads_to(holder, target) => :circular
+    :label_for if @says(holder, holder, target, false) == "" => :blank
+    else => none
+  }
+}
+
+fn Model.heard_parent(self, spot: Spot) -> Spot? {
+  @ancestors(spot)
+    .first_where(outer => @name(outer) != "" or not (outer.is_plain() or outer.node.role == :group))
+}
+
+fn Model.sound(self, spot: Spot) -> Text { @name(spot).lower_ascii().trim_chars(ascii_set(". ")) }
+
+pub fn Model.sound_alike(self, a: Spot, b: Spot) -> Bool {
+  a.node.role == b.node.role
+    and @has_label(a)
+    and @has_label(b)
+    and @sound(a) == @sound(b)
+    and @heard_parent(a) == @heard_parent(b)
 }
