@@ -1,0 +1,76 @@
+// Runs the package on screens far larger, deeper and more tangled than real ones.
+
+import controls { Ambiguous, Node, NotFound, Query, Screen, by_label, by_role, by_text }
+
+const size = 100_000
+
+data Wrong { what: Text }
+
+fn confirm(what: Str, holds: Bool) {
+  if not holds { fail Wrong { what } }
+}
+
+fn nearest_miss(screen: Screen, query: Query) -> Text {
+  _ = screen.find(query) catch NotFound(failure) { return failure.near_misses[0].element.name }
+  fail Wrong { what: "nothing should match {query}" }
+}
+
+fn long_table() {
+  rows = List.filled_by(size / 5, n => Node {
+    role: :row,
+    children: [
+      Node { role: :cell, text: "Customer {n}" },
+      Node {
+        role: :cell,
+        children: [Node { role: :button, id: "{n}", children: [Node { text: "Delete" }] }],
+      },
+    ],
+  })
+
+  screen = Screen(Node { role: :table, children: rows })
+  delete = by_role(:button).named("Delete")
+  confirm(
+    "one row's button",
+    screen.find(delete.inside(by_role(:row).showing("Customer 777"))).id == "777",
+  )
+  confirm("every row's button", screen.find_all(delete).size == size / 5)
+  confirm("a typo", nearest_miss(screen, by_role(:button).named("Delet")) == "Delete")
+  confirm("a clean audit", screen.audit().is_empty())
+}
+
+fn deep_nesting() {
+  var node = Node { role: :button, children: [Node { text: "Save" }] }
+  for n in 0..size { node = Node { text: "level {n}", children: [node] } }
+  screen = Screen(node)
+  confirm("by role", screen.find(by_role(:button)).name == "Save")
+  confirm("by text", screen.find(by_text("Save")).role == :button)
+  confirm("by part of a text", screen.find(by_text("Sav", :part)).role == :button)
+  confirm("text that's nowhere", screen.find_all(by_text("Quit", :part)).is_empty())
+  confirm("a typo", nearest_miss(screen, by_label("Sale")) == "Save")
+  confirm("a clean audit", screen.audit().is_empty())
+}
+
+fn ring_of_labels() {
+  buttons = List.filled_by(size, n => Node {
+    role: :button,
+    id: "{n}",
+    text: "Text {n}",
+    labelled_by: ["{(n + 1) % size}"],
+  })
+
+  screen = Screen(Node { children: buttons })
+  confirm("one step around", screen.find(by_label("Text 0")).id == "{size - 1}")
+  confirm("every link is circular", screen.audit().size == size)
+}
+
+fn timed(title: Str, run: fn() fails Wrong | NotFound | Ambiguous) {
+  start = Clock.monotonic()
+  run()
+  Console.print("{title}: {(Clock.monotonic() - start).ms()} ms")
+}
+
+fn main() {
+  timed("long table", long_table)
+  timed("deep nesting", deep_nesting)
+  timed("ring of labels", ring_of_labels)
+}
