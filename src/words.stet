@@ -1,7 +1,7 @@
 // Compares text by what a listener hears, and not by how it's stored.
 
-import spelling
 import unicode
+import ./typos { is_within_typos }
 
 // Puts one space between words, and drops any word that has nothing to see or say.
 pub fn tidy(text: Str) -> Text {
@@ -57,13 +57,13 @@ pub fn Wording.matches(self, key: Str) -> Bool {
 }
 
 // Whether someone who wrote these words might have meant the text with this key: it says more, or
-// is a good part of them, or is a typo or two away.
+// is a good part of them, or is a few typos away.
 pub fn Wording.resembles(self, key: Str) -> Bool {
   if key.is_empty() or @key.is_empty() { return false }
   max_typos = min(@key.char_count() / 3, 3)
   key.contains(@key)
     or (@key.contains(key) and key.size >= @key.size / 3)
-    or spelling.distance(key, @key, max_typos) is not none
+    or is_within_typos(key, @key, max_typos)
 }
 
 pub Wording is Shown {
