@@ -52,11 +52,12 @@ pub fn Namer.read_each(self, starts: [Size], named: Size, purpose: Purpose) -> T
   decreases (links_left(purpose), 2)
 
   var said = ""
+
+  // allow(deep-input): a reading starts another only for a link's target, and that one starts none.
   for start in starts { say(edit said, @read(Reading { named, start, purpose })) }
   said
 }
 
-// allow(deep-input): it calls itself only to read a link's target, and never from there.
 fn Namer.read(self, reading: Reading) -> Text {
   claim terminates
   decreases (links_left(reading.purpose), 1)

@@ -118,6 +118,8 @@ fn Screen.reason(self, condition: Condition, at: Size) -> Reason {
 
 // Names the node that's to blame, if the state comes from one further out.
 fn Screen.reason_for_state(self, at: Size, state: State) -> Reason {
+  claim terminates
+
   var source = at
   while not @tree.node(source).states.has(state) {
     decreases source

@@ -129,6 +129,8 @@ fn Screen.element(self, at: Size) -> Element {
 
 // A cell that holds just a button has the button's name, so it's passed over for its row.
 fn Screen.container(self, at: Size) -> Container? {
+  claim terminates
+
   var outer = at
   while @tree.parent(outer) is some(parent) {
     decreases outer
