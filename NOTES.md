@@ -10,6 +10,25 @@
 2. I never get anything that's inside a hidden node, or behind an open modal dialog, unless I asked for it.
 3. Everything that I get fits all of my query, and nothing within reach that fits is left out.
 4. Working out names always ends, even when labels refer to each other.
-5. Wrapping widgets in containers that mean nothing changes no name, no answer and no audit.
+5. Wrapping a widget in a container that means nothing changes no name, no answer and no audit.
 6. A failed query tells me what nearly fitted, and each reason that it gives is true.
 7. An audit reports every unnamed control, broken label link and set of siblings that sound the same, and nothing else.
+
+## Other rules that a user would notice
+- Each node's text is read as words of its own, so a converter has to join a word that's split over several nodes.
+- A node of any role can be modal. The nodes around an open one count as behind it, but can still be the container in `inside`.
+- `that_is(:hidden)` counts as asking for hidden nodes. `including` on a container's query doesn't.
+- A node that's both hidden and behind a modal dialog is found only by including both.
+- A hidden node can be a label. Hidden contents are no part of a name or a text, unless the node that's being read is hidden too.
+- A field inside a name or a label says its value, but a field's value is never part of its own name.
+- A menu, a dialog or a tree item that's nested in a node isn't part of that node's name.
+- A descendant's hint is part of a name only if that descendant says nothing else.
+- A `labelled_by` inside a node's contents isn't followed to text that's elsewhere in those contents, which would be said twice.
+- A `:label` with no `label_for` names the first field, button, checkbox, radio or switch inside it that it doesn't hide.
+- If nodes share an id, a link leads to the first. An audit reports the link, and doesn't report a shared id that nothing links to.
+- A node may list itself in `labelled_by`, and a link to an empty field isn't broken.
+- Labels, hints and values aren't visible text, and a node that shows nothing is never found by text.
+- Punctuation counts in a query, though an audit ignores it at the end of a name.
+- Cells, rows and headings that are named by their contents may sound the same. Any other named siblings, such as two dialogs, may not.
+- A near miss has the role, id, name or text that was asked for, or words like them. Those that are only in the wrong state or place come first, and those with quite different words come last.
+- A message lists ten of an ambiguous query's matches, and 60 characters of a container's name or an unnamed node's text.
