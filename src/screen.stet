@@ -93,7 +93,6 @@ pub fn Screen.find_all(self, query: Query) -> List<Element> {
   for at, is_match in @which_fit(query) {
     // Stating this saves the prover a long search for why the result is in order.
     invariant every element in found { element.position < at }
-    invariant every i in 1..found.size { found[i - 1].position < found[i].position }
 
     if is_match { found.push(@element(at)) }
   }

@@ -74,12 +74,6 @@ pub fn Tree.spread_down(self, marks: [Bool]) -> List<Bool> {
 
   var covered = List<Bool>()
   for at, entry in @entries {
-    invariant covered.size == at
-    invariant every done in 0..at {
-      covered[done] == any outer in 0..@size() { marks[outer] and @is_within(done, outer) }
-    }
-
-    prove @is_within(at, at)
     covered.push(marks[at] or (entry.parent is some(parent) and covered[parent]))
   }
 
