@@ -1,7 +1,10 @@
-// A slow, plain version of the rules, for the roles and the ASCII words that samples.tests draws
-// on. It knows a node by its path from the root, and calls none of the package's code.
+// A slow, plain version of the rules, for the ASCII words that samples.tests draws on. It knows a
+// node by its path from the root, and calls none of the package's code.
 
 import controls { Extent, LinkFault, LinkKind, Node, State }
+import ./roles {
+  field_roles, form_roles, is_operated, plain_roles, says_contents, standalone_roles,
+}
 import ./samples { Filter, Request }
 
 pub data Spot { path: List<Int>, node: Node }
@@ -17,15 +20,13 @@ fn spots_under(node: Node, path: List<Int>) -> List<Spot> {
 
 pub fn Spot.holds(self, other: Spot) -> Bool { other.path.first_items(@path.size) == @path }
 
-pub fn Spot.is_control(self) -> Bool {
-  @node.role is :button | :link | :checkbox | :text_box | :tree_item
-}
+pub fn Spot.is_control(self) -> Bool { is_operated(@node.role) }
 
-pub fn Spot.is_plain(self) -> Bool { @node.role is :generic | :text | :label }
+fn Spot.is_field(self) -> Bool { field_roles.has(@node.role) }
 
-fn Spot.is_named_by_contents(self) -> Bool {
-  @node.role is :button | :link | :checkbox | :tree_item | :cell
-}
+pub fn Spot.is_plain(self) -> Bool { plain_roles.has(@node.role) }
+
+fn Spot.is_named_by_contents(self) -> Bool { says_contents(@node.role) }
 
 // The innermost comes first.
 pub fn Model.ancestors(self, spot: Spot) -> List<Spot> {
@@ -79,7 +80,7 @@ pub fn Model.labels(self, control: Spot) -> List<Spot> {
       none => @spots.filter(inner => {
         label.node.role == :label
           and label.holds(inner)
-          and inner.node.role is :button | :checkbox | :text_box
+          and form_roles.has(inner.node.role)
           and @same_layer(label, inner)
       })
     }
@@ -93,11 +94,11 @@ pub fn Model.says(self, spot: Spot, start: Spot, named: Spot, is_linked: Bool) -
   node = spot.node
   is_named = spot.path == named.path
   if spot.path != start.path {
-    if node.role is :menu | :dialog | :tree_item or not @same_layer(spot, start) { return "" }
+    if standalone_roles.has(node.role) or not @same_layer(spot, start) { return "" }
     if is_named and not is_linked { return "" }
   }
 
-  if node.role == :text_box {
+  if spot.is_field() {
     return joined([if is_named { node.label } else { node.value }])
   }
 
@@ -231,8 +232,7 @@ pub fn Model.link_fault(self, holder: Spot, kind: LinkKind, id: Str) -> LinkFaul
 
   match kind {
     :labelled_by if target != holder and @leads_to(target, holder) => :circular
-    :labelled_by if target.node.role != :text_box and @says(target, target, holder, true) == "" =>
-      :blank
+    :labelled_by if not target.is_field() and @says(target, target, holder, true) == "" => :blank
     :label_for if @leads_to(holder, target) => :circular
     :label_for if @says(holder, holder, target, false) == "" => :blank
     else => none

@@ -1,4 +1,4 @@
-import controls { Node, by_id, by_label, by_role }
+import controls { Node, State, by_id, by_label, by_role }
 import ./helpers { button, dialog, ids, screen_of }
 
 test "finds the enabled Save button inside a given dialog" {
@@ -22,6 +22,19 @@ test "being disabled covers what's inside a node, and other states don't" {
   expect ids(screen, by_role(:button).enabled()) == []
   expect ids(screen, by_role(:button).that_is(:disabled).that_is_not(:expanded)) == ["a"]
   expect screen.find(by_id("a")).states == [:disabled]
+}
+
+test "each state is a node's own, and only hidden and disabled pass to what's inside it" {
+  state = each(State.all)
+  screen =
+    screen_of([Node { ..button("outer", ""), states: [state], children: [button("inner", "")] }])
+  buttons = by_role(:button).including(:hidden)
+  is_passed_on = state is :hidden | :disabled
+  expect screen.find_all(buttons).map(found => found.states)
+    == [[state], if is_passed_on { [state] } else { [] }]
+  expect ids(screen, buttons.that_is(state))
+    == if is_passed_on { ["outer", "inner"] } else { ["outer"] }
+  expect ids(screen, buttons.that_is_not(state)) == if is_passed_on { [] } else { ["inner"] }
 }
 
 test "asking for hidden nodes includes them" {

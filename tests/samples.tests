@@ -6,7 +6,7 @@ import random { Rng }
 const ids: List<Text> = ["a", "b", "c", "d", "e"]
 const phrases: List<Text> = ["Save", " save ", "Save.", "save  all", "all", "Open", " "]
 
-const roles: List<Role> = [
+const usual_roles: List<Role> = [
   :generic,
   :generic,
   :text,
@@ -23,16 +23,25 @@ const roles: List<Role> = [
   :group,
 ]
 
-const states: List<State> = [:hidden, :modal, :disabled, :checked]
+const usual_states: List<State> = [:hidden, :modal, :disabled, :checked]
 
 fn pick<T: Copy>(edit rng: Rng, choices: [T]) -> T { choices[rng.below(choices.size)] }
+
+// Any role or state can come up, but most draws are from a few, so that queries find something.
+fn random_role(edit rng: Rng) -> Role {
+  if rng.chance(0.2) { pick(edit rng, Role.all) } else { pick(edit rng, usual_roles) }
+}
+
+fn random_state(edit rng: Rng) -> State {
+  if rng.chance(0.15) { pick(edit rng, State.all) } else { pick(edit rng, usual_states) }
+}
 
 fn maybe_phrase(edit rng: Rng, chance: F64) -> Text {
   if rng.chance(chance) { pick(edit rng, phrases) } else { "" }
 }
 
 pub fn random_node(edit rng: Rng, depth: Int = 4) -> Node {
-  var node = Node { role: pick(edit rng, roles) }
+  var node = Node { role: random_role(edit rng) }
   node.text = maybe_phrase(edit rng, 0.5)
   node.label = maybe_phrase(edit rng, 0.15)
   node.hint = maybe_phrase(edit rng, 0.2)
@@ -40,7 +49,7 @@ pub fn random_node(edit rng: Rng, depth: Int = 4) -> Node {
   if rng.chance(0.4) { node.id = pick(edit rng, ids) }
   if rng.chance(0.1) { node.label_for = pick(edit rng, ids) }
   while rng.chance(0.25) { node.labelled_by.push(pick(edit rng, ids)) }
-  while rng.chance(0.2) { node.states.push(pick(edit rng, states)) }
+  while rng.chance(0.2) { node.states.push(random_state(edit rng)) }
   if depth > 0 {
     for _ in 0..rng.below(4) { node.children.push(random_node(edit rng, depth - 1)) }
   }
@@ -67,7 +76,7 @@ pub type Filter =
 
 pub fn random_request(edit rng: Rng) -> Request {
   start: Start = match rng.below(4) {
-    0 => :role(pick(edit rng, roles))
+    0 => :role(random_role(edit rng))
     1 => :id(pick(edit rng, ids))
     2 => :label(pick(edit rng, phrases), pick(edit rng, Extent.all))
     else => :text(pick(edit rng, phrases), pick(edit rng, Extent.all))
@@ -78,8 +87,8 @@ pub fn random_request(edit rng: Rng) -> Request {
     filters.push(match rng.below(5) {
       0 => :named(pick(edit rng, phrases), pick(edit rng, Extent.all))
       1 => :showing(pick(edit rng, phrases), pick(edit rng, Extent.all))
-      2 => :that_is(pick(edit rng, states))
-      3 => :that_is_not(pick(edit rng, states))
+      2 => :that_is(random_state(edit rng))
+      3 => :that_is_not(random_state(edit rng))
       else => :inside(random_request(edit rng))
     })
   }
