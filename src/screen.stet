@@ -47,6 +47,8 @@ pub fn Screen.find(self, query: Query, max_near_misses: Size = 5) -> Element
       and every at in 0..@size() { @fits(query, at) == (at == result.position) }
   }
 
+  claim if succeeds { @describes(result) }
+
   claim if fails NotFound(_) {
     every at in 0..@size() { not @fits(query, at) }
   }
@@ -57,6 +59,10 @@ pub fn Screen.find(self, query: Query, max_near_misses: Size = 5) -> Element
     }
   }
 
+  claim if fails Ambiguous(failure) {
+    failure.query == query and @are_the_matches(failure.matches, query)
+  }
+
   matches = @find_all(query)
   if matches.is_empty() { fail @not_found(query, max_near_misses) }
   if matches.size > 1 { fail Ambiguous { query, matches } }
@@ -65,15 +71,7 @@ pub fn Screen.find(self, query: Query, max_near_misses: Size = 5) -> Element
 
 // Returns every node that fits the query, in reading order. There may be none.
 pub fn Screen.find_all(self, query: Query) -> List<Element> {
-  claim every element in result {
-    element.position < @size() and @fits(query, element.position)
-  }
-
-  claim every at in 0..@size() {
-    if @fits(query, at) { result.any(element => element.position == at) }
-  }
-
-  claim every i in 1..result.size { result[i - 1].position < result[i].position }
+  claim @are_the_matches(result, query)
 
   // A test never gets a control that a person couldn't get to, unless it asks.
   claim query.included.has(:hidden)
@@ -100,6 +98,28 @@ pub fn Screen.find_all(self, query: Query) -> List<Element> {
   found
 }
 
+// Whether the elements are those of all the nodes that fit, once each and in reading order.
+pub spec fn Screen.are_the_matches(self, elements: [Element], query: Query) -> Bool {
+  (every element in elements { @describes(element) and @fits(query, element.position) })
+    and (every at in 0..@size() {
+      not @fits(query, at) or elements.any(element => element.position == at)
+    })
+    and (every i in 1..elements.size { elements[i - 1].position < elements[i].position })
+}
+
+// Whether an element says what's true of the node at its position.
+pub spec fn Screen.describes(self, element: Element) -> Bool {
+  entry = @tree.entries.get(element.position) else return false
+  name = @names.get(element.position) else return false
+  element.id == entry.node.id
+    and element.role == entry.node.role
+    and element.value == entry.node.value
+    and element.name == name.text
+    and every state: State {
+      element.states.has(state) == @has_state(element.position, state)
+    }
+}
+
 fn Screen.size(self) -> Size { @tree.size() }
 
 fn Screen.is_in_state(self, at: Size, state: State) -> Bool {
@@ -111,7 +131,7 @@ fn Screen.is_in_state(self, at: Size, state: State) -> Bool {
 }
 
 fn Screen.element(self, at: Size) -> Element {
-  claim result.position == at
+  claim result.position == at and @describes(result)
 
   node = @tree.node(at)
   Element {

@@ -1,4 +1,4 @@
-import controls { Ambiguous, Node, NotFound, by_id, by_role }
+import controls { Ambiguous, Container, Element, Node, NotFound, by_id, by_role }
 import ./helpers { button, complaint, dialog, ids, screen_of }
 
 test "find returns the only node that fits, however it's nested" {
@@ -19,6 +19,39 @@ test "find_all lists what fits in reading order, and may list nothing" {
   screen = screen_of([Node { children: [button("a", "Yes")] }, button("b", "No")])
   expect ids(screen, by_role(:button)) == ["a", "b"]
   expect ids(screen, by_role(:link)) == []
+}
+
+test "an element has each field from the right place" {
+  box = Node {
+    role: :text_box,
+    id: "id",
+    text: "text",
+    label: "label",
+    hint: "hint",
+    value: " value  as typed",
+    states: [:busy, :required, :busy],
+  }
+
+  expect screen_of([dialog("Form", [box])]).find(by_role(:text_box)) == Element {
+    position: 2,
+    id: "id",
+    role: :text_box,
+    name: "label",
+    text: "text",
+    value: " value  as typed",
+    states: [:required, :busy],
+    container: Container { role: :dialog, name: "Form" },
+  }
+}
+
+test "an ambiguous query's failure has every match, however many there are" {
+  screen = screen_of(List.filled_by(300, n => button("b{n}", "")))
+  _ = screen.find(by_role(:button)) catch Ambiguous(failure) {
+    expect failure.matches.map(found => found.position) == List<Size>.filled_by(300, n => n + 1)
+    return
+  }
+
+  expect false
 }
 
 test "a message lists the first ten matches, and counts the rest" {

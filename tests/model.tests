@@ -1,7 +1,7 @@
 // A slow, plain version of the rules, for the ASCII words that samples.tests draws on. It knows a
 // node by its path from the root, and calls none of the package's code.
 
-import controls { Extent, LinkFault, LinkKind, Node, State }
+import controls { Container, Element, Extent, LinkFault, LinkKind, Node, State }
 import ./roles {
   field_roles, form_roles, is_operated, plain_roles, says_contents, standalone_roles,
 }
@@ -178,6 +178,34 @@ fn Model.owner(self, spot: Spot) -> Spot {
   }
 
   spot
+}
+
+// Elements.
+
+pub fn Model.position(self, spot: Spot) -> Size {
+  @spots.find_where(other => other.path == spot.path) else panic("a spot is from this model")
+}
+
+fn Model.container(self, spot: Spot) -> Container? {
+  own_name = @name(spot).lower_ascii()
+  ancestors = @ancestors(spot)
+  outer = try ancestors.first_where(
+    outer => @name(outer) != "" and @name(outer).lower_ascii() != own_name
+  )
+  Container { role: outer.node.role, name: @name(outer) }
+}
+
+pub fn Model.element(self, spot: Spot) -> Element {
+  Element {
+    position: @position(spot),
+    id: spot.node.id,
+    role: spot.node.role,
+    name: @name(spot),
+    text: @text(spot),
+    value: spot.node.value,
+    states: State.all.filter(state => @has_state(spot, state)),
+    container: @container(spot),
+  }
 }
 
 // Queries.
