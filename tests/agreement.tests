@@ -39,7 +39,7 @@ test "queries agree with the model" (seed: Int) {
 fn is_true(reason: Reason, spot: Spot, model: Model, request: Request) -> Bool {
   match reason {
     :has_role(role) => spot.node.role == role and request.start != :role(role)
-    :has_id(id) => spot.node.id == id
+    :has_id(id) => spot.node.id == id and request.start is :id(wanted) and id != wanted
     :has_name(name) => model.name(spot) == name
     :has_no_label => not model.has_label(spot)
     :has_text(text) => model.text(spot) == text

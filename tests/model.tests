@@ -5,7 +5,7 @@ import controls { Container, Element, Extent, LinkFault, LinkKind, Node, State }
 import ./roles {
   field_roles, form_roles, is_operated, plain_roles, says_contents, standalone_roles,
 }
-import ./samples { Filter, Request }
+import ./samples { Filter, Request, Start }
 
 pub data Spot { path: List<Int>, node: Node }
 pub data Model { spots: List<Spot> }
@@ -67,7 +67,7 @@ pub fn Model.is_in_reach(
 
 // Names.
 
-fn joined(texts: List<Text>) -> Text { texts.join(" ").words().list().join(" ") }
+pub fn joined(texts: List<Text>) -> Text { texts.join(" ").words().list().join(" ") }
 
 pub fn Model.targets(self, spot: Spot) -> List<Spot> {
   spot.node.labelled_by.flat_map(id => copy @with_id(id).first_items(1))
@@ -149,7 +149,7 @@ pub fn Model.text(self, spot: Spot) -> Text {
   joined(@shown_parts(spot).map(part => part.node.text))
 }
 
-fn is_match(text: Str, wanted: Str, extent: Extent) -> Bool {
+pub fn is_match(text: Str, wanted: Str, extent: Extent) -> Bool {
   (seen, sought) = (joined([text]).lower_ascii(), joined([wanted]).lower_ascii())
   if extent == :whole { seen == sought } else { seen.contains(sought) }
 }
@@ -158,7 +158,7 @@ fn is_seen(text: Str, wanted: Str, extent: Extent) -> Bool {
   not text.is_blank() and is_match(text, wanted, extent)
 }
 
-fn Model.is_showing(self, spot: Spot, wanted: Str, extent: Extent) -> Bool {
+pub fn Model.is_showing(self, spot: Spot, wanted: Str, extent: Extent) -> Bool {
   @shown_parts(spot)
     .any(part => is_seen(part.node.text, wanted, extent) or is_seen(@text(part), wanted, extent))
 }
@@ -170,7 +170,7 @@ fn Model.is_innermost(self, spot: Spot, wanted: Str, extent: Extent) -> Bool {
         .any(child => @same_layer(spot, child) and @is_showing(child, wanted, extent)))
 }
 
-fn Model.owner(self, spot: Spot) -> Spot {
+pub fn Model.owner(self, spot: Spot) -> Spot {
   for outer in [spot] + @ancestors(spot) {
     if not @same_layer(spot, outer) { break }
     if outer.is_named_by_contents() { return outer }
@@ -211,15 +211,17 @@ pub fn Model.element(self, spot: Spot) -> Element {
 // Queries.
 
 pub fn Model.meets(self, spot: Spot, request: Request) -> Bool {
-  is_start = match request.start {
+  @meets_start(spot, request.start) and request.filters.all(filter => @meets_filter(spot, filter))
+}
+
+pub fn Model.meets_start(self, spot: Spot, start: Start) -> Bool {
+  match start {
     :role(role) => spot.node.role == role
     :id(id) => spot.node.id == id
     :label(text, extent) => @has_label(spot) and is_match(@name(spot), text, extent)
     :text(text, extent) => @shown_parts(spot)
       .any(part => @owner(part).path == spot.path and @is_innermost(part, text, extent))
   }
-
-  is_start and request.filters.all(filter => @meets_filter(spot, filter))
 }
 
 pub fn Model.meets_filter(self, spot: Spot, filter: Filter) -> Bool {
@@ -233,8 +235,8 @@ pub fn Model.meets_filter(self, spot: Spot, filter: Filter) -> Bool {
 }
 
 pub fn Model.fits(self, spot: Spot, request: Request) -> Bool {
-  includes_hidden = request.includes_hidden or request.filters.has(:that_is(:hidden))
-  @is_in_reach(spot, includes_hidden, request.includes_behind_modal) and @meets(spot, request)
+  @is_in_reach(spot, request.asks_for_hidden(), request.includes_behind_modal)
+    and @meets(spot, request)
 }
 
 pub fn Model.positions(self, test: fn(Spot) -> Bool) -> List<Int> {

@@ -39,6 +39,29 @@ test "a reason names the node that hides, disables or blocks a control" {
     == [`button "Save" #a in group "Advanced": it's behind the modal dialog "Sure?"`]
 }
 
+test "a miss has a reason for each condition that it fails, and none for those that it meets" {
+  link = Node { role: :link, id: "a", text: "Go", states: [:disabled, :hidden, :busy] }
+  query = by_id("a").named("Stop").showing("Stop").that_is(:busy).that_is(:pressed).enabled()
+  expect misses([link, Node { role: :dialog, states: [:modal] }], query.inside(by_role(:form)))[0]
+      .split_text("; ")
+      .list()
+    == [
+      `link "Go" #a: its name is "Go"`,
+      `it doesn't show text "Stop"`,
+      "it isn't pressed",
+      "it's disabled",
+      "it isn't inside (role form)",
+      "it's hidden",
+      "it's behind the modal dialog",
+    ]
+}
+
+test "a reason says so when there's no id or no text" {
+  icon = Node { role: :button, label: "Close" }
+  expect misses([icon], by_id("close").named("Close")) == [`button "Close": it has no id`]
+  expect misses([icon], by_text("Close")) == [`button "Close": it shows no text`]
+}
+
 test "a barrier that the query includes isn't a reason" {
   nodes: List<Node> = [Node { ..button("a", "Save"), states: [:hidden] }, Node { states: [:modal] }]
   query =

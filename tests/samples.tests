@@ -101,6 +101,8 @@ pub fn random_request(edit rng: Rng) -> Request {
   }
 }
 
+pub fn Request.asks_for_hidden(self) -> Bool { @includes_hidden or @filters.has(:that_is(:hidden)) }
+
 pub fn Request.query(self) -> Query {
   var query = match @start {
     :role(role) => by_role(role)

@@ -1,0 +1,166 @@
+// Works out a failed query's near misses from the model, and compares the package's with them.
+
+import controls { NearMiss, NotFound, Query, Reason, Screen, State }
+import random
+import ./model { Model, Spot, is_match, joined }
+import ./samples { Filter, Request, Start, random_node, random_request }
+
+// The fewest letters to add, drop, change or swap with a neighbor.
+fn typo_count(a: Str, b: Str) -> Int {
+  var counts = List.filled_by(a.size + 1, i => List.filled_by(b.size + 1, j => i + j))
+  for i in 1..=a.size {
+    for j in 1..=b.size {
+      changed = counts[i - 1][j - 1] + if a[i - 1] == b[j - 1] { 0 } else { 1 }
+      counts[i][j] = min(changed, min(counts[i - 1][j], counts[i][j - 1]) + 1)
+      if i > 1 and j > 1 and a[i - 1] == b[j - 2] and a[i - 2] == b[j - 1] {
+        counts[i][j] = min(counts[i][j], counts[i - 2][j - 2] + 1)
+      }
+    }
+  }
+
+  counts[a.size][b.size]
+}
+
+fn is_like(text: Str, wanted: Str) -> Bool {
+  (seen, sought) = (joined([text]).lower_ascii(), joined([wanted]).lower_ascii())
+  if seen == "" or sought == "" { return false }
+  seen.contains(sought)
+    or (sought.contains(seen) and seen.size >= sought.size / 3)
+    or typo_count(seen, sought) <= min(sought.size / 3, 3)
+}
+
+fn has_words_like(model: Model, spot: Spot, wanted: Str) -> Bool {
+  is_like(model.name(spot), wanted) or model.spots.any(part => {
+    spot.holds(part) and is_like(part.node.text, wanted) and model.owner(part).path == spot.path
+  })
+}
+
+// One way in which a node fails a query.
+data Fault { reason: Reason, is_identity: Bool = false, words: Words = :not_asked }
+
+type Words = not_asked | alike | unlike
+
+fn wrong_words(reason: Reason, is_alike: Bool, is_identity: Bool = true) -> Fault {
+  Fault { reason, is_identity, words: if is_alike { :alike } else { :unlike } }
+}
+
+fn start_fault(model: Model, spot: Spot, start: Start) -> Fault {
+  name = model.name(spot)
+  match start {
+    :role(_) => Fault { reason: :has_role(spot.node.role), is_identity: true }
+    :id(id) => wrong_words(:has_id(spot.node.id), is_like(spot.node.id else "", id))
+    :label(text, extent) => wrong_words(
+      if name != "" and is_match(name, text, extent) { :has_no_label } else { :has_name(name) },
+      has_words_like(model, spot, text),
+    )
+    :text(text, _) => wrong_words(:has_text(model.text(spot)), has_words_like(model, spot, text))
+  }
+}
+
+fn filter_fault(model: Model, spot: Spot, filter: Filter) -> Fault {
+  match filter {
+    :named(text, _) => wrong_words(:has_name(model.name(spot)), has_words_like(model, spot, text))
+    :showing(text, extent) => {
+      quoted = "\"{joined([text])}\""
+      wrong_words(
+        :not_showing(if extent == :whole { "text {quoted}" } else { "text with {quoted} in it" }),
+        model.spots.any(part => spot.holds(part) and has_words_like(model, part, text)),
+        is_identity: false,
+      )
+    }
+    :that_is(state) => Fault { reason: :not_in_state(state) }
+    :that_is_not(state) => Fault { reason: state_reason(model, spot, state) }
+    :inside(container) => Fault { reason: :not_inside(container.description()) }
+  }
+}
+
+fn state_reason(model: Model, spot: Spot, state: State) -> Reason {
+  if spot.node.states.has(state) { return :in_state(state) }
+  ancestors = model.ancestors(spot)
+  source =
+    ancestors.first_where(outer => outer.node.states.has(state)) else panic("it has the state")
+  :inherits_state(state, model.element(source))
+}
+
+fn barrier_reasons(model: Model, spot: Spot, request: Request) -> List<Reason> {
+  var reasons = List<Reason>()
+  if model.has_state(spot, :hidden) and not request.asks_for_hidden() {
+    reasons.push(state_reason(model, spot, :hidden))
+  }
+
+  if model.front_modal() is some(modal)
+      and not modal.holds(spot)
+      and not request.includes_behind_modal {
+    reasons.push(:behind_modal(model.element(modal)))
+  }
+
+  reasons
+}
+
+// Misses are listed by their distance, and then in reading order.
+data Ranked { distance: (Int, Int, Int), miss: NearMiss }
+
+fn rank(model: Model, spot: Spot, request: Request) -> Ranked? {
+  var faults = List<Fault>()
+  if not model.meets_start(spot, request.start) {
+    // The text is there, but it's another node's.
+    if request.start is :text(text, extent) and model.is_showing(spot, text, extent) { return none }
+    faults.push(start_fault(model, spot, request.start))
+  }
+
+  for filter in request.filters {
+    if not model.meets_filter(spot, filter) { faults.push(filter_fault(model, spot, filter)) }
+  }
+
+  identity_count = 1 + request.filters.count(filter => filter is :named(..))
+  if faults.count(fault => fault.is_identity and fault.words != :alike) == identity_count {
+    return none
+  }
+
+  barriers = barrier_reasons(model, spot, request)
+  var reasons = List<Reason>()
+  for reason in faults.map(fault => fault.reason) + barriers { reasons.push_unique(reason) }
+  Ranked {
+    distance: (
+      faults.count(fault => fault.words == :unlike),
+      faults.count(fault => fault.is_identity),
+      faults.count(fault => not fault.is_identity) + min(barriers.size, 1),
+    ),
+    miss: NearMiss { element: model.element(spot), reasons },
+  }
+}
+
+// A container's query has no reach of its own, so both sides give it the same one to compare it.
+fn Request.description(self) -> Query {
+  Request { ..self, includes_hidden: true, includes_behind_modal: false }.query()
+}
+
+fn comparable(miss: NearMiss) -> NearMiss {
+  reasons = miss.reasons.map(reason => {
+    if reason is :not_inside(query) { Reason.not_inside(query.including(:hidden)) } else { reason }
+  })
+
+  NearMiss { ..miss, reasons }
+}
+
+test "near misses, their order and all of their reasons agree with the model" (seed: Int) {
+  set_time_limit(120s)
+  var rng = random.new(seed)
+  root = random_node(edit rng, depth: 3)
+  (screen, model) = (Screen(root), Model(root))
+  for _ in 0..8 {
+    request = random_request(edit rng)
+    if model.spots.any(spot => model.fits(spot, request)) { continue }
+    ranked = model.spots.filter_map(spot => rank(model, spot, request))
+    expected = ranked.sorted_by(each => each.distance).map(each => each.miss)
+    limit = if rng.chance(0.5) { model.spots.size } else { rng.below(4) }
+    _ = screen.find(request.query(), limit) catch NotFound(failure) {
+      expect failure.query == request.query()
+      expect failure.near_misses.map(comparable) == expected.first_items(limit)
+      expect failure.unlisted_count == max(expected.size - limit, 0)
+      continue
+    }
+
+    expect false
+  }
+}
