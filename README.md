@@ -104,4 +104,11 @@ Those proofs are about a screen's list of nodes and a query's list of conditions
 - That wrapping a widget in a plain container changes no answer and no audit.
 - That nothing panics. Indexes are checked at run time.
 
-There's no limit on a screen's size or depth. A table of 100,000 nodes is named, queried and audited in about 0.2 s, and 100,000 levels of nesting take about 2 s. Each name is worked out in full, so the cost grows with the square of the size if thousands of buttons or cells are nested in each other, or all share one huge label.
+## Cost
+
+There's no limit on a screen's size or depth. A table of 100,000 nodes is named, queried and audited in about 0.2 s, and so are 100,000 levels of plain containers.
+
+Each name and each `Element` is worked out in full, so the cost grows with the square of the size where thousands of them cover the same thousands of nodes or words:
+
+- Making a screen, if thousands of labels, or of nodes that are named by their contents, are nested in each other, or if thousands of links lead to one huge label. 5,000 nested buttons take 0.7 s.
+- A query or an audit that returns thousands of elements, if each is thousands of levels deep, or has a huge text or name, or a container with a huge name. 20,000 buttons, each a level deeper than the last, take 2.5 s.

@@ -52,12 +52,12 @@ pub fn VisibleText.of(self, tree: Tree, at: Size) -> Str {
 pub fn VisibleText.look_for(self, tree: Tree, wording: Wording) -> Sightings {
   claim result.is_place.size == tree.size() and result.is_showing.size == tree.size()
 
+  matches_in_full = @keys.which_match_in_full(tree, wording)
   var is_place = List.filled(tree.size(), false), is_showing = List.filled(tree.size(), false)
 
   // Going backward, a node's descendants have all reported to it by the time it's reached.
   for at in reverse 0..tree.size() {
-    if shows(wording, @keys.span(at, at + 1))
-        or (not is_showing[at] and shows(wording, @keys.span(at, tree.end(at)))) {
+    if shows(wording, @keys.span(at, at + 1)) or (not is_showing[at] and matches_in_full[at]) {
       is_place[@owners[at]] = true
       is_showing[at] = true
     }
@@ -103,6 +103,21 @@ fn Layers.span(self, start: Size, end: Size) -> Str {
   if @is_hidden[start] { @off_screen.span(start, end) } else { @on_screen.span(start, end) }
 }
 
+// For each node, whether the text that it and its descendants show matches the words.
+fn Layers.which_match_in_full(self, tree: Tree, wording: Wording) -> List<Bool> {
+  part = wording.part()
+    else return List.filled_by(tree.size(), at => shows(wording, @span(at, tree.end(at))))
+
+  // Searching each node's text would read a deep node's again for each of its ancestors.
+  on_screen = @on_screen.distances_to(part)
+  off_screen = @off_screen.distances_to(part)
+  List.filled_by(tree.size(), at => {
+    size = @span(at, tree.end(at)).size
+    next = if @is_hidden[at] { off_screen[at] } else { on_screen[at] }
+    size > 0 and next is some(distance) and distance <= size - part.size
+  })
+}
+
 // Each node's text in reading order, so that the text of any subtree is one slice and needs no
 // copy.
 type Transcript { text: Text = "", offsets: List<Size> = [0] }
@@ -114,4 +129,18 @@ fn Transcript.add(edit self, text: Str) {
 
 fn Transcript.span(self, start: Size, end: Size) -> Str {
   @text[@offsets[start]..@offsets[end]].trim_end()
+}
+
+// For each node, how many bytes there are from the start of its text to where `part` next appears.
+fn Transcript.distances_to(self, part: Str) -> List<Size?> {
+  var distances = List<Size?>(), next = @text.bytes.find_bytes(part)
+  for offset in @offsets {
+    if next is some(passed) and passed < offset {
+      next = @text.bytes[offset..].find_bytes(part).map(distance => offset + distance)
+    }
+
+    distances.push(next.map(found => found - offset))
+  }
+
+  distances
 }

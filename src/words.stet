@@ -56,6 +56,13 @@ pub fn Wording.matches(self, key: Str) -> Bool {
   }
 }
 
+// The key that a text has to have in it, or none if the words have to be the whole text.
+pub fn Wording.part(self) -> Str? {
+  from self
+
+  if @extent == :part { @key } else { none }
+}
+
 // Whether someone who wrote these words might have meant the text with this key: it says more, or
 // is a good part of them, or is a few typos away.
 pub fn Wording.resembles(self, key: Str) -> Bool {

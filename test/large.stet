@@ -38,16 +38,42 @@ fn long_table() {
   confirm("a clean audit", screen.audit().is_empty())
 }
 
-fn deep_nesting() {
+fn deep_screen() -> Screen {
   var node = Node { role: :button, children: [Node { text: "Save" }] }
   for n in 0..size { node = Node { text: "level {n}", children: [node] } }
-  screen = Screen(node)
+  Screen(node)
+}
+
+fn deep_nesting() {
+  screen = deep_screen()
   confirm("by role", screen.find(by_role(:button)).name == "Save")
   confirm("by text", screen.find(by_text("Save")).role == :button)
   confirm("by part of a text", screen.find(by_text("Sav", :part)).role == :button)
   confirm("text that's nowhere", screen.find_all(by_text("Quit", :part)).is_empty())
   confirm("a typo", nearest_miss(screen, by_label("Sale")) == "Save")
   confirm("a clean audit", screen.audit().is_empty())
+}
+
+fn best_time(run: fn()) -> Duration {
+  var best = 1h
+  for _ in 0..3 {
+    start = Clock.monotonic()
+    run()
+    best = min(best, Clock.monotonic() - start)
+  }
+
+  best
+}
+
+// A search that reads each node's text once takes a small part of the time to make the screen. One
+// that reads it again for each ancestor takes over ten times as long as that.
+fn deep_search() {
+  screen = deep_screen()
+  making = best_time(() => { _ = deep_screen() })
+  for query in [by_text("Quit", :part), by_role(:link).showing("level x", :part)] {
+    searching = best_time(() => { _ = screen.find_all(query) })
+    confirm("{query} took {searching}, and making the screen {making}", searching < making * 2)
+  }
 }
 
 fn ring_of_labels() {
@@ -72,5 +98,6 @@ fn timed(title: Str, run: fn() fails Wrong | NotFound | Ambiguous) {
 fn main() {
   timed("long table", long_table)
   timed("deep nesting", deep_nesting)
+  timed("deep search", deep_search)
   timed("ring of labels", ring_of_labels)
 }

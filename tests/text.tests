@@ -36,6 +36,16 @@ test "text that's split over several nodes is found in the smallest that has all
   expect screen.find(by_id("a")).text == "Total: 5"
 }
 
+test "part of a text may span nodes, and is found in the smallest that has all of it" {
+  left = Node { id: "left", children: [text("né à"), Node { text: "x", states: [:hidden] }] }
+  pair = Node { id: "pair", children: [left, Node { id: "right", text: "né là" }] }
+  screen = screen_of([text("à"), Node { id: "outer", children: [pair, text("fin")] }])
+  expect ids(screen, by_text("é à n", :part)) == ["pair"]
+  expect ids(screen, by_text("là f", :part)) == ["outer"]
+  expect ids(screen, by_text("à né", :part)) == ["pair"]
+  expect ids(screen, by_text("à x", :part).including(:hidden)) == []
+}
+
 test "a node and its child both count if each has the text" {
   screen =
     screen_of([Node { id: "a", text: "Error 1", children: [Node { id: "b", text: "Error 2" }] }])
