@@ -36,15 +36,31 @@ pub type LinkKind = problem.LinkKind
 pub type LinkFault = problem.LinkFault
 
 // Looks for nodes with a role.
-pub fn by_role(role: Role) -> Query { query.by_role(role) }
+pub fn by_role(role: Role) -> Query {
+  claim result.is_only_role(role)
+
+  query.by_role(role)
+}
 
 // Looks for controls of any role by their spoken name, and for other nodes that were given a label.
 // With `:part`, the name only has to have `text` in it.
-pub fn by_label(text: Str, extent: Extent = :whole) -> Query { query.by_label(text, extent) }
+pub fn by_label(text: Str, extent: Extent = :whole) -> Query {
+  claim result.is_only_label(text, extent)
+
+  query.by_label(text, extent)
+}
 
 // Looks for the nodes where `text` can be seen, and not for those around them. Text inside a
 // control, a heading or a cell finds that. With `:part`, there may be more text on either side.
-pub fn by_text(text: Str, extent: Extent = :whole) -> Query { query.by_text(text, extent) }
+pub fn by_text(text: Str, extent: Extent = :whole) -> Query {
+  claim result.is_only_text(text, extent)
+
+  query.by_text(text, extent)
+}
 
 // Looks for nodes by id. People don't perceive ids, so keep this for what nothing else can find.
-pub fn by_id(id: Str) -> Query { query.by_id(id) }
+pub fn by_id(id: Str) -> Query {
+  claim result.is_only_id(id)
+
+  query.by_id(id)
+}

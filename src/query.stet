@@ -18,49 +18,106 @@ internal type Condition =
 // A node fits a query if it's within reach and meets all of the conditions.
 pub type Query { internal conditions: List<Condition>, internal included: List<Barrier> = [] }
 
-pub fn by_role(role: Role) -> Query { Query { conditions: [:role(role)] } }
+pub fn by_role(role: Role) -> Query {
+  claim result.is_only_role(role)
 
-pub fn by_id(id: Str) -> Query { Query { conditions: [:id(id)] } }
+  Query { conditions: [:role(role)] }
+}
+
+pub fn by_id(id: Str) -> Query {
+  claim result.is_only_id(id)
+
+  Query { conditions: [:id(id)] }
+}
 
 pub fn by_label(text: Str, extent: Extent) -> Query {
+  claim result.is_only_label(text, extent)
+
   Query { conditions: [:label(Wording(text, extent))] }
 }
 
 pub fn by_text(text: Str, extent: Extent) -> Query {
+  claim result.is_only_text(text, extent)
+
   Query { conditions: [:text(Wording(text, extent))] }
+}
+
+// A new query has one condition, and passes no barrier.
+
+pub spec fn Query.is_only_role(self, role: Role) -> Bool {
+  @conditions is [:role(wanted)] and wanted == role and @included.is_empty()
+}
+
+pub spec fn Query.is_only_id(self, id: Str) -> Bool {
+  @conditions is [:id(wanted)] and wanted == id and @included.is_empty()
+}
+
+pub spec fn Query.is_only_label(self, text: Str, extent: Extent) -> Bool {
+  @conditions is [:label(wording)] and wording.is_for(text, extent) and @included.is_empty()
+}
+
+pub spec fn Query.is_only_text(self, text: Str, extent: Extent) -> Bool {
+  @conditions is [:text(wording)] and wording.is_for(text, extent) and @included.is_empty()
+}
+
+// The condition that this query has after all of `before`'s, if that's the only one that it adds.
+spec fn Query.added_to(self, before: Query) -> Condition? {
+  last = try @conditions.last()
+  if @conditions == before.conditions + [last] { last } else { none }
 }
 
 // Keeps the nodes whose spoken name is `text`, or with `:part`, has `text` in it.
 pub fn Query.named(take self, text: Str, extent: Extent = :whole) -> Query {
+  claim result.added_to(old self) is some(:name(wording)) and wording.is_for(text, extent)
+  claim result.included == old @included
+
   @conditions.push(:name(Wording(text, extent)))
   self
 }
 
 // Keeps the nodes that show `text`, either themselves or anywhere inside them.
 pub fn Query.showing(take self, text: Str, extent: Extent = :whole) -> Query {
+  claim result.added_to(old self) is some(:showing(wording)) and wording.is_for(text, extent)
+  claim result.included == old @included
+
   @conditions.push(:showing(Wording(text, extent)))
   self
 }
 
 // Keeps the nodes that are in a state. Asking for `:hidden` ones includes them.
 pub fn Query.that_is(take self, state: State) -> Query {
+  claim result.added_to(old self) == :state(state)
+  claim result.included.has(:hidden) == ((old @included).has(:hidden) or state == :hidden)
+  claim result.included.has(:behind_modal) == (old @included).has(:behind_modal)
+
   @conditions.push(:state(state))
   if state == :hidden { @included.push_unique(:hidden) }
   self
 }
 
 pub fn Query.that_is_not(take self, state: State) -> Query {
+  claim result.added_to(old self) == :not_state(state)
+  claim result.included == old @included
+
   @conditions.push(:not_state(state))
   self
 }
 
 // Keeps the nodes that aren't disabled, and aren't inside a node that is.
-pub fn Query.enabled(take self) -> Query { @that_is_not(:disabled) }
+pub fn Query.enabled(take self) -> Query {
+  claim result.added_to(old self) == :not_state(:disabled)
+  claim result.included == old @included
+
+  @that_is_not(:disabled)
+}
 
 // Keeps the nodes that are inside one that `container` describes, at any depth. Several may fit
 // that description. What's within reach is up to this query alone, so `including` has no effect on
 // `container`.
 pub fn Query.inside(take self, container: Query) -> Query {
+  claim result.added_to(old self) is some(:inside(wanted)) and wanted == container.conditions
+  claim result.included == old @included
+
   @conditions.push(:inside(container.conditions))
   self
 }
@@ -68,6 +125,11 @@ pub fn Query.inside(take self, container: Query) -> Query {
 // Also looks at nodes that are hidden, or at those that are behind an open modal dialog. A node
 // that's both needs both.
 pub fn Query.including(take self, barrier: Barrier) -> Query {
+  claim result.conditions == old @conditions
+  claim every other: Barrier {
+    result.included.has(other) == (other == barrier or (old @included).has(other))
+  }
+
   @included.push_unique(barrier)
   self
 }

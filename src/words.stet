@@ -46,7 +46,13 @@ pub type Extent = whole | part
 pub type Wording { written: Text, key: Text, extent: Extent }
 
 pub fn Wording.new(written: Str, extent: Extent) -> Wording {
+  claim result.is_for(written, extent)
+
   Wording { written, key: key(written), extent }
+}
+
+pub spec fn Wording.is_for(self, written: Str, extent: Extent) -> Bool {
+  @written == written and @key == key(written) and @extent == extent
 }
 
 pub fn Wording.matches(self, key: Str) -> Bool {
