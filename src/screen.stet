@@ -29,6 +29,7 @@ pub type Screen {
 
 pub fn Screen.new(take root: Node) -> Screen {
   claim terminates
+  claim result.is_of(old root)
 
   tree = Tree(root)
   reach = Reach(tree)
@@ -38,6 +39,9 @@ pub fn Screen.new(take root: Node) -> Screen {
   text = VisibleText(tree, reach.is_hidden)
   Screen { tree, reach, is_disabled, links, names, text }
 }
+
+// Whether the nodes that the other claims speak of are the ones that the user gave.
+pub spec fn Screen.is_of(self, root: Node) -> Bool { @tree.lists(root) }
 
 // Returns the only node that fits the query. If none does, the failure lists the nearest misses.
 pub fn Screen.find(self, query: Query, max_near_misses: Size = 5) -> Element

@@ -1,6 +1,8 @@
 // A screen's nodes as one list in reading order, where a node is known by its position. Walking a
 // list needs no recursion, so a screen can be nested to any depth.
 
+part tree_lemmas
+
 import ./node { Node, State }
 
 pub data Entry {
@@ -11,6 +13,7 @@ pub data Entry {
 
 pub type Tree { pub readonly entries: List<Entry> }
   claim parents_come_first(@entries)
+  claim descendants_come_next(@entries)
 
 spec fn parents_come_first(entries: [Entry]) -> Bool {
   every at, entry in entries {
@@ -18,32 +21,146 @@ spec fn parents_come_first(entries: [Entry]) -> Bool {
   }
 }
 
+// Counting a node's descendants and following parents agree on what's inside it.
+spec fn descendants_come_next(entries: [Entry]) -> Bool {
+  every outer, entry in entries {
+    outer + entry.descendant_count < entries.size and every at in 0..entries.size {
+      lies_within(entries, at, outer) == (outer <= at <= outer + entry.descendant_count)
+    }
+  }
+}
+
 data Pending { node: Node, parent: Size? }
 
 pub fn Tree.new(take root: Node) -> Tree {
   claim terminates
+  claim result.lists(old root)
+
+  spec places = reading_order(root, none, 0)
+  proof is_outline(root)
+  var entries = flatten(root)
+  count_descendants(edit entries, proof_only(places))
+  prove every outer in 0..entries.size {
+    every at in 0..entries.size {
+      lies_within(entries, at, outer) == (outer <= at < end_of(places, outer))
+    }
+  } by {
+    parents_agree_with_ends(entries, places, at, outer)
+  }
+
+  Tree { entries }
+}
+
+// Lists the nodes with their parents, and leaves their descendants uncounted.
+fn flatten(take root: Node) -> List<Entry> {
+  spec places = reading_order(old root, none, 0)
+
+  claim result.size == places.size
+  claim every at, entry in result { entry.is_for(places[at]) and entry.descendant_count == 0 }
 
   var entries = List<Entry>(), pending: List<Pending> = [Pending { node: root, parent: none }]
   while not pending.is_empty() {
     decreases pending.sum(next => node_count(next.node))
+    invariant entries.size <= places.size
+      and places[entries.size..] == still_to_list(pending, entries.size)
+    invariant every at, entry in entries {
+      entry.is_for(places[at]) and entry.descendant_count == 0
+    }
 
     Pending { node: whole, parent } = pending.pop() else break
+    spec next = entries.size + 1
+    prove next <= places.size
+      and places[entries.size].node == whole
+      and places[entries.size].parent == parent
     var node = whole
     var children = replace(edit node.children, [])
     while children.pop() is some(child) {
+      invariant places[next..]
+        == side_by_side(children, entries.size, next)
+          + still_to_list(pending, next + total_count(children))
+
       pending.push(Pending { node: child, parent: entries.size })
     }
 
     entries.push(Entry { node, parent })
   }
 
+  entries
+}
+
+fn count_descendants(edit entries: List<Entry>, places: ProofOnly<[Place]>) {
+  proved require entries.size == places.size and is_nested(places)
+  proved require every at, entry in entries {
+    entry.is_for(places[at]) and entry.descendant_count == 0
+  }
+
+  claim entries.size == places.size
+  claim every at, entry in entries {
+    entry.is_for(places[at]) and 1 + entry.descendant_count == node_count(places[at].node)
+  }
+
   for at in reverse 0..entries.size {
+    invariant entries.size == places.size
+    invariant every i, entry in entries { entry.is_for(places[i]) }
+    invariant every i, entry in entries { has_counted(places, i, entry.descendant_count, at) }
+
     if entries[at].parent is some(parent) {
+      proof is_next_to_count(
+        places,
+        parent,
+        entries[parent].descendant_count,
+        at,
+        entries[at].descendant_count,
+      )
       entries[parent].descendant_count += 1 + entries[at].descendant_count
     }
   }
 
-  Tree { entries }
+  prove every at, entry in entries {
+    1 + entry.descendant_count == node_count(places[at].node)
+  } by {
+    is_fully_counted(places, at, entry.descendant_count, 0)
+  }
+}
+
+// Whether this has just the nodes under `root`, in reading order, each with its own fields, parent
+// and number of descendants.
+pub spec fn Tree.lists(self, root: Node) -> Bool {
+  places = reading_order(root, none, 0)
+  @entries.size == places.size and every at, entry in @entries {
+    entry.is_for(places[at]) and 1 + entry.descendant_count == node_count(places[at].node)
+  }
+}
+
+// A node as the user gave it, with its children, and its parent's position.
+spec data Place { node: Node, parent: Int? }
+
+spec fn Entry.is_for(self, place: Place) -> Bool {
+  @node == Node { ..place.node, children: [] } and @parent == place.parent
+}
+
+// A node that's at position `at`, and then all that's inside it.
+spec fn reading_order(node: Node, parent: Int?, at: Int) -> [Place] {
+  decreases (node_count(node), 0)
+  claim result.size == node_count(node)
+
+  [Place { node, parent }] + side_by_side(node.children, at, at + 1)
+}
+
+// Siblings, of which the first is at position `at`, each followed by all that's inside it.
+spec fn side_by_side(nodes: [Node], parent: Int, at: Int) -> [Place] {
+  decreases (total_count(nodes), 1)
+  claim result.size == total_count(nodes)
+
+  last = nodes.last() else return []
+  earlier = nodes[..nodes.size - 1]
+  side_by_side(earlier, parent, at) + reading_order(last, parent, at + total_count(earlier))
+}
+
+spec fn total_count(nodes: [Node]) -> Int {
+  claim result >= 0
+
+  nodes.sum(node => node_count(node))
 }
 
 spec fn node_count(node: Node) -> Int {
@@ -59,10 +176,19 @@ pub fn Tree.node(self, at: Size) -> read Node { @entries[at].node }
 pub fn Tree.parent(self, at: Size) -> Size? { @entries[at].parent }
 
 // The position that follows a node's last descendant.
-pub fn Tree.end(self, at: Size) -> Size { at + 1 + @entries[at].descendant_count }
+pub fn Tree.end(self, at: Size) -> Size {
+  claim at < result <= @size()
+  claim every inner in 0..@size() { @is_within(inner, at) == (at <= inner < result) }
+
+  at + 1 + @entries[at].descendant_count
+}
 
 // Whether the node at `at` is `outer`, or is inside it.
-pub fn Tree.holds(self, outer: Size, at: Size) -> Bool { outer <= at < @end(outer) }
+pub fn Tree.holds(self, outer: Size, at: Size) -> Bool {
+  claim if at < @size() and outer < @size() { result == @is_within(at, outer) }
+
+  outer <= at < @end(outer)
+}
 
 // For each node, whether it's marked or is inside a node that is.
 pub fn Tree.spread_down(self, marks: [Bool]) -> List<Bool> {
@@ -109,11 +235,14 @@ pub spec fn Tree.is_inside(self, at: Int, outer: Int) -> Bool {
 }
 
 // Whether `outer` is the node at `at`, or one of its ancestors.
-pub spec fn Tree.is_within(self, at: Int, outer: Int) -> Bool {
+pub spec fn Tree.is_within(self, at: Int, outer: Int) -> Bool { lies_within(@entries, at, outer) }
+
+spec fn lies_within(entries: [Entry], at: Int, outer: Int) -> Bool {
   decreases max(at, 0)
 
-  entry = @entries.get(at) else return false
-  at == outer or (entry.parent is some(parent) and parent < at and @is_within(parent, outer))
+  entry = entries.get(at) else return false
+  at == outer
+    or (entry.parent is some(parent) and parent < at and lies_within(entries, parent, outer))
 }
 
 // For each node, whether it has the state or is inside a node that does.

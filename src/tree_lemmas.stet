@@ -1,0 +1,129 @@
+// Why a Tree lists the nodes that it was given, and why a node's descendants come straight after
+// it.
+
+part of tree
+
+// What will be listed from position `at` on. The last of `pending` comes first.
+spec fn still_to_list(pending: [Pending], at: Int) -> [Place] {
+  next = pending.last() else return []
+  reading_order(next.node, next.parent, at)
+    + still_to_list(pending[..pending.size - 1], at + node_count(next.node))
+}
+
+spec fn end_of(places: [Place], at: Int) -> Int {
+  place = places.get(at) else return at
+  at + node_count(place.node)
+}
+
+// Whether these are whole subtrees, the first at position `start`, whose roots have the parent
+// `top`.
+spec fn is_forest(places: [Place], top: Int?, start: Int) -> Bool {
+  (every at in 0..places.size { end_of(places, at) <= places.size })
+    and (every at in 0..places.size {
+      places[at].parent == top
+        or (places[at].parent is some(parent)
+          and start <= parent < start + at
+          and end_of(places, at) <= end_of(places, parent - start))
+    })
+    and (every outer in 0..places.size {
+      every at in outer + 1..places.size {
+        if at < end_of(places, outer) {
+          places[at].parent is some(parent)
+            and parent >= start + outer
+            and end_of(places, at) <= end_of(places, outer)
+        }
+      }
+    })
+}
+
+spec fn is_nested(places: [Place]) -> Bool { is_forest(places, none, 0) }
+
+proof fn is_outline(root: Node) {
+  claim is_nested(reading_order(root, none, 0))
+
+  subtree_is_forest(root, none, 0)
+}
+
+proof fn subtree_is_forest(node: Node, parent: Int?, at: Int) {
+  decreases (node_count(node), 0)
+  claim is_forest(reading_order(node, parent, at), parent, at)
+
+  siblings_are_forest(node.children, at, at + 1)
+  root_on_forest(Place { node, parent }, side_by_side(node.children, at, at + 1), at)
+}
+
+proof fn siblings_are_forest(nodes: [Node], parent: Int, at: Int) {
+  decreases (total_count(nodes), 1)
+  claim is_forest(side_by_side(nodes, parent, at), parent, at)
+
+  if nodes.last() is some(last) {
+    earlier = nodes[..nodes.size - 1]
+    next = at + total_count(earlier)
+    siblings_are_forest(earlier, parent, at)
+    subtree_is_forest(last, parent, next)
+    forests_join(side_by_side(earlier, parent, at), reading_order(last, parent, next), parent, at)
+  }
+}
+
+proof fn root_on_forest(root: Place, rest: [Place], at: Int) {
+  require is_forest(rest, at, at + 1) and node_count(root.node) == 1 + rest.size
+  claim is_forest([root] + rest, root.parent, at)
+
+  prove every i in 1..rest.size + 1 { end_of([root] + rest, i) == 1 + end_of(rest, i - 1) }
+}
+
+proof fn forests_join(left: [Place], right: [Place], top: Int?, at: Int) {
+  require is_forest(left, top, at) and is_forest(right, top, at + left.size)
+  claim is_forest(left + right, top, at)
+
+  prove every i in 0..left.size { end_of(left + right, i) == end_of(left, i) }
+  prove every i in left.size..left.size + right.size {
+    end_of(left + right, i) == left.size + end_of(right, i - left.size)
+  }
+}
+
+// Whether `count` is the number of nodes in those children of `outer` that are at `done` or later.
+// Such children fill the end of its subtree.
+spec fn has_counted(places: [Place], outer: Int, count: Int, done: Int) -> Bool {
+  first = end_of(places, outer) - count
+  count >= 0
+    and outer < first
+    and (count == 0
+      or (done <= first and places.get(first) is some(child) and child.parent == outer))
+    and every at in done..first {
+      not (places.get(at) is some(place) and place.parent == outer)
+    }
+}
+
+proof fn is_fully_counted(places: [Place], at: Int, count: Int, done: Int) {
+  require is_nested(places) and 0 <= at < places.size and done <= at + 1
+  require has_counted(places, at, count, done)
+  claim at + 1 + count == end_of(places, at)
+
+  prove if at + 1 < end_of(places, at) { places.get(at + 1) is some(child) and child.parent == at }
+}
+
+proof fn is_next_to_count(places: [Place], parent: Int, parent_count: Int, at: Int, count: Int) {
+  require is_nested(places) and 0 <= at < places.size and places[at].parent == parent
+  require has_counted(places, parent, parent_count, at + 1)
+    and has_counted(places, at, count, at + 1)
+  claim has_counted(places, parent, parent_count + 1 + count, at)
+
+  is_fully_counted(places, at, count, at + 1)
+  end = end_of(places, at)
+  prove if end < end_of(places, parent) {
+    places.get(end) is some(sibling) and sibling.parent == parent
+  }
+
+  prove end == end_of(places, parent) - parent_count
+}
+
+proof fn parents_agree_with_ends(entries: [Entry], places: [Place], at: Int, outer: Int) {
+  require is_nested(places) and entries.size == places.size
+  require every i, entry in entries { entry.parent == places[i].parent }
+  require 0 <= at < places.size and 0 <= outer < places.size
+  decreases at
+  claim lies_within(entries, at, outer) == (outer <= at < end_of(places, outer))
+
+  if places[at].parent is some(parent) { parents_agree_with_ends(entries, places, parent, outer) }
+}
