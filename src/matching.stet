@@ -59,10 +59,10 @@ spec fn Screen.meets(self, condition: Condition, at: Int) -> Bool {
   match condition {
     :role(role) => entry.node.role == role
     :id(id) => entry.node.id == id
-    :name(wording) => wording.matches(name.key)
-    :label(wording) => name.is_label and wording.matches(name.key)
-    :text(wording) => @text.look_for(@tree, wording).is_place.get(at) == true
-    :showing(wording) => @text.look_for(@tree, wording).is_showing.get(at) == true
+    :name(wording) => wording.accepts(name.key)
+    :label(wording) => name.is_label and wording.accepts(name.key)
+    :text(wording) => @text.is_place(@tree, wording, at)
+    :showing(wording) => @text.is_showing(@tree, wording, at)
     :state(state) => @has_state(at, state)
     :not_state(state) => not @has_state(at, state)
     :inside(container) => any outer in 0..@size() {

@@ -24,6 +24,7 @@ pub type Screen {
 }
   claim @names.size == @tree.size()
   claim @reach.describes(@tree)
+  claim @text.describes(@tree)
   claim @is_disabled.size == @tree.size()
   claim every at, is_disabled in @is_disabled { is_disabled == @tree.inherits(at, :disabled) }
 
@@ -119,6 +120,7 @@ pub spec fn Screen.describes(self, element: Element) -> Bool {
     and element.role == entry.node.role
     and element.value == entry.node.value
     and element.name == name.text
+    and element.text.bytes == @text.as_written(@tree, element.position)
     and every state: State {
       element.states.has(state) == @has_state(element.position, state)
     }

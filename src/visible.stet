@@ -1,5 +1,7 @@
 // The text that a screen shows, and the nodes where given words can be seen.
 
+part visible_spec, visible_lemmas
+
 import ./tree { Tree }
 import ./words { Wording, key, tidy }
 
@@ -19,8 +21,14 @@ pub data Sightings {
 }
 
 pub fn VisibleText.new(tree: Tree, is_hidden: [Bool]) -> VisibleText {
+  proved require is_hidden.size == tree.size()
+  proved require every at in 0..tree.size() { is_hidden[at] == tree.inherits(at, :hidden) }
+  claim result.describes(tree)
+
   var owners = List<Size>()
   for at, entry in tree.entries {
+    invariant owners.size == at and every i, owner in owners { owner == owner_of(tree, i) }
+
     var owner = at
     if entry.parent is some(parent) and entry.node.role.kind is :plain {
       // A modal node is within reach when its parent isn't, so it has to keep its text.
@@ -43,6 +51,8 @@ pub fn VisibleText.new(tree: Tree, is_hidden: [Bool]) -> VisibleText {
 // All that a node and its descendants show.
 pub fn VisibleText.of(self, tree: Tree, at: Size) -> Str {
   from self
+  proved require @describes(tree) and at < tree.size()
+  claim result.bytes == @as_written(tree, at)
 
   @written.span(at, tree.end(at))
 }
@@ -50,13 +60,25 @@ pub fn VisibleText.of(self, tree: Tree, at: Size) -> Str {
 // Words are seen in a node whose own text matches, and in the innermost nodes whose whole text
 // does.
 pub fn VisibleText.look_for(self, tree: Tree, wording: Wording) -> Sightings {
+  proved require @describes(tree)
   claim result.is_place.size == tree.size() and result.is_showing.size == tree.size()
+  claim every at in 0..tree.size() { result.is_place[at] == @is_place(tree, wording, at) }
+  claim every at in 0..tree.size() { result.is_showing[at] == @is_showing(tree, wording, at) }
 
   matches_in_full = @keys.which_match_in_full(tree, wording)
   var is_place = List.filled(tree.size(), false), is_showing = List.filled(tree.size(), false)
 
   // Going backward, a node's descendants have all reported to it by the time it's reached.
   for at in reverse 0..tree.size() {
+    invariant is_place.size == tree.size() and is_showing.size == tree.size()
+    invariant every i in at..tree.size() { is_showing[i] == @is_showing(tree, wording, i) }
+    invariant every i in 0..at { is_showing[i] == @has_child_showing(tree, wording, i, at) }
+    invariant every i in 0..tree.size() {
+      is_place[i] == any inner in at..tree.size() {
+        owner_of(tree, inner) == i and @is_innermost(tree, wording, inner)
+      }
+    }
+
     if shows(wording, @keys.span(at, at + 1)) or (not is_showing[at] and matches_in_full[at]) {
       is_place[@owners[at]] = true
       is_showing[at] = true
@@ -86,25 +108,47 @@ fn shows(wording: Wording, key: Str) -> Bool { not key.is_empty() and wording.ma
 
 // A node that's on screen shows nothing of its hidden descendants. A hidden node is taken to show
 // all of them, as it is for names.
-type Layers { is_hidden: List<Bool>, on_screen: Transcript, off_screen: Transcript }
+type Layers {
+  is_hidden: List<Bool>,
+  texts: ProofOnly<[Text]>,
+  on_screen: Transcript,
+  off_screen: Transcript,
+}
+  claim @is_hidden.size == @texts.size
+  claim @on_screen.records(@texts, @is_hidden, false, @texts.size)
+  claim @off_screen.records(@texts, @is_hidden, true, @texts.size)
 
 fn Layers.new(texts: [Text], is_hidden: [Bool]) -> Layers {
+  proved require texts.size == is_hidden.size
+  claim result.texts == texts and result.is_hidden == is_hidden
+
   var on_screen = Transcript {}, off_screen = Transcript {}
   for at, text in texts {
+    invariant on_screen.records(texts, is_hidden, false, at)
+    invariant off_screen.records(texts, is_hidden, true, at)
+
     on_screen.add(if is_hidden[at] { "" } else { text })
     off_screen.add(if is_hidden[at] { text } else { "" })
   }
 
-  Layers { is_hidden: copy is_hidden, on_screen, off_screen }
+  Layers { is_hidden: copy is_hidden, texts: proof_only(texts), on_screen, off_screen }
 }
 
 // The text of the nodes from `start` up to `end`, as the node at `start` shows it.
 fn Layers.span(self, start: Size, end: Size) -> Str {
+  claim if start < end <= @texts.size { result.bytes == @shown(start, end) }
+
+  proof spaced_is_slice(@on_screen, @texts, @is_hidden, false, start, end)
+  proof spaced_is_slice(@off_screen, @texts, @is_hidden, true, start, end)
   if @is_hidden[start] { @off_screen.span(start, end) } else { @on_screen.span(start, end) }
 }
 
 // For each node, whether the text that it and its descendants show matches the words.
 fn Layers.which_match_in_full(self, tree: Tree, wording: Wording) -> List<Bool> {
+  proved require @texts.size == tree.size()
+  claim result.size == tree.size()
+  claim every at in 0..tree.size() { result[at] == @has_words(wording, at, end_of(tree, at)) }
+
   part = wording.part()
     else return List.filled_by(tree.size(), at => shows(wording, @span(at, tree.end(at))))
 
@@ -114,6 +158,7 @@ fn Layers.which_match_in_full(self, tree: Tree, wording: Wording) -> List<Bool> 
   List.filled_by(tree.size(), at => {
     size = @span(at, tree.end(at)).size
     next = if @is_hidden[at] { off_screen[at] } else { on_screen[at] }
+    proof next_decides(self, at, end_of(tree, at), part, next)
     size > 0 and next is some(distance) and distance <= size - part.size
   })
 }
@@ -127,14 +172,23 @@ fn Transcript.add(edit self, text: Str) {
   @offsets.push(@text.size)
 }
 
+// It leaves out the space that follows the last text.
 fn Transcript.span(self, start: Size, end: Size) -> Str {
-  @text[@offsets[start]..@offsets[end]].trim_end()
+  @text[@offsets[start]..max(@offsets[start], @offsets[end] - 1)]
 }
 
 // For each node, how many bytes there are from the start of its text to where `part` next appears.
 fn Transcript.distances_to(self, part: Str) -> List<Size?> {
+  proved require @offsets.is_sorted() and every offset in @offsets { offset <= @text.size }
+  claim result.size == @offsets.size
+  claim every at, offset in @offsets { is_next(@text, part, offset, result[at]) }
+
   var distances = List<Size?>(), next = @text.bytes.find_bytes(part)
-  for offset in @offsets {
+  for at, offset in @offsets {
+    invariant distances.size == at
+    invariant every i in 0..at { is_next(@text, part, @offsets[i], distances[i]) }
+    invariant is_first_from(@text, part, if at == 0 { 0 } else { @offsets[at - 1] }, next)
+
     if next is some(passed) and passed < offset {
       next = @text.bytes[offset..].find_bytes(part).map(distance => offset + distance)
     }

@@ -55,7 +55,15 @@ pub spec fn Wording.is_for(self, written: Str, extent: Extent) -> Bool {
   @written == written and @key == key(written) and @extent == extent
 }
 
+// Whether a text with this key is the words, or with `:part`, has them somewhere in it.
+pub spec fn Wording.accepts(self, key: [u8]) -> Bool {
+  if @extent == :whole { return key == @key.bytes }
+  any at in 0..key.size + 1 { appears_at(key, @key, at) }
+}
+
 pub fn Wording.matches(self, key: Str) -> Bool {
+  claim result == @accepts(key)
+
   match @extent {
     :whole => key == @key
     :part => key.contains(@key)
@@ -65,6 +73,8 @@ pub fn Wording.matches(self, key: Str) -> Bool {
 // The key that a text has to have in it, or none if the words have to be the whole text.
 pub fn Wording.part(self) -> Str? {
   from self
+  claim (result is not none) == (@extent == :part)
+  claim if result is some(part) { part == @key }
 
   if @extent == :part { @key } else { none }
 }

@@ -1,0 +1,88 @@
+// Why a slice of a transcript is the text of a subtree, and why one search serves every node.
+
+part of visible
+
+// Whether this has the first `count` texts that are in a layer.
+spec fn Transcript.records(
+  self,
+  texts: [Text],
+  is_hidden: [Bool],
+  layer: Bool,
+  count: Int,
+) -> Bool {
+  @offsets.size == count + 1
+    and @text.bytes == spaced(texts, is_hidden, layer, 0, count)
+    and @offsets.is_sorted()
+    and every at, offset in @offsets {
+      offset <= @text.size and offset == spaced(texts, is_hidden, layer, 0, at).size
+    }
+}
+
+proof fn spaced_splits(texts: [Text], is_hidden: [Bool], layer: Bool, middle: Int, end: Int) {
+  require 0 <= middle <= end
+  decreases end
+  claim spaced(texts, is_hidden, layer, 0, end)
+    == spaced(texts, is_hidden, layer, 0, middle) + spaced(texts, is_hidden, layer, middle, end)
+
+  if middle < end { spaced_splits(texts, is_hidden, layer, middle, end - 1) }
+}
+
+proof fn spaced_is_slice(
+  transcript: Transcript,
+  texts: [Text],
+  is_hidden: [Bool],
+  layer: Bool,
+  start: Int,
+  end: Int,
+) {
+  require transcript.records(texts, is_hidden, layer, texts.size)
+  claim if 0 <= start <= end <= texts.size {
+    transcript.text.bytes[transcript.offsets[start]..transcript.offsets[end]]
+      == spaced(texts, is_hidden, layer, start, end)
+  }
+
+  if 0 <= start <= end <= texts.size {
+    spaced_splits(texts, is_hidden, layer, start, end)
+    spaced_splits(texts, is_hidden, layer, end, texts.size)
+  }
+}
+
+// Whether `found` is the first place at or after `start` where `part` appears.
+spec fn is_first_from(text: [u8], part: [u8], start: Int, found: Int?) -> Bool {
+  (found is none or (found is some(at) and start <= at and appears_at(text, part, at)))
+    and every earlier in start..(found else text.size + 1) { not appears_at(text, part, earlier) }
+}
+
+spec fn is_next(text: [u8], part: [u8], start: Int, distance: Size?) -> Bool {
+  is_first_from(text, part, start, if distance is some(bytes) { start + bytes } else { none })
+}
+
+// Some nodes' text has `part` in it just if the next place where that appears is soon enough.
+proof fn next_decides(layers: Layers, start: Int, end: Int, part: [u8], next: Size?) {
+  spec layer = layers.is_hidden.get(start) == true
+  spec transcript = if layer { layers.off_screen } else { layers.on_screen }
+  spec shown = layers.shown(start, end)
+
+  require 0 <= start < end <= layers.texts.size
+  require is_next(transcript.text, part, transcript.offsets[start], next)
+
+  claim shown.contains(part) == (next is some(distance) and distance <= shown.size - part.size)
+
+  spaced_is_slice(transcript, layers.texts, layers.is_hidden, layer, start, end)
+  offset = transcript.offsets[start]
+  prove offset + shown.size <= transcript.text.size
+    and shown == transcript.text.bytes[offset..offset + shown.size]
+  first_in_slice(transcript.text, part, offset, shown.size, next)
+}
+
+proof fn first_in_slice(text: [u8], part: [u8], start: Int, size: Int, next: Size?) {
+  spec slice = text[start..start + size]
+
+  require 0 <= start <= start + size <= text.size and is_next(text, part, start, next)
+
+  claim slice.contains(part) == (next is some(distance) and distance <= size - part.size)
+
+  prove every at in 0..size - part.size + 1 {
+    appears_at(slice, part, at) == appears_at(text, part, start + at)
+  }
+}

@@ -1,0 +1,112 @@
+// What it means for words to be seen in a node. None of this calls the code that looks for them.
+
+part of visible
+
+// Whether this holds the text of the tree's nodes, and knows which are hidden and who owns each.
+pub spec fn VisibleText.describes(self, tree: Tree) -> Bool {
+  @written.is_of(tree)
+    and @keys.is_of(tree)
+    and @owners.size == tree.size()
+    and (every at, owner in @owners { owner == owner_of(tree, at) })
+    and (every at, entry in tree.entries { @written.texts[at] == tidy(entry.node.text) })
+    and (every at, entry in tree.entries { @keys.texts[at] == key(entry.node.text) })
+}
+
+spec fn Layers.is_of(self, tree: Tree) -> Bool {
+  @texts.size == tree.size()
+    and every at, is_hidden in @is_hidden { is_hidden == tree.inherits(at, :hidden) }
+}
+
+// All that a node and its descendants show.
+pub spec fn VisibleText.as_written(self, tree: Tree, at: Int) -> [u8] {
+  @written.shown(at, end_of(tree, at))
+}
+
+// Whether `by_text` finds this node.
+pub spec fn VisibleText.is_place(self, tree: Tree, wording: Wording, at: Int) -> Bool {
+  any inner in 0..tree.size() {
+    owner_of(tree, inner) == at and @is_innermost(tree, wording, inner)
+  }
+}
+
+spec fn VisibleText.is_innermost(self, tree: Tree, wording: Wording, at: Int) -> Bool {
+  @keys.has_words(wording, at, at + 1)
+    or (@keys.has_words(wording, at, end_of(tree, at))
+      and not @has_child_showing(tree, wording, at, at + 1))
+}
+
+// Whether `showing` keeps this node.
+pub spec fn VisibleText.is_showing(self, tree: Tree, wording: Wording, at: Int) -> Bool {
+  decreases (max(tree.size() - at, 0), 0)
+
+  if not (0 <= at < tree.size()) { return false }
+  @keys.has_words(wording, at, at + 1)
+    or @keys.has_words(wording, at, end_of(tree, at))
+    or @has_child_showing(tree, wording, at, at + 1)
+}
+
+// Only the children at `first` or later count, and a node that's on screen has no hidden ones.
+spec fn VisibleText.has_child_showing(
+  self,
+  tree: Tree,
+  wording: Wording,
+  at: Int,
+  first: Int,
+) -> Bool {
+  decreases (max(tree.size() - first, 0), 1)
+
+  any child in first..tree.size() {
+    tree.entries.get(child) is some(entry)
+      and entry.parent == at
+      and are_shown_together(tree, child, at)
+      and @is_showing(tree, wording, child)
+  }
+}
+
+spec fn are_shown_together(tree: Tree, a: Int, b: Int) -> Bool {
+  tree.inherits(a, :hidden) == tree.inherits(b, :hidden)
+}
+
+spec fn owner_of(tree: Tree, at: Int) -> Int { speaker_of(tree, at) else at }
+
+// The control, heading or cell that a node is, or that it's in with only plain nodes between them.
+spec fn speaker_of(tree: Tree, at: Int) -> Int? {
+  decreases max(at, 0)
+  claim if result is some(speaker) {
+    tree.entries.get(speaker) is some(entry) and entry.node.role.kind is :control | :content
+  }
+
+  entry = try tree.entries.get(at)
+  if entry.node.role.kind is :control | :content { return at }
+  if entry.node.role.kind != :plain or entry.node.states.has(:modal) { return none }
+  parent = try entry.parent
+  if parent < at and are_shown_together(tree, at, parent) { speaker_of(tree, parent) } else { none }
+}
+
+spec fn end_of(tree: Tree, at: Int) -> Int {
+  entry = tree.entries.get(at) else return at
+  at + 1 + entry.descendant_count
+}
+
+spec fn Layers.has_words(self, wording: Wording, start: Int, end: Int) -> Bool {
+  @shown(start, end).size > 0 and wording.accepts(@shown(start, end))
+}
+
+// The texts from `start` up to `end` that are hidden just if the first is, with spaces between.
+spec fn Layers.shown(self, start: Int, end: Int) -> [u8] {
+  text = spaced(@texts, @is_hidden, @is_hidden.get(start) == true, start, end)
+  text[..max(text.size - 1, 0)]
+}
+
+spec fn spaced(texts: [Text], is_hidden: [Bool], layer: Bool, start: Int, end: Int) -> [u8] {
+  decreases max(end - start, 0)
+
+  if end <= start { return [] }
+  earlier = spaced(texts, is_hidden, layer, start, end - 1)
+  last = texts.get(end - 1) else return earlier
+  if last.size > 0 and is_hidden.get(end - 1) == layer {
+    earlier + last.bytes + [' ']
+  } else {
+    earlier
+  }
+}
