@@ -73,5 +73,9 @@ spec fn Screen.meets(self, condition: Condition, at: Int) -> Bool {
 
 spec fn Screen.has_state(self, at: Int, state: State) -> Bool {
   if state is :hidden | :disabled { return @tree.inherits(at, state) }
+  @has_own_state(at, state)
+}
+
+spec fn Screen.has_own_state(self, at: Int, state: State) -> Bool {
   @tree.entries.get(at) is some(entry) and entry.node.states.has(state)
 }

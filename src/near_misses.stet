@@ -15,6 +15,8 @@ data Gap { unlike_words: Int = 0, wrong_identity: Int = 0, wrong_circumstances: 
 Gap is Ordered
 
 fn Screen.not_found(self, query: Query, limit: Size) -> NotFound {
+  claim @explains(result, query)
+
   verdicts = query.conditions.map(condition => @verdicts(condition))
   var near = List<(Gap, Size)>()
   for at in 0..@size() {
@@ -30,6 +32,9 @@ fn Screen.not_found(self, query: Query, limit: Size) -> NotFound {
 }
 
 fn Screen.verdicts(self, condition: Condition) -> List<Verdict> {
+  claim result.size == @size()
+  claim every at, verdict in result { (verdict == :met) == @meets(condition, at) }
+
   nowhere = List.filled(@size(), false)
   is_met = @which_meet(condition)
   is_echoed = if condition is :text(wording) { @which_meet(:showing(wording)) } else { nowhere }
@@ -83,8 +88,21 @@ fn Screen.gap(self, query: Query, verdicts: [List<Verdict>], at: Size) -> Gap? {
 }
 
 fn Screen.reasons(self, query: Query, verdicts: [List<Verdict>], at: Size) -> List<Reason> {
+  proved require at < @size() and verdicts.size == query.conditions.size
+  proved require every i, condition in query.conditions {
+    (verdicts[i].get(at) == :met) == @meets(condition, at)
+  }
+
+  claim @are_the_reasons(result, query, at)
+
   var reasons = List<Reason>()
   for i, condition in query.conditions {
+    invariant every reason in reasons { @is_for_a_condition(reason, query, at) }
+    invariant every done in 0..i {
+      @meets(query.conditions[done], at)
+        or any reason in reasons { @tells_why(reason, query.conditions[done], at) }
+    }
+
     if verdicts[i][at] != :met { reasons.push_unique(@reason(condition, at)) }
   }
 
@@ -102,6 +120,9 @@ fn Screen.reasons(self, query: Query, verdicts: [List<Verdict>], at: Size) -> Li
 
 // Why a node doesn't meet a condition.
 fn Screen.reason(self, condition: Condition, at: Size) -> Reason {
+  proved require at < @size() and not @meets(condition, at)
+  claim @tells_why(result, condition, at)
+
   name = @names[at]
   match condition {
     :role(_) => :has_role(@tree.node(at).role)
@@ -118,14 +139,86 @@ fn Screen.reason(self, condition: Condition, at: Size) -> Reason {
 
 // Names the node that's to blame, if the state comes from one further out.
 fn Screen.reason_for_state(self, at: Size, state: State) -> Reason {
+  proved require at < @size() and @has_state(at, state)
   claim terminates
+  claim @tells_of_state(result, state, at)
 
   var source = at
   while not @tree.node(source).states.has(state) {
     decreases source
+    invariant source < @size() and @tree.is_within(at, source)
 
+    proof parent_is_around(@tree, at, source)
     source = @tree.parent(source) else panic("a state is a node's own, or an ancestor's")
   }
 
   if source == at { :in_state(state) } else { :inherits_state(state, @element(source)) }
+}
+
+// What it means for a failure's reasons to be true and complete.
+
+pub spec fn Screen.explains(self, failure: NotFound, query: Query) -> Bool {
+  failure.query == query and every miss in failure.near_misses {
+    @describes(miss.element) and @are_the_reasons(miss.reasons, query, miss.element.position)
+  }
+}
+
+// Each reason is about a condition that the node fails or a barrier that keeps it out of reach, and
+// each of those has a reason.
+spec fn Screen.are_the_reasons(self, reasons: [Reason], query: Query, at: Int) -> Bool {
+  is_hidden = @tree.inherits(at, :hidden) and not query.included.has(:hidden)
+  is_behind = lies_behind_modal(@tree, at) and not query.included.has(:behind_modal)
+  (every reason in reasons {
+    @is_for_a_condition(reason, query, at)
+      or (is_hidden and @tells_of_state(reason, :hidden, at))
+      or (is_behind and @tells_of_modal(reason, at))
+  })
+    and (every condition in query.conditions {
+      @meets(condition, at) or any reason in reasons { @tells_why(reason, condition, at) }
+    })
+    and (not is_hidden or any reason in reasons { @tells_of_state(reason, :hidden, at) })
+    and (not is_behind or any reason in reasons { @tells_of_modal(reason, at) })
+}
+
+spec fn Screen.is_for_a_condition(self, reason: Reason, query: Query, at: Int) -> Bool {
+  any condition in query.conditions {
+    not @meets(condition, at) and @tells_why(reason, condition, at)
+  }
+}
+
+// Whether a reason is the kind that goes with a condition, and has the facts about this node right.
+spec fn Screen.tells_why(self, reason: Reason, condition: Condition, at: Int) -> Bool {
+  entry = @tree.entries.get(at) else return false
+  name = @names.get(at) else return false
+  match reason {
+    :has_role(role) => condition is :role(_) and role == entry.node.role
+    :has_id(id) => condition is :id(_) and id == entry.node.id
+    :has_name(text) => condition is :name(_) | :label(_) and text == name.text
+    :has_no_label => condition is :label(_) and not name.is_label
+    :has_text(text) => condition is :text(_) and text.bytes == @text.as_written(@tree, at)
+    :not_showing(_) => condition is :showing(_)
+    :in_state(_) | :inherits_state(..) =>
+      condition is :not_state(state) and @tells_of_state(reason, state, at)
+    :not_in_state(state) => condition == :state(state)
+    :not_inside(container) => condition is :inside(wanted) and container.conditions == wanted
+    :behind_modal(_) => false
+  }
+}
+
+spec fn Screen.tells_of_state(self, reason: Reason, state: State, at: Int) -> Bool {
+  match reason {
+    :in_state(told) => told == state and @has_own_state(at, state)
+    :inherits_state(told, source) => told == state
+      and @describes(source)
+      and @has_own_state(source.position, state)
+      and @tree.is_inside(at, source.position)
+    else => false
+  }
+}
+
+spec fn Screen.tells_of_modal(self, reason: Reason, at: Int) -> Bool {
+  reason is :behind_modal(modal)
+    and @describes(modal)
+    and is_open_modal(@tree, modal.position)
+    and not @tree.is_within(at, modal.position)
 }

@@ -41,6 +41,7 @@ pub fn Reach.allows(self, at: Size, included: [Barrier]) -> Bool {
 pub spec fn Reach.describes(self, tree: Tree) -> Bool {
   @is_hidden.size == tree.size()
     and @is_behind_modal.size == tree.size()
+    and @front_modal == front_modal_before(tree, tree.size())
     and (every at in 0..tree.size() { @is_hidden[at] == tree.inherits(at, :hidden) })
     and (every at in 0..tree.size() { @is_behind_modal[at] == lies_behind_modal(tree, at) })
 }

@@ -9,7 +9,7 @@ import ./node { Node, Role, State }
 import ./problem { BrokenLink, LinkFault, LinkKind, Problem }
 import ./query { Condition, Query }
 import ./reach { Barrier, Reach, is_open_modal, lies_behind_modal }
-import ./tree { Tree }
+import ./tree { Tree, parent_is_around }
 import ./visible { VisibleText }
 import ./words { Wording, key, sound }
 
@@ -57,6 +57,8 @@ pub fn Screen.find(self, query: Query, max_near_misses: Size = 5) -> Element
   claim if fails NotFound(_) {
     every at in 0..@size() { not @fits(query, at) }
   }
+
+  claim if fails NotFound(failure) { @explains(failure, query) }
 
   claim if fails Ambiguous(_) {
     any second in 0..@size() {

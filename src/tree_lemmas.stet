@@ -127,3 +127,11 @@ proof fn parents_agree_with_ends(entries: [Entry], places: [Place], at: Int, out
 
   if places[at].parent is some(parent) { parents_agree_with_ends(entries, places, parent, outer) }
 }
+
+pub proof fn parent_is_around(tree: Tree, at: Int, outer: Int) {
+  require 0 <= outer < tree.size() and tree.is_within(at, outer)
+  decreases max(at, 0)
+  claim if tree.entries[outer].parent is some(parent) { tree.is_within(at, parent) }
+
+  if at != outer and tree.entries[at].parent is some(next) { parent_is_around(tree, next, outer) }
+}
