@@ -44,9 +44,12 @@ fn Screen.which_meet(self, condition: Condition) -> List<Bool> {
 // What it means for one node to fit a query. The claims are written in these terms.
 
 pub spec fn Screen.fits(self, query: Query, at: Int) -> Bool {
-  @meets_all(query.conditions, at)
-    and (query.included.has(:hidden) or not @tree.inherits(at, :hidden))
-    and (query.included.has(:behind_modal) or not lies_behind_modal(@tree, at))
+  @meets_all(query.conditions, at) and @is_in_reach(at, query.included)
+}
+
+pub spec fn Screen.is_in_reach(self, at: Int, included: [Barrier]) -> Bool {
+  (included.has(:hidden) or not @tree.inherits(at, :hidden))
+    and (included.has(:behind_modal) or not lies_behind_modal(@tree, at))
 }
 
 spec fn Screen.meets_all(self, conditions: [Condition], at: Int) -> Bool {
