@@ -18,6 +18,7 @@ pub data Name {
 pub fn name_all(tree: Tree, is_hidden: [Bool], links: Links) -> List<Name> {
   claim terminates
   claim result.size == tree.size()
+  claim every name in result { name.key == key(name.text) }
 
   namer = Namer { tree, is_hidden, links }
   List.filled_by(tree.size(), at => namer.name(at))

@@ -23,6 +23,7 @@ pub type Screen {
   text: VisibleText,
 }
   claim @names.size == @tree.size()
+  claim every name in @names { name.key == key(name.text) }
   claim @reach.describes(@tree)
   claim @text.describes(@tree)
   claim @is_disabled.size == @tree.size()
