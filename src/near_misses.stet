@@ -74,7 +74,10 @@ fn Screen.gap(self, query: Query, verdicts: [List<Verdict>], at: Size) -> Gap? {
     verdict = verdicts[i][at]
     if verdict == :echoed { return none }
     if verdict == :unmet and condition.asks_for_words() { gap.unlike_words += 1 }
-    if verdict != :unmet and condition.is_about_identity() { is_related = true }
+
+    // Every wrapper has the name that `named("")` asks for, and they'd crowd out the real misses.
+    is_trivial = verdict == :met and condition is :name(_) and @is_wrapper(at)
+    if verdict != :unmet and condition.is_about_identity() and not is_trivial { is_related = true }
     if verdict == :met { continue }
     if condition.is_about_identity() {
       gap.wrong_identity += 1

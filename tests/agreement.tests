@@ -1,7 +1,10 @@
 // Compares the package with the model, on random screens.
 
-import controls { Ambiguous, Barrier, Element, Node, NotFound, Problem, Reason, Screen, by_role }
+import controls {
+  Ambiguous, Barrier, BrokenLink, Element, Node, NotFound, Problem, Reason, Screen, by_role,
+}
 import random
+import ./helpers { complaint }
 import ./model { Model, Spot }
 import ./samples { Request, random_node, random_request }
 
@@ -81,14 +84,6 @@ test "every near miss has true reasons, and none that's only out of reach is ove
   }
 }
 
-fn outline(problem: Problem) -> Text {
-  match problem {
-    :unnamed(control) => "unnamed {control.position}"
-    :broken_link(link) => "{link.holder.position} {link.kind} {link.id} {link.fault}"
-    :sound_alike(siblings) => "alike {siblings.map(sibling => sibling.position)}"
-  }
-}
-
 test "audits agree with the model" (seed: Int, including: List<Barrier>) {
   set_time_limit(120s)
   var rng = random.new(seed)
@@ -97,25 +92,37 @@ test "audits agree with the model" (seed: Int, including: List<Barrier>) {
   audited = model.positions(
     spot => model.is_in_reach(spot, including.has(:hidden), including.has(:behind_modal))
   )
-  var unnamed = List<Text>(), broken = List<Text>(), alike = List<Text>()
+  var unnamed = List<Problem>(), broken = List<Problem>(), alike = List<Problem>()
   for at in audited {
     spot = model.spots[at]
-    if spot.is_control() and model.name(spot) == "" { unnamed.push("unnamed {at}") }
+    if spot.is_control() and model.name(spot) == "" { unnamed.push(:unnamed(model.element(spot))) }
     for id in spot.node.labelled_by {
       if model.link_fault(spot, :labelled_by, id) is some(fault) {
-        broken.push("{at} labelled_by {id} {fault}")
+        broken.push(:broken_link(BrokenLink {
+          holder: model.element(spot),
+          kind: :labelled_by,
+          id,
+          fault,
+        }))
       }
     }
 
     if spot.node.label_for is some(id) and model.link_fault(spot, :label_for, id) is some(fault) {
-      broken.push("{at} label_for {id} {fault}")
+      broken.push(:broken_link(BrokenLink {
+        holder: model.element(spot),
+        kind: :label_for,
+        id,
+        fault,
+      }))
     }
 
     twins = audited.filter(other => model.sound_alike(spot, model.spots[other]))
-    if twins.size > 1 { alike.push_unique("alike {twins}") }
+    if twins.size > 1 {
+      alike.push_unique(:sound_alike(twins.map(twin => model.element(model.spots[twin]))))
+    }
   }
 
-  expect Screen(root).audit(including).map(outline) == unnamed + broken + alike
+  expect Screen(root).audit(including) == unnamed + broken + alike
 }
 
 fn wrap_some(edit rng: random.Rng, node: Node) -> Node {
@@ -128,7 +135,7 @@ fn without_positions(elements: List<Element>) -> List<Element> {
   elements.map(element => Element { ..element, position: 0 })
 }
 
-test "wrapping widgets in plain containers changes no answer and no audit" (seed: Int) {
+test "wrapping widgets in plain containers changes no answer, no message and no audit" (seed: Int) {
   set_time_limit(120s)
   var rng = random.new(seed)
   root = random_node(edit rng)
@@ -140,5 +147,6 @@ test "wrapping widgets in plain containers changes no answer and no audit" (seed
     // This one asks for the wrappers themselves.
     if "{query}".contains("role generic") { continue }
     expect without_positions(bare.find_all(query)) == without_positions(wrapped.find_all(query))
+    expect complaint(bare, query) == complaint(wrapped, query)
   }
 }

@@ -1,4 +1,4 @@
-import controls { Node }
+import controls { Node, by_role }
 import ./helpers { button, dialog, screen_of, text }
 
 fn audit(take children: List<Node>) -> List<Text> {
@@ -72,6 +72,26 @@ test "siblings sound alike despite case, closing punctuation and wrappers" {
   wrapped = Node { role: each(:generic, :group), children: [button("b", "SAVE…")] }
   expect audit([button("a", "Save"), wrapped, button("c", "Help"), button("d", "save !")])
     == [`sound alike: button "Save" #a, button "SAVE…" #b, button "save !" #d`]
+}
+
+test "each kind of closing punctuation is silent, and other marks aren't" {
+  mark = each(".", ",", ":", ";", "!", "?", "…", "...", " ?!", ")", "*", "%", ">", "-", "\"", ".x")
+  is_silent = [".", ",", ":", ";", "!", "?", "…", "...", " ?!"].has(mark)
+  expect audit([button("a", "Save"), button("b", "Save{mark}")]).size
+    == if is_silent { 1 } else { 0 }
+}
+
+test "every problem is reported in full, however many there are" {
+  count = 300
+  screen = screen_of(
+    List.filled(count, Node { role: :link, labelled_by: ["gone"] })
+      + List.filled(count, button("a", "Go"))
+  )
+  problems = screen.audit()
+  expect problems.size == 2 * count + 1
+  expect problems.count(problem => problem is :unnamed(_)) == count
+  expect problems.count(problem => problem is :broken_link(_)) == count
+  expect problems.last() == :sound_alike(screen.find_all(by_role(:button)))
 }
 
 test "a role, a spoken symbol or an announced container tells them apart" {

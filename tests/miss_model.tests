@@ -112,7 +112,11 @@ fn rank(model: Model, spot: Spot, request: Request) -> Ranked? {
     if not model.meets_filter(spot, filter) { faults.push(filter_fault(model, spot, filter)) }
   }
 
-  identity_count = 1 + request.filters.count(filter => filter is :named(..))
+  // That a wrapper has no name isn't something that it has in common with a query.
+  identity_count = 1 + request.filters.count(filter => {
+    filter is :named(..) and not (model.is_wrapper(spot) and model.meets_filter(spot, filter))
+  })
+
   if faults.count(fault => fault.is_identity and fault.words != :alike) == identity_count {
     return none
   }

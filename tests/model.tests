@@ -269,9 +269,12 @@ pub fn Model.link_fault(self, holder: Spot, kind: LinkKind, id: Str) -> LinkFaul
   }
 }
 
+pub fn Model.is_wrapper(self, spot: Spot) -> Bool {
+  @name(spot) == "" and (spot.is_plain() or spot.node.role == :group)
+}
+
 fn Model.heard_parent(self, spot: Spot) -> Spot? {
-  @ancestors(spot)
-    .first_where(outer => @name(outer) != "" or not (outer.is_plain() or outer.node.role == :group))
+  @ancestors(spot).first_where(outer => not @is_wrapper(outer))
 }
 
 fn Model.sound(self, spot: Spot) -> Text { @name(spot).lower_ascii().trim_chars(ascii_set(". ")) }

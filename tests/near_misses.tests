@@ -94,6 +94,13 @@ test "the nodes around a text, and inside its control, aren't misses of their ow
   expect misses([cell], by_text("Go").enabled()) == [`button "Go": it's disabled`]
 }
 
+test "wrappers aren't misses of a query for a control with no name" {
+  var wrapped = button("a", "Go")
+  for _ in 0..6 { wrapped = Node { children: [wrapped] } }
+  expect misses([wrapped, Node { role: :link }], by_role(:button).named(""))
+    == ["link: its role is link", `button "Go" #a: its name is "Go"`]
+}
+
 test "a node that shows nearly the right text comes before one that doesn't" {
   items = ["Bo", "Anne"].map(person => Node { role: :list_item, children: [text(person)] })
   expect misses(items, by_role(:list_item).showing("Ann"))[0]
