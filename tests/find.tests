@@ -1,4 +1,4 @@
-import controls { Ambiguous, Container, Element, Node, NotFound, by_id, by_role }
+import controls { Ambiguous, Container, Element, Node, NotFound, by_id, by_role, by_text }
 import ./helpers { button, complaint, dialog, ids, screen_of }
 
 test "find returns the only node that fits, however it's nested" {
@@ -59,6 +59,22 @@ test "a message lists the first ten matches, and counts the rest" {
   message = complaint(screen, by_role(:button))
   expect message.starts_with("12 nodes match: role button\n  button #b0\n")
   expect message.ends_with("\n  button #b9\n  and 2 more")
+}
+
+test "a message counts nothing if it lists every match" {
+  screen = screen_of(List.filled_by(10, n => button("b{n}", "")))
+  expect complaint(screen, by_role(:button)).ends_with("\n  button #b9")
+}
+
+test "a message repeats every part of the query" {
+  query = by_id("a")
+    .showing("Ann", :part)
+    .that_is(:busy)
+    .inside(by_text("Hi"))
+    .including(:hidden)
+    .including(:behind_modal)
+  expect "{query}"
+    == `id "a", showing text with "Ann" in it, busy, inside (text "Hi"), including hidden, including behind_modal`
 }
 
 test "a message says where each match is" {

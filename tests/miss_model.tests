@@ -2,6 +2,7 @@
 
 import controls { NearMiss, NotFound, Query, Reason, Screen, State }
 import random
+import ../src/typos { is_within_typos }
 import ./model { Model, Spot, is_match, joined }
 import ./samples { Filter, Request, Start, random_node, random_request }
 
@@ -19,6 +20,22 @@ fn typo_count(a: Str, b: Str) -> Int {
   }
 
   counts[a.size][b.size]
+}
+
+test "typos are counted as the model counts them, for all short words" {
+  set_time_limit(120s)
+  var words: List<Text> = [""]
+  for _ in 0..4 {
+    words = [""] + words.flat_map(word => ["a", "b", "c"].map(letter => word + letter))
+  }
+
+  for typed in words {
+    for meant in words {
+      count = typo_count(typed, meant)
+      expect is_within_typos(typed, meant, count)
+      expect count == 0 or not is_within_typos(typed, meant, count - 1)
+    }
+  }
 }
 
 fn is_like(text: Str, wanted: Str) -> Bool {

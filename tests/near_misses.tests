@@ -110,6 +110,7 @@ test "a node that shows nearly the right text comes before one that doesn't" {
 test "five misses are listed unless the caller chooses, and the rest are counted" {
   screen = screen_of(List.filled(8, button("a", "Go")))
   expect complaint(screen, save()).ends_with("\n  and 3 more")
+  expect complaint(screen_of(List.filled(6, button("a", "Go"))), save()).ends_with("\n  and 1 more")
   _ = screen.find(save(), max_near_misses: 7) catch NotFound(failure) {
     expect failure.near_misses.size == 7 and failure.unlisted_count == 1
     expect failure.near_misses[0].reasons == [:has_name("Go")]
