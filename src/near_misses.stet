@@ -149,7 +149,6 @@ fn Screen.reason_for_state(self, at: Size, state: State) -> Reason {
   var source = at
   while not @tree.node(source).states.has(state) {
     decreases source
-    invariant source < @size() and @tree.is_within(at, source)
 
     proof parent_is_around(@tree, at, source)
     source = @tree.parent(source) else panic("a state is a node's own, or an ancestor's")

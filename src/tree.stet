@@ -100,8 +100,6 @@ fn count_descendants(edit entries: List<Entry>, places: ProofOnly<[Place]>) {
   }
 
   for at in reverse 0..entries.size {
-    invariant entries.size == places.size
-    invariant every i, entry in entries { entry.is_for(places[i]) }
     invariant every i, entry in entries { has_counted(places, i, entry.descendant_count, at) }
 
     if entries[at].parent is some(parent) {

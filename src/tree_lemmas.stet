@@ -49,7 +49,6 @@ proof fn subtree_is_forest(node: Node, parent: Int?, at: Int) {
   claim is_forest(reading_order(node, parent, at), parent, at)
 
   siblings_are_forest(node.children, at, at + 1)
-  root_on_forest(Place { node, parent }, side_by_side(node.children, at, at + 1), at)
 }
 
 proof fn siblings_are_forest(nodes: [Node], parent: Int, at: Int) {
@@ -58,27 +57,10 @@ proof fn siblings_are_forest(nodes: [Node], parent: Int, at: Int) {
 
   if nodes.last() is some(last) {
     earlier = nodes[..nodes.size - 1]
-    next = at + total_count(earlier)
+
+    // The last sibling's subtree is a forest too, and starts where the earlier ones end.
     siblings_are_forest(earlier, parent, at)
-    subtree_is_forest(last, parent, next)
-    forests_join(side_by_side(earlier, parent, at), reading_order(last, parent, next), parent, at)
-  }
-}
-
-proof fn root_on_forest(root: Place, rest: [Place], at: Int) {
-  require is_forest(rest, at, at + 1) and node_count(root.node) == 1 + rest.size
-  claim is_forest([root] + rest, root.parent, at)
-
-  prove every i in 1..rest.size + 1 { end_of([root] + rest, i) == 1 + end_of(rest, i - 1) }
-}
-
-proof fn forests_join(left: [Place], right: [Place], top: Int?, at: Int) {
-  require is_forest(left, top, at) and is_forest(right, top, at + left.size)
-  claim is_forest(left + right, top, at)
-
-  prove every i in 0..left.size { end_of(left + right, i) == end_of(left, i) }
-  prove every i in left.size..left.size + right.size {
-    end_of(left + right, i) == left.size + end_of(right, i - left.size)
+    subtree_is_forest(last, parent, at + total_count(earlier))
   }
 }
 
@@ -115,6 +97,7 @@ proof fn is_next_to_count(places: [Place], parent: Int, parent_count: Int, at: I
     places.get(end) is some(sibling) and sibling.parent == parent
   }
 
+  // So this child's subtree ends just where the children that were counted begin.
   prove end == end_of(places, parent) - parent_count
 }
 

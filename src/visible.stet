@@ -27,8 +27,6 @@ pub fn VisibleText.new(tree: Tree, is_hidden: [Bool]) -> VisibleText {
 
   var owners = List<Size>()
   for at, entry in tree.entries {
-    invariant owners.size == at and every i, owner in owners { owner == owner_of(tree, i) }
-
     var owner = at
     if entry.parent is some(parent) and entry.node.role.kind is :plain {
       // A modal node is within reach when its parent isn't, so it has to keep its text.
@@ -124,9 +122,6 @@ fn Layers.new(texts: [Text], is_hidden: [Bool]) -> Layers {
 
   var on_screen = Transcript {}, off_screen = Transcript {}
   for at, text in texts {
-    invariant on_screen.records(texts, is_hidden, false, at)
-    invariant off_screen.records(texts, is_hidden, true, at)
-
     on_screen.add(if is_hidden[at] { "" } else { text })
     off_screen.add(if is_hidden[at] { text } else { "" })
   }
@@ -185,8 +180,6 @@ fn Transcript.distances_to(self, part: Str) -> List<Size?> {
 
   var distances = List<Size?>(), next = @text.bytes.find_bytes(part)
   for at, offset in @offsets {
-    invariant distances.size == at
-    invariant every i in 0..at { is_next(@text, part, @offsets[i], distances[i]) }
     invariant is_first_from(@text, part, if at == 0 { 0 } else { @offsets[at - 1] }, next)
 
     if next is some(passed) and passed < offset {

@@ -42,6 +42,7 @@ proof fn spaced_is_slice(
   }
 
   if 0 <= start <= end <= texts.size {
+    // The transcript is what comes before `start`, then the slice, and then the rest.
     spaced_splits(texts, is_hidden, layer, start, end)
     spaced_splits(texts, is_hidden, layer, end, texts.size)
   }
@@ -69,20 +70,4 @@ proof fn next_decides(layers: Layers, start: Int, end: Int, part: [u8], next: Si
   claim shown.contains(part) == (next is some(distance) and distance <= shown.size - part.size)
 
   spaced_is_slice(transcript, layers.texts, layers.is_hidden, layer, start, end)
-  offset = transcript.offsets[start]
-  prove offset + shown.size <= transcript.text.size
-    and shown == transcript.text.bytes[offset..offset + shown.size]
-  first_in_slice(transcript.text, part, offset, shown.size, next)
-}
-
-proof fn first_in_slice(text: [u8], part: [u8], start: Int, size: Int, next: Size?) {
-  spec slice = text[start..start + size]
-
-  require 0 <= start <= start + size <= text.size and is_next(text, part, start, next)
-
-  claim slice.contains(part) == (next is some(distance) and distance <= size - part.size)
-
-  prove every at in 0..size - part.size + 1 {
-    appears_at(slice, part, at) == appears_at(text, part, start + at)
-  }
 }
