@@ -223,4 +223,5 @@ spec fn Screen.tells_of_modal(self, reason: Reason, at: Int) -> Bool {
     and @describes(modal)
     and is_open_modal(@tree, modal.position)
     and not @tree.is_within(at, modal.position)
+    and every later in modal.position + 1..@size() { not is_open_modal(@tree, later) }
 }
