@@ -92,17 +92,29 @@ A node's name comes from the first of these that says anything, much as in a bro
 Proved, for every screen and query:
 
 - Making a `Screen`, which works out every name, comes to an end, whatever the labels refer to.
+- A `Screen` has just the nodes that you gave it, in reading order, each inside the nodes that you put it in.
+- Each call that builds a query adds the one condition that it's named for, and keeps the others. `including` adds none. Only it and `that_is(:hidden)` widen a query's reach, and only by the barrier that they name.
 - `find` returns a node only if it's the only one that fits. It reports `NotFound` only if none fits, and `Ambiguous` only if at least two do.
-- `find_all` returns exactly the nodes that are within reach and meet every condition, once each and in order.
-- Nothing hidden or inside a hidden node is returned, and while a modal dialog is open nothing outside the front one is, unless the query includes it.
+- `find_all` returns exactly the nodes that are within reach and meet every condition, once each and in order. `Ambiguous` has that same list.
+- Nothing hidden or inside a hidden node is a match, and while a modal dialog is open nothing outside the front one is, unless the query includes it. A near miss may be such a node, and then says so.
+- `by_text` and `showing` find the nodes that the tables above describe. A node that's on screen is never found by text that's hidden inside it.
+- An `Element` has its node's id, role, value, name, text and states.
+- A near miss has a reason for each condition that it fails and each barrier that keeps it out of reach, and no other reasons. The role, id, name, text, state or other node that a reason gives is the true one.
+- An audit reports as unnamed exactly the controls within its reach that have no name.
 
-Those proofs are about a screen's list of nodes and a query's list of conditions, and about calls that return. These are only tested, by examples, and by comparing random screens with a slow, plain model:
+Those proofs are about calls that return. They take as given each node's name, the kind of each role, and how text is tidied and made ready to compare. Those three, and the rest of this list, are only tested, by examples and by comparing random screens with a slow, plain model:
 
-- Building those two lists from your nodes and your calls, and filling in an `Element`.
-- What each name is, where text is seen, and which words match. Text beyond ASCII has examples only.
-- Near misses and audits. The order of near misses and the wording of messages have examples only.
-- That wrapping a widget in a plain container changes no answer and no audit.
+- What each name is, and whether it counts as a label.
+- What each role means. Every role is tried against lists that are written out in [tests/roles.tests](tests/roles.tests).
+- That case, spacing and the like make no difference. Text beyond ASCII has examples only.
+- An `Element`'s container.
+- Which nodes are near misses, their order, and the words that a `not_showing` reason quotes.
+- An audit's broken links, and its siblings that sound identical.
+- That wrapping a widget in a plain container changes no answer, message or audit, except in positions, and for a query that asks for the role `generic`.
+- The wording of messages, which has examples only.
 - That nothing panics. Indexes are checked at run time.
+
+Nothing has been compared with a real browser or screen reader.
 
 ## Cost
 
