@@ -78,3 +78,15 @@ test "a control can be labelled by a node that it's inside" {
 
   expect name_in([card]) == "Otters Read"
 }
+
+test "a link to a control says that control's label" {
+  other = Node { role: :radio, id: "other" }
+  nodes: List<Node> = [other, label_for("other", "Other"), field(["other"])]
+  expect name_in(nodes) == "Other"
+  expect screen_of(nodes).audit() == []
+}
+
+test "a field that lists itself keeps its label" {
+  expect name_in([label_for("it", "Timeout"), field(["it", "unit"]), caption("unit", "seconds")])
+    == "Timeout seconds"
+}
