@@ -1,5 +1,6 @@
 import controls { Node, by_role }
 import ./helpers { button, name_in, screen_of, text }
+import ./roles { field_roles, form_roles }
 
 fn caption(id: Str, text: Str) -> Node { Node { role: :text, id, text } }
 
@@ -89,4 +90,41 @@ test "a link to a control says that control's label" {
 test "a field that lists itself keeps its label" {
   expect name_in([label_for("it", "Timeout"), field(["it", "unit"]), caption("unit", "seconds")])
     == "Timeout seconds"
+}
+
+// Each way to call a control "Sound", apart from a `labelled_by` or a hint.
+fn each_way_to_label(control: Node) -> List<Node> {
+  id = control.id else panic("a label needs an id to refer to")
+  each(
+    [Node { ..control, label: "Sound" }],
+    [control, label_for(id, "Sound")],
+    [Node { ..label_for(id, "Sound"), states: [:hidden] }, control],
+    [Node { ..label_for(id, "Sound"), children: [control] }],
+    [Node { ..control, children: [label_for(id, "Sound")] }],
+    [Node { role: :label, children: [control, text("Sound")] }],
+  )
+}
+
+test "a link to a control says what it's called, however it's labelled" {
+  role = each(form_roles.filter(role => not field_roles.has(role)))
+  nodes = each_way_to_label(Node { role, id: "target", text: "✓" }) + [field(["target"])]
+  expect name_in(nodes) == "Sound"
+  expect screen_of(nodes).audit() == []
+}
+
+test "a control that lists itself adds to what it's called, however it's labelled" {
+  control = Node { role: each(form_roles), id: "it", value: "5", labelled_by: ["it", "more"] }
+  expect name_in(each_way_to_label(control) + [caption("more", "level")]) == "Sound level"
+}
+
+test "a label that's listed beside its control isn't said twice" {
+  menu = Node { ..button("it", "Apple"), labelled_by: ["a", "it"] }
+  fruit = caption("a", "Fruit")
+  expect name_in(
+    each(
+      [Node { ..fruit, label_for: "it" }, menu],
+      [Node { id: "a", children: [label_for("it", "Fruit")] }, menu],
+      [Node { role: :label, children: [fruit, menu] }],
+    )
+  ) == "Fruit Apple"
 }

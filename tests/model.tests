@@ -89,13 +89,37 @@ pub fn Model.labels(self, control: Spot) -> List<Spot> {
   })
 }
 
+// What the targets of one `labelled_by` say in the name of `named`.
+fn Model.links_say(self, targets: List<Spot>, named: Spot) -> Text {
+  joined(targets.map(target => {
+    others = targets.filter(other => other != target)
+    labels = @labels(target).filter(label => not others.any(other => other.holds(label)))
+    is_labelled = target.node.label.is_blank() and (target == named or not target.is_field())
+    first_said([
+      if is_labelled {
+        joined(labels.map(label => @says(label, label, named, true, targets)))
+      } else {
+        ""
+      },
+      @says(target, target, named, true),
+    ])
+  }))
+}
+
 // What `spot` says, as `start` or a part of it, in the name of `named`.
-pub fn Model.says(self, spot: Spot, start: Spot, named: Spot, is_linked: Bool) -> Text {
+pub fn Model.says(
+  self,
+  spot: Spot,
+  start: Spot,
+  named: Spot,
+  is_linked: Bool,
+  skipped: [Spot] = [],
+) -> Text {
   node = spot.node
   is_named = spot.path == named.path
   if spot.path != start.path {
     if standalone_roles.has(node.role) or not @same_layer(spot, start) { return "" }
-    if is_named and not is_linked { return "" }
+    if (is_named and not is_linked) or skipped.has(spot) { return "" }
   }
 
   if spot.is_field() {
@@ -108,9 +132,11 @@ pub fn Model.says(self, spot: Spot, start: Spot, named: Spot, is_linked: Bool) -
   })
 
   first_said([
-    joined(targets.map(target => @says(target, target, named, true))),
+    @links_say(targets, named),
     node.label,
-    joined([node.text] + children(spot).map(child => @says(child, start, named, is_linked))),
+    joined(
+      [node.text] + children(spot).map(child => @says(child, start, named, is_linked, skipped))
+    ),
     if is_named { "" } else { node.hint },
   ])
 }
@@ -121,7 +147,7 @@ fn first_said(texts: List<Text>) -> Text {
 
 fn Model.given_name(self, spot: Spot) -> Text {
   first_said([
-    joined(@targets(spot).map(target => @says(target, target, spot, true))),
+    @links_say(@targets(spot), spot),
     spot.node.label,
     joined(@labels(spot).map(label => @says(label, label, spot, false))),
   ])
@@ -262,7 +288,7 @@ pub fn Model.link_fault(self, holder: Spot, kind: LinkKind, id: Str) -> LinkFaul
 
   match kind {
     :labelled_by if target != holder and @leads_to(target, holder) => :circular
-    :labelled_by if not target.is_field() and @says(target, target, holder, true) == "" => :blank
+    :labelled_by if not target.is_field() and @links_say([target], holder) == "" => :blank
     :label_for if @leads_to(holder, target) => :circular
     :label_for if @says(holder, holder, target, false) == "" => :blank
     else => none
