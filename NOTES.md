@@ -26,7 +26,8 @@
 - A `labelled_by` inside a node's contents isn't followed to text that's elsewhere in those contents, which would be said twice.
 - A `:label` with no `label_for` names the first field, button, checkbox, radio or switch inside it that it doesn't hide.
 - If nodes share an id, a link leads to the first. An audit reports the link, and doesn't report a shared id that nothing links to.
-- A node may list itself in `labelled_by`, and a link to an empty field isn't broken.
+- A node may list itself in `labelled_by`, and then says its label or its contents, but not its hint. A link to an empty field isn't broken.
+- A node that a `labelled_by` lists says its label nodes, apart from what the same list has too. A node that's only among another's contents doesn't say its label nodes.
 - Labels, hints and values aren't visible text, and a node that shows nothing is never found by text.
 - Punctuation counts in a query, though an audit ignores it at the end of a name.
 - Cells, rows and headings that are named by their contents may sound the same. Any other named siblings, such as two dialogs, may not.

@@ -75,7 +75,7 @@ Words have to be the whole name or text, unless you add `:part`, as in `by_text(
 
 A node's name comes from the first of these that says anything, much as in a browser:
 
-1. The nodes that its `labelled_by` lists. Their own `labelled_by` isn't followed.
+1. The nodes that its `labelled_by` lists. Each says its label if it has one, and otherwise its contents. Their own `labelled_by` isn't followed.
 2. Its `label`.
 3. The nodes whose `label_for` is its id, and a `:label` node that's around it.
 4. Its contents, if it's a button, a link, a heading, a cell or the like, and not a field or a container.

@@ -87,9 +87,9 @@ fn Screen.link_fault(self, holder: Size, kind: LinkKind, id: Str, cycles: [Int?]
   namer = Namer { tree: @tree, is_hidden: @reach.is_hidden, links: @links }
   is_blank = match kind {
     // A field says its value, and may just not have been filled in yet.
-    :labelled_by => @tree.node(target).role.kind != :field
-      and namer.read_each([target], holder, :link_target).is_empty()
-    :label_for => namer.read_each([holder], target, :label_node).is_empty()
+    :labelled_by =>
+      @tree.node(target).role.kind != :field and namer.read_links([target], holder).is_empty()
+    :label_for => namer.read_labels([holder], target).is_empty()
   }
 
   if is_blank { :blank } else { none }

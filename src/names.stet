@@ -27,18 +27,23 @@ pub fn name_all(tree: Tree, is_hidden: [Bool], links: Links) -> List<Name> {
 pub data Namer { tree: read Tree, is_hidden: [Bool], links: read Links }
 
 // One pass over `start` and its descendants, for the name of the node at `named`.
-data Reading { named: Size, start: Size, purpose: Purpose }
+data Reading {
+  named: Size,
+  start: Size,
+  purpose: Purpose,
+  skipped: [Size] = [],  // Nodes that are said elsewhere in the name.
+}
 
 // No `labelled_by` is followed while reading what one led to. That's why naming ends, even if
 // labels refer to each other.
-pub type Purpose = contents | label_node | link_target
+type Purpose = contents | label_node | link_target
 
 // The first source that has something to say gives the name.
 fn Namer.name(self, at: Size) -> Name {
   node = @tree.node(at)
-  var text = @read_each(@links.labelled_by[at], at, :link_target), is_label = true
+  var text = @read_links(@links.labelled_by[at], at), is_label = true
   if text.is_empty() { text = tidy(node.label) }
-  if text.is_empty() { text = @read_each(@links.label_nodes[at], at, :label_node) }
+  if text.is_empty() { text = @read_labels(@links.label_nodes[at], at) }
   if text.is_empty() and node.role.is_named_by_contents() {
     text = @read(Reading { named: at, start: at, purpose: :contents })
     is_label = text.is_empty() or node.role.is_control()
@@ -48,14 +53,48 @@ fn Namer.name(self, at: Size) -> Name {
   Name { key: key(text), is_label: is_label and not text.is_empty(), text }
 }
 
-// What the nodes at `starts` say, one after another, as part of the name of the node at `named`.
-pub fn Namer.read_each(self, starts: [Size], named: Size, purpose: Purpose) -> Text {
-  decreases (links_left(purpose), 2)
+// What some label nodes say, one after another, as the name of the node at `named`.
+pub fn Namer.read_labels(self, labels: [Size], named: Size) -> Text {
+  var said = ""
+  for start in labels {
+    say(edit said, @read(Reading { named, start, purpose: :label_node }))
+  }
+
+  said
+}
+
+// What the targets of one `labelled_by` say, one after another, in the name of the node at `named`.
+pub fn Namer.read_links(self, targets: [Size], named: Size) -> Text {
+  decreases (links_left(:link_target), 3)
 
   var said = ""
+  for target in targets {
+    // allow(deep-input): a reading starts another only for a link's target, and that one starts none.
+    var text = @read_labels_of_target(target, targets, named)
+    if text.is_empty() {
+      text = @read(Reading { named, start: target, purpose: :link_target })
+    }
 
-  // allow(deep-input): a reading starts another only for a link's target, and that one starts none.
-  for start in starts { say(edit said, @read(Reading { named, start, purpose })) }
+    say(edit said, text)
+  }
+
+  said
+}
+
+// A target's label nodes speak for it, unless it has a `label` or is a field that says its value.
+// They leave out whatever the same `labelled_by` lists, which would be said twice.
+fn Namer.read_labels_of_target(self, target: Size, targets: [Size], named: Size) -> Text {
+  decreases (links_left(:link_target), 2)
+
+  node = @tree.node(target)
+  if not tidy(node.label).is_empty() or (node.role.kind is :field and target != named) { return "" }
+
+  var said = ""
+  for start in @links.label_nodes[target] {
+    if targets.any(other => other != target and @tree.holds(other, start)) { continue }
+    say(edit said, @read(Reading { named, start, purpose: :link_target, skipped: targets }))
+  }
+
   said
 }
 
@@ -101,7 +140,7 @@ fn Namer.stand_in(self, at: Size, reading: Reading) -> Text? {
 
   if reading.purpose != :link_target {
     targets = @links.labelled_by[at].filter(target => not @is_read_anyway(target, at, reading))
-    linked = @read_each(targets, reading.named, :link_target)
+    linked = @read_links(targets, reading.named)
     if not linked.is_empty() { return linked }
   }
 
@@ -113,6 +152,7 @@ fn Namer.is_left_out(self, at: Size, reading: Reading) -> Bool {
   stands_alone(@tree.node(at).role)
     or @is_hidden[at] != @is_hidden[reading.start]
     or (at == reading.named and reading.purpose == :label_node)
+    or reading.skipped.has(at)
 }
 
 // Toolkits nest these in the node that opens them, but they aren't part of its name.
