@@ -128,3 +128,11 @@ test "a label that's listed beside its control isn't said twice" {
     )
   ) == "Fruit Apple"
 }
+
+test "a link inside a control is followed to text in the control's menu" {
+  icon = Node { role: :image, labelled_by: ["a"] }
+  menu = Node { role: :menu, children: [caption("a", "Export")] }
+  nodes: List<Node> = [Node { role: :button, id: "it", children: [icon, menu] }]
+  expect name_in(nodes) == "Export"
+  expect screen_of(nodes).audit() == []
+}
