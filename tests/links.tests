@@ -1,4 +1,4 @@
-import controls { Node, by_role }
+import controls { Node, Role, by_role }
 import ./helpers { button, name_in, screen_of, text }
 import ./roles { field_roles, form_roles }
 
@@ -135,4 +135,25 @@ test "a link inside a control is followed to text in the control's menu" {
   nodes: List<Node> = [Node { role: :button, id: "it", children: [icon, menu] }]
   expect name_in(nodes) == "Export"
   expect screen_of(nodes).audit() == []
+}
+
+test "text that a link leads to is said exactly once, whatever it's wrapped in" {
+  role = each(Role.all)
+  holder = each(
+    Node { role },
+    Node { role, label: "Other" },
+    Node { role, labelled_by: ["outside"] },
+    Node { role, labelled_by: ["a"] },
+    Node { role, states: [:hidden] },
+  )
+
+  wrapped = Node { ..holder, children: [Node { children: [caption("a", "Export")] }] }
+  target = each(
+    wrapped,
+    Node { children: [wrapped] },
+    Node { role, id: "a", text: "Export", value: "Export" },
+  )
+  icon = Node { role: :image, labelled_by: ["a"] }
+  control = Node { role: :button, id: "it", children: [icon, target] }
+  expect name_in([control, caption("outside", "Other")]).count("Export") == 1
 }

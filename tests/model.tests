@@ -126,10 +126,8 @@ pub fn Model.says(
     return joined([if is_named { node.label } else { node.value }])
   }
 
-  targets = @targets(spot).filter(target => {
-    not is_linked
-      and (spot.holds(target) or not start.holds(target) or not @same_layer(target, start))
-  })
+  targets =
+    @targets(spot).filter(target => not is_linked and not @is_repeat(target, spot, start, named))
 
   first_said([
     @links_say(targets, named),
@@ -139,6 +137,19 @@ pub fn Model.says(
     ),
     if is_named { "" } else { node.hint },
   ])
+}
+
+// Whether reading `start` gets to the target of a link at `holder` without that link.
+fn Model.is_repeat(self, target: Spot, holder: Spot, start: Spot, named: Spot) -> Bool {
+  way_in = @spots.filter(outer => outer.holds(target) and not outer.holds(holder))
+  start.holds(target) and not holder.holds(target) and way_in.all(step => {
+    is_passed_over =
+      standalone_roles.has(step.node.role) or not @same_layer(step, start) or step == named
+    links = @targets(step)
+    speaks_for_contents = step.is_field() or not step.node.label.is_blank() or not links.is_empty()
+    not is_passed_over
+      and (step == target or not speaks_for_contents or (links.has(target) and not step.is_field()))
+  })
 }
 
 fn first_said(texts: List<Text>) -> Text {
