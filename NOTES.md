@@ -23,7 +23,7 @@
 - A field inside a name or a label says its value, but a field's value is never part of its own name.
 - A menu, a dialog or a tree item that's nested in a node isn't part of that node's name.
 - A descendant's hint is part of a name only if that descendant says nothing else.
-- A `labelled_by` inside a node's contents isn't followed to text that's elsewhere in those contents, which would be said twice.
+- A `labelled_by` inside a node's contents isn't followed to text that's said elsewhere in those contents, which would be said twice.
 - A `:label` with no `label_for` names the first field, button, checkbox, radio or switch inside it that it doesn't hide.
 - If nodes share an id, a link leads to the first. An audit reports the link, and doesn't report a shared id that nothing links to.
 - A node may list itself in `labelled_by`, and then says its label or its contents, but not its hint. A link to an empty field isn't broken.

@@ -161,9 +161,29 @@ fn stands_alone(role: Role) -> Bool { role is :menu | :dialog | :alert_dialog | 
 // Whether the target of a link at `holder` is elsewhere in what's being read, so that following the
 // link would say it twice.
 fn Namer.is_read_anyway(self, target: Size, holder: Size, reading: Reading) -> Bool {
-  @tree.holds(reading.start, target)
-    and not @tree.holds(holder, target)
-    and @is_hidden[target] == @is_hidden[reading.start]
+  if not @tree.holds(reading.start, target) or @tree.holds(holder, target) { return false }
+
+  // The reading has got to `holder`, so only the nodes that aren't around that can keep it out.
+  var step = target
+  while not @tree.holds(step, holder) {
+    decreases step
+
+    if @is_left_out(step, reading) or (step != target and @speaks_over(step, target)) {
+      return false
+    }
+
+    step = @tree.parent(step) else panic("the reading's start is around both")
+  }
+
+  true
+}
+
+// Whether a node says a value or a label in place of a descendant's words.
+fn Namer.speaks_over(self, at: Size, descendant: Size) -> Bool {
+  node = @tree.node(at)
+  targets = @links.labelled_by[at]
+  if node.role.kind is :field { return true }
+  if targets.is_empty() { not tidy(node.label).is_empty() } else { not targets.has(descendant) }
 }
 
 spec fn links_left(purpose: Purpose) -> Int {
