@@ -79,3 +79,14 @@ test "a row is picked out by what it shows" {
   expect ids(screen, by_role(:button).inside(by_role(:row).showing("Ann", :part)))
     == ["joanna", "ann"]
 }
+
+test "text finds its control through a paragraph or a group, and finds a field too" {
+  paragraph = Node { role: :paragraph, text: "Go" }
+  control = each(
+    Node { role: :link, id: "a", children: [paragraph] },
+    Node { role: :button, id: "a", children: [Node { role: :group, children: [text("Go")] }] },
+    Node { role: :combo_box, id: "a", children: [text("Go")] },
+  )
+
+  expect ids(screen_of([control]), by_text("Go")) == ["a"]
+}
