@@ -69,16 +69,19 @@ spec fn are_shown_together(tree: Tree, a: Int, b: Int) -> Bool {
 
 spec fn owner_of(tree: Tree, at: Int) -> Int { speaker_of(tree, at) else at }
 
-// The control, heading or cell that a node is, or that it's in with only plain nodes between them.
+// The control, heading or cell that a node is, or that it's in with only plain nodes, groups
+// and paragraphs between them.
 spec fn speaker_of(tree: Tree, at: Int) -> Int? {
   decreases max(at, 0)
   claim if result is some(speaker) {
-    tree.entries.get(speaker) is some(entry) and entry.node.role.kind is :control | :content
+    tree.entries.get(speaker) is some(entry)
+      and entry.node.role.kind is :control | :field | :content
   }
 
   entry = try tree.entries.get(at)
-  if entry.node.role.kind is :control | :content { return at }
-  if entry.node.role.kind != :plain or entry.node.states.has(:modal) { return none }
+  if entry.node.role.kind is :control | :field | :content { return at }
+  is_layout = entry.node.role.kind == :plain or entry.node.role is :group | :paragraph
+  if not is_layout or entry.node.states.has(:modal) { return none }
   parent = try entry.parent
   if parent < at and are_shown_together(tree, at, parent) { speaker_of(tree, parent) } else { none }
 }

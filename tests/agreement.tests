@@ -1,7 +1,7 @@
 // Compares the package with the model, on random screens.
 
 import controls {
-  Ambiguous, Barrier, BrokenLink, Element, Node, NotFound, Problem, Reason, Screen, by_role,
+  Ambiguous, Barrier, BrokenLink, Element, Node, NotFound, Problem, Reason, Role, Screen, by_role,
 }
 import random
 import ./helpers { complaint }
@@ -125,9 +125,13 @@ test "audits agree with the model" (seed: Int, including: List<Barrier>) {
   expect Screen(root).audit(including) == unnamed + broken + alike
 }
 
-fn wrap_some(edit rng: random.Rng, node: Node) -> Node {
-  var wrapped = Node { ..node, children: node.children.map(child => wrap_some(edit rng, child)) }
-  while rng.chance(0.4) { wrapped = Node { children: [wrapped] } }
+fn wrap_some(edit rng: random.Rng, node: Node, role: Role) -> Node {
+  var wrapped = Node {
+    ..node,
+    children: node.children.map(child => wrap_some(edit rng, child, role)),
+  }
+
+  while rng.chance(0.4) { wrapped = Node { role, children: [wrapped] } }
   wrapped
 }
 
@@ -135,17 +139,20 @@ fn without_positions(elements: List<Element>) -> List<Element> {
   elements.map(element => Element { ..element, position: 0 })
 }
 
-test "wrapping widgets in plain containers changes no answer, no message and no audit" (seed: Int) {
+test "wrapping widgets in unnamed containers changes no answer, no message and no audit" (
+  seed: Int,
+) {
   set_time_limit(120s)
+  role: Role = each(:generic, :group)
   var rng = random.new(seed)
   root = random_node(edit rng)
-  (bare, wrapped) = (Screen(root), Screen(wrap_some(edit rng, root)))
+  (bare, wrapped) = (Screen(root), Screen(wrap_some(edit rng, root, role)))
   expect bare.audit().map(problem => "{problem}") == wrapped.audit().map(problem => "{problem}")
   for _ in 0..8 {
     query = random_request(edit rng).query()
 
     // This one asks for the wrappers themselves.
-    if "{query}".contains("role generic") { continue }
+    if "{query}".contains("role {role.name}") { continue }
     expect without_positions(bare.find_all(query)) == without_positions(wrapped.find_all(query))
     expect complaint(bare, query) == complaint(wrapped, query)
   }

@@ -3,7 +3,8 @@
 
 import controls { Container, Element, Extent, LinkFault, LinkKind, Node, State }
 import ./roles {
-  field_roles, form_roles, is_operated, plain_roles, says_contents, standalone_roles,
+  field_roles, form_roles, is_operated, layout_roles, owns_text, plain_roles, says_contents,
+  standalone_roles,
 }
 import ./samples { Filter, Request, Start }
 
@@ -210,8 +211,8 @@ fn Model.is_innermost(self, spot: Spot, wanted: Str, extent: Extent) -> Bool {
 pub fn Model.owner(self, spot: Spot) -> Spot {
   for outer in [spot] + @ancestors(spot) {
     if not @same_layer(spot, outer) { break }
-    if outer.is_named_by_contents() { return outer }
-    if not outer.is_plain() or outer.node.states.has(:modal) { break }
+    if owns_text(outer.node.role) { return outer }
+    if not layout_roles.has(outer.node.role) or outer.node.states.has(:modal) { break }
   }
 
   spot

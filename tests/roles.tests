@@ -71,6 +71,9 @@ const other_roles: List<Role> = [
   :window,
 ]
 
+// These only lay text out, so text in one belongs to the control, heading or cell around it.
+pub const layout_roles: List<Role> = plain_roles + [:group, :paragraph]
+
 // A label names one of these by being around it.
 pub const form_roles: List<Role> = field_roles + [:button, :checkbox, :radio, :switch]
 
@@ -80,6 +83,8 @@ pub const standalone_roles: List<Role> = [:menu, :dialog, :alert_dialog, :tree_i
 pub fn is_operated(role: Role) -> Bool { field_roles.has(role) or command_roles.has(role) }
 
 pub fn says_contents(role: Role) -> Bool { command_roles.has(role) or content_roles.has(role) }
+
+pub fn owns_text(role: Role) -> Bool { is_operated(role) or content_roles.has(role) }
 
 test "each role is in one list, so a new one has to be added here" {
   role = each(Role.all)
@@ -104,7 +109,7 @@ test "a role decides whether contents are a name, whether that's a label, and wh
   screen = screen_of([Node { role, id: "it", children: [Node { id: "inner", text: "Go" }] }])
   expect screen.find(by_id("it")).name == if says_contents(role) { "Go" } else { "" }
   expect ids(screen, by_label("Go")) == if command_roles.has(role) { ["it"] } else { [] }
-  expect screen.find(by_text("Go")).id == if says_contents(role) { "it" } else { "inner" }
+  expect screen.find(by_text("Go")).id == if owns_text(role) { "it" } else { "inner" }
 }
 
 test "a role decides whether a label names a node by being around it" {
@@ -137,7 +142,7 @@ test "a role decides whether a node inside a control keeps its text" {
   role = each(Role.all)
   outer = Node { ..button("outer", ""), children: [Node { role, id: "it", text: "Go" }] }
   expect ids(screen_of([outer]), by_text("Go"))
-    == [if plain_roles.has(role) { "outer" } else { "it" }]
+    == [if layout_roles.has(role) { "outer" } else { "it" }]
 }
 
 test "a role decides whether a container with no name keeps siblings apart" {
