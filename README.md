@@ -52,7 +52,7 @@ nothing matches: role button, name "Save", pressed
 |-|-|
 | `by_role(:button)` | Nodes with that role |
 | `by_label("Email")` | Controls with that spoken name, and other nodes that were given it as a label |
-| `by_text("Saved")` | The innermost nodes that show that text. Text inside a control, a heading or a cell finds that |
+| `by_text("Saved")` | The innermost nodes that show that text. Text inside a control, a heading or a cell finds that, if only plain nodes, groups and paragraphs are in between |
 | `by_id("save")` | Nodes with that id, for what nothing else can find |
 
 | Then add | To |
@@ -110,7 +110,7 @@ Those proofs are about calls that return. They take as given each node's name, t
 - An `Element`'s container.
 - Which nodes are near misses, their order, and the words that a `not_showing` reason quotes.
 - An audit's broken links, and its siblings that sound identical.
-- That wrapping a widget in a plain container changes no answer, message or audit, except in positions, and for a query that asks for the role `generic`.
+- That wrapping a widget in a plain container or an unnamed group changes no answer, message or audit, except in positions, and for a query that asks for the wrapper's role.
 - The wording of messages, which has examples only.
 - That nothing panics. Indexes are checked at run time.
 

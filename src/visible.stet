@@ -9,8 +9,8 @@ pub type VisibleText {
   written: Layers,
   keys: Layers,
 
-  // For each node, the one that its text is credited to. Plain text inside a control, a heading or
-  // a cell belongs to that, and any other node keeps its own.
+  // For each node, the one that its text is credited to. Text that's laid out inside a control,
+  // a heading or a cell belongs to that, and any other node keeps its own.
   owners: List<Size>,
 }
 
@@ -27,13 +27,13 @@ pub fn VisibleText.new(tree: Tree, is_hidden: [Bool]) -> VisibleText {
 
   var owners = List<Size>()
   for at, entry in tree.entries {
+    invariant owners.size == at and every done, owner in owners { owner == owner_of(tree, done) }
+
     var owner = at
-    if entry.parent is some(parent) and entry.node.role.kind is :plain {
+    if entry.parent is some(parent) and entry.node.role.is_layout() {
       // A modal node is within reach when its parent isn't, so it has to keep its text.
       is_apart = is_hidden[at] != is_hidden[parent] or entry.node.states.has(:modal)
-      if not is_apart and tree.node(owners[parent]).role.is_named_by_contents() {
-        owner = owners[parent]
-      }
+      if not is_apart and tree.node(owners[parent]).role.owns_text() { owner = owners[parent] }
     }
 
     owners.push(owner)
