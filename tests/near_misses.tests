@@ -119,3 +119,13 @@ test "five misses are listed unless the caller chooses, and the rest are counted
 
   expect false
 }
+
+test "text that's split over several nodes is a near miss of a typo in it" {
+  status = Node {
+    role: :status,
+    children: ["Step", "2", "of", "5", "done"].map(word => text(word)),
+  }
+
+  expect misses([status], by_text("Step 3 of 5 done"))
+    == [`status showing "Step 2 of 5 done": its text is "Step 2 of 5 done"`]
+}
