@@ -46,9 +46,18 @@ fn is_like(text: Str, wanted: Str) -> Bool {
     or typo_count(seen, sought) <= min(sought.size / 3, 3)
 }
 
+// A node's whole text counts too, unless one of its children has all of it, or has the words.
+fn has_text_like(model: Model, spot: Spot, wanted: Str) -> Bool {
+  whole = model.text(spot)
+  is_like(spot.node.text, wanted)
+    or (is_like(whole, wanted) and not model.shown_children(spot).any(child => {
+      model.text(child) == whole or is_match(model.text(child), wanted, :part)
+    }))
+}
+
 fn has_words_like(model: Model, spot: Spot, wanted: Str) -> Bool {
   is_like(model.name(spot), wanted) or model.spots.any(part => {
-    spot.holds(part) and is_like(part.node.text, wanted) and model.owner(part).path == spot.path
+    spot.holds(part) and model.owner(part).path == spot.path and has_text_like(model, part, wanted)
   })
 }
 

@@ -183,6 +183,10 @@ fn Model.shown_parts(self, spot: Spot) -> List<Spot> {
   @spots.filter(part => spot.holds(part) and @same_layer(spot, part))
 }
 
+pub fn Model.shown_children(self, spot: Spot) -> List<Spot> {
+  children(spot).filter(child => @same_layer(spot, child))
+}
+
 pub fn Model.text(self, spot: Spot) -> Text {
   joined(@shown_parts(spot).map(part => part.node.text))
 }
@@ -204,8 +208,7 @@ pub fn Model.is_showing(self, spot: Spot, wanted: Str, extent: Extent) -> Bool {
 fn Model.is_innermost(self, spot: Spot, wanted: Str, extent: Extent) -> Bool {
   is_seen(spot.node.text, wanted, extent)
     or (is_seen(@text(spot), wanted, extent)
-      and not children(spot)
-        .any(child => @same_layer(spot, child) and @is_showing(child, wanted, extent)))
+      and not @shown_children(spot).any(child => @is_showing(child, wanted, extent)))
 }
 
 pub fn Model.owner(self, spot: Spot) -> Spot {

@@ -1,4 +1,5 @@
 import controls { Node, NotFound, Query, by_id, by_label, by_role, by_text }
+import random
 import ./helpers { button, complaint, dialog, screen_of, text }
 
 fn save() -> Query { by_role(:button).named("Save") }
@@ -128,4 +129,36 @@ test "text that's split over several nodes is a near miss of a typo in it" {
 
   expect misses([status], by_text("Step 3 of 5 done"))
     == [`status showing "Step 2 of 5 done": its text is "Step 2 of 5 done"`]
+}
+
+// Spreads words over a random tree of nodes, in order.
+fn split(edit rng: random.Rng, words: [Str]) -> Node {
+  own_count = rng.below(words.size + 1)
+  var node = Node { text: words[..own_count].join(" ") }, rest = words[own_count..]
+  while not rest.is_empty() {
+    count = 1 + rng.below(rest.size)
+    node.children.push(split(edit rng, rest[..count]))
+    rest = rest[count..]
+  }
+
+  node
+}
+
+test "a text that nearly fits is listed, however it's split over nodes" (seed: Int) {
+  var rng = random.new(seed)
+  line = "Step 2 of 5 is now done"
+  screen = screen_of([text("Welcome back"), split(edit rng, line.words().list()), text("Sign out")])
+  (asked, meant) = each(
+    ("Step 3 of 5 is now done", line),
+    ("Step 2 of 5 is now done, at last", line),
+    ("2 of 5 is no", "2 of 5 is now"),
+  )
+
+  _ = screen.find(by_text(asked), 99) catch NotFound(failure) {
+    expect failure.near_misses.any(miss => miss.element.text.contains(meant))
+    expect failure.near_misses.all(miss => line.contains(miss.element.text))
+    return
+  }
+
+  expect false
 }
