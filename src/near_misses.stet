@@ -63,7 +63,7 @@ fn Screen.verdicts(self, condition: Condition) -> List<Verdict> {
 
 // Both names and text count, since taking one for the other is a common reason to find nothing.
 fn Screen.which_resemble(self, wording: Wording) -> List<Bool> {
-  has_like_text = @text.which_resemble(wording)
+  has_like_text = @text.which_resemble(@tree, wording)
   List.filled_by(@size(), at => has_like_text[at] or wording.resembles(@names[at].key))
 }
 

@@ -3,7 +3,9 @@
 // A typo adds, drops or changes a character, or swaps two neighbors. The work grows steeply with
 // `max_typos`, which is meant to be small.
 pub fn is_within_typos(a: Str, b: Str, max_typos: Size) -> Bool {
-  (a.char_count() - b.char_count()).abs() <= max_typos
+  // A character has at most four bytes, so most texts are ruled out without being read.
+  (a.size - b.size).abs() <= 4 * max_typos
+    and (a.char_count() - b.char_count()).abs() <= max_typos
     and can_mend(a.char_list(), b.char_list(), max_typos)
 }
 

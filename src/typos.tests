@@ -11,4 +11,5 @@ test is_within_typos {
   "kitten", "sitting", 3 => true
   "kitten", "sitting", 2 => false
   "acnecl", "cancel", 2  => true
+  "ok💾💾", "ok", 2      => true
 }

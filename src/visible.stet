@@ -92,11 +92,25 @@ pub fn VisibleText.look_for(self, tree: Tree, wording: Wording) -> Sightings {
   Sightings { is_place, is_showing }
 }
 
-// For each node, whether some text that's credited to it resembles the words.
-pub fn VisibleText.which_resemble(self, wording: Wording) -> List<Bool> {
-  var is_alike = List.filled(@owners.size, false)
-  for at, owner in @owners {
-    if wording.resembles(@keys.span(at, at + 1)) { is_alike[owner] = true }
+// For each node, whether some text that's credited to it resembles the words. That's a node's own
+// text, or its whole text if no child has all of that, or has the words.
+pub fn VisibleText.which_resemble(self, tree: Tree, wording: Wording) -> List<Bool> {
+  proved require @describes(tree)
+
+  var is_alike = List.filled(tree.size(), false), is_left_to_child = List.filled(tree.size(), false)
+  if wording.is_blank() { return is_alike }
+
+  has_words = @keys.which_match_in_full(tree, wording.as_part())
+  for at in reverse 0..tree.size() {
+    whole = @keys.span(at, tree.end(at))
+    is_whole_alike = not is_left_to_child[at] and (has_words[at] or wording.is_close_to(whole))
+    if is_whole_alike or wording.resembles(@keys.span(at, at + 1)) { is_alike[@owners[at]] = true }
+
+    parent = tree.parent(at) else continue
+    is_all_of_parent = whole.size == @keys.span(parent, tree.end(parent)).size
+    if @keys.is_hidden[parent] == @keys.is_hidden[at] and (has_words[at] or is_all_of_parent) {
+      is_left_to_child[parent] = true
+    }
   }
 
   is_alike

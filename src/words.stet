@@ -82,12 +82,21 @@ pub fn Wording.part(self) -> Str? {
 // Whether someone who wrote these words might have meant the text with this key: it says more, or
 // is a good part of them, or is a few typos away.
 pub fn Wording.resembles(self, key: Str) -> Bool {
-  if key.is_empty() or @key.is_empty() { return false }
-  max_typos = min(@key.char_count() / 3, 3)
-  key.contains(@key)
-    or (@key.contains(key) and key.size >= @key.size / 3)
-    or is_within_typos(key, @key, max_typos)
+  not @is_blank() and (key.contains(@key) or @is_close_to(key))
 }
+
+// Whether the text with this key is a good part of the words, or is a few typos away. It doesn't
+// read a text that's much longer than they are.
+pub fn Wording.is_close_to(self, key: Str) -> Bool {
+  if key.is_empty() { return false }
+  max_typos = min(@key.char_count() / 3, 3)
+  (@key.contains(key) and key.size >= @key.size / 3) or is_within_typos(key, @key, max_typos)
+}
+
+pub fn Wording.is_blank(self) -> Bool { @key.is_empty() }
+
+// The same words, as part of a text.
+pub fn Wording.as_part(self) -> Wording { Wording { ..self, extent: :part } }
 
 pub Wording is Shown {
   fn text(self) -> Text {

@@ -74,6 +74,13 @@ fn deep_search() {
     searching = best_time(() => { _ = screen.find_all(query) })
     confirm("{query} took {searching}, and making the screen {making}", searching < making * 2)
   }
+
+  // Looking for near misses makes several such passes.
+  failing = best_time(() => {
+    _ = screen.find(by_text("Quit")) catch _ { return }
+  })
+
+  confirm("failing took {failing}, and making the screen {making}", failing < making * 4)
 }
 
 fn ring_of_labels() {
