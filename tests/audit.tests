@@ -108,3 +108,9 @@ test "repeated data doesn't count, and nor does a hidden twin, but repeated labe
   expect audit([dialog("Edit", []), dialog("Edit", [])])
     == [`sound alike: dialog "Edit", dialog "Edit"`]
 }
+
+test "closing punctuation is silent in other scripts too" {
+  mark = each("。", "．", "，", "、", "：", "；", "！", "？", "؟", "،", "؛", "।", "։", "።", "‼")
+  expect audit([button("a", "保存"), button("b", "保存{mark}")]).size == 1
+  expect audit([button("a", "保存"), button("b", "保存する{mark}")]) == []
+}
