@@ -85,7 +85,7 @@ A node's name comes from the first of these that says anything, much as in a bro
 
 - **Unnamed controls:** anything that a person operates, and that has no name.
 - **Broken label links:** no node has the id, several do, the labels go round in a circle, or the label says nothing.
-- **Siblings that sound identical:** they have the same role, and the same name apart from closing punctuation, as "Save" and "Save…" do. Unnamed wrappers don't keep them apart, but a row or a list item does.
+- **Siblings that sound identical:** they have the same role, and the same name apart from closing punctuation in any script, as "Save" and "Save…" do. Unnamed wrappers don't keep them apart, but a row or a list item does.
 
 ## What's proved, and what's only tested
 

@@ -31,12 +31,17 @@ pub fn key(text: Str) -> Text {
 // A key without the punctuation that closes it, which isn't spoken. Other symbols are, as in "C++",
 // and so is punctuation that's all there is.
 pub fn sound(key: Str) -> Str {
-  var end = key.size
-  for (offset, c) in unicode.char_indices(key) {
-    if c is not '.' | ',' | ':' | ';' | '!' | '?' | '…' | ' ' { end = offset + c.utf8_size() }
-  }
+  (spoken, _) = unicode.split_suffix_where(key, is_closing)
+  if spoken.is_empty() { key } else { spoken }
+}
 
-  key[..end]
+// The first and last code point of each run of marks that end a sentence or a clause, in any
+// script.
+const closing_marks: List<Int> =
+  unicode.property_ranges("Terminal_Punctuation") else panic("Unicode has this property")
+
+fn is_closing(c: Char) -> Bool {
+  c is '…' | ' ' or closing_marks.chunks(2).any(run => run[0] <= Int(c) <= run[1])
 }
 
 // How much of a name or a text the words in a query have to be.
