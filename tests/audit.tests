@@ -1,5 +1,5 @@
 import controls { Node, by_role }
-import ./helpers { button, dialog, screen_of, text }
+import ./helpers { button, dialog, ids, screen_of, text }
 
 fn audit(take children: List<Node>) -> List<Text> {
   screen_of(children).audit().map(problem => "{problem}")
@@ -113,4 +113,10 @@ test "closing punctuation is silent in other scripts too" {
   mark = each("。", "．", "，", "、", "：", "；", "！", "？", "؟", "،", "؛", "।", "։", "።", "‼")
   expect audit([button("a", "保存"), button("b", "保存{mark}")]).size == 1
   expect audit([button("a", "保存"), button("b", "保存する{mark}")]) == []
+}
+
+test "a control character is no name, and no part of one" {
+  mark = Char(u8(each(each(0..0x20), each(0x7f..0xa0))))
+  expect audit([button("a", "{mark}")]) == ["no name: button #a"]
+  expect ids(screen_of([button("a", "Save{mark}")]), by_role(:button).named("Save")) == ["a"]
 }
