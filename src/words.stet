@@ -5,9 +5,11 @@ import ./typos { is_within_typos }
 
 // Puts one space between words, and drops any word that has nothing to see or say.
 pub fn tidy(text: Str) -> Text {
-  unicode.words(text)
-    .filter(word => word.chars.any(c => not unicode.is_default_ignorable(c)))
-    .join(" ")
+  unicode.words(text).filter(word => word.chars.any(c => not is_invisible(c))).join(" ")
+}
+
+fn is_invisible(c: Char) -> Bool {
+  unicode.is_default_ignorable(c) or unicode.category(c) == :control
 }
 
 // Adds text to what has been said so far, as words of its own.
@@ -22,7 +24,7 @@ pub fn say(edit said: Text, text: Str) {
 pub fn key(text: Str) -> Text {
   var seen = ""
   for c in tidy(text).chars {
-    if not unicode.is_default_ignorable(c) { seen.push_char(c) }
+    if not is_invisible(c) { seen.push_char(c) }
   }
 
   unicode.name_key(seen)
