@@ -196,7 +196,10 @@ spec fn Screen.tells_why(self, reason: Reason, condition: Condition, at: Int) ->
     :has_role(role) => condition is :role(_) and role == entry.node.role
     :has_id(id) => condition is :id(_) and id == entry.node.id
     :has_name(text) => condition is :name(_) | :label(_) and text == name.text
-    :has_no_label => condition is :label(_) and not name.is_label
+    :has_no_label => condition is :label(wording)
+      and not name.is_label
+      and name.key.size > 0
+      and wording.accepts(name.key)
     :has_text(text) => condition is :text(_) and text.bytes == @text.as_written(@tree, at)
     :not_showing(_) => condition is :showing(_)
     :in_state(_) | :inherits_state(..) =>
