@@ -44,7 +44,7 @@ nothing matches: role button, name "Save", pressed
   button "Save" #save_file: it isn't pressed; it's behind the modal dialog "Settings"
 ```
 
-[demo/main.stet](demo/main.stet) converts a small toolkit's widgets, and is a good file to start from. [src/node.stet](src/node.stet) lists a node's fields, and the roles and states. Give a node its widget's key as its `id`, so that your test can act on what it finds.
+[demo/main.stet](demo/main.stet) converts a small toolkit's widgets, and is a good file to start from. [src/node.stet](src/node.stet) lists a node's fields, and the roles and states. Give a node its widget's key as its `id`, so that your test can act on what it finds. If a widget has no key, or a label has no target, leave the field as `none`, since `""` is an id like any other.
 
 ## Queries
 
@@ -63,7 +63,7 @@ nothing matches: role button, name "Save", pressed
 | `.inside(query)` | Keep those inside a node that the other query describes, at any depth |
 | `.including(:hidden)`, `.including(:behind_modal)` | Also look at what's hidden, or behind an open modal dialog. Both are left out otherwise |
 
-Words have to be the whole name or text, unless you add `:part`, as in `by_text("saved", :part)`. Case, extra spaces, invisible characters and the encoding of accents make no difference.
+Words have to be the whole name or text, unless you add `:part`, as in `by_text("saved", :part)`. For `showing`, that's the whole text of the node or of one inside it. Case, extra spaces, invisible characters and the encoding of accents make no difference, except that Turkish ı and İ don't match I and i.
 
 | Ask | It returns |
 |-|-|
@@ -75,7 +75,7 @@ Words have to be the whole name or text, unless you add `:part`, as in `by_text(
 
 A node's name comes from the first of these that says anything, much as in a browser:
 
-1. The nodes that its `labelled_by` lists. Each says its label if it has one, and otherwise its contents. Their own `labelled_by` isn't followed.
+1. The nodes that its `labelled_by` lists. A field says its value, and any other node its label or else its contents. Their own `labelled_by` isn't followed.
 2. Its `label`.
 3. The nodes whose `label_for` is its id, and a `:label` node that's around it.
 4. Its contents, if it's a button, a link, a heading, a cell or the like, and not a field or a container.
@@ -83,7 +83,7 @@ A node's name comes from the first of these that says anything, much as in a bro
 
 ## Audits
 
-- **Unnamed controls:** anything that a person operates, and that has no name.
+- **Unnamed controls:** anything that a person operates, apart from a scroll bar, and that has no name.
 - **Broken label links:** no node has the id, several do, the labels go round in a circle, or the label says nothing.
 - **Siblings that sound identical:** they have the same role, and the same name apart from closing punctuation in any script, as "Save" and "Save…" do. Unnamed wrappers don't keep them apart, but a row or a list item does.
 
@@ -122,5 +122,5 @@ There's no limit on a screen's size or depth. A table of 100,000 nodes is named,
 
 Each name and each `Element` is worked out in full, so the cost grows with the square of the size where thousands of them cover the same thousands of nodes or words:
 
-- Making a screen, if thousands of labels, or of nodes that are named by their contents, are nested in each other, or if thousands of links lead to one huge label. 5,000 nested buttons take 0.7 s.
-- A query or an audit that returns thousands of elements, if each is thousands of levels deep, or has a huge text or name, or a container with a huge name. 20,000 buttons, each a level deeper than the last, take 2.5 s.
+- Making a screen, if thousands of labels, or of nodes that are named by their contents, are nested in each other, or if thousands of links lead to one huge or very deep label. 5,000 nested buttons take about 2 s.
+- A query or an audit that returns thousands of elements, if each is thousands of levels deep, or has a huge text or name, or a container with a huge name. 20,000 buttons, each a level deeper than the last, take about 4 s.
