@@ -63,7 +63,8 @@ spec fn Screen.meets(self, condition: Condition, at: Int) -> Bool {
     :role(role) => entry.node.role == role
     :id(id) => entry.node.id == id
     :name(wording) => wording.accepts(name.key)
-    :label(wording) => name.is_label and wording.accepts(name.key)
+    :label(wording) => @has_label(wording, at)
+      and not (@control_of_part(at) is some(control) and @has_label(wording, control))
     :text(wording) => @text.is_place(@tree, wording, at)
     :showing(wording) => @text.is_showing(@tree, wording, at)
     :state(state) => @has_state(at, state)
@@ -72,6 +73,16 @@ spec fn Screen.meets(self, condition: Condition, at: Int) -> Bool {
       @meets_all(container, outer) and @tree.is_inside(at, outer)
     }
   }
+}
+
+spec fn Screen.has_label(self, wording: Wording, at: Int) -> Bool {
+  @names.get(at) is some(name) and name.is_label and wording.accepts(name.key)
+}
+
+// Only a picture or a plain node is heard as part of the control that it's in.
+spec fn Screen.control_of_part(self, at: Int) -> Int? {
+  role = (try @tree.entries.get(at)).node.role
+  if role == :image or role.kind == :plain { control_around(@tree, at) } else { none }
 }
 
 spec fn Screen.has_state(self, at: Int, state: State) -> Bool {

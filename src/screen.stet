@@ -10,7 +10,7 @@ import ./problem { BrokenLink, LinkFault, LinkKind, Problem }
 import ./query { Condition, Query }
 import ./reach { Barrier, Reach, is_open_modal, lies_behind_modal }
 import ./tree { Tree, parent_is_around }
-import ./visible { VisibleText }
+import ./visible { VisibleText, control_around }
 import ./words { Wording, key, sound }
 
 // A snapshot of an interface. Make a new one after the interface changes.

@@ -69,6 +69,15 @@ spec fn are_shown_together(tree: Tree, a: Int, b: Int) -> Bool {
 
 spec fn owner_of(tree: Tree, at: Int) -> Int { speaker_of(tree, at) else at }
 
+// The control or field that a plain node in this one's place would have its text credited to.
+pub spec fn control_around(tree: Tree, at: Int) -> Int? {
+  entry = try tree.entries.get(at)
+  parent = try entry.parent
+  if entry.node.states.has(:modal) or not are_shown_together(tree, at, parent) { return none }
+  speaker = try speaker_of(tree, parent)
+  if tree.entries[speaker].node.role.kind is :control | :field { speaker } else { none }
+}
+
 // The control, heading or cell that a node is, or that it's in with only plain nodes, groups
 // and paragraphs between them.
 spec fn speaker_of(tree: Tree, at: Int) -> Int? {

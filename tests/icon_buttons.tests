@@ -1,7 +1,8 @@
 // A listener hears a control and the picture inside it as one thing.
 
-import controls { Node, by_id, by_label, by_role }
+import controls { Node, Role, Screen, State, by_id, by_label, by_role, by_text }
 import ./helpers { button, ids, screen_of, text }
+import ./roles { is_operated, plain_roles }
 
 fn picture(id: Str, label: Str) -> Node { Node { role: :image, id, label } }
 
@@ -27,4 +28,30 @@ test "a picture beside a control, or in a heading, is still found by its label" 
   screen = screen_of([button("save", "Save"), picture("p", "Save"), heading])
   expect ids(screen, by_label("Save")) == ["save", "p"]
   expect ids(screen, by_label("Acme")) == ["logo"]
+}
+
+test "only a picture or a plain node is part of another node, and only of a control or a field" {
+  (outer, inner) = (each(Role.all), each(Role.all))
+  part = Node { role: inner, id: "inner", label: "Save" }
+  screen = screen_of([Node { role: outer, id: "outer", label: "Save", children: [part] }])
+  is_part = is_operated(outer) and (inner == :image or plain_roles.has(inner))
+  expect ids(screen, by_label("Save")) == if is_part { ["outer"] } else { ["outer", "inner"] }
+}
+
+fn save_button_around(between: Node, part: Node) -> Screen {
+  screen_of([Node { ..icon_button([Node { ..between, children: [part] }]), label: "Save" }])
+}
+
+test "a picture is in a control just where text would be credited to that control" {
+  choices: List<List<State>> = [[], [:hidden], [:modal]]
+  between = Node {
+    role: each(Role.all.filter(role => not is_operated(role))),
+    states: each(choices),
+  }
+
+  states = each(choices)
+  with_text = save_button_around(between, Node { ..text("Save"), states })
+  with_picture = save_button_around(between, Node { ..picture("p", "Save"), states })
+  is_credited = ids(with_text, by_text("Save").including(:hidden)) == ["save"]
+  expect ids(with_picture, by_label("Save").including(:hidden)).has("p") == not is_credited
 }

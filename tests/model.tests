@@ -221,6 +221,13 @@ pub fn Model.owner(self, spot: Spot) -> Spot {
   spot
 }
 
+// The control that a picture or a plain node is in, if its name fits the words.
+pub fn Model.control_called(self, spot: Spot, wanted: Str, extent: Extent) -> Spot? {
+  if not spot.is_plain() and spot.node.role != :image { return none }
+  owner = @owner(Spot { ..spot, node: Node { ..spot.node, role: :generic } })
+  if owner.is_control() and is_seen(@name(owner), wanted, extent) { owner } else { none }
+}
+
 // Elements.
 
 pub fn Model.position(self, spot: Spot) -> Size {
@@ -259,7 +266,9 @@ pub fn Model.meets_start(self, spot: Spot, start: Start) -> Bool {
   match start {
     :role(role) => spot.node.role == role
     :id(id) => spot.node.id == id
-    :label(text, extent) => @has_label(spot) and is_match(@name(spot), text, extent)
+    :label(text, extent) => @has_label(spot)
+      and is_match(@name(spot), text, extent)
+      and @control_called(spot, text, extent) is none
     :text(text, extent) => @shown_parts(spot)
       .any(part => @owner(part).path == spot.path and @is_innermost(part, text, extent))
   }

@@ -21,6 +21,7 @@ const usual_roles: List<Role> = [
   :dialog,
   :menu,
   :group,
+  :image,
 ]
 
 const usual_states: List<State> = [:hidden, :modal, :disabled, :checked]
