@@ -4,7 +4,6 @@
 - **Which of several open modal dialogs is in front?** The spec doesn't say. The last one in reading order is, so one that's nested in another wins. A toolkit that stacks them in another order has to mark only its front one as modal.
 - **Must "a given dialog" be unique?** It needn't be. Only the control that's looked for must be, so two dialogs with one name are a problem only if both have such a control.
 - **Does an audit cover what's hidden, or behind a modal dialog?** Like a query, it doesn't unless it's asked to.
-- **Should a picture inside a button be found by its label?** It is, so `by_label("Save")` is ambiguous for a button that holds only a picture labelled "Save". `by_role(:button).named("Save")` finds it. Leaving such pictures out would match what a listener hears, but no label could then find them.
 - **Is an icon font's glyph a name?** It is, as in a browser, so the audit passes a button that shows only a private-use character, which a screen reader can't say. Dropping those would report it, but `by_text` could no longer tell icons apart.
 - **Should an audit report an unnamed scroll bar, picture or dialog?** It doesn't, since toolkits seldom name scroll bars, and the others aren't controls.
 - **Should a hidden control have the name that it will have when it's shown?** It says all of its contents, as in a browser. So in a closed dialog, a Save button that has a hidden spinner of its own is "Save Loading", and `named("Save").including(:hidden)` misses it.
@@ -37,6 +36,7 @@
 - If nodes share an id, a link leads to the first. An audit reports the link, and doesn't report a shared id that nothing links to.
 - A node may list itself in `labelled_by`, and then says its label or its contents, but not its hint. A link to an empty field isn't broken.
 - A node that a `labelled_by` lists says its label nodes, apart from what the same list has too. A node that's only among another's contents doesn't say its label nodes.
+- For `by_label`, a picture or a plain node is in a control just where `by_text` would credit a plain node's text to that control. `by_role`, `named` and `by_id` still find it, and as a near miss it says which control it's part of.
 - Labels, hints and values aren't visible text, and a node that shows nothing is never found by text.
 - Punctuation counts in a query, though an audit ignores it at the end of a name.
 - Cells, rows and headings that are named by their contents may sound the same. Any other named siblings, such as two dialogs, may not.

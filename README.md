@@ -51,7 +51,7 @@ nothing matches: role button, name "Save", pressed
 | Start with | It looks for |
 |-|-|
 | `by_role(:button)` | Nodes with that role |
-| `by_label("Email")` | Controls with that spoken name, and other nodes that were given it as a label |
+| `by_label("Email")` | Controls with that spoken name, and other nodes that were given it as a label. A picture or a plain node is left out if the words also fit the control or field that it's in |
 | `by_text("Saved")` | The innermost nodes that show that text. Text inside a control, a heading or a cell finds that, if only plain nodes, groups and paragraphs are in between |
 | `by_id("save")` | Nodes with that id, for what nothing else can find |
 

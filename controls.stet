@@ -43,7 +43,8 @@ pub fn by_role(role: Role) -> Query {
 }
 
 // Looks for controls of any role by their spoken name, and for other nodes that were given a label.
-// With `:part`, the name only has to have `text` in it.
+// A picture or a plain node is left out if the words fit the control that it's in too. With
+// `:part`, the name only has to have `text` in it.
 pub fn by_label(text: Str, extent: Extent = :whole) -> Query {
   claim result.is_only_label(text, extent)
 

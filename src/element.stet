@@ -78,6 +78,7 @@ pub type Reason =
   | has_id(Text?)
   | has_name(Text)
   | has_no_label  // Its name is right, but it's a heading or a cell that's named by its contents.
+  | part_of(Element)  // Its name is right, but so is that of this control, which it's in.
   | has_text(Text)
   | not_showing(Text)
   | in_state(State)
@@ -95,6 +96,7 @@ pub Reason is Shown {
       :has_name("") => "it has no name"
       :has_name(name) => "its name is {quote(name)}"
       :has_no_label => "it has no label, and is named by its contents"
+      :part_of(control) => "it's part of the {control.summary()}"
       :has_text("") => "it shows no text"
       :has_text(text) => "its text is {quote(text)}"
       :not_showing(text) => "it doesn't show {text}"

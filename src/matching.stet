@@ -32,13 +32,32 @@ fn Screen.which_meet(self, condition: Condition) -> List<Bool> {
     :role(role) => @tree.entries.map(entry => entry.node.role == role)
     :id(id) => @tree.entries.map(entry => entry.node.id == id)
     :name(wording) => @names.map(name => wording.matches(name.key))
-    :label(wording) => @names.map(name => name.is_label and wording.matches(name.key))
+    :label(wording) => @which_are_labelled(wording)
     :text(wording) => @text.look_for(@tree, wording).is_place
     :showing(wording) => @text.look_for(@tree, wording).is_showing
     :state(state) => List.filled_by(@size(), at => @is_in_state(at, state))
     :not_state(state) => List.filled_by(@size(), at => not @is_in_state(at, state))
     :inside(container) => @tree.which_are_inside(@which_meet_all(container))
   }
+}
+
+// A listener hears a control and its picture as one thing, so words that fit both find the control.
+fn Screen.which_are_labelled(self, wording: Wording) -> List<Bool> {
+  claim result.size == @size()
+  claim every at in 0..@size() { result[at] == @is_found_by_label(wording, at) }
+
+  has_label = @names.map(name => name.is_label and wording.matches(name.key))
+  List.filled_by(@size(), at => {
+    has_label[at] and not (@part_of(at) is some(control) and has_label[control])
+  })
+}
+
+// The control that a node is part of, if it's a picture or a plain node.
+fn Screen.part_of(self, at: Size) -> Size? {
+  proved require at < @size()
+  claim result == @control_of_part(at)
+
+  if @tree.node(at).role.is_part_of_control() { @text.enclosing_control(@tree, at) } else { none }
 }
 
 // What it means for one node to fit a query. The claims are written in these terms.
@@ -63,8 +82,7 @@ spec fn Screen.meets(self, condition: Condition, at: Int) -> Bool {
     :role(role) => entry.node.role == role
     :id(id) => entry.node.id == id
     :name(wording) => wording.accepts(name.key)
-    :label(wording) => @has_label(wording, at)
-      and not (@control_of_part(at) is some(control) and @has_label(wording, control))
+    :label(wording) => @is_found_by_label(wording, at)
     :text(wording) => @text.is_place(@tree, wording, at)
     :showing(wording) => @text.is_showing(@tree, wording, at)
     :state(state) => @has_state(at, state)
@@ -73,6 +91,11 @@ spec fn Screen.meets(self, condition: Condition, at: Int) -> Bool {
       @meets_all(container, outer) and @tree.is_inside(at, outer)
     }
   }
+}
+
+spec fn Screen.is_found_by_label(self, wording: Wording, at: Int) -> Bool {
+  @has_label(wording, at)
+    and not (@control_of_part(at) is some(control) and @has_label(wording, control))
 }
 
 spec fn Screen.has_label(self, wording: Wording, at: Int) -> Bool {

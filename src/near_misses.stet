@@ -130,7 +130,12 @@ fn Screen.reason(self, condition: Condition, at: Size) -> Reason {
   match condition {
     :role(_) => :has_role(@tree.node(at).role)
     :id(_) => :has_id(@tree.node(at).id)
-    :label(wording) if not name.key.is_empty() and wording.matches(name.key) => :has_no_label
+    :label(wording) if not name.key.is_empty() and wording.matches(name.key) => {
+      if not name.is_label { return :has_no_label }
+      control =
+        @part_of(at) else panic("only its control keeps a node from being found by its label")
+      :part_of(@element(control))
+    }
     :name(_) | :label(_) => :has_name(name.text)
     :text(_) => :has_text(@text.of(@tree, at))
     :showing(wording) => :not_showing("text {wording}")
@@ -200,6 +205,11 @@ spec fn Screen.tells_why(self, reason: Reason, condition: Condition, at: Int) ->
       and not name.is_label
       and name.key.size > 0
       and wording.accepts(name.key)
+    :part_of(control) => condition is :label(wording)
+      and @describes(control)
+      and @control_of_part(at) == control.position
+      and @has_label(wording, at)
+      and @has_label(wording, control.position)
     :has_text(text) => condition is :text(_) and text.bytes == @text.as_written(@tree, at)
     :not_showing(_) => condition is :showing(_)
     :in_state(_) | :inherits_state(..) =>

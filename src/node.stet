@@ -130,5 +130,8 @@ pub fn Role.is_named_by_contents(self) -> Bool { @kind is :control | :content }
 // Whether `by_text` finds a node of this role by the text that's laid out inside it.
 internal fn Role.owns_text(self) -> Bool { @kind is :control | :field | :content }
 
+// Whether a node of this role is heard as part of the control that it's in.
+internal fn Role.is_part_of_control(self) -> Bool { @kind is :plain or self is :image }
+
 // Whether a node of this role only lays text out, for a node further out to own.
 internal fn Role.is_layout(self) -> Bool { @kind is :plain or self is :group | :paragraph }

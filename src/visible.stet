@@ -29,14 +29,13 @@ pub fn VisibleText.new(tree: Tree, is_hidden: [Bool]) -> VisibleText {
   for at, entry in tree.entries {
     invariant owners.size == at and every done, owner in owners { owner == owner_of(tree, done) }
 
-    var owner = at
-    if entry.parent is some(parent) and entry.node.role.is_layout() {
-      // A modal node is within reach when its parent isn't, so it has to keep its text.
-      is_apart = is_hidden[at] != is_hidden[parent] or entry.node.states.has(:modal)
-      if not is_apart and tree.node(owners[parent]).role.owns_text() { owner = owners[parent] }
+    outer = if entry.node.role.is_layout() {
+      owner_around(tree, is_hidden, owners, at)
+    } else {
+      none
     }
 
-    owners.push(owner)
+    owners.push(outer else at)
   }
 
   VisibleText {
@@ -44,6 +43,24 @@ pub fn VisibleText.new(tree: Tree, is_hidden: [Bool]) -> VisibleText {
     keys: Layers(tree.entries.map(entry => key(entry.node.text)), is_hidden),
     owners,
   }
+}
+
+// The control, heading or cell that a plain node at `at` would have its text credited to.
+fn owner_around(tree: Tree, is_hidden: [Bool], owners: [Size], at: Size) -> Size? {
+  parent = try tree.parent(at)
+
+  // A modal node is within reach when its parent isn't, so it has to keep its text.
+  is_apart = is_hidden[at] != is_hidden[parent] or tree.node(at).states.has(:modal)
+  if not is_apart and tree.node(owners[parent]).role.owns_text() { owners[parent] } else { none }
+}
+
+// The control or field that a node is laid out in.
+pub fn VisibleText.enclosing_control(self, tree: Tree, at: Size) -> Size? {
+  proved require @describes(tree) and at < tree.size()
+  claim result == control_around(tree, at)
+
+  owner = try owner_around(tree, @keys.is_hidden, @owners, at)
+  if tree.node(owner).role.is_control() { owner } else { none }
 }
 
 // All that a node and its descendants show.

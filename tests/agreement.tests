@@ -45,6 +45,8 @@ fn is_true(reason: Reason, spot: Spot, model: Model, request: Request) -> Bool {
     :has_id(id) => spot.node.id == id and request.start is :id(wanted) and id != wanted
     :has_name(name) => model.name(spot) == name
     :has_no_label => not model.has_label(spot)
+    :part_of(control) => request.start is :label(text, extent)
+      and model.control_called(spot, text, extent) == model.spots[control.position]
     :has_text(text) => model.text(spot) == text
     :in_state(state) => spot.node.states.has(state)
     :not_in_state(state) => not model.has_state(spot, state)

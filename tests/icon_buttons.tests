@@ -1,7 +1,7 @@
 // A listener hears a control and the picture inside it as one thing.
 
 import controls { Node, Role, Screen, State, by_id, by_label, by_role, by_text }
-import ./helpers { button, ids, screen_of, text }
+import ./helpers { button, complaint, ids, screen_of, text }
 import ./roles { is_operated, plain_roles }
 
 fn picture(id: Str, label: Str) -> Node { Node { role: :image, id, label } }
@@ -28,6 +28,21 @@ test "a picture beside a control, or in a heading, is still found by its label" 
   screen = screen_of([button("save", "Save"), picture("p", "Save"), heading])
   expect ids(screen, by_label("Save")) == ["save", "p"]
   expect ids(screen, by_label("Acme")) == ["logo"]
+}
+
+test "a picture that's left out says which control it's part of" {
+  screen = screen_of([icon_button([picture("p", "Save")])])
+  expect complaint(screen, by_label("Save").that_is(:pressed)) == """
+    nothing matches: label "Save", pressed
+      button "Save" #save: it isn't pressed
+      image "Save" #p: it's part of the button "Save" #save; it isn't pressed
+    """
+  expect complaint(screen, by_label("Sale")).ends_with(`image "Save" #p: its name is "Save"`)
+}
+
+test "a field that has no name doesn't stand for its picture, even if any words will do" {
+  screen = screen_of([Node { role: :search_box, children: [picture("p", "Search")] }])
+  expect ids(screen, by_label(each("Search", ""), :part)) == ["p"]
 }
 
 test "only a picture or a plain node is part of another node, and only of a control or a field" {

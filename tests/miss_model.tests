@@ -1,6 +1,6 @@
 // Works out a failed query's near misses from the model, and compares the package's with them.
 
-import controls { NearMiss, NotFound, Query, Reason, Screen, State }
+import controls { Extent, NearMiss, NotFound, Query, Reason, Screen, State }
 import random
 import ../src/typos { is_within_typos }
 import ./model { Model, Spot, is_match, joined }
@@ -70,15 +70,19 @@ fn wrong_words(reason: Reason, is_alike: Bool, is_identity: Bool = true) -> Faul
   Fault { reason, is_identity, words: if is_alike { :alike } else { :unlike } }
 }
 
-fn start_fault(model: Model, spot: Spot, start: Start) -> Fault {
+fn label_reason(model: Model, spot: Spot, text: Str, extent: Extent) -> Reason {
   name = model.name(spot)
+  if name == "" or not is_match(name, text, extent) { return :has_name(name) }
+  control = model.control_called(spot, text, extent) else return :has_no_label
+  :part_of(model.element(control))
+}
+
+fn start_fault(model: Model, spot: Spot, start: Start) -> Fault {
   match start {
     :role(_) => Fault { reason: :has_role(spot.node.role), is_identity: true }
     :id(id) => wrong_words(:has_id(spot.node.id), is_like(spot.node.id else "", id))
-    :label(text, extent) => wrong_words(
-      if name != "" and is_match(name, text, extent) { :has_no_label } else { :has_name(name) },
-      has_words_like(model, spot, text),
-    )
+    :label(text, extent) =>
+      wrong_words(label_reason(model, spot, text, extent), has_words_like(model, spot, text))
     :text(text, _) => wrong_words(:has_text(model.text(spot)), has_words_like(model, spot, text))
   }
 }
