@@ -7,7 +7,8 @@ import ./model { Model, Spot, is_match, joined }
 import ./samples { Filter, Request, Start, random_node, random_request }
 
 // The fewest letters to add, drop, change or swap with a neighbor.
-fn typo_count(a: Str, b: Str) -> Int {
+fn typo_count(typed: Str, meant: Str) -> Int {
+  (a, b) = (typed.char_list(), meant.char_list())
   var counts = List.filled_by(a.size + 1, i => List.filled_by(b.size + 1, j => i + j))
   for i in 1..=a.size {
     for j in 1..=b.size {
@@ -43,7 +44,7 @@ fn is_like(text: Str, wanted: Str) -> Bool {
   if seen == "" or sought == "" { return false }
   seen.contains(sought)
     or (sought.contains(seen) and seen.size >= sought.size / 3)
-    or typo_count(seen, sought) <= min(sought.size / 3, 3)
+    or typo_count(seen, sought) <= min(sought.char_count() / 3, 3)
 }
 
 // A node's whole text counts too, unless one of its children has all of it, or has the words.

@@ -1,12 +1,12 @@
-// A slow, plain version of the rules, for the ASCII words that samples.tests draws on. It knows a
-// node by its path from the root, and calls none of the package's code.
+// A slow, plain version of the rules, for the ASCII words and the glyph that samples.tests draws
+// on. It knows a node by its path from the root, and calls none of the package's code.
 
 import controls { Container, Element, Extent, LinkFault, LinkKind, Node, State }
 import ./roles {
   field_roles, form_roles, is_operated, layout_roles, owns_text, plain_roles, says_contents,
   standalone_roles,
 }
-import ./samples { Filter, Request, Start }
+import ./samples { Filter, Request, Start, glyph }
 
 pub data Spot { path: List<Int>, node: Node }
 pub data Model { spots: List<Spot> }
@@ -70,6 +70,10 @@ pub fn Model.is_in_reach(
 
 pub fn joined(texts: List<Text>) -> Text { texts.join(" ").words().list().join(" ") }
 
+fn spoken(texts: List<Text>) -> Text { joined(texts.map(text => text.replace(glyph, ""))) }
+
+fn is_silent(text: Str) -> Bool { spoken([text]) == "" }
+
 pub fn Model.targets(self, spot: Spot) -> List<Spot> {
   spot.node.labelled_by.flat_map(id => copy @with_id(id).first_items(1))
 }
@@ -95,7 +99,7 @@ fn Model.links_say(self, targets: List<Spot>, named: Spot) -> Text {
   joined(targets.map(target => {
     others = targets.filter(other => other != target)
     labels = @labels(target).filter(label => not others.any(other => other.holds(label)))
-    is_labelled = target.node.label.is_blank() and (target == named or not target.is_field())
+    is_labelled = is_silent(target.node.label) and (target == named or not target.is_field())
     first_said([
       if is_labelled {
         joined(labels.map(label => @says(label, label, named, true, targets)))
@@ -124,7 +128,7 @@ pub fn Model.says(
   }
 
   if spot.is_field() {
-    return joined([if is_named { node.label } else { node.value }])
+    return spoken([if is_named { node.label } else { node.value }])
   }
 
   targets =
@@ -147,14 +151,14 @@ fn Model.is_repeat(self, target: Spot, holder: Spot, start: Spot, named: Spot) -
     is_passed_over =
       standalone_roles.has(step.node.role) or not @same_layer(step, start) or step == named
     links = @targets(step)
-    speaks_for_contents = step.is_field() or not step.node.label.is_blank() or not links.is_empty()
+    speaks_for_contents = step.is_field() or not is_silent(step.node.label) or not links.is_empty()
     not is_passed_over
       and (step == target or not speaks_for_contents or (links.has(target) and not step.is_field()))
   })
 }
 
 fn first_said(texts: List<Text>) -> Text {
-  joined(copy texts.filter(text => not text.is_blank()).first_items(1))
+  spoken(copy texts.filter(text => not is_silent(text)).first_items(1))
 }
 
 fn Model.given_name(self, spot: Spot) -> Text {

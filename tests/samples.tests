@@ -4,7 +4,19 @@ import controls { Extent, Node, Query, Role, State, by_id, by_label, by_role, by
 import random { Rng }
 
 const ids: List<Text> = ["a", "b", "c", "d", "e"]
-const phrases: List<Text> = ["Save", " save ", "Save.", "save  all", "all", "Open", " "]
+pub const glyph = "\u{e801}"
+
+const phrases: List<Text> = [
+  "Save",
+  " save ",
+  "Save.",
+  "save  all",
+  "all",
+  "Open",
+  " ",
+  glyph,
+  "{glyph}Save",
+]
 
 const usual_roles: List<Role> = [
   :generic,
