@@ -4,7 +4,6 @@
 - **Which of several open modal dialogs is in front?** The spec doesn't say. The last one in reading order is, so one that's nested in another wins. A toolkit that stacks them in another order has to mark only its front one as modal.
 - **Must "a given dialog" be unique?** It needn't be. Only the control that's looked for must be, so two dialogs with one name are a problem only if both have such a control.
 - **Does an audit cover what's hidden, or behind a modal dialog?** Like a query, it doesn't unless it's asked to.
-- **Is an icon font's glyph a name?** It is, as in a browser, so the audit passes a button that shows only a private-use character, which a screen reader can't say. Dropping those would report it, but `by_text` could no longer tell icons apart.
 - **Should an audit report an unnamed scroll bar, picture or dialog?** It doesn't, since toolkits seldom name scroll bars, and the others aren't controls.
 - **Should a hidden control have the name that it will have when it's shown?** It says all of its contents, as in a browser. So in a closed dialog, a Save button that has a hidden spinner of its own is "Save Loading", and `named("Save").including(:hidden)` misses it.
 - **Does asking for a hidden container ask for what's in it?** It doesn't, so `find_all(by_role(:button).inside(by_role(:dialog).that_is(:hidden)))` is always empty, and a check that something is absent passes. The outer query needs its own `including(:hidden)`.

@@ -4,7 +4,7 @@
 import ./links { Links }
 import ./node { Role }
 import ./tree { Tree }
-import ./words { key, say, tidy }
+import ./words { key, say, spoken }
 
 pub data Name {
   text: Text,  // It's empty if the node has no name.
@@ -42,14 +42,14 @@ type Purpose = contents | label_node | link_target
 fn Namer.name(self, at: Size) -> Name {
   node = @tree.node(at)
   var text = @read_links(@links.labelled_by[at], at), is_label = true
-  if text.is_empty() { text = tidy(node.label) }
+  if text.is_empty() { text = spoken(node.label) }
   if text.is_empty() { text = @read_labels(@links.label_nodes[at], at) }
   if text.is_empty() and node.role.is_named_by_contents() {
     text = @read(Reading { named: at, start: at, purpose: :contents })
     is_label = text.is_empty() or node.role.is_control()
   }
 
-  if text.is_empty() { text = tidy(node.hint) }
+  if text.is_empty() { text = spoken(node.hint) }
   Name { key: key(text), is_label: is_label and not text.is_empty(), text }
 }
 
@@ -87,7 +87,9 @@ fn Namer.read_labels_of_target(self, target: Size, targets: [Size], named: Size)
   decreases (links_left(:link_target), 2)
 
   node = @tree.node(target)
-  if not tidy(node.label).is_empty() or (node.role.kind is :field and target != named) { return "" }
+  if not spoken(node.label).is_empty() or (node.role.kind is :field and target != named) {
+    return ""
+  }
 
   var said = ""
   for start in @links.label_nodes[target] {
@@ -115,7 +117,7 @@ fn Namer.read(self, reading: Reading) -> Text {
       at = @tree.end(at)
     } else {
       say(edit said, node.text)
-      if at != reading.named and not tidy(node.hint).is_empty() { hinted = at }
+      if at != reading.named and not spoken(node.hint).is_empty() { hinted = at }
       at += 1
     }
 
@@ -144,7 +146,7 @@ fn Namer.stand_in(self, at: Size, reading: Reading) -> Text? {
     if not linked.is_empty() { return linked }
   }
 
-  if tidy(node.label).is_empty() { none } else { node.label }
+  if spoken(node.label).is_empty() { none } else { node.label }
 }
 
 // Whether a descendant of the reading's start is no part of what that says.
@@ -183,7 +185,7 @@ fn Namer.speaks_over(self, at: Size, descendant: Size) -> Bool {
   node = @tree.node(at)
   targets = @links.labelled_by[at]
   if node.role.kind is :field { return true }
-  if targets.is_empty() { not tidy(node.label).is_empty() } else { not targets.has(descendant) }
+  if targets.is_empty() { not spoken(node.label).is_empty() } else { not targets.has(descendant) }
 }
 
 spec fn links_left(purpose: Purpose) -> Int {

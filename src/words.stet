@@ -12,9 +12,16 @@ fn is_invisible(c: Char) -> Bool {
   unicode.is_default_ignorable(c) or unicode.category(c) == :control
 }
 
+// The tidied text without its private-use characters, such as an icon font's glyphs. They can be
+// seen, but a screen reader can't say them.
+pub fn spoken(text: Str) -> Text {
+  if text.is_ascii() { return tidy(text) }
+  tidy(unicode.split_where(text, c => unicode.category(c) == :private_use).join(""))
+}
+
 // Adds text to what has been said so far, as words of its own.
 pub fn say(edit said: Text, text: Str) {
-  words = tidy(text)
+  words = spoken(text)
   if not said.is_empty() and not words.is_empty() { said.add(" ") }
   said.add(words)
 }
@@ -33,8 +40,8 @@ pub fn key(text: Str) -> Text {
 // A key without the punctuation that closes it, which isn't spoken. Other symbols are, as in "C++",
 // and so is punctuation that's all there is.
 pub fn sound(key: Str) -> Str {
-  (spoken, _) = unicode.split_suffix_where(key, is_closing)
-  if spoken.is_empty() { key } else { spoken }
+  (words, _) = unicode.split_suffix_where(key, is_closing)
+  if words.is_empty() { key } else { words }
 }
 
 // The first and last code point of each run of marks that end a sentence or a clause, in any
