@@ -1,5 +1,5 @@
-import controls { Node, by_role }
-import ./helpers { button, ids, screen_of }
+import controls { Node, Query, by_role }
+import ./helpers { button, complaint, ids, screen_of }
 
 fn hidden(take child: Node) -> Node { Node { states: [:hidden], children: [child] } }
 
@@ -42,4 +42,29 @@ test "a node that's both hidden and behind a dialog needs the query to ask for b
   screen = screen_of([hidden(button("a", "Save")), modal([])])
   expect ids(screen, by_role(:button).including(each(:hidden, :behind_modal))) == []
   expect ids(screen, by_role(:button).including(:hidden).including(:behind_modal)) == ["a"]
+}
+
+fn two_dialogs() -> List<Node> {
+  group = Node { role: :group, children: [button("s", "Save")] }
+  [
+    Node { role: :dialog, states: [:hidden], children: [group] },
+    Node { role: :dialog, children: [Node { ..button("h", "Help"), states: [:hidden] }] },
+  ]
+}
+
+fn closed() -> Query { by_role(:dialog).that_is(:hidden) }
+
+test "asking for a hidden container asks for what's in it, and including doesn't" {
+  screen = screen_of(two_dialogs())
+  expect ids(screen, by_role(:button).inside(closed())) == ["s"]
+  expect ids(screen, by_role(:button).inside(by_role(:group).inside(closed()))) == ["s"]
+  expect ids(screen, by_role(:button).inside(by_role(:dialog).including(:hidden))) == []
+}
+
+test "asking for a hidden container doesn't ask for what's behind a modal dialog" {
+  screen = screen_of(two_dialogs() + [modal([])])
+  query = by_role(:button).inside(closed())
+  expect ids(screen, query) == []
+  expect complaint(screen, query).lines()[1] == `  button "Save" #s: it's behind the modal dialog`
+  expect ids(screen, query.including(:behind_modal)) == ["s"]
 }
