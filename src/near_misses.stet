@@ -141,7 +141,7 @@ fn Screen.reason(self, condition: Condition, at: Size) -> Reason {
     :showing(wording) => :not_showing("text {wording}")
     :state(state) => :not_in_state(state)
     :not_state(state) => @reason_for_state(at, state)
-    :inside(container) => :not_inside(Query { conditions: container })
+    :inside(container) => :not_inside(Query.of(container))
   }
 }
 

@@ -16,7 +16,19 @@ internal type Condition =
   | inside(List<Condition>)
 
 // A node fits a query if it's within reach and meets all of the conditions.
-pub type Query { internal conditions: List<Condition>, internal included: List<Barrier> = [] }
+pub type Query {
+  internal readonly conditions: List<Condition>,
+  internal readonly included: List<Barrier> = [],
+}
+  // A query that only hidden nodes can meet would otherwise be empty on every screen.
+  claim if asks_for_hidden(@conditions) { @included.has(:hidden) }
+
+// Whether `that_is(:hidden)` is among the conditions, or among a container's at any depth.
+internal fn asks_for_hidden(conditions: [Condition]) -> Bool {
+  conditions.any(condition => {
+    condition is :state(:hidden) or (condition is :inside(container) and asks_for_hidden(container))
+  })
+}
 
 pub fn by_role(role: Role) -> Query {
   claim result.is_only_role(role)
@@ -40,6 +52,13 @@ pub fn by_text(text: Str, extent: Extent) -> Query {
   claim result.is_only_text(text, extent)
 
   Query { conditions: [:text(Wording(text, extent))] }
+}
+
+// The query that a container's conditions make by themselves.
+internal fn Query.of(conditions: [Condition]) -> Query {
+  claim result.conditions == conditions
+
+  Query { conditions }
 }
 
 // A new query has one condition, and passes no barrier.

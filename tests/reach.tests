@@ -1,4 +1,4 @@
-import controls { Node, Query, by_role }
+import controls { Node, NotFound, Query, State, by_role }
 import ./helpers { button, complaint, ids, screen_of }
 
 fn hidden(take child: Node) -> Node { Node { states: [:hidden], children: [child] } }
@@ -67,4 +67,40 @@ test "asking for a hidden container doesn't ask for what's behind a modal dialog
   expect ids(screen, query) == []
   expect complaint(screen, query).lines()[1] == `  button "Save" #s: it's behind the modal dialog`
   expect ids(screen, query.including(:behind_modal)) == ["s"]
+}
+
+test "a hidden container is asked for at any depth of inside, and only by that_is(:hidden)" {
+  (depth, state) = (each(0..4), each(State.all))
+  (outermost, is_asked) = each(
+    (by_role(:dialog).that_is(state), state == :hidden),
+    (by_role(:dialog).that_is(state).that_is_not(:modal).named(""), state == :hidden),
+    (by_role(:dialog).that_is_not(state), false),
+    (by_role(:dialog).including(:hidden), false),
+  )
+
+  var container = outermost, contents = hidden(button("a", "Save"))
+  for _ in 0..depth {
+    container = by_role(:group).inside(container)
+    contents = Node { role: :group, children: [contents] }
+  }
+
+  screen = screen_of([
+    Node { role: :dialog, states: [state], children: [contents] },
+    Node { role: :dialog, children: [contents] },
+  ])
+
+  expect ids(screen, by_role(:button).inside(container)) == if is_asked { ["a"] } else { [] }
+}
+
+test "the container that a reason names can be looked for" {
+  screen = screen_of(two_dialogs())
+  query = by_role(:button).named("Help").inside(closed())
+  expect complaint(screen, query).contains("it isn't inside (role dialog, hidden)")
+  _ = screen.find(query) catch NotFound(failure) {
+    expect failure.near_misses[0].reasons is [:not_inside(container)]
+      and screen.find_all(container) == [screen.find(closed())]
+    return
+  }
+
+  expect false
 }

@@ -114,7 +114,12 @@ pub fn random_request(edit rng: Rng) -> Request {
   }
 }
 
-pub fn Request.asks_for_hidden(self) -> Bool { @includes_hidden or @filters.has(:that_is(:hidden)) }
+pub fn Request.asks_for_hidden(self) -> Bool { @includes_hidden or @says_hidden() }
+
+fn Request.says_hidden(self) -> Bool {
+  @filters.has(:that_is(:hidden))
+    or @filters.any(filter => filter is :inside(container) and container.says_hidden())
+}
 
 pub fn Request.query(self) -> Query {
   var query = match @start {
