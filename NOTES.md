@@ -6,7 +6,6 @@
 - **Does an audit cover what's hidden, or behind a modal dialog?** Like a query, it doesn't unless it's asked to.
 - **Should an audit report an unnamed scroll bar, picture or dialog?** It doesn't, since toolkits seldom name scroll bars, and the others aren't controls.
 - **Should a hidden control have the name that it will have when it's shown?** It says all of its contents, as in a browser. So in a closed dialog, a Save button that has a hidden spinner of its own is "Save Loading", and `named("Save").including(:hidden)` misses it.
-- **Does asking for a hidden container ask for what's in it?** It doesn't, so `find_all(by_role(:button).inside(by_role(:dialog).that_is(:hidden)))` is always empty, and a check that something is absent passes. The outer query needs its own `including(:hidden)`.
 - **Should the texts of neighboring nodes be joined with no space?** They never are, so "Hello", "Ann" and "!" read as "Hello Ann !". Joining them would need a way to mark a node as inline.
 - **Is an empty id an id?** It is. If a converter writes `""` and not `none` for a missing `id` and `label_for`, each such label names the first node with no id.
 - **Should Turkish case be ignored?** Only Unicode's default pairs are, so "ÇIKIŞ" isn't "çıkış". Merging i with ı would also merge different words, so it would need a language setting.
@@ -24,7 +23,7 @@
 ## Other rules that a user would notice
 - Each node's text is read as words of its own, so a converter has to join a word that's split over several nodes.
 - A node of any role can be modal. The nodes around an open one count as behind it, but can still be the container in `inside`.
-- `that_is(:hidden)` counts as asking for hidden nodes. `including` on a container's query doesn't.
+- `that_is(:hidden)` counts as asking for hidden nodes, in the query or in a container at any depth of `inside`, and the query then prints with "including hidden". It doesn't ask for what's behind a modal dialog. `including` on a container's query has no effect.
 - A node that's both hidden and behind a modal dialog is found only by including both.
 - A hidden node can be a label. Hidden contents are no part of a name or a text, unless the node that's being read is hidden too.
 - A field inside a name or a label says its value, but a field's value is never part of its own name.

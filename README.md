@@ -60,7 +60,7 @@ nothing matches: role button, name "Save", pressed
 | `.named("Save")` | Keep those with that spoken name |
 | `.showing("Ann")` | Keep those that show that text anywhere inside them, as a table's row does |
 | `.enabled()`, `.that_is(:checked)`, `.that_is_not(:expanded)` | Keep those that are in a state, or aren't. `hidden` and `disabled` cover all that's inside a node |
-| `.inside(query)` | Keep those inside a node that the other query describes, at any depth |
+| `.inside(query)` | Keep those inside a node that the other query describes, at any depth. If that asks for `that_is(:hidden)`, or its own container does, hidden nodes are included |
 | `.including(:hidden)`, `.including(:behind_modal)` | Also look at what's hidden, or behind an open modal dialog. Both are left out otherwise |
 
 Words have to be the whole name or text, unless you add `:part`, as in `by_text("saved", :part)`. For `showing`, that's the whole text of the node or of one inside it. Case, extra spaces, invisible characters and the encoding of accents make no difference, except that Turkish ı and İ don't match I and i.

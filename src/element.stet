@@ -2,7 +2,7 @@
 
 import unicode
 import ./node { Role, State }
-import ./query { Query }
+import ./query { Query, describe_all }
 import ./words { quote }
 
 // A node that was found.
@@ -103,7 +103,7 @@ pub Reason is Shown {
       :in_state(state) => "it's {state.name}"
       :inherits_state(state, source) => "it's inside a {state.name} {source.summary()}"
       :not_in_state(state) => "it isn't {state.name}"
-      :not_inside(container) => "it isn't inside ({container})"
+      :not_inside(container) => "it isn't inside ({describe_all(container.conditions)})"
       :behind_modal(modal) => "it's behind the modal {modal.summary()}"
     }
   }

@@ -58,7 +58,7 @@ pub fn by_text(text: Str, extent: Extent) -> Query {
 internal fn Query.of(conditions: [Condition]) -> Query {
   claim result.conditions == conditions
 
-  Query { conditions }
+  Query { conditions, included: if asks_for_hidden(conditions) { [:hidden] } else { [] } }
 }
 
 // A new query has one condition, and passes no barrier.
@@ -131,13 +131,16 @@ pub fn Query.enabled(take self) -> Query {
 }
 
 // Keeps the nodes that are inside one that `container` describes, at any depth. Several may fit
-// that description. What's within reach is up to this query alone, so `including` has no effect on
-// `container`.
+// that description. A container that asks for `:hidden` ones, at any depth, includes hidden nodes
+// in this query. `including` has no effect on `container`.
 pub fn Query.inside(take self, container: Query) -> Query {
   claim result.added_to(old self) is some(:inside(wanted)) and wanted == container.conditions
-  claim result.included == old @included
+  claim result.included.has(:hidden)
+    == ((old @included).has(:hidden) or asks_for_hidden(container.conditions))
+  claim result.included.has(:behind_modal) == (old @included).has(:behind_modal)
 
   @conditions.push(:inside(container.conditions))
+  if asks_for_hidden(container.conditions) { @included.push_unique(:hidden) }
   self
 }
 
@@ -156,8 +159,7 @@ pub fn Query.including(take self, barrier: Barrier) -> Query {
 // Prints as, for example, `role button, name "Save"`.
 pub Query is Shown {
   fn text(self) -> Text {
-    conditions = @conditions.map(condition => condition.describe())
-    (conditions + @included.map(barrier => "including {barrier.name}")).join(", ")
+    ([describe_all(@conditions)] + @included.map(barrier => "including {barrier.name}")).join(", ")
   }
 }
 
@@ -176,6 +178,10 @@ internal fn Condition.asks_for_words(self) -> Bool {
   }
 }
 
+internal fn describe_all(conditions: [Condition]) -> Text {
+  conditions.map(condition => condition.describe()).join(", ")
+}
+
 fn Condition.describe(self) -> Text {
   match self {
     :role(role) => "role {role.name}"
@@ -186,6 +192,6 @@ fn Condition.describe(self) -> Text {
     :showing(wording) => "showing text {wording}"
     :state(state) => state.name
     :not_state(state) => "not {state.name}"
-    :inside(container) => "inside ({container.map(condition => condition.describe()).join(", ")})"
+    :inside(container) => "inside ({describe_all(container)})"
   }
 }
