@@ -95,7 +95,7 @@ Proved, for every screen and query:
 
 - Making a `Screen`, which works out every name, comes to an end, whatever the labels refer to.
 - A `Screen` has just the nodes that you gave it, in reading order, each inside the nodes that you put it in.
-- Each call that builds a query adds the one condition that it's named for, and keeps the others. `including` adds none. Only it and `that_is(:hidden)` widen a query's reach, and only by the barrier that they name.
+- Each call that builds a query adds the one condition that it's named for, and keeps the others. `including` adds none. Only it and `that_is(:hidden)` widen a query's reach, and only by the barrier that they name. A container's `that_is(:hidden)` counts too, and only hidden nodes can then fit. That it counts at every depth is only tested.
 - `find` returns a node only if it's the only one that fits. It reports `NotFound` only if none fits, and `Ambiguous` only if at least two do.
 - `find_all` returns exactly the nodes that are within reach and meet every condition, once each and in order. `Ambiguous` has that same list.
 - Nothing hidden or inside a hidden node is a match, and while a modal dialog is open nothing outside the front one is, unless the query includes it. A near miss may be such a node, and then says so.

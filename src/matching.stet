@@ -116,3 +116,30 @@ spec fn Screen.has_state(self, at: Int, state: State) -> Bool {
 spec fn Screen.has_own_state(self, at: Int, state: State) -> Bool {
   @tree.entries.get(at) is some(entry) and entry.node.states.has(state)
 }
+
+// So including hidden nodes for such conditions lets in only what the test asked for.
+pub proof fn only_hidden_nodes_meet(screen: Screen, conditions: [Condition], at: Int) {
+  require asks_for_hidden(conditions)
+  claim if screen.meets_all(conditions, at) { screen.tree.inherits(at, :hidden) }
+
+  prove every condition in conditions {
+    if condition is :inside(container) and asks_for_hidden(container) {
+      every outer in 0..screen.size() {
+        if screen.meets_all(container, outer) and screen.tree.is_inside(at, outer) {
+          screen.tree.inherits(at, :hidden)
+        }
+      }
+    }
+  } by {
+    if condition is :inside(container) and asks_for_hidden(container) {
+      prove every outer in 0..screen.size() {
+        if screen.meets_all(container, outer) and screen.tree.is_inside(at, outer) {
+          screen.tree.inherits(at, :hidden)
+        }
+      } by {
+        only_hidden_nodes_meet(screen, container, outer)
+        state_passes_down(screen.tree, :hidden, at, outer)
+      }
+    }
+  }
+}

@@ -7,9 +7,9 @@ import ./links { Links }
 import ./names { Name, Namer, name_all }
 import ./node { Node, Role, State }
 import ./problem { BrokenLink, LinkFault, LinkKind, Problem }
-import ./query { Condition, Query }
+import ./query { Condition, Query, asks_for_hidden }
 import ./reach { Barrier, Reach, is_open_modal, lies_behind_modal }
-import ./tree { Tree, parent_is_around }
+import ./tree { Tree, parent_is_around, state_passes_down }
 import ./visible { VisibleText, control_around }
 import ./words { Wording, key, sound }
 

@@ -118,3 +118,13 @@ pub proof fn parent_is_around(tree: Tree, at: Int, outer: Int) {
 
   if at != outer and tree.entries[at].parent is some(next) { parent_is_around(tree, next, outer) }
 }
+
+pub proof fn state_passes_down(tree: Tree, state: State, at: Int, outer: Int) {
+  decreases max(at, 0)
+  claim if tree.is_within(at, outer) and tree.inherits(outer, state) { tree.inherits(at, state) }
+  claim if tree.is_inside(at, outer) and tree.inherits(outer, state) { tree.inherits(at, state) }
+
+  if tree.entries.get(at) is some(entry) and entry.parent is some(parent) {
+    state_passes_down(tree, state, parent, outer)
+  }
+}
