@@ -1,6 +1,6 @@
 // Runs the package on screens far larger, deeper and more tangled than real ones.
 
-import controls { Ambiguous, Node, NotFound, Query, Screen, by_label, by_role, by_text }
+import controls { Ambiguous, Container, Node, NotFound, Query, Screen, by_label, by_role, by_text }
 
 const size = 100_000
 
@@ -36,6 +36,24 @@ fn long_table() {
   confirm("every row's button", screen.find_all(delete).size == size / 5)
   confirm("a typo", nearest_miss(screen, by_role(:button).named("Delet")) == "Delete")
   confirm("a clean audit", screen.audit().is_empty())
+}
+
+fn page_in_one_cell() {
+  paragraphs = List.filled_by(4_000, n => Node {
+    role: :paragraph,
+    text: "A line of text about the article with the number {n}",
+    children: [Node { role: :link, text: "Article {n}" }],
+  })
+
+  cell = Node { role: :cell, children: paragraphs }
+  screen = Screen(Node { role: :table, children: [Node { role: :row, children: [cell] }] })
+  links = screen.find_all(by_role(:link))
+  name = "A line of text about the article with the number 0 Article 0…"
+  confirm("every link", links.size == 4_000)
+  confirm(
+    "each has just the start of the cell's name",
+    links.all(link => link.container == Container { role: :cell, name }),
+  )
 }
 
 fn deep_screen() -> Screen {
@@ -104,6 +122,7 @@ fn timed(title: Str, run: fn() fails Wrong | NotFound | Ambiguous) {
 
 fn main() {
   timed("long table", long_table)
+  timed("page in one cell", page_in_one_cell)
   timed("deep nesting", deep_nesting)
   timed("deep search", deep_search)
   timed("ring of labels", ring_of_labels)
