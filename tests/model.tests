@@ -244,7 +244,8 @@ fn Model.container(self, spot: Spot) -> Container? {
   outer = try ancestors.first_where(
     outer => @name(outer) != "" and @name(outer).lower_ascii() != own_name
   )
-  Container { role: outer.node.role, name: @name(outer) }
+  name = @name(outer)
+  Container { role: outer.node.role, name: if name.size > 60 { "{name[..60]}…" } else { name } }
 }
 
 pub fn Model.element(self, spot: Spot) -> Element {

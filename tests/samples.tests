@@ -59,6 +59,9 @@ pub fn random_node(edit rng: Rng, depth: Int = 4) -> Node {
   node.label = maybe_phrase(edit rng, 0.15)
   node.hint = maybe_phrase(edit rng, 0.2)
   node.value = maybe_phrase(edit rng, 0.5)
+
+  // It's too long for a container's name.
+  if rng.chance(0.03) { node.label = "Open all ".repeat(7) }
   if rng.chance(0.4) { node.id = pick(edit rng, ids) }
   if rng.chance(0.1) { node.label_for = pick(edit rng, ids) }
   while rng.chance(0.25) { node.labelled_by.push(pick(edit rng, ids)) }
