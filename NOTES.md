@@ -9,7 +9,6 @@
 - **Should the texts of neighboring nodes be joined with no space?** They never are, so "Hello", "Ann" and "!" read as "Hello Ann !". Joining them would need a way to mark a node as inline.
 - **Is an empty id an id?** It is. If a converter writes `""` and not `none` for a missing `id` and `label_for`, each such label names the first node with no id.
 - **Should Turkish case be ignored?** Only Unicode's default pairs are, so "ÇIKIŞ" isn't "çıkış". Merging i with ı would also merge different words, so it would need a language setting.
-- **May an element's container have a shortened name?** It has a copy of the whole name. On a page that's laid out in one table cell, a query that matches 4,000 links takes 1 GB.
 
 ## Rules that must always hold
 1. When I ask for one control, I get it only if exactly one fits. None is a failure, and so are several.
@@ -42,3 +41,4 @@
 - Text that's split over several nodes is compared as a whole too, and the smallest node that has it is the near miss.
 - Words are like those that were asked for if they contain them, are a third or more of them, or differ by one typo in three characters, up to three typos.
 - A message lists ten of an ambiguous query's matches, and 60 characters of a container's name or an unnamed node's text.
+- An element's container has its name as a message shows it: whole up to 60 characters, and else the first 60 and "…". A letter with its accents, or an emoji, is one character.

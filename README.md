@@ -120,9 +120,9 @@ Nothing has been compared with a real browser or screen reader.
 
 ## Cost
 
-There's no limit on a screen's size or depth. A table of 100,000 nodes is named, queried and audited in about 0.2 s, and so are 100,000 levels of plain containers.
+There's no limit on a screen's size or depth. A table of 100,000 nodes is named, queried and audited in about 0.2 s, and so are 100,000 levels of plain containers. An `Element` has only the first 60 characters of its container's name, so a page that's laid out in one table cell costs no more than any other.
 
 Each name and each `Element` is worked out in full, so the cost grows with the square of the size where thousands of them cover the same thousands of nodes or words:
 
 - Making a screen, if thousands of labels, or of nodes that are named by their contents, are nested in each other, or if thousands of links lead to one huge or very deep label. 5,000 nested buttons take about 2 s.
-- A query or an audit that returns thousands of elements, if each is thousands of levels deep, or has a huge text or name, or a container with a huge name. 20,000 buttons, each a level deeper than the last, take about 4 s.
+- A query or an audit that returns thousands of elements, if each is thousands of levels deep, or has a huge text or name of its own. 20,000 buttons, each a level deeper than the last, take about 4 s.

@@ -19,6 +19,7 @@ pub data Element {
   container: Container?,
 }
 
+// A name of over 60 characters is cut to those and "…", since each element has its own copy.
 pub data Container { role: Role, name: Text }
 
 // Prints as, for example, `button "Save" #save in dialog "Settings"`.
@@ -41,11 +42,13 @@ fn Element.summary(self) -> Text {
   line
 }
 
-// A container's text may be a whole page, and a message needs only enough to recognize it.
-fn quote_start(text: Str) -> Text {
+// A container's name or text may be a whole page, and the start is enough to recognize it.
+internal fn shorten(text: Str) -> Text {
   start = unicode.first_graphemes(text, 60)
-  quote(if start.size < text.size { "{start}…" } else { start })
+  if start.size < text.size { "{start}…" } else { start }
 }
+
+fn quote_start(text: Str) -> Text { quote(shorten(text)) }
 
 // A query for one node found none.
 pub data NotFound {

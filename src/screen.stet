@@ -2,7 +2,7 @@
 
 part matching, near_misses, audit
 
-import ./element { Ambiguous, Container, Element, NearMiss, NotFound, Reason }
+import ./element { Ambiguous, Container, Element, NearMiss, NotFound, Reason, shorten }
 import ./links { Links }
 import ./names { Name, Namer, name_all }
 import ./node { Node, Role, State }
@@ -166,7 +166,7 @@ fn Screen.container(self, at: Size) -> Container? {
     outer = parent
     name = @names[outer]
     if not name.key.is_empty() and name.key != @names[at].key {
-      return Container { role: @tree.node(outer).role, name: name.text }
+      return Container { role: @tree.node(outer).role, name: shorten(name.text) }
     }
   }
 

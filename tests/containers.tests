@@ -51,11 +51,9 @@ fn size_of_answers(page: Node) -> Int {
   elements.sum(found => found.name.size + found.text.size + (found.container?.name.size else 0))
 }
 
-test "a page that's twice as long gives answers that are at most twice as large" {
+test "each ten more links add no more to the answers than the ten before" {
   set_time_limit(120s)
   role = each(Role.all)
-  (short, long) = (pages(role, 10), pages(role, 20))
-  for i, page in long {
-    expect size_of_answers(page) <= 2 * size_of_answers(short[i])
-  }
+  sizes = [10, 20, 30].map(count => pages(role, Size(count)).map(size_of_answers))
+  for i, middle in sizes[1] { expect sizes[2][i] - middle <= middle - sizes[0][i] }
 }
