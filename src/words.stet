@@ -15,9 +15,12 @@ fn is_invisible(c: Char) -> Bool {
 // The tidied text without its private-use characters, such as an icon font's glyphs. They can be
 // seen, but a screen reader can't say them.
 pub fn spoken(text: Str) -> Text {
-  if text.is_ascii() { return tidy(text) }
-  tidy(unicode.split_where(text, c => unicode.category(c) == :private_use).join(""))
+  if not text.chars.any(is_private_use) { return tidy(text) }
+  tidy(unicode.split_where(text, is_private_use).join(""))
 }
+
+// Most scripts come before the first of them, and need no lookup.
+fn is_private_use(c: Char) -> Bool { c >= '\u{e000}' and unicode.category(c) == :private_use }
 
 // Adds text to what has been said so far, as words of its own.
 pub fn say(edit said: Text, text: Str) {
