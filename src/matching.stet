@@ -117,29 +117,22 @@ spec fn Screen.has_own_state(self, at: Int, state: State) -> Bool {
   @tree.entries.get(at) is some(entry) and entry.node.states.has(state)
 }
 
-// So including hidden nodes for such conditions lets in only what the test asked for.
+// When a query asks for hidden nodes by its conditions, including them lets in nothing else.
 pub proof fn only_hidden_nodes_meet(screen: Screen, conditions: [Condition], at: Int) {
-  require asks_for_hidden(conditions)
-  claim if screen.meets_all(conditions, at) { screen.tree.inherits(at, :hidden) }
+  require asks_for_hidden(conditions) and screen.meets_all(conditions, at)
+  claim screen.tree.inherits(at, :hidden)
 
   prove every condition in conditions {
-    if condition is :inside(container) and asks_for_hidden(container) {
-      every outer in 0..screen.size() {
-        if screen.meets_all(container, outer) and screen.tree.is_inside(at, outer) {
-          screen.tree.inherits(at, :hidden)
-        }
+    every outer in 0..screen.size() {
+      if condition is :inside(container)
+          and asks_for_hidden(container)
+          and screen.meets_all(container, outer)
+          and screen.tree.is_inside(at, outer) {
+        screen.tree.inherits(at, :hidden)
       }
     }
   } by {
-    if condition is :inside(container) and asks_for_hidden(container) {
-      prove every outer in 0..screen.size() {
-        if screen.meets_all(container, outer) and screen.tree.is_inside(at, outer) {
-          screen.tree.inherits(at, :hidden)
-        }
-      } by {
-        only_hidden_nodes_meet(screen, container, outer)
-        state_passes_down(screen.tree, :hidden, at, outer)
-      }
-    }
+    if condition is :inside(container) { only_hidden_nodes_meet(screen, container, outer) }
+    state_passes_down(screen.tree, :hidden, at, outer)
   }
 }
