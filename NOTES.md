@@ -1,14 +1,7 @@
 # Notes
 
 ## Open questions
-- **Which of several open modal dialogs is in front?** The spec doesn't say. The last one in reading order is, so one that's nested in another wins. A toolkit that stacks them in another order has to mark only its front one as modal.
-- **Must "a given dialog" be unique?** It needn't be. Only the control that's looked for must be, so two dialogs with one name are a problem only if both have such a control.
-- **Does an audit cover what's hidden, or behind a modal dialog?** Like a query, it doesn't unless it's asked to.
-- **Should an audit report an unnamed scroll bar, picture or dialog?** It doesn't, since toolkits seldom name scroll bars, and the others aren't controls.
-- **Should a hidden control have the name that it will have when it's shown?** It says all of its contents, as in a browser. So in a closed dialog, a Save button that has a hidden spinner of its own is "Save Loading", and `named("Save").including(:hidden)` misses it.
-- **Should the texts of neighboring nodes be joined with no space?** They never are, so "Hello", "Ann" and "!" read as "Hello Ann !". Joining them would need a way to mark a node as inline.
-- **Is an empty id an id?** It is. If a converter writes `""` and not `none` for a missing `id` and `label_for`, each such label names the first node with no id.
-- **Should Turkish case be ignored?** Only Unicode's default pairs are, so "ÇIKIŞ" isn't "çıkış". Merging i with ı would also merge different words, so it would need a language setting.
+There are none.
 
 ## Rules that must always hold
 1. When I ask for one control, I get it only if exactly one fits. None is a failure, and so are several.
@@ -20,21 +13,26 @@
 7. An audit reports every unnamed control, broken label link and set of siblings that sound the same, and nothing else.
 
 ## Other rules that a user would notice
-- Each node's text is read as words of its own, so a converter has to join a word that's split over several nodes.
+- Each node's text is read as words of its own, so "Hello", "Ann" and "!" read as "Hello Ann !". A converter has to join a word that's split over several nodes.
 - A node of any role can be modal. The nodes around an open one count as behind it, but can still be the container in `inside`.
+- Of several open modal dialogs, the last in reading order is in front, so one that's nested in another wins. A toolkit that stacks them in another order has to mark only its front one as modal.
+- A container in `inside` needn't be unique. Two dialogs with one name are a problem only if both have the control that's looked for.
 - `that_is(:hidden)` counts as asking for hidden nodes, in the query or in a container at any depth of `inside`, and the query then prints with "including hidden". It doesn't ask for what's behind a modal dialog. `including` on a container's query has no effect.
 - A node that's both hidden and behind a modal dialog is found only by including both.
-- A hidden node can be a label. Hidden contents are no part of a name or a text, unless the node that's being read is hidden too.
+- A hidden node can be a label. Hidden contents are no part of a name or a text, unless the node that's being read is hidden too. So in a closed dialog, a Save button that has a hidden spinner of its own is "Save Loading".
 - A field inside a name or a label says its value, but a field's value is never part of its own name.
 - A menu, a dialog or a tree item that's nested in a node isn't part of that node's name.
 - A descendant's hint is part of a name only if that descendant says nothing else.
 - A `labelled_by` inside a node's contents isn't followed to text that's said elsewhere in those contents, which would be said twice.
 - A `:label` with no `label_for` names the first field, button, checkbox, radio or switch inside it that it doesn't hide.
 - If nodes share an id, a link leads to the first. An audit reports the link, and doesn't report a shared id that nothing links to.
+- An empty id is an id. If a converter writes `""` for a missing `id` and `label_for`, each such label names the first node with that id.
 - A node may list itself in `labelled_by`, and then says its label or its contents, but not its hint. A link to an empty field isn't broken.
 - A node that a `labelled_by` lists says its label nodes, apart from what the same list has too. A node that's only among another's contents doesn't say its label nodes.
 - For `by_label`, a picture or a plain node is in a control just where `by_text` would credit a plain node's text to that control. `by_role`, `named` and `by_id` still find it, and as a near miss it says which control it's part of.
 - Labels, hints and values aren't visible text, and a node that shows nothing is never found by text.
+- Case is ignored by Unicode's default pairs, so the Turkish "ÇIKIŞ" isn't "çıkış".
+- An audit leaves out what's hidden, or behind a modal dialog, unless it's asked. It doesn't report an unnamed scroll bar, picture or dialog.
 - Punctuation counts in a query, though an audit ignores it at the end of a name.
 - Cells, rows and headings that are named by their contents may sound the same. Any other named siblings, such as two dialogs, may not.
 - A near miss has the role, id, name or text that was asked for, or words like them. Those that are only in the wrong state or place come first, and those with quite different words come last. Having no name doesn't make a wrapper a near miss of `named("")`.

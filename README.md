@@ -100,6 +100,7 @@ Proved, for every screen and query:
 - `find_all` returns exactly the nodes that are within reach and meet every condition, once each and in order. `Ambiguous` has that same list.
 - Nothing hidden or inside a hidden node is a match, and while a modal dialog is open nothing outside the front one is, unless the query includes it. A near miss may be such a node, and then says so.
 - `by_text` and `showing` find the nodes that the tables above describe. A node that's on screen is never found by text that's hidden inside it.
+- `by_label` leaves out a picture or a plain node just when the words also fit the name of the control that it's in.
 - An `Element` has its node's id, role, value, name, text and states.
 - A near miss has a reason for each condition that it fails and each barrier that keeps it out of reach, and no other reasons. The role, id, name, text, state or other node that a reason gives is the true one.
 - An audit reports as unnamed exactly the controls within its reach that have no name.
@@ -107,9 +108,10 @@ Proved, for every screen and query:
 Those proofs are about calls that return. They take as given each node's name, the kind of each role, and how text is tidied and made ready to compare. Those three, and the rest of this list, are only tested, by examples and by comparing random screens with a slow, plain model:
 
 - What each name is, and whether it counts as a label.
+- That private-use characters change no name and no audit, wherever they're put.
 - What each role means. Every role is tried against lists that are written out in [tests/roles.tests](tests/roles.tests).
 - That case, spacing and the like make no difference. Text beyond ASCII has examples only.
-- An `Element`'s container.
+- An `Element`'s container, and how its name is shortened.
 - Which nodes are near misses, their order, and the words that a `not_showing` reason quotes.
 - An audit's broken links, and its siblings that sound identical.
 - That wrapping a widget in a plain container or an unnamed group changes no answer, message or audit, except in positions, and for a query that asks for the wrapper's role.
@@ -125,4 +127,4 @@ There's no limit on a screen's size or depth. A table of 100,000 nodes is named,
 Each name and each `Element` is worked out in full, so the cost grows with the square of the size where thousands of them cover the same thousands of nodes or words:
 
 - Making a screen, if thousands of labels, or of nodes that are named by their contents, are nested in each other, or if thousands of links lead to one huge or very deep label. 5,000 nested buttons take about 2 s.
-- A query or an audit that returns thousands of elements, if each is thousands of levels deep, or has a huge text or name of its own. 20,000 buttons, each a level deeper than the last, take about 4 s.
+- A query or an audit that returns thousands of elements, if each is thousands of levels deep, or has a huge text or name of its own. A near miss's reasons hold elements too, such as the modal dialog that it's behind, which matters if you ask for thousands of near misses. 20,000 buttons, each a level deeper than the last, take about 4 s.
