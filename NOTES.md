@@ -11,6 +11,7 @@ There are none.
 5. Wrapping a widget in a container that means nothing changes no name, no answer and no audit.
 6. A failed query tells me what nearly fitted, and each reason that it gives is true.
 7. An audit reports every unnamed control, broken label link and set of siblings that sound the same, and nothing else.
+8. A hidden heading, header or cell never changes the section or the column of anything on screen, except by being a label.
 
 ## Other rules that a user would notice
 - Each node's text is read as words of its own, so "Hello", "Ann" and "!" read as "Hello Ann !". A converter has to join a word that's split over several nodes.
@@ -40,3 +41,14 @@ There are none.
 - Words are like those that were asked for if they contain them, are a third or more of them, or differ by one typo in three characters, up to three typos.
 - A message lists ten of an ambiguous query's matches, and 60 characters of a container's name or an unnamed node's text.
 - An element's container has its name as a message shows it: whole up to 60 characters, and else the first 60 and "…". A letter with its accents, or an emoji, is one character.
+- A heading isn't in its own section, or in one that it ends, and nor are its contents. A link or a button around a heading comes before it, so it's in the section before.
+- A heading that's itself marked hidden starts and ends nothing. One that's only inside a hidden node has a section within that node.
+- A link, a button, or an unnamed plain node or group that's marked hidden or modal keeps its headings to itself, as any other node does.
+- A heading with no name starts and ends sections like any other. `under("")` finds its section, and an element's `heading` passes over it.
+- Any number can be a `level` or a `column_span`. A span of less than 1 counts as 1.
+- A row's cells are those inside it with no cell, row, table or grid in between, and a table's or a grid's rows are found the same way. A cell with no row, or whose row has no table, is in no column.
+- A cell that's marked hidden, or is in a node so marked within its row, takes no place and is in none of that table's columns. The headers of a row that's hidden within its table name nothing, but its cells keep their places.
+- A column header is in the columns that it names. Its `column` is worked out like any cell's, so it may be the name of a header below it.
+- A table inside a cell is in that cell's columns too. But `in_row_with` goes by the headers of the row's own table, and an element's `column` by those of its innermost cell's.
+- For near misses, `under`, `in_column` and `in_row_with` count as `inside` does, so a heading or a header with a similar name brings a node no nearer.
+- An element's `heading` and `column` are cut as its container's name is. A message leaves the heading out only if it would print exactly as the container's name does, so a difference of case keeps it in.
