@@ -116,21 +116,7 @@ fn Screen.sound_alikes(self, audited: [Size]) -> List<Problem> {
 // For each node, the nearest ancestor that a screen reader announces. Nodes that share one are
 // siblings to a listener, whatever they're wrapped in.
 fn Screen.heard_parents(self) -> List<Size?> {
-  var parents = List<Size?>()
-  for entry in @tree.entries {
-    parents.push(
-      if entry.parent is some(parent) and @is_wrapper(parent) {
-        parents[parent]
-      } else {
-        entry.parent
-      }
-    )
-  }
-
-  parents
+  @tree.nearest_around(List.filled_by(@size(), at => not @is_wrapper(at)))
 }
 
-fn Screen.is_wrapper(self, at: Size) -> Bool {
-  role = @tree.node(at).role
-  (role.kind == :plain or role == :group) and @names[at].text.is_empty()
-}
+fn Screen.is_wrapper(self, at: Size) -> Bool { is_wrapper(@tree.node(at).role, @names[at]) }

@@ -31,14 +31,20 @@ fn Screen.which_meet(self, condition: Condition) -> List<Bool> {
   match condition {
     :role(role) => @tree.entries.map(entry => entry.node.role == role)
     :id(id) => @tree.entries.map(entry => entry.node.id == id)
-    :name(wording) => @names.map(name => wording.matches(name.key))
+    :name(wording) => @which_are_named(wording)
     :label(wording) => @which_are_labelled(wording)
     :text(wording) => @text.look_for(@tree, wording).is_place
     :showing(wording) => @text.look_for(@tree, wording).is_showing
     :state(state) => List.filled_by(@size(), at => @is_in_state(at, state))
     :not_state(state) => List.filled_by(@size(), at => not @is_in_state(at, state))
     :inside(container) => @tree.which_are_inside(@which_meet_all(container))
+    :under(wording) =>
+      @sections.last_over(@tree, @which_are_named(wording)).map(heading => heading is not none)
   }
+}
+
+fn Screen.which_are_named(self, wording: Wording) -> List<Bool> {
+  @names.map(name => wording.matches(name.key))
 }
 
 // A listener hears a control and its picture as one thing, so words that fit both find the control.
@@ -90,7 +96,14 @@ spec fn Screen.meets(self, condition: Condition, at: Int) -> Bool {
     :inside(container) => any outer in 0..@size() {
       @meets_all(container, outer) and @tree.is_inside(at, outer)
     }
+    :under(wording) => any heading in 0..@size() {
+      @has_name(wording, heading) and is_under(@tree, @names, at, heading)
+    }
   }
+}
+
+spec fn Screen.has_name(self, wording: Wording, at: Int) -> Bool {
+  @names.get(at) is some(name) and wording.accepts(name.key)
 }
 
 spec fn Screen.is_found_by_label(self, wording: Wording, at: Int) -> Bool {

@@ -15,6 +15,11 @@ pub data Name {
   is_label: Bool,
 }
 
+// Whether a node with this role and name is a container that means nothing.
+pub fn is_wrapper(role: Role, name: Name) -> Bool {
+  (role.kind == :plain or role == :group) and name.text.is_empty()
+}
+
 pub fn name_all(tree: Tree, is_hidden: [Bool], links: Links) -> List<Name> {
   claim terminates
   claim result.size == tree.size()

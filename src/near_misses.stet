@@ -45,7 +45,8 @@ fn Screen.verdicts(self, condition: Condition) -> List<Verdict> {
       wording = Wording(id, :whole)
       @tree.entries.map(entry => entry.node.id is some(other) and wording.resembles(key(other)))
     }
-    :role(_) | :state(_) | :not_state(_) | :inside(_) => nowhere
+    :role(_) | :state(_) | :not_state(_) => nowhere
+    :inside(_) | :under(_) => nowhere
   }
 
   List.filled_by(@size(), at => {
@@ -142,6 +143,7 @@ fn Screen.reason(self, condition: Condition, at: Size) -> Reason {
     :state(state) => :not_in_state(state)
     :not_state(state) => @reason_for_state(at, state)
     :inside(container) => :not_inside(Query.of(container))
+    :under(_) => :not_under(condition.describe())
   }
 }
 
@@ -216,6 +218,7 @@ spec fn Screen.tells_why(self, reason: Reason, condition: Condition, at: Int) ->
       condition is :not_state(state) and @tells_of_state(reason, state, at)
     :not_in_state(state) => condition == :state(state)
     :not_inside(container) => condition is :inside(wanted) and container.conditions == wanted
+    :not_under(_) => condition is :under(_)
     :behind_modal(_) => false
   }
 }

@@ -25,6 +25,9 @@ pub data Node {
   // What a field holds, such as the text in a text box or a combo box's choice.
   value: Text = "",
 
+  // A heading's section runs until a heading with the same level or a smaller one.
+  level: Int = 2,
+
   states: List<State> = [],
   children: List<Node> = [],
 }

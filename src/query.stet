@@ -14,6 +14,7 @@ internal type Condition =
   | state(State)
   | not_state(State)
   | inside(List<Condition>)
+  | under(Wording)
 
 // A node fits a query if it's within reach and meets all of the conditions.
 pub type Query {
@@ -144,6 +145,15 @@ pub fn Query.inside(take self, container: Query) -> Query {
   self
 }
 
+// Keeps the nodes that are in the section of any heading with this name, or in its subsections.
+pub fn Query.under(take self, heading: Str, extent: Extent = :whole) -> Query {
+  claim result.added_to(old self) is some(:under(wording)) and wording.is_for(heading, extent)
+  claim result.included == old @included
+
+  @conditions.push(:under(Wording(heading, extent)))
+  self
+}
+
 // Also looks at nodes that are hidden, or at those that are behind an open modal dialog. A node
 // that's both needs both.
 pub fn Query.including(take self, barrier: Barrier) -> Query {
@@ -167,14 +177,16 @@ pub Query is Shown {
 internal fn Condition.is_about_identity(self) -> Bool {
   match self {
     :role(_) | :id(_) | :name(_) | :label(_) | :text(_) => true
-    :showing(_) | :state(_) | :not_state(_) | :inside(_) => false
+    :showing(_) | :state(_) | :not_state(_) => false
+    :inside(_) | :under(_) => false
   }
 }
 
 internal fn Condition.asks_for_words(self) -> Bool {
   match self {
     :id(_) | :name(_) | :label(_) | :text(_) | :showing(_) => true
-    :role(_) | :state(_) | :not_state(_) | :inside(_) => false
+    :role(_) | :state(_) | :not_state(_) => false
+    :inside(_) | :under(_) => false
   }
 }
 
@@ -182,7 +194,7 @@ internal fn describe_all(conditions: [Condition]) -> Text {
   conditions.map(condition => condition.describe()).join(", ")
 }
 
-fn Condition.describe(self) -> Text {
+internal fn Condition.describe(self) -> Text {
   match self {
     :role(role) => "role {role.name}"
     :id(id) => "id \"{id}\""
@@ -193,5 +205,6 @@ fn Condition.describe(self) -> Text {
     :state(state) => state.name
     :not_state(state) => "not {state.name}"
     :inside(container) => "inside ({describe_all(container)})"
+    :under(wording) => "under heading {wording}"
   }
 }

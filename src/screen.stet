@@ -4,11 +4,12 @@ part matching, near_misses, audit
 
 import ./element { Ambiguous, Container, Element, NearMiss, NotFound, Reason, shorten }
 import ./links { Links }
-import ./names { Name, Namer, name_all }
+import ./names { Name, Namer, is_wrapper, name_all }
 import ./node { Node, Role, State }
 import ./problem { BrokenLink, LinkFault, LinkKind, Problem }
 import ./query { Condition, Query, asks_for_hidden }
 import ./reach { Barrier, Reach, is_open_modal, lies_behind_modal }
+import ./sections { Sections, is_under }
 import ./tree { Tree, parent_is_around, state_passes_down }
 import ./visible { VisibleText, control_around }
 import ./words { Wording, key, sound }
@@ -21,6 +22,7 @@ pub type Screen {
   links: Links,
   names: List<Name>,
   text: VisibleText,
+  sections: Sections,
 }
   claim @names.size == @tree.size()
   claim every name in @names { name.key == key(name.text) }
@@ -39,7 +41,8 @@ pub fn Screen.new(take root: Node) -> Screen {
   names = name_all(tree, reach.is_hidden, links)
   is_disabled = tree.inherit(:disabled)
   text = VisibleText(tree, reach.is_hidden)
-  Screen { tree, reach, is_disabled, links, names, text }
+  sections = Sections(tree, names)
+  Screen { tree, reach, is_disabled, links, names, text, sections }
 }
 
 // Whether the nodes that the other claims speak of are the ones that the user gave.

@@ -227,6 +227,24 @@ pub fn Tree.which_are_inside(self, marks: [Bool]) -> List<Bool> {
   @entries.map(entry => entry.parent is some(parent) and covered[parent])
 }
 
+// For each node, the nearest marked node that it's inside. Its own mark doesn't count.
+pub fn Tree.nearest_around(self, marks: [Bool]) -> List<Size?> {
+  require marks.size == @size()
+
+  var nearest = List<Size?>()
+  for entry in @entries {
+    nearest.push(
+      if entry.parent is some(parent) and not marks[parent] {
+        nearest[parent]
+      } else {
+        entry.parent
+      }
+    )
+  }
+
+  nearest
+}
+
 // Whether `outer` is one of the ancestors of the node at `at`.
 pub spec fn Tree.is_inside(self, at: Int, outer: Int) -> Bool {
   @entries.get(at) is some(entry) and entry.parent is some(parent) and @is_within(parent, outer)

@@ -19,3 +19,8 @@ test "a mark covers a node's descendants, and not its siblings or its parent" {
   expect sample().spread_down([false, true, false, false, false])
     == [false, true, true, true, false]
 }
+
+test "the nearest mark around a node is an ancestor's, and never its own" {
+  expect sample().nearest_around([true, true, true, false, false]) == [none, 0, 1, 1, 0]
+  expect sample().nearest_around([true, false, false, false, true]) == [none, 0, 0, 0, 0]
+}

@@ -58,6 +58,8 @@ fn is_true(reason: Reason, spot: Spot, model: Model, request: Request) -> Bool {
       request.filters.any(filter => filter is :showing(..) and not model.meets_filter(spot, filter))
     :not_inside(_) =>
       request.filters.any(filter => filter is :inside(_) and not model.meets_filter(spot, filter))
+    :not_under(_) =>
+      request.filters.any(filter => filter is :under(..) and not model.meets_filter(spot, filter))
   }
 }
 

@@ -8,6 +8,10 @@ pub fn dialog(label: Str, take children: List<Node>) -> Node {
   Node { role: :dialog, label, children }
 }
 
+pub fn heading(text: Str, level: Int = 2) -> Node { Node { role: :heading, text, level } }
+
+pub fn hidden(take node: Node) -> Node { Node { ..node, states: [:hidden] } }
+
 pub fn text(text: Str) -> Node { Node { role: :text, text } }
 
 // The spoken name of the node whose id is "it".

@@ -88,20 +88,22 @@ fn start_fault(model: Model, spot: Spot, start: Start) -> Fault {
   }
 }
 
+fn quoted(text: Str, extent: Extent) -> Text {
+  if extent == :whole { "\"{joined([text])}\"" } else { "with \"{joined([text])}\" in it" }
+}
+
 fn filter_fault(model: Model, spot: Spot, filter: Filter) -> Fault {
   match filter {
     :named(text, _) => wrong_words(:has_name(model.name(spot)), has_words_like(model, spot, text))
-    :showing(text, extent) => {
-      quoted = "\"{joined([text])}\""
-      wrong_words(
-        :not_showing(if extent == :whole { "text {quoted}" } else { "text with {quoted} in it" }),
-        model.spots.any(part => spot.holds(part) and has_words_like(model, part, text)),
-        is_identity: false,
-      )
-    }
+    :showing(text, extent) => wrong_words(
+      :not_showing("text {quoted(text, extent)}"),
+      model.spots.any(part => spot.holds(part) and has_words_like(model, part, text)),
+      is_identity: false,
+    )
     :that_is(state) => Fault { reason: :not_in_state(state) }
     :that_is_not(state) => Fault { reason: state_reason(model, spot, state) }
     :inside(container) => Fault { reason: :not_inside(container.description()) }
+    :under(text, extent) => Fault { reason: :not_under("under heading {quoted(text, extent)}") }
   }
 }
 

@@ -232,6 +232,33 @@ pub fn Model.control_called(self, spot: Spot, wanted: Str, extent: Extent) -> Sp
   if owner.is_control() and is_seen(@name(owner), wanted, extent) { owner } else { none }
 }
 
+// Sections.
+
+// The node within which a heading starts and ends sections.
+fn Model.scope(self, heading: Spot) -> Spot {
+  ancestors = @ancestors(heading)
+  ancestors.first_where(outer => {
+    is_marked = outer.node.states.has(:hidden) or outer.node.states.has(:modal)
+    is_marked or not (outer.node.role is :link | :button or @is_wrapper(outer))
+  }) else @spots[0]
+}
+
+// The headings that a node is under, found by reading the screen from its start to that node.
+pub fn Model.headings_over(self, spot: Spot) -> List<Spot> {
+  var open = List<Spot>()
+  for passed in @spots[..@position(spot) + 1] {
+    node = passed.node
+    is_around = passed.holds(spot)
+    if is_around and (node.role is :dialog | :alert_dialog or node.states.has(:modal)) { open = [] }
+    if node.role == :heading and not node.states.has(:hidden) and @scope(passed).holds(spot) {
+      open.retain(heading => heading.node.level < node.level)
+      if not is_around { open.push(passed) }
+    }
+  }
+
+  open
+}
+
 // Elements.
 
 pub fn Model.position(self, spot: Spot) -> Size {
@@ -286,6 +313,8 @@ pub fn Model.meets_filter(self, spot: Spot, filter: Filter) -> Bool {
     :that_is(state) => @has_state(spot, state)
     :that_is_not(state) => not @has_state(spot, state)
     :inside(container) => @ancestors(spot).any(outer => @meets(outer, container))
+    :under(text, extent) =>
+      @headings_over(spot).any(heading => is_match(@name(heading), text, extent))
   }
 }
 

@@ -89,6 +89,7 @@ pub type Filter =
   | that_is(State)
   | that_is_not(State)
   | inside(Request)
+  | under(Text, Extent)
 
 pub fn random_request(edit rng: Rng) -> Request {
   start: Start = match rng.below(4) {
@@ -139,6 +140,7 @@ pub fn Request.query(self) -> Query {
       :that_is(state) => query.that_is(state)
       :that_is_not(state) => query.that_is_not(state)
       :inside(container) => query.inside(container.query())
+      :under(text, extent) => query.under(text, extent)
     }
   }
 
