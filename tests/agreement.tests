@@ -6,12 +6,13 @@ import controls {
 import random
 import ./helpers { complaint }
 import ./model { Model, Spot }
-import ./samples { Request, random_node, random_request }
+import ./samples { Request, Theme }
 
 test "every field of every element agrees with the model" (seed: Int) {
   set_time_limit(120s)
+  theme = each(Theme.all)
   var rng = random.new(seed)
-  root = random_node(edit rng)
+  root = theme.screen(edit rng)
   (screen, model) = (Screen(root), Model(root))
   for at, spot in model.spots {
     everything =
@@ -22,11 +23,12 @@ test "every field of every element agrees with the model" (seed: Int) {
 
 test "queries agree with the model" (seed: Int) {
   set_time_limit(120s)
+  theme = each(Theme.all)
   var rng = random.new(seed)
-  root = random_node(edit rng)
+  root = theme.screen(edit rng)
   (screen, model) = (Screen(root), Model(root))
   for _ in 0..8 {
-    request = random_request(edit rng)
+    request = theme.request(edit rng)
     query = request.query()
     expected =
       model.spots.filter(spot => model.fits(spot, request)).map(spot => model.element(spot))
@@ -67,11 +69,12 @@ test "every near miss has true reasons, and none that's only out of reach is ove
   seed: Int,
 ) {
   set_time_limit(120s)
+  theme = each(Theme.all)
   var rng = random.new(seed)
-  root = random_node(edit rng)
+  root = theme.screen(edit rng)
   (screen, model) = (Screen(root), Model(root))
   for _ in 0..8 {
-    request = random_request(edit rng)
+    request = theme.request(edit rng)
     if screen.find_all(request.query()).size > 0 { continue }
     _ = screen.find(request.query(), model.spots.size) catch NotFound(failure) {
       for miss in failure.near_misses {
@@ -90,8 +93,9 @@ test "every near miss has true reasons, and none that's only out of reach is ove
 
 test "audits agree with the model" (seed: Int, including: List<Barrier>) {
   set_time_limit(120s)
+  theme = each(Theme.all)
   var rng = random.new(seed)
-  root = random_node(edit rng)
+  root = theme.screen(edit rng)
   model = Model(root)
   audited = model.positions(
     spot => model.is_in_reach(spot, including.has(:hidden), including.has(:behind_modal))
@@ -148,12 +152,13 @@ test "wrapping widgets in unnamed containers changes no answer, no message and n
 ) {
   set_time_limit(120s)
   role: Role = each(:generic, :group)
+  theme = each(Theme.all)
   var rng = random.new(seed)
-  root = random_node(edit rng)
+  root = theme.screen(edit rng)
   (bare, wrapped) = (Screen(root), Screen(wrap_some(edit rng, root, role)))
   expect bare.audit().map(problem => "{problem}") == wrapped.audit().map(problem => "{problem}")
   for _ in 0..8 {
-    query = random_request(edit rng).query()
+    query = theme.request(edit rng).query()
 
     // This one asks for the wrappers themselves.
     if "{query}".contains("role {role.name}") { continue }

@@ -5,7 +5,7 @@ import controls {
 }
 import random { Rng }
 import ./helpers { button, ids, name_in, screen_of, text }
-import ./samples { random_node }
+import ./samples { Theme }
 
 test "a glyph is no name, and no part of one, but it's still visible text" {
   screen = screen_of([
@@ -100,8 +100,9 @@ fn heard_problems(screen: Screen) -> List<Problem> {
 
 test "glyphs change nothing that's heard, wherever they're put" (seed: Int) {
   set_time_limit(120s)
+  theme = each(Theme.all)
   var rng = random.new(seed)
-  root = random_node(edit rng)
+  root = theme.screen(edit rng)
   (bare, sprinkled) = (Screen(root), Screen(with_glyphs(edit rng, root)))
   expect heard_elements(sprinkled) == heard_elements(bare)
   expect heard_problems(sprinkled) == heard_problems(bare)

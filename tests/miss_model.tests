@@ -4,7 +4,7 @@ import controls { Extent, NearMiss, NotFound, Query, Reason, Screen, State }
 import random
 import ../src/typos { is_within_typos }
 import ./model { Model, Spot, is_match, joined }
-import ./samples { Filter, Request, Start, random_node, random_request }
+import ./samples { Filter, Request, Start, Theme }
 
 // The fewest letters to add, drop, change or swap with a neighbor.
 fn typo_count(typed: Str, meant: Str) -> Int {
@@ -182,11 +182,12 @@ fn comparable(miss: NearMiss) -> NearMiss {
 
 test "near misses, their order and all of their reasons agree with the model" (seed: Int) {
   set_time_limit(120s)
+  theme = each(Theme.all)
   var rng = random.new(seed)
-  root = random_node(edit rng, depth: 3)
+  root = theme.screen(edit rng, depth: 3)
   (screen, model) = (Screen(root), Model(root))
   for _ in 0..8 {
-    request = random_request(edit rng)
+    request = theme.request(edit rng)
     if model.spots.any(spot => model.fits(spot, request)) { continue }
     ranked = model.spots.filter_map(spot => rank(model, spot, request))
     expected = ranked.sorted_by(each => each.distance).map(each => each.miss)

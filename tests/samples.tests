@@ -53,7 +53,7 @@ fn maybe_phrase(edit rng: Rng, chance: F64) -> Text {
   if rng.chance(chance) { pick(edit rng, phrases) } else { "" }
 }
 
-pub fn random_node(edit rng: Rng, depth: Int = 4) -> Node {
+fn random_node(edit rng: Rng, depth: Int = 4) -> Node {
   var node = Node { role: random_role(edit rng) }
   node.text = maybe_phrase(edit rng, 0.5)
   node.label = maybe_phrase(edit rng, 0.15)
@@ -71,6 +71,79 @@ pub fn random_node(edit rng: Rng, depth: Int = 4) -> Node {
   }
 
   node
+}
+
+// Labels tangle best with little around them, and sections and columns need plenty.
+pub type Theme = labels | layout
+
+pub fn Theme.screen(self, edit rng: Rng, depth: Int = 4) -> Node {
+  match self {
+    :labels => random_node(edit rng, depth)
+    :layout => Node { children: random_blocks(edit rng, depth - 1) }
+  }
+}
+
+pub fn Theme.request(self, edit rng: Rng) -> Request {
+  match self {
+    :labels => random_request(edit rng)
+    :layout => random_layout_request(edit rng)
+  }
+}
+
+const titles: List<Text> = ["Save", "save  all", "Open", ""]
+const block_roles: List<Role> = [:generic, :generic, :group, :link, :button, :list_item, :dialog]
+
+// A node that's usually plain, and now and then is hidden, modal or anything at all.
+fn random_part(edit rng: Rng, role: Role, take children: List<Node>) -> Node {
+  var node = Node { role, text: pick(edit rng, titles), children }
+  if rng.chance(0.1) {
+    node = Node { ..random_node(edit rng, 0), role, children: node.children }
+  }
+
+  if rng.chance(0.04) { node.role = pick(edit rng, Role.all) }
+  if rng.chance(0.12) { node.states.push(:hidden) }
+  if rng.chance(0.02) { node.states.push(:modal) }
+  if rng.chance(0.6) { node.level = rng.below(4) }
+  node
+}
+
+fn random_blocks(edit rng: Rng, depth: Int) -> List<Node> {
+  var blocks = List<Node>()
+  if depth < 0 { return blocks }
+  for _ in 0..rng.below(depth + 3) {
+    is_heading = rng.chance(0.45)
+    children = random_blocks(edit rng, if is_heading { depth - 3 } else { depth - 1 })
+    role: Role = if is_heading { :heading } else { pick(edit rng, block_roles) }
+    blocks.push(random_part(edit rng, role, children))
+  }
+
+  blocks
+}
+
+fn random_layout_request(edit rng: Rng) -> Request {
+  start: Start = match rng.below(3) {
+    0 => :role(pick(edit rng, block_roles + [:heading]))
+    1 => :text(pick(edit rng, titles), :part)
+    else => :label("", :part)
+  }
+
+  var request = Request {
+    start,
+    filters: [],
+    includes_hidden: rng.chance(0.5),
+    includes_behind_modal: rng.chance(0.7),
+  }
+
+  while request.filters.is_empty() or rng.chance(0.2) {
+    (title, extent) = (pick(edit rng, titles), pick(edit rng, Extent.all))
+    request.filters.push(match rng.below(6) {
+      0 => :inside(random_layout_request(edit rng))
+      else => :under(title, extent)
+    })
+  }
+
+  if rng.chance(0.15) { request.filters += random_request(edit rng).filters }
+  request
 }
 
 // A query in a form that the model can read.
@@ -91,7 +164,7 @@ pub type Filter =
   | inside(Request)
   | under(Text, Extent)
 
-pub fn random_request(edit rng: Rng) -> Request {
+fn random_request(edit rng: Rng) -> Request {
   start: Start = match rng.below(4) {
     0 => :role(random_role(edit rng))
     1 => :id(pick(edit rng, ids))
