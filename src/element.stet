@@ -17,16 +17,28 @@ pub data Element {
 
   // The nearest node around it that has a different name, to tell it from others like it.
   container: Container?,
+
+  // The name of the last named heading that it's under, cut as a container's is.
+  heading: Text? = none,
 }
 
 // A name of over 60 characters is cut to those and "…", since each element has its own copy.
 pub data Container { role: Role, name: Text }
 
-// Prints as, for example, `button "Save" #save in dialog "Settings"`.
+// Prints as, for example, `button "Save" #save in dialog "Settings" under "Account"`.
 pub Element is Shown {
   fn text(self) -> Text {
-    container = @container else return @summary()
-    "{@summary()} in {container.role.name} {quote_start(container.name)}"
+    var line = @summary()
+    if @container is some(container) {
+      line.add(" in {container.role.name} {quote_start(container.name)}")
+    }
+
+    // A dialog or a region is often named by its heading.
+    if @heading is some(heading) and @container?.name != heading {
+      line.add(" under {quote_start(heading)}")
+    }
+
+    line
   }
 }
 

@@ -23,6 +23,7 @@ pub type Screen {
   names: List<Name>,
   text: VisibleText,
   sections: Sections,
+  headings: List<Size?>,  // For each node, the last named heading that it's under.
 }
   claim @names.size == @tree.size()
   claim every name in @names { name.key == key(name.text) }
@@ -42,7 +43,8 @@ pub fn Screen.new(take root: Node) -> Screen {
   is_disabled = tree.inherit(:disabled)
   text = VisibleText(tree, reach.is_hidden)
   sections = Sections(tree, names)
-  Screen { tree, reach, is_disabled, links, names, text, sections }
+  headings = sections.last_over(tree, names.map(name => not name.text.is_empty()))
+  Screen { tree, reach, is_disabled, links, names, text, sections, headings }
 }
 
 // Whether the nodes that the other claims speak of are the ones that the user gave.
@@ -155,6 +157,7 @@ fn Screen.element(self, at: Size) -> Element {
     value: node.value,
     states: State.all.filter(state => @is_in_state(at, state)),
     container: @container(at),
+    heading: @headings[at].map(heading => shorten(@names[heading].text)),
   }
 }
 

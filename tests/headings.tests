@@ -29,8 +29,8 @@ test "each card's button is under its own heading, and under the page's" {
 test "a near miss says which heading it isn't under" {
   expect complaint(plans(), buttons().under("Team")) == """
     nothing matches: role button, under heading "Team"
-      button "Buy" #basic: it isn't under heading "Team"
-      button "Buy" #pro: it isn't under heading "Team"
+      button "Buy" #basic under "Basic": it isn't under heading "Team"
+      button "Buy" #pro under "Pro": it isn't under heading "Team"
     """
   expect "{buttons().under("Bas", :part)}" == `role button, under heading with "Bas" in it`
 }
@@ -145,4 +145,35 @@ test "every heading with the name counts, also for a container" {
   expect ids(screen, buttons().under("A")) == ["a", "c"]
   expect ids(screen, buttons().under("B")) == []
   expect ids(screen, buttons().inside(by_role(:list).under("B"))) == ["b"]
+}
+
+test "matches that are alike are told apart by their headings" {
+  expect complaint(plans(), buttons()) == """
+    2 nodes match: role button
+      button "Buy" #basic under "Basic"
+      button "Buy" #pro under "Pro"
+    """
+}
+
+test "an element's heading is the last named one that it's under" {
+  expect billing().find_all(buttons()).map(found => found.heading)
+    == ["Billing", "Help", "Billing", "Cards", "Profile"]
+  screen = screen_of([go("a"), heading("Cards"), heading("", 3), go("b"), heading(""), go("c")])
+  expect screen.find_all(buttons()).map(found => found.heading) == [none, "Cards", none]
+}
+
+test "a message leaves the heading out if it would repeat the container's name" {
+  found = confirming().find(buttons().under("Confirm"))
+  expect found.heading == "Confirm"
+  expect "{found}" == `button "OK" #ok in dialog "Confirm"`
+  screen = screen_of([dialog("Confirm", [heading("CONFIRM"), go("a")])])
+  expect "{screen.find(buttons())}" == `button "Go" #a in dialog "Confirm" under "CONFIRM"`
+}
+
+test "a heading is cut as a container's name is, and queries go by all of it" {
+  start = "é".repeat(60)
+  screen = screen_of([heading(start), go("a"), dialog("{start}1", [heading("{start}2"), go("b")])])
+  expect screen.find_all(buttons()).map(found => found.heading) == [start, "{start}…"]
+  expect complaint(screen, buttons().under("{start}2"))
+    == "found button \"Go\" #b in dialog \"{start}…\""
 }

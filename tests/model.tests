@@ -271,8 +271,15 @@ fn Model.container(self, spot: Spot) -> Container? {
   outer = try ancestors.first_where(
     outer => @name(outer) != "" and @name(outer).lower_ascii() != own_name
   )
-  name = @name(outer)
-  Container { role: outer.node.role, name: if name.size > 60 { "{name[..60]}…" } else { name } }
+  Container { role: outer.node.role, name: cut(@name(outer)) }
+}
+
+fn cut(name: Str) -> Text {
+  if name.size > 60 { "{name[..60]}…" } else { name }
+}
+
+fn Model.last_name(self, spots: [Spot]) -> Text? {
+  spots.map(spot => cut(@name(spot))).filter(name => name != "").last()
 }
 
 pub fn Model.element(self, spot: Spot) -> Element {
@@ -285,6 +292,7 @@ pub fn Model.element(self, spot: Spot) -> Element {
     value: spot.node.value,
     states: State.all.filter(state => @has_state(spot, state)),
     container: @container(spot),
+    heading: @last_name(@headings_over(spot)),
   }
 }
 
