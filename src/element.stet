@@ -100,7 +100,8 @@ pub type Reason =
   | inherits_state(State, Element)  // It's hidden or disabled because this ancestor is.
   | not_in_state(State)
   | not_inside(Query)
-  | not_under(Text)  // It holds the condition as the query prints it.
+  | not_under(Text)      // It holds the condition as the query prints it.
+  | not_in_column(Text)  // So does this.
   | behind_modal(Element)
 
 pub Reason is Shown {
@@ -120,7 +121,7 @@ pub Reason is Shown {
       :inherits_state(state, source) => "it's inside a {state.name} {source.summary()}"
       :not_in_state(state) => "it isn't {state.name}"
       :not_inside(container) => "it isn't inside ({describe_all(container.conditions)})"
-      :not_under(place) => "it isn't {place}"
+      :not_under(place) | :not_in_column(place) => "it isn't {place}"
       :behind_modal(modal) => "it's behind the modal {modal.summary()}"
     }
   }

@@ -40,6 +40,7 @@ fn Screen.which_meet(self, condition: Condition) -> List<Bool> {
     :inside(container) => @tree.which_are_inside(@which_meet_all(container))
     :under(wording) =>
       @sections.last_over(@tree, @which_are_named(wording)).map(heading => heading is not none)
+    :in_column(wording) => @tree.spread_down(@columns.which_are_headed(@which_are_named(wording)))
   }
 }
 
@@ -99,6 +100,15 @@ spec fn Screen.meets(self, condition: Condition, at: Int) -> Bool {
     :under(wording) => any heading in 0..@size() {
       @has_name(wording, heading) and is_under(@tree, @names, at, heading)
     }
+    :in_column(wording) => any cell in 0..@size() {
+      @is_cell_in_column(wording, cell) and @tree.is_within(at, cell)
+    }
+  }
+}
+
+spec fn Screen.is_cell_in_column(self, wording: Wording, at: Int) -> Bool {
+  any header in 0..@size() {
+    @has_name(wording, header) and is_headed_by(@tree, at, header)
   }
 }
 

@@ -46,7 +46,7 @@ fn Screen.verdicts(self, condition: Condition) -> List<Verdict> {
       @tree.entries.map(entry => entry.node.id is some(other) and wording.resembles(key(other)))
     }
     :role(_) | :state(_) | :not_state(_) => nowhere
-    :inside(_) | :under(_) => nowhere
+    :inside(_) | :under(_) | :in_column(_) => nowhere
   }
 
   List.filled_by(@size(), at => {
@@ -144,6 +144,7 @@ fn Screen.reason(self, condition: Condition, at: Size) -> Reason {
     :not_state(state) => @reason_for_state(at, state)
     :inside(container) => :not_inside(Query.of(container))
     :under(_) => :not_under(condition.describe())
+    :in_column(_) => :not_in_column(condition.describe())
   }
 }
 
@@ -219,6 +220,7 @@ spec fn Screen.tells_why(self, reason: Reason, condition: Condition, at: Int) ->
     :not_in_state(state) => condition == :state(state)
     :not_inside(container) => condition is :inside(wanted) and container.conditions == wanted
     :not_under(_) => condition is :under(_)
+    :not_in_column(_) => condition is :in_column(_)
     :behind_modal(_) => false
   }
 }

@@ -28,6 +28,9 @@ pub data Node {
   // A heading's section runs until a heading with the same level or a smaller one.
   level: Int = 2,
 
+  // How many columns a cell covers. Anything less than 1 counts as 1.
+  column_span: Int = 1,
+
   states: List<State> = [],
   children: List<Node> = [],
 }

@@ -15,6 +15,7 @@ internal type Condition =
   | not_state(State)
   | inside(List<Condition>)
   | under(Wording)
+  | in_column(Wording)
 
 // A node fits a query if it's within reach and meets all of the conditions.
 pub type Query {
@@ -154,6 +155,15 @@ pub fn Query.under(take self, heading: Str, extent: Extent = :whole) -> Query {
   self
 }
 
+// Keeps the cells in any column that has a header with this name, and all that's inside them.
+pub fn Query.in_column(take self, header: Str, extent: Extent = :whole) -> Query {
+  claim result.added_to(old self) is some(:in_column(wording)) and wording.is_for(header, extent)
+  claim result.included == old @included
+
+  @conditions.push(:in_column(Wording(header, extent)))
+  self
+}
+
 // Also looks at nodes that are hidden, or at those that are behind an open modal dialog. A node
 // that's both needs both.
 pub fn Query.including(take self, barrier: Barrier) -> Query {
@@ -178,7 +188,7 @@ internal fn Condition.is_about_identity(self) -> Bool {
   match self {
     :role(_) | :id(_) | :name(_) | :label(_) | :text(_) => true
     :showing(_) | :state(_) | :not_state(_) => false
-    :inside(_) | :under(_) => false
+    :inside(_) | :under(_) | :in_column(_) => false
   }
 }
 
@@ -186,7 +196,7 @@ internal fn Condition.asks_for_words(self) -> Bool {
   match self {
     :id(_) | :name(_) | :label(_) | :text(_) | :showing(_) => true
     :role(_) | :state(_) | :not_state(_) => false
-    :inside(_) | :under(_) => false
+    :inside(_) | :under(_) | :in_column(_) => false
   }
 }
 
@@ -206,5 +216,6 @@ internal fn Condition.describe(self) -> Text {
     :not_state(state) => "not {state.name}"
     :inside(container) => "inside ({describe_all(container)})"
     :under(wording) => "under heading {wording}"
+    :in_column(wording) => "in column {wording}"
   }
 }

@@ -2,6 +2,7 @@
 
 part matching, near_misses, audit
 
+import ./columns { Columns, is_headed_by }
 import ./element { Ambiguous, Container, Element, NearMiss, NotFound, Reason, shorten }
 import ./links { Links }
 import ./names { Name, Namer, is_wrapper, name_all }
@@ -24,6 +25,7 @@ pub type Screen {
   text: VisibleText,
   sections: Sections,
   headings: List<Size?>,  // For each node, the last named heading that it's under.
+  columns: Columns,
 }
   claim @names.size == @tree.size()
   claim every name in @names { name.key == key(name.text) }
@@ -44,7 +46,8 @@ pub fn Screen.new(take root: Node) -> Screen {
   text = VisibleText(tree, reach.is_hidden)
   sections = Sections(tree, names)
   headings = sections.last_over(tree, names.map(name => not name.text.is_empty()))
-  Screen { tree, reach, is_disabled, links, names, text, sections, headings }
+  columns = Columns(tree)
+  Screen { tree, reach, is_disabled, links, names, text, sections, headings, columns }
 }
 
 // Whether the nodes that the other claims speak of are the ones that the user gave.

@@ -104,6 +104,7 @@ fn filter_fault(model: Model, spot: Spot, filter: Filter) -> Fault {
     :that_is_not(state) => Fault { reason: state_reason(model, spot, state) }
     :inside(container) => Fault { reason: :not_inside(container.description()) }
     :under(text, extent) => Fault { reason: :not_under("under heading {quoted(text, extent)}") }
+    :in_column(text, extent) => Fault { reason: :not_in_column("in column {quoted(text, extent)}") }
   }
 }
 

@@ -259,6 +259,62 @@ pub fn Model.headings_over(self, spot: Spot) -> List<Spot> {
   open
 }
 
+// Tables.
+
+fn Spot.is_cell(self) -> Bool { @node.role is :cell | :row_header | :column_header }
+
+fn Spot.is_table(self) -> Bool { @node.role is :table | :grid }
+
+// A row or a cell, and whether it's hidden within its table or its row.
+data Part { spot: Spot, is_hidden: Bool }
+
+// The cells, rows and tables inside a node that have none of those in between.
+fn parts_of(outer: Spot, is_in_hidden: Bool = false) -> List<Part> {
+  children(outer).flat_map(spot => {
+    is_hidden = is_in_hidden or spot.node.states.has(:hidden)
+    is_part = spot.is_cell() or spot.is_table() or spot.node.role == :row
+    if is_part { [Part { spot, is_hidden }] } else { parts_of(spot, is_hidden) }
+  })
+}
+
+fn rows_of(table: Spot) -> List<Part> {
+  parts_of(table).filter(part => part.spot.node.role == :row)
+}
+
+// The cell that's in each of a row's columns.
+fn slots(row: Spot) -> List<Spot> {
+  parts_of(row)
+    .filter(part => part.spot.is_cell() and not part.is_hidden)
+    .flat_map(part => List.filled(max(part.spot.node.column_span, 1), part.spot))
+}
+
+// The headers of each column that a cell covers.
+fn Model.headers_by_column(self, cell: Spot) -> List<List<Spot>> {
+  var columns = List<List<Spot>>()
+  if not cell.is_cell() { return columns }
+  for table in @ancestors(cell).filter(outer => outer.is_table()) {
+    rows = rows_of(table)
+    for row in rows {
+      for column, slot in slots(row.spot) {
+        if slot.path != cell.path { continue }
+        in_column = rows
+          .filter(other => not other.is_hidden)
+          .map(other => slots(other.spot))
+          .filter(cells => column < cells.size)
+          .map(cells => cells[column])
+        columns.push(in_column.filter(other => other.node.role == :column_header))
+      }
+    }
+  }
+
+  columns
+}
+
+fn Model.is_in_column(self, cell: Spot, wanted: Str, extent: Extent) -> Bool {
+  @headers_by_column(cell)
+    .any(headers => headers.any(header => is_match(@name(header), wanted, extent)))
+}
+
 // Elements.
 
 pub fn Model.position(self, spot: Spot) -> Size {
@@ -323,6 +379,8 @@ pub fn Model.meets_filter(self, spot: Spot, filter: Filter) -> Bool {
     :inside(container) => @ancestors(spot).any(outer => @meets(outer, container))
     :under(text, extent) =>
       @headings_over(spot).any(heading => is_match(@name(heading), text, extent))
+    :in_column(text, extent) =>
+      @spots.any(cell => cell.holds(spot) and @is_in_column(cell, text, extent))
   }
 }
 

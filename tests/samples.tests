@@ -92,6 +92,7 @@ pub fn Theme.request(self, edit rng: Rng) -> Request {
 
 const titles: List<Text> = ["Save", "save  all", "Open", ""]
 const block_roles: List<Role> = [:generic, :generic, :group, :link, :button, :list_item, :dialog]
+const cell_roles: List<Role> = [:cell, :cell, :column_header, :column_header, :row_header]
 
 // A node that's usually plain, and now and then is hidden, modal or anything at all.
 fn random_part(edit rng: Rng, role: Role, take children: List<Node>) -> Node {
@@ -104,6 +105,7 @@ fn random_part(edit rng: Rng, role: Role, take children: List<Node>) -> Node {
   if rng.chance(0.12) { node.states.push(:hidden) }
   if rng.chance(0.02) { node.states.push(:modal) }
   if rng.chance(0.6) { node.level = rng.below(4) }
+  if rng.chance(0.3) { node.column_span = rng.below(5) - 1 }
   node
 }
 
@@ -111,6 +113,11 @@ fn random_blocks(edit rng: Rng, depth: Int) -> List<Node> {
   var blocks = List<Node>()
   if depth < 0 { return blocks }
   for _ in 0..rng.below(depth + 3) {
+    if depth > 0 and rng.chance(0.12) {
+      blocks.push(random_table(edit rng, depth))
+      continue
+    }
+
     is_heading = rng.chance(0.45)
     children = random_blocks(edit rng, if is_heading { depth - 3 } else { depth - 1 })
     role: Role = if is_heading { :heading } else { pick(edit rng, block_roles) }
@@ -120,9 +127,32 @@ fn random_blocks(edit rng: Rng, depth: Int) -> List<Node> {
   blocks
 }
 
+fn random_table(edit rng: Rng, depth: Int) -> Node {
+  var rows = List<Node>()
+  for _ in 0..1 + rng.below(3) {
+    var cells = List<Node>()
+    for _ in 0..1 + rng.below(3) {
+      contents = if rng.chance(0.25) { random_blocks(edit rng, depth - 1) } else { [] }
+      cells.push(random_part(edit rng, pick(edit rng, cell_roles), contents))
+    }
+
+    rows.push(random_part(edit rng, :row, group_some(edit rng, cells)))
+  }
+
+  random_part(edit rng, if rng.chance(0.5) { :table } else { :grid }, group_some(edit rng, rows))
+}
+
+// Now and then puts the first few rows or cells in a node, which may keep them from their table.
+fn group_some(edit rng: Rng, nodes: List<Node>) -> List<Node> {
+  if rng.chance(0.7) { return nodes }
+  count = rng.below(nodes.size + 1)
+  role = pick(edit rng, block_roles + [:row, :cell, :table])
+  [random_part(edit rng, role, copy nodes[..count])] + nodes[count..]
+}
+
 fn random_layout_request(edit rng: Rng) -> Request {
   start: Start = match rng.below(3) {
-    0 => :role(pick(edit rng, block_roles + [:heading]))
+    0 => :role(pick(edit rng, block_roles + cell_roles + [:heading, :row]))
     1 => :text(pick(edit rng, titles), :part)
     else => :label("", :part)
   }
@@ -138,6 +168,7 @@ fn random_layout_request(edit rng: Rng) -> Request {
     (title, extent) = (pick(edit rng, titles), pick(edit rng, Extent.all))
     request.filters.push(match rng.below(6) {
       0 => :inside(random_layout_request(edit rng))
+      1..=2 => :in_column(title, extent)
       else => :under(title, extent)
     })
   }
@@ -163,6 +194,7 @@ pub type Filter =
   | that_is_not(State)
   | inside(Request)
   | under(Text, Extent)
+  | in_column(Text, Extent)
 
 fn random_request(edit rng: Rng) -> Request {
   start: Start = match rng.below(4) {
@@ -214,6 +246,7 @@ pub fn Request.query(self) -> Query {
       :that_is_not(state) => query.that_is_not(state)
       :inside(container) => query.inside(container.query())
       :under(text, extent) => query.under(text, extent)
+      :in_column(text, extent) => query.in_column(text, extent)
     }
   }
 

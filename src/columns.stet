@@ -1,0 +1,73 @@
+// Which columns each cell of a table covers, and which headers name them.
+
+part columns_spec
+
+import ./node { Role }
+import ./tree { Tree }
+
+// Only the cells that take a place in a table are listed, in reading order.
+pub type Columns { cells: List<Cell> }
+
+data Cell {
+  at: Size,
+  start: Column,
+  end: Column,      // The column that follows its last.
+  is_header: Bool,  // Whether it names the columns that it covers.
+}
+
+// A table's position, and a column's index in it. Every span may be the largest Int, so columns
+// are only ever compared, and never listed.
+type Column = (Size, i128)
+
+pub fn Columns.new(tree: Tree) -> Columns {
+  holders = tree.nearest_around(tree.entries.map(entry => is_table_part(entry.node.role)))
+  is_hidden = which_are_hidden_in(tree, holders)
+  var cells = List<Cell>(), row_widths = List.filled(tree.size(), i128(0))
+  for at, entry in tree.entries {
+    if not is_cell(entry.node.role) or is_hidden[at] { continue }
+    row = holders[at] else continue
+    table = holders[row] else continue
+    if tree.node(row).role != :row or tree.node(table).role is not :table | :grid { continue }
+
+    first = row_widths[row]
+    row_widths[row] += max(entry.node.column_span, 1)
+    is_header = entry.node.role == :column_header and not is_hidden[row]
+    cells.push(Cell { at, start: (table, first), end: (table, row_widths[row]), is_header })
+  }
+
+  Columns { cells }
+}
+
+// For each node, whether it's marked hidden, or is in a node so marked that's inside its holder.
+fn which_are_hidden_in(tree: Tree, holders: [Size?]) -> List<Bool> {
+  is_marked = tree.entries.map(entry => entry.node.states.has(:hidden))
+  marked_around = tree.nearest_around(is_marked)
+  List.filled_by(tree.size(), at => {
+    is_marked[at]
+      or (marked_around[at] is some(outer) and holders[at] is some(holder) and outer > holder)
+  })
+}
+
+// For each node, whether it's a cell in a column that a marked header names.
+pub fn Columns.which_are_headed(self, marks: [Bool]) -> List<Bool> {
+  var headers = @cells.filter(cell => cell.is_header and marks[cell.at])
+  headers.sort_by(header => header.start)
+
+  // For each header, the furthest that it or an earlier one reaches.
+  var furthest = List<Column>()
+  for header in headers {
+    furthest.push(if furthest.last() is some(end) and end > header.end { end } else { header.end })
+  }
+
+  var is_headed = List.filled(marks.size, false)
+  for cell in @cells {
+    begun = headers.partition_point(header => header.start < cell.end)
+    if begun > 0 and furthest[begun - 1] > cell.start { is_headed[cell.at] = true }
+  }
+
+  is_headed
+}
+
+fn is_cell(role: Role) -> Bool { role is :cell | :row_header | :column_header }
+
+fn is_table_part(role: Role) -> Bool { is_cell(role) or role is :row | :table | :grid }

@@ -1,0 +1,150 @@
+// Finding a control by the column and the row that it's in.
+
+import controls { Node, Query, Screen, by_id, by_role }
+import ./helpers { button, complaint, hidden, ids, screen_of }
+
+fn cells() -> Query { by_role(:cell) }
+
+fn buttons() -> Query { by_role(:button) }
+
+fn table_of(take children: List<Node>) -> Node { Node { role: :table, children } }
+
+fn row(take children: List<Node>) -> Node { Node { role: :row, children } }
+
+fn header(text: Str, column_span: Int = 1) -> Node {
+  Node { role: :column_header, text, column_span }
+}
+
+fn cell(id: Str, text: Str = "", column_span: Int = 1) -> Node {
+  Node { role: :cell, id, text, column_span }
+}
+
+fn plain(take node: Node) -> Node { Node { children: [node] } }
+
+fn delete(id: Str) -> Node { Node { role: :cell, children: [button(id, "Delete")] } }
+
+fn files() -> Node {
+  first = [Node { role: :cell, text: "Report" }, Node { role: :cell, text: "Ann" }, delete("d1")]
+  second = [Node { role: :cell, text: "Ann" }, Node { role: :cell, text: "Bob" }, delete("d2")]
+  table_of([
+    row([header("Name"), header("Owner"), header("Actions")]),
+    Node {
+      role: :group,
+      children: [Node { ..row(first), id: "r1" }, Node { ..row(second.map(plain)), id: "r2" }],
+    },
+  ])
+}
+
+test "a column has its header, its cells and all that's inside them" {
+  screen = screen_of([files()])
+  expect screen.find_all(cells().in_column("owner")).map(found => found.name) == ["Ann", "Bob"]
+  expect screen.find(by_role(:column_header).in_column("Owner")).name == "Owner"
+  expect ids(screen, buttons().in_column("Actions")) == ["d1", "d2"]
+  expect ids(screen, buttons().in_column("Act", :part)) == ["d1", "d2"]
+  expect ids(screen, buttons().in_column(each("Act", "Owner"))) == []
+  expect ids(screen, buttons().inside(cells().in_column("Actions"))) == ["d1", "d2"]
+  expect ids(screen, by_role(:row).in_column("Name")) == []
+}
+
+test "a near miss says which column it isn't in" {
+  expect complaint(screen_of([table_of([row([cell("a")])])]), cells().in_column("Own", :part))
+    == """
+      nothing matches: role cell, in column with "Own" in it
+        cell #a: it isn't in column with "Own" in it
+      """
+}
+
+fn regions() -> Screen {
+  screen_of([
+    Node {
+      role: :grid,
+      children: [
+        row([header("Region"), header("2026", 2)]),
+        row([header(""), header("Sales"), header("Costs")]),
+        row([Node { role: :row_header, text: "North" }, cell("s"), cell("c")]),
+        row([cell("t", column_span: 2), cell("u"), cell("v")]),
+      ],
+    },
+  ])
+}
+
+test "a cell is in every column that it covers, and a header names every one" {
+  expect ids(regions(), cells().in_column("2026")) == ["s", "c", "t", "u"]
+  expect ids(regions(), cells().in_column("Sales")) == ["s", "t"]
+  expect ids(regions(), cells().in_column("Costs")) == ["c", "u"]
+  expect ids(regions(), cells().in_column("Region")) == ["t"]
+  expect ids(regions(), cells().in_column("North")) == []
+}
+
+fn owners(take first_owner: Node) -> Screen {
+  screen_of([
+    table_of([
+      hidden(row([header("Old"), header("Older")])),
+      row([header("Name"), hidden(header("Key")), header("Owner")]),
+      row([cell("n1"), hidden(cell("k1")), hidden(cell("x1")), first_owner]),
+      hidden(row([cell("n2"), hidden(cell("k2")), cell("o2")])),
+    ]),
+  ])
+}
+
+test "a hidden cell takes no place, and a hidden row's headers name nothing" {
+  (screen, all) = (owners(cell("o1")), cells().including(:hidden))
+  expect ids(screen, cells().in_column("Owner")) == ["o1"]
+  expect ids(screen, all.in_column("Owner")) == ["o1", "o2"]
+  expect ids(screen, each(cells(), all).in_column(each("Key", "Old"))) == []
+}
+
+fn with_phone() -> Screen {
+  owners(Node { ..cell("o1"), children: [table_of([row([header("Phone")]), row([cell("p")])])] })
+}
+
+test "a nested table's cell is in its own column and in the outer one" {
+  expect ids(with_phone(), cells().in_column("Owner")) == ["o1", "p"]
+  expect ids(with_phone(), cells().in_column("Phone")) == ["p"]
+  expect ids(with_phone(), cells().in_column("Name")) == ["n1"]
+}
+
+test "hiding a node around a cell or a row is like hiding that, but a hidden table keeps its columns" {
+  table = table_of([
+    hidden(plain(row([header("Old")]))),
+    row([header("Name")]),
+    row([hidden(plain(cell("a"))), cell("b")]),
+  ])
+
+  screen = screen_of([each(table, hidden(table), hidden(plain(table)))])
+  expect ids(screen, cells().including(:hidden).in_column("Name")) == ["b"]
+  expect ids(screen, cells().including(:hidden).in_column("Old")) == []
+}
+
+test "a header may be in any row, and names the columns of its own table alone" {
+  screen = screen_of([
+    table_of([row([cell("a"), cell("b")]), row([header("Total")])]),
+    table_of([row([cell("c"), header("Total")]), row([cell("d"), cell("e")])]),
+  ])
+
+  expect ids(screen, cells().in_column("Total")) == ["a", "e"]
+}
+
+test "a cell with no row, or whose row has no table, is in no column" {
+  screen = screen_of([
+    row([header("Name")]),
+    row([cell("a")]),
+    table_of([row([header("Name")]), cell("b"), row([row([cell("c")]), cell("d")])]),
+  ])
+
+  expect ids(screen, cells().in_column("Name")) == ["d"]
+}
+
+test "a span of less than 1 is 1, and the largest spans add up" {
+  span = each(Int.min_value(), -1, 0, 1, 1_000_000_000_000, Int.max_value())
+  width = max(span, 1)
+  screen = screen_of([
+    table_of([
+      row([header("A", span), header("B", span), header("C", span), header("D")]),
+      row([cell("a", "", width), cell("b", "", width), cell("c", "", width), cell("d"), cell("e")]),
+    ]),
+  ])
+
+  name = each("a", "b", "c", "d")
+  expect ids(screen, cells().in_column(name)) == [name]
+}
