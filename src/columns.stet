@@ -10,6 +10,7 @@ pub type Columns { cells: List<Cell> }
 
 data Cell {
   at: Size,
+  row: Size,
   start: Column,
   end: Column,      // The column that follows its last.
   is_header: Bool,  // Whether it names the columns that it covers.
@@ -32,7 +33,7 @@ pub fn Columns.new(tree: Tree) -> Columns {
     first = row_widths[row]
     row_widths[row] += max(entry.node.column_span, 1)
     is_header = entry.node.role == :column_header and not is_hidden[row]
-    cells.push(Cell { at, start: (table, first), end: (table, row_widths[row]), is_header })
+    cells.push(Cell { at, row, start: (table, first), end: (table, row_widths[row]), is_header })
   }
 
   Columns { cells }
@@ -66,6 +67,16 @@ pub fn Columns.which_are_headed(self, marks: [Bool]) -> List<Bool> {
   }
 
   is_headed
+}
+
+// For each node, whether it's a table's row in which a marked cell takes a place.
+pub fn Columns.which_rows_have(self, marks: [Bool]) -> List<Bool> {
+  var has_marked = List.filled(marks.size, false)
+  for cell in @cells {
+    if marks[cell.at] { has_marked[cell.row] = true }
+  }
+
+  has_marked
 }
 
 fn is_cell(role: Role) -> Bool { role is :cell | :row_header | :column_header }

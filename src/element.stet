@@ -100,8 +100,9 @@ pub type Reason =
   | inherits_state(State, Element)  // It's hidden or disabled because this ancestor is.
   | not_in_state(State)
   | not_inside(Query)
-  | not_under(Text)      // It holds the condition as the query prints it.
-  | not_in_column(Text)  // So does this.
+  | not_under(Text)  // This and the next two hold their condition, as the query prints it.
+  | not_in_column(Text)
+  | not_in_row_with(Text)
   | behind_modal(Element)
 
 pub Reason is Shown {
@@ -121,7 +122,7 @@ pub Reason is Shown {
       :inherits_state(state, source) => "it's inside a {state.name} {source.summary()}"
       :not_in_state(state) => "it isn't {state.name}"
       :not_inside(container) => "it isn't inside ({describe_all(container.conditions)})"
-      :not_under(place) | :not_in_column(place) => "it isn't {place}"
+      :not_under(place) | :not_in_column(place) | :not_in_row_with(place) => "it isn't {place}"
       :behind_modal(modal) => "it's behind the modal {modal.summary()}"
     }
   }

@@ -41,7 +41,14 @@ fn Screen.which_meet(self, condition: Condition) -> List<Bool> {
     :under(wording) =>
       @sections.last_over(@tree, @which_are_named(wording)).map(heading => heading is not none)
     :in_column(wording) => @tree.spread_down(@columns.which_are_headed(@which_are_named(wording)))
+    :in_row_with(column, wording) => @tree.spread_down(@which_rows_show(column, wording))
   }
+}
+
+fn Screen.which_rows_show(self, column: Wording, wording: Wording) -> List<Bool> {
+  is_in_column = @columns.which_are_headed(@which_are_named(column))
+  is_showing = @text.look_for(@tree, wording).is_showing
+  @columns.which_rows_have(List.filled_by(@size(), at => is_in_column[at] and is_showing[at]))
 }
 
 fn Screen.which_are_named(self, wording: Wording) -> List<Bool> {
@@ -102,6 +109,12 @@ spec fn Screen.meets(self, condition: Condition, at: Int) -> Bool {
     }
     :in_column(wording) => any cell in 0..@size() {
       @is_cell_in_column(wording, cell) and @tree.is_within(at, cell)
+    }
+    :in_row_with(column, wording) => any cell in 0..@size() {
+      @is_cell_in_column(column, cell)
+        and @text.is_showing(@tree, wording, cell)
+        and row_of(@tree, cell) is some(row)
+        and @tree.is_within(at, row)
     }
   }
 }

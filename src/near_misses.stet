@@ -46,7 +46,7 @@ fn Screen.verdicts(self, condition: Condition) -> List<Verdict> {
       @tree.entries.map(entry => entry.node.id is some(other) and wording.resembles(key(other)))
     }
     :role(_) | :state(_) | :not_state(_) => nowhere
-    :inside(_) | :under(_) | :in_column(_) => nowhere
+    :inside(_) | :under(_) | :in_column(_) | :in_row_with(..) => nowhere
   }
 
   List.filled_by(@size(), at => {
@@ -145,6 +145,7 @@ fn Screen.reason(self, condition: Condition, at: Size) -> Reason {
     :inside(container) => :not_inside(Query.of(container))
     :under(_) => :not_under(condition.describe())
     :in_column(_) => :not_in_column(condition.describe())
+    :in_row_with(..) => :not_in_row_with(condition.describe())
   }
 }
 
@@ -221,6 +222,7 @@ spec fn Screen.tells_why(self, reason: Reason, condition: Condition, at: Int) ->
     :not_inside(container) => condition is :inside(wanted) and container.conditions == wanted
     :not_under(_) => condition is :under(_)
     :not_in_column(_) => condition is :in_column(_)
+    :not_in_row_with(_) => condition is :in_row_with(..)
     :behind_modal(_) => false
   }
 }

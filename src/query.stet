@@ -16,6 +16,7 @@ internal type Condition =
   | inside(List<Condition>)
   | under(Wording)
   | in_column(Wording)
+  | in_row_with(Wording, Wording)  // A header's name, and the text of a cell in its column.
 
 // A node fits a query if it's within reach and meets all of the conditions.
 pub type Query {
@@ -164,6 +165,18 @@ pub fn Query.in_column(take self, header: Str, extent: Extent = :whole) -> Query
   self
 }
 
+// Keeps the rows that have a cell of their own that's in the column `header` and shows `text`, and
+// all that's inside them. `:part` applies only to `text`.
+pub fn Query.in_row_with(take self, header: Str, text: Str, extent: Extent = :whole) -> Query {
+  claim result.added_to(old self) is some(:in_row_with(column, wording))
+    and column.is_for(header, :whole)
+    and wording.is_for(text, extent)
+  claim result.included == old @included
+
+  @conditions.push(:in_row_with(Wording(header, :whole), Wording(text, extent)))
+  self
+}
+
 // Also looks at nodes that are hidden, or at those that are behind an open modal dialog. A node
 // that's both needs both.
 pub fn Query.including(take self, barrier: Barrier) -> Query {
@@ -188,7 +201,7 @@ internal fn Condition.is_about_identity(self) -> Bool {
   match self {
     :role(_) | :id(_) | :name(_) | :label(_) | :text(_) => true
     :showing(_) | :state(_) | :not_state(_) => false
-    :inside(_) | :under(_) | :in_column(_) => false
+    :inside(_) | :under(_) | :in_column(_) | :in_row_with(..) => false
   }
 }
 
@@ -196,7 +209,7 @@ internal fn Condition.asks_for_words(self) -> Bool {
   match self {
     :id(_) | :name(_) | :label(_) | :text(_) | :showing(_) => true
     :role(_) | :state(_) | :not_state(_) => false
-    :inside(_) | :under(_) | :in_column(_) => false
+    :inside(_) | :under(_) | :in_column(_) | :in_row_with(..) => false
   }
 }
 
@@ -217,5 +230,6 @@ internal fn Condition.describe(self) -> Text {
     :inside(container) => "inside ({describe_all(container)})"
     :under(wording) => "under heading {wording}"
     :in_column(wording) => "in column {wording}"
+    :in_row_with(column, wording) => "in row showing text {wording} in column {column}"
   }
 }

@@ -2,7 +2,7 @@
 
 part matching, near_misses, audit
 
-import ./columns { Columns, is_headed_by }
+import ./columns { Columns, is_headed_by, row_of }
 import ./element { Ambiguous, Container, Element, NearMiss, NotFound, Reason, shorten }
 import ./links { Links }
 import ./names { Name, Namer, is_wrapper, name_all }

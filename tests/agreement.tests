@@ -62,6 +62,9 @@ fn is_true(reason: Reason, spot: Spot, model: Model, request: Request) -> Bool {
       request.filters.any(filter => filter is :inside(_) and not model.meets_filter(spot, filter))
     :not_under(_) =>
       request.filters.any(filter => filter is :under(..) and not model.meets_filter(spot, filter))
+    :not_in_row_with(_) => request.filters.any(
+      filter => filter is :in_row_with(..) and not model.meets_filter(spot, filter)
+    )
     :not_in_column(_) => request.filters.any(
       filter => filter is :in_column(..) and not model.meets_filter(spot, filter)
     )

@@ -105,6 +105,10 @@ fn filter_fault(model: Model, spot: Spot, filter: Filter) -> Fault {
     :inside(container) => Fault { reason: :not_inside(container.description()) }
     :under(text, extent) => Fault { reason: :not_under("under heading {quoted(text, extent)}") }
     :in_column(text, extent) => Fault { reason: :not_in_column("in column {quoted(text, extent)}") }
+    :in_row_with(header, text, extent) => {
+      place = "in row showing text {quoted(text, extent)} in column {quoted(header, :whole)}"
+      Fault { reason: :not_in_row_with(place) }
+    }
   }
 }
 

@@ -381,6 +381,11 @@ pub fn Model.meets_filter(self, spot: Spot, filter: Filter) -> Bool {
       @headings_over(spot).any(heading => is_match(@name(heading), text, extent))
     :in_column(text, extent) =>
       @spots.any(cell => cell.holds(spot) and @is_in_column(cell, text, extent))
+    :in_row_with(header, text, extent) => @spots.any(row => {
+      row.node.role == :row and row.holds(spot) and slots(row).any(cell => {
+        @is_in_column(cell, header, :whole) and @is_showing(cell, text, extent)
+      })
+    })
   }
 }
 

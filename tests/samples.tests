@@ -166,9 +166,10 @@ fn random_layout_request(edit rng: Rng) -> Request {
 
   while request.filters.is_empty() or rng.chance(0.2) {
     (title, extent) = (pick(edit rng, titles), pick(edit rng, Extent.all))
-    request.filters.push(match rng.below(6) {
+    request.filters.push(match rng.below(7) {
       0 => :inside(random_layout_request(edit rng))
       1..=2 => :in_column(title, extent)
+      3..=4 => :in_row_with(pick(edit rng, titles), title, extent)
       else => :under(title, extent)
     })
   }
@@ -195,6 +196,7 @@ pub type Filter =
   | inside(Request)
   | under(Text, Extent)
   | in_column(Text, Extent)
+  | in_row_with(Text, Text, Extent)
 
 fn random_request(edit rng: Rng) -> Request {
   start: Start = match rng.below(4) {
@@ -247,6 +249,7 @@ pub fn Request.query(self) -> Query {
       :inside(container) => query.inside(container.query())
       :under(text, extent) => query.under(text, extent)
       :in_column(text, extent) => query.in_column(text, extent)
+      :in_row_with(header, text, extent) => query.in_row_with(header, text, extent)
     }
   }
 

@@ -1,7 +1,7 @@
 // Finding a control by the column and the row that it's in.
 
 import controls { Node, Query, Screen, by_id, by_role }
-import ./helpers { button, complaint, hidden, ids, screen_of }
+import ./helpers { button, complaint, hidden, ids, screen_of, text }
 
 fn cells() -> Query { by_role(:cell) }
 
@@ -147,4 +147,47 @@ test "a span of less than 1 is 1, and the largest spans add up" {
 
   name = each("a", "b", "c", "d")
   expect ids(screen, cells().in_column(name)) == [name]
+}
+
+test "a row is found by what it shows in one column" {
+  screen = screen_of([files()])
+  expect ids(screen, buttons().in_row_with("Owner", "Ann")) == ["d1"]
+  expect ids(screen, buttons().in_row_with("Name", "Ann")) == ["d2"]
+  expect ids(screen, by_role(:row).in_row_with("Owner", "Bo", :part)) == ["r2"]
+  expect ids(screen, by_role(:row).in_row_with("Owner", "Bo")) == []
+  expect ids(screen, by_role(:row).in_row_with("Own", "Bob", :part)) == []
+  expect ids(screen, buttons().inside(by_role(:row).in_row_with("owner", "BOB"))) == ["d2"]
+}
+
+test "a near miss says which column and which row it isn't in" {
+  query = buttons().in_column("Name").in_row_with("Owner", "Zed")
+  reasons = `it isn't in column "Name"; it isn't in row showing text "Zed" in column "Owner"`
+  expect complaint(screen_of([files()]), query) == """
+    nothing matches: role button, in column "Name", in row showing text "Zed" in column "Owner"
+      button "Delete" #d1 in row "Report Ann Delete": {reasons}
+      button "Delete" #d2 in row "Ann Bob Delete": {reasons}
+    """
+  expect "{buttons().in_row_with("Owner", "Bo", :part)}"
+    == `role button, in row showing text with "Bo" in it in column "Owner"`
+}
+
+test "a nested table's cell doesn't speak for the outer row" {
+  inner = table_of([row([header("Phone")]), row([cell("p", "555")])])
+  screen = owners(Node { ..cell("o1"), children: [inner] })
+  expect ids(screen, cells().in_row_with("Phone", "555")) == ["p"]
+  expect ids(screen, cells().in_row_with("Owner", "555")) == ["n1", "o1", "p"]
+}
+
+test "a row on screen isn't found by what's hidden in it, and a hidden row has to be asked for" {
+  screen = screen_of([
+    table_of([
+      row([header("Name"), header("Actions")]),
+      row([hidden(cell("key", "Ann")), cell("a", "Bob"), delete("d1")]),
+      row([Node { ..cell("b"), children: [hidden(text("Ann"))] }, delete("d2")]),
+      hidden(row([cell("c", "Ann"), delete("d3")])),
+    ]),
+  ])
+
+  expect ids(screen, buttons().in_row_with("Name", "Ann")) == []
+  expect ids(screen, buttons().in_row_with("Name", "Ann").including(:hidden)) == ["d3"]
 }
