@@ -51,8 +51,7 @@ fn which_are_hidden_in(tree: Tree, holders: [Size?]) -> List<Bool> {
 
 // For each node, whether it's a cell in a column that a marked header names.
 pub fn Columns.which_are_headed(self, marks: [Bool]) -> List<Bool> {
-  var headers = @cells.filter(cell => cell.is_header and marks[cell.at])
-  headers.sort_by(header => header.start)
+  headers = @marked_headers(marks)
 
   // For each header, the furthest that it or an earlier one reaches.
   var furthest = List<Column>()
@@ -77,6 +76,39 @@ pub fn Columns.which_rows_have(self, marks: [Bool]) -> List<Bool> {
   }
 
   has_marked
+}
+
+// For each node, the last marked header of the first column of the innermost cell that it is, or is
+// in.
+pub fn Columns.last_over(self, tree: Tree, marks: [Bool]) -> List<Size?> {
+  claim terminates
+
+  headers = @marked_headers(marks)
+  var last = List<Size?>.filled(tree.size(), none), begun = Heap<Cell>(), next = 0
+
+  // Going from left to right, a header that has ended is of no use to any later cell.
+  for cell in @cells.sorted_by(cell => cell.start) {
+    while next < headers.size and headers[next].start <= cell.start {
+      begun.push(headers[next], is_later)
+      next += 1
+    }
+
+    while begun.peek() is some(header) and header.end <= cell.start { begun.pop(is_later) }
+    last[cell.at] = begun.peek()?.at
+  }
+
+  for at, entry in tree.entries {
+    if not is_cell(entry.node.role) and entry.parent is some(parent) { last[at] = last[parent] }
+  }
+
+  last
+}
+
+fn is_later(a: Cell, b: Cell) -> Bool { a.at > b.at }
+
+// They're in the order of their first columns.
+fn Columns.marked_headers(self, marks: [Bool]) -> List<Cell> {
+  @cells.filter(cell => cell.is_header and marks[cell.at]).sorted_by(header => header.start)
 }
 
 fn is_cell(role: Role) -> Bool { role is :cell | :row_header | :column_header }

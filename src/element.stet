@@ -20,18 +20,24 @@ pub data Element {
 
   // The name of the last named heading that it's under, cut as a container's is.
   heading: Text? = none,
+
+  // The name of the last named header of the first column of the innermost cell that it is, or is
+  // in. It's cut too.
+  column: Text? = none,
 }
 
 // A name of over 60 characters is cut to those and "…", since each element has its own copy.
 pub data Container { role: Role, name: Text }
 
-// Prints as, for example, `button "Save" #save in dialog "Settings" under "Account"`.
+// Prints as, for example, `cell "Ann" in row "Report Ann" in column "Owner" under "Files"`.
 pub Element is Shown {
   fn text(self) -> Text {
     var line = @summary()
     if @container is some(container) {
       line.add(" in {container.role.name} {quote_start(container.name)}")
     }
+
+    if @column is some(column) { line.add(" in column {quote_start(column)}") }
 
     // A dialog or a region is often named by its heading.
     if @heading is some(heading) and @container?.name != heading {

@@ -26,6 +26,7 @@ pub type Screen {
   sections: Sections,
   headings: List<Size?>,  // For each node, the last named heading that it's under.
   columns: Columns,
+  headers: List<Size?>,  // For each node, the last named header of its column.
 }
   claim @names.size == @tree.size()
   claim every name in @names { name.key == key(name.text) }
@@ -44,10 +45,12 @@ pub fn Screen.new(take root: Node) -> Screen {
   names = name_all(tree, reach.is_hidden, links)
   is_disabled = tree.inherit(:disabled)
   text = VisibleText(tree, reach.is_hidden)
+  is_named = names.map(name => not name.text.is_empty())
   sections = Sections(tree, names)
-  headings = sections.last_over(tree, names.map(name => not name.text.is_empty()))
+  headings = sections.last_over(tree, is_named)
   columns = Columns(tree)
-  Screen { tree, reach, is_disabled, links, names, text, sections, headings, columns }
+  headers = columns.last_over(tree, is_named)
+  Screen { tree, reach, is_disabled, links, names, text, sections, headings, columns, headers }
 }
 
 // Whether the nodes that the other claims speak of are the ones that the user gave.
@@ -161,6 +164,7 @@ fn Screen.element(self, at: Size) -> Element {
     states: State.all.filter(state => @is_in_state(at, state)),
     container: @container(at),
     heading: @headings[at].map(heading => shorten(@names[heading].text)),
+    column: @headers[at].map(header => shorten(@names[header].text)),
   }
 }
 

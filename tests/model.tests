@@ -338,6 +338,12 @@ fn Model.last_name(self, spots: [Spot]) -> Text? {
   spots.map(spot => cut(@name(spot))).filter(name => name != "").last()
 }
 
+fn Model.column(self, spot: Spot) -> Text? {
+  around = [spot] + @ancestors(spot)
+  columns = @headers_by_column(try around.first_where(outer => outer.is_cell()))
+  @last_name(try columns.first())
+}
+
 pub fn Model.element(self, spot: Spot) -> Element {
   Element {
     position: @position(spot),
@@ -349,6 +355,7 @@ pub fn Model.element(self, spot: Spot) -> Element {
     states: State.all.filter(state => @has_state(spot, state)),
     container: @container(spot),
     heading: @last_name(@headings_over(spot)),
+    column: @column(spot),
   }
 }
 

@@ -1,7 +1,7 @@
 // Finding a control by the column and the row that it's in.
 
 import controls { Node, Query, Screen, by_id, by_role }
-import ./helpers { button, complaint, hidden, ids, screen_of, text }
+import ./helpers { button, complaint, heading, hidden, ids, screen_of, text }
 
 fn cells() -> Query { by_role(:cell) }
 
@@ -147,6 +147,7 @@ test "a span of less than 1 is 1, and the largest spans add up" {
 
   name = each("a", "b", "c", "d")
   expect ids(screen, cells().in_column(name)) == [name]
+  expect screen.find_all(cells()).map(found => found.column) == ["A", "B", "C", "D", none]
 }
 
 test "a row is found by what it shows in one column" {
@@ -164,8 +165,8 @@ test "a near miss says which column and which row it isn't in" {
   reasons = `it isn't in column "Name"; it isn't in row showing text "Zed" in column "Owner"`
   expect complaint(screen_of([files()]), query) == """
     nothing matches: role button, in column "Name", in row showing text "Zed" in column "Owner"
-      button "Delete" #d1 in row "Report Ann Delete": {reasons}
-      button "Delete" #d2 in row "Ann Bob Delete": {reasons}
+      button "Delete" #d1 in row "Report Ann Delete" in column "Actions": {reasons}
+      button "Delete" #d2 in row "Ann Bob Delete" in column "Actions": {reasons}
     """
   expect "{buttons().in_row_with("Owner", "Bo", :part)}"
     == `role button, in row showing text with "Bo" in it in column "Owner"`
@@ -190,4 +191,34 @@ test "a row on screen isn't found by what's hidden in it, and a hidden row has t
 
   expect ids(screen, buttons().in_row_with("Name", "Ann")) == []
   expect ids(screen, buttons().in_row_with("Name", "Ann").including(:hidden)) == ["d3"]
+}
+
+test "an element prints its container, then its column, and then its heading" {
+  query = cells().in_column("Owner").in_row_with("Name", "Report")
+  line = `cell "Ann" in row "Report Ann Delete" in column "Owner"`
+  expect "{screen_of([files()]).find(query)}" == line
+  expect "{screen_of([heading("Files"), files()]).find(query)}" == "{line} under \"Files\""
+}
+
+test "an element's column is the last named header of its cell's first column" {
+  expect regions().find_all(cells()).map(found => found.column)
+    == ["Sales", "Costs", "Region", "Costs", none]
+  expect regions().find(by_role(:column_header).named("2026")).column == "Sales"
+  expect regions().find_all(by_role(:row)).all(found => found.column is none)
+}
+
+test "an element's column is that of the innermost cell, even if that has none" {
+  expect with_phone().find(by_id("p")).column == "Phone"
+  expect with_phone().find(by_role(:table).in_column("Owner")).column == "Owner"
+  screen = owners(Node { ..cell("o1"), children: [table_of([row([cell("p")])])] })
+  expect screen.find(by_id("p").in_column("Owner")).column is none
+  expect screen.find(by_id("k1").including(:hidden)).column is none
+}
+
+test "a column's name is cut as a container's is, and queries go by all of it" {
+  start = "é".repeat(60)
+  screen =
+    screen_of([table_of([row([header(start), header("{start}1")]), row([cell("a"), cell("b")])])])
+  expect screen.find_all(cells()).map(found => found.column) == [start, "{start}…"]
+  expect complaint(screen, cells().in_column("{start}1")) == "found cell #b in column \"{start}…\""
 }
