@@ -38,6 +38,67 @@ fn long_table() {
   confirm("a clean audit", screen.audit().is_empty())
 }
 
+fn header(text: Str) -> Node { Node { role: :column_header, text } }
+
+fn table_and_sections() {
+  start = Clock.monotonic()
+  rows = List.filled_by(20_000, n => Node {
+    role: :row,
+    children: [
+      Node { role: :cell, text: "Customer {n}" },
+      Node { role: :cell, children: [Node { role: :button, id: "delete {n}", text: "Delete" }] },
+    ],
+  })
+
+  top = Node { role: :row, children: [header("Name"), header("Actions")] }
+  var children: List<Node> = [Node { role: :table, children: [top] + rows }]
+  for n in 0..20_000 {
+    children.push(Node { role: :heading, text: "Part {n}" })
+    children.push(Node { role: :button, id: "buy {n}", text: "Buy" })
+  }
+
+  (screen, buttons) = (Screen(Node { children }), by_role(:button))
+  confirm("by row", screen.find(buttons.in_row_with("Name", "Customer 777")).id == "delete 777")
+  confirm("by heading", screen.find(buttons.under("Part 777")).id == "buy 777")
+  all = screen.find_all(buttons)
+  took = Clock.monotonic() - start
+  confirm("every button", all.size == 40_000)
+  confirm("each has its column", all[..20_000].all(found => found.column == "Actions"))
+  confirm("the last has its heading", all[39_999].heading == "Part 19999")
+  confirm("it took {took}", took < 2s)
+}
+
+// One table has a header in every row, and the other has one in every column.
+fn many_headers() {
+  count = size / 5
+  cell = Node { role: :cell }
+  tall = List.filled_by(count, n => Node { role: :row, children: [header("Row {n}"), cell] })
+  wide: List<Node> = [
+    Node { role: :row, children: List.filled_by(count, n => header("Column {n}")) },
+    Node { role: :row, children: List.filled(count, cell) },
+  ]
+
+  screen = Screen(Node {
+    children: [Node { role: :table, children: tall }, Node { role: :grid, children: wide }],
+  })
+
+  cells = by_role(:cell)
+  confirm("one column", screen.find(cells.in_column("Column 777")).column == "Column 777")
+  confirm("every column", screen.find_all(cells.in_column("Column", :part)).size == count)
+  confirm("beside the headers", screen.find_all(cells.in_column("Row", :part)).is_empty())
+}
+
+fn deep_sections() {
+  var children = List<Node>()
+  for level in 0..size / 2 {
+    children.push(Node { role: :heading, level, text: if level == 0 { "Top" } else { "" } })
+    children.push(Node { role: :button })
+  }
+
+  buttons = Screen(Node { children }).find_all(by_role(:button).under("Top"))
+  confirm("every button", buttons.count(found => found.heading == "Top") == size / 2)
+}
+
 fn page_in_one_cell() {
   paragraphs = List.filled_by(4_000, n => Node {
     role: :paragraph,
@@ -122,6 +183,9 @@ fn timed(title: Str, run: fn() fails Wrong | NotFound | Ambiguous) {
 
 fn main() {
   timed("long table", long_table)
+  timed("table and sections", table_and_sections)
+  timed("many headers", many_headers)
+  timed("deep sections", deep_sections)
   timed("page in one cell", page_in_one_cell)
   timed("deep nesting", deep_nesting)
   timed("deep search", deep_search)
