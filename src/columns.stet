@@ -20,33 +20,46 @@ data Cell {
 // are only ever compared, and never listed.
 type Column = (Size, i128)
 
-pub fn Columns.new(tree: Tree) -> Columns {
-  holders = tree.nearest_around(tree.entries.map(entry => is_table_part(entry.node.role)))
-  is_hidden = which_are_hidden_in(tree, holders)
-  var cells = List<Cell>(), row_widths = List.filled(tree.size(), i128(0))
-  for at, entry in tree.entries {
-    if not is_cell(entry.node.role) or is_hidden[at] { continue }
-    row = holders[at] else continue
-    table = holders[row] else continue
-    if tree.node(row).role != :row or tree.node(table).role is not :table | :grid { continue }
+// The nearest cell, row, table or grid around a node, and whether the node is hidden within that.
+data Holder { at: Size, hides_it: Bool }
 
-    first = row_widths[row]
-    row_widths[row] += max(entry.node.column_span, 1)
-    is_header = entry.node.role == :column_header and not is_hidden[row]
-    cells.push(Cell { at, row, start: (table, first), end: (table, row_widths[row]), is_header })
+pub fn Columns.new(tree: Tree) -> Columns {
+  holders = holders_of(tree)
+  var cells = List<Cell>(), row_widths = List.filled(tree.size(), i128(0))
+  for at, holder in holders {
+    row = holder else continue
+    table = holders[row.at] else continue
+    node = tree.node(at)
+    if not is_cell(node.role) or row.hides_it { continue }
+    if tree.node(row.at).role != :row or tree.node(table.at).role is not :table | :grid { continue }
+
+    start = (table.at, row_widths[row.at])
+    row_widths[row.at] += max(node.column_span, 1)
+    end = (table.at, row_widths[row.at])
+    is_header = node.role == :column_header and not table.hides_it
+    cells.push(Cell { at, row: row.at, start, end, is_header })
   }
 
   Columns { cells }
 }
 
-// For each node, whether it's marked hidden, or is in a node so marked that's inside its holder.
-fn which_are_hidden_in(tree: Tree, holders: [Size?]) -> List<Bool> {
-  is_marked = tree.entries.map(entry => entry.node.states.has(:hidden))
-  marked_around = tree.nearest_around(is_marked)
-  List.filled_by(tree.size(), at => {
-    is_marked[at]
-      or (marked_around[at] is some(outer) and holders[at] is some(holder) and outer > holder)
-  })
+fn holders_of(tree: Tree) -> List<Holder?> {
+  var holders = List<Holder?>()
+  for entry in tree.entries {
+    holder: Holder? = match entry.parent {
+      some(parent) if is_table_part(tree.node(parent).role) => Holder {
+        at: parent,
+        hides_it: false,
+      }
+      some(parent) => holders[parent]
+      none => none
+    }
+
+    is_marked = entry.node.states.has(:hidden)
+    holders.push(holder.map(outer => Holder { ..outer, hides_it: outer.hides_it or is_marked }))
+  }
+
+  holders
 }
 
 // For each node, whether it's a cell in a column that a marked header names.
@@ -84,9 +97,11 @@ pub fn Columns.last_over(self, tree: Tree, marks: [Bool]) -> List<Size?> {
   claim terminates
 
   headers = @marked_headers(marks)
-  var last = List<Size?>.filled(tree.size(), none), begun = Heap<Cell>(), next = 0
+  var last = List<Size?>.filled(tree.size(), none)
+  if headers.is_empty() { return last }
 
   // Going from left to right, a header that has ended is of no use to any later cell.
+  var begun = Heap<Cell>(), next = 0
   for cell in @cells.sorted_by(cell => cell.start) {
     while next < headers.size and headers[next].start <= cell.start {
       begun.push(headers[next], is_later)

@@ -51,7 +51,7 @@ pub fn Sections.last_over(self, tree: Tree, marks: [Bool]) -> List<Size?> {
   }
 
   List.filled_by(tree.size(), at => {
-    if starts_afresh(tree.node(at)) { none } else { last_marked[at] }
+    if last_marked[at] is none or starts_afresh(tree.node(at)) { none } else { last_marked[at] }
   })
 }
 
