@@ -38,8 +38,8 @@ fn Screen.which_meet(self, condition: Condition) -> List<Bool> {
     :state(state) => List.filled_by(@size(), at => @is_in_state(at, state))
     :not_state(state) => List.filled_by(@size(), at => not @is_in_state(at, state))
     :inside(container) => @tree.which_are_inside(@which_meet_all(container))
-    :under(wording) =>
-      @sections.last_over(@tree, @which_are_named(wording)).map(heading => heading is not none)
+    :under(wording) => @sections.last_over(@tree, proof_only(@names), @which_are_named(wording))
+      .map(heading => heading is not none)
     :in_column(wording) => @tree.spread_down(@columns.which_are_headed(@which_are_named(wording)))
     :in_row_with(column, wording) => @tree.spread_down(@which_rows_show(column, wording))
   }

@@ -32,6 +32,7 @@ pub type Screen {
   claim every name in @names { name.key == key(name.text) }
   claim @reach.describes(@tree)
   claim @text.describes(@tree)
+  claim @sections.describes(@tree, @names)
   claim @is_disabled.size == @tree.size()
   claim every at, is_disabled in @is_disabled { is_disabled == @tree.inherits(at, :disabled) }
 
@@ -47,7 +48,7 @@ pub fn Screen.new(take root: Node) -> Screen {
   text = VisibleText(tree, reach.is_hidden)
   is_named = names.map(name => not name.text.is_empty())
   sections = Sections(tree, names)
-  headings = sections.last_over(tree, is_named)
+  headings = sections.last_over(tree, proof_only(names), is_named)
   columns = Columns(tree)
   headers = columns.last_over(tree, is_named)
   Screen { tree, reach, is_disabled, links, names, text, sections, headings, columns, headers }

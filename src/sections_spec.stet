@@ -22,14 +22,17 @@ spec fn gets_as_far_as(tree: Tree, names: [Name], heading: Int, at: Int) -> Bool
 
 // Whether it's a heading that starts and ends sections where the node at `at` is.
 spec fn has_effect_on(tree: Tree, names: [Name], heading: Int, at: Int) -> Bool {
-  tree.entries.get(heading) is some(entry)
+  is_counted_heading(tree, heading) and every outer in 0..heading {
+    if confines_headings(tree, names, outer) and tree.is_within(heading, outer) {
+      tree.is_within(at, outer)
+    }
+  }
+}
+
+spec fn is_counted_heading(tree: Tree, at: Int) -> Bool {
+  tree.entries.get(at) is some(entry)
     and entry.node.role == :heading
     and not entry.node.states.has(:hidden)
-    and every outer in 0..heading {
-      if confines_headings(tree, names, outer) and tree.is_within(heading, outer) {
-        tree.is_within(at, outer)
-      }
-    }
 }
 
 spec fn confines_headings(tree: Tree, names: [Name], at: Int) -> Bool {

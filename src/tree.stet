@@ -230,9 +230,14 @@ pub fn Tree.which_are_inside(self, marks: [Bool]) -> List<Bool> {
 // For each node, the nearest marked node that it's inside. Its own mark doesn't count.
 pub fn Tree.nearest_around(self, marks: [Bool]) -> List<Size?> {
   require marks.size == @size()
+  claim result.size == @size()
+  claim every at in 0..@size() { @is_nearest_around(marks, at, result[at]) }
 
   var nearest = List<Size?>()
-  for entry in @entries {
+  for at, entry in @entries {
+    invariant nearest.size == at
+      and every done in 0..at { @is_nearest_around(marks, done, nearest[done]) }
+
     nearest.push(
       if entry.parent is some(parent) and not marks[parent] {
         nearest[parent]
@@ -243,6 +248,17 @@ pub fn Tree.nearest_around(self, marks: [Bool]) -> List<Size?> {
   }
 
   nearest
+}
+
+pub spec fn Tree.is_nearest_around(self, marks: [Bool], at: Int, nearest: Int?) -> Bool {
+  (if nearest is some(found) {
+    0 <= found < at and marks.get(found) == true and @is_within(at, found)
+  })
+    and every outer in 0..at {
+      if marks.get(outer) == true and @is_within(at, outer) {
+        nearest is some(found) and outer <= found
+      }
+    }
 }
 
 // Whether `outer` is one of the ancestors of the node at `at`.

@@ -128,3 +128,14 @@ pub proof fn state_passes_down(tree: Tree, state: State, at: Int, outer: Int) {
     state_passes_down(tree, state, parent, outer)
   }
 }
+
+pub proof fn within_passes_outward(tree: Tree, at: Int, middle: Int, outer: Int) {
+  decreases max(at, 0)
+  claim if tree.is_within(at, middle) and tree.is_within(middle, outer) {
+    tree.is_within(at, outer)
+  }
+
+  if tree.entries.get(at) is some(entry) and entry.parent is some(parent) {
+    within_passes_outward(tree, parent, middle, outer)
+  }
+}
