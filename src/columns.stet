@@ -1,6 +1,6 @@
 // Which columns each cell of a table covers, and which headers name them.
 
-part columns_spec
+part columns_spec, columns_lemmas
 
 import ./node { Role }
 import ./tree { Tree }
@@ -24,9 +24,18 @@ type Column = (Size, i128)
 data Holder { at: Size, hides_it: Bool }
 
 pub fn Columns.new(tree: Tree) -> Columns {
+  claim result.describes(tree)
+
   holders = holders_of(tree)
   var cells = List<Cell>(), row_widths = List.filled(tree.size(), i128(0))
   for at, holder in holders {
+    invariant row_widths.size == tree.size()
+    invariant every i, width in row_widths {
+      table_around(tree, i) is none or width == width_before(tree, i, at)
+    }
+
+    invariant lists_cells(cells, tree, at)
+
     row = holder else continue
     table = holders[row.at] else continue
     node = tree.node(at)
@@ -44,8 +53,14 @@ pub fn Columns.new(tree: Tree) -> Columns {
 }
 
 fn holders_of(tree: Tree) -> List<Holder?> {
+  claim result.size == tree.size()
+  claim every at, holder in result { is_holder_of(tree, at, holder) }
+
   var holders = List<Holder?>()
-  for entry in tree.entries {
+  for at, entry in tree.entries {
+    invariant holders.size == at
+      and every done, holder in holders { is_holder_of(tree, done, holder) }
+
     holder: Holder? = match entry.parent {
       some(parent) if is_table_part(tree.node(parent).role) => Holder {
         at: parent,
@@ -63,28 +78,73 @@ fn holders_of(tree: Tree) -> List<Holder?> {
 }
 
 // For each node, whether it's a cell in a column that a marked header names.
-pub fn Columns.which_are_headed(self, marks: [Bool]) -> List<Bool> {
-  headers = @marked_headers(marks)
-
-  // For each header, the furthest that it or an earlier one reaches.
-  var furthest = List<Column>()
-  for header in headers {
-    furthest.push(if furthest.last() is some(end) and end > header.end { end } else { header.end })
+pub fn Columns.which_are_headed(self, tree: Tree, marks: [Bool]) -> List<Bool> {
+  proved require @describes(tree) and marks.size == tree.size()
+  claim result.size == tree.size()
+  claim every at in 0..tree.size() {
+    result[at] == any header in 0..tree.size() { marks[header] and is_headed_by(tree, at, header) }
   }
 
-  var is_headed = List.filled(marks.size, false)
-  for cell in @cells {
-    begun = headers.partition_point(header => header.start < cell.end)
-    if begun > 0 and furthest[begun - 1] > cell.start { is_headed[cell.at] = true }
+  var is_headed = List.filled(tree.size(), false)
+  is_overlapped = which_overlap(@cells, @marked_headers(marks))
+  for i, cell in @cells {
+    invariant is_headed.size == tree.size()
+    invariant every at in 0..tree.size() {
+      is_headed[at] == any done in 0..i { @cells[done].at == at and is_overlapped[done] }
+    }
+
+    if is_overlapped[i] { is_headed[cell.at] = true }
   }
 
   is_headed
 }
 
+// For each cell, whether it shares a column with one of the headers.
+fn which_overlap(cells: [Cell], headers: [Cell]) -> List<Bool> {
+  proved require is_left_to_right(headers)
+  claim result.size == cells.size
+  claim every i, cell in cells {
+    result[i] == any header in headers { header.start < cell.end and cell.start < header.end }
+  }
+
+  // For each header, the furthest that it or an earlier one reaches.
+  var furthest = List<Column>()
+  for i, header in headers {
+    invariant furthest.size == i
+    invariant every done in 0..i {
+      every earlier in 0..done + 1 { headers[earlier].end <= furthest[done] }
+    }
+
+    invariant every done in 0..i {
+      any earlier in 0..done + 1 { headers[earlier].end == furthest[done] }
+    }
+
+    furthest.push(if furthest.last() is some(end) and end > header.end { end } else { header.end })
+  }
+
+  cells.map(cell => {
+    begun = headers.partition_point(header => header.start < cell.end)
+    begun > 0 and furthest[begun - 1] > cell.start
+  })
+}
+
 // For each node, whether it's a table's row in which a marked cell takes a place.
-pub fn Columns.which_rows_have(self, marks: [Bool]) -> List<Bool> {
-  var has_marked = List.filled(marks.size, false)
-  for cell in @cells {
+pub fn Columns.which_rows_have(self, tree: Tree, marks: [Bool]) -> List<Bool> {
+  proved require @describes(tree) and marks.size == tree.size()
+  claim result.size == tree.size()
+  claim every row in 0..tree.size() {
+    result[row] == any at in 0..tree.size() {
+      marks[at] and row_of(tree, at) == row and table_of(tree, at) is not none
+    }
+  }
+
+  var has_marked = List.filled(tree.size(), false)
+  for i, cell in @cells {
+    invariant has_marked.size == tree.size()
+    invariant every row in 0..tree.size() {
+      has_marked[row] == any done in 0..i { @cells[done].row == row and marks[@cells[done].at] }
+    }
+
     if marks[cell.at] { has_marked[cell.row] = true }
   }
 
@@ -94,6 +154,7 @@ pub fn Columns.which_rows_have(self, marks: [Bool]) -> List<Bool> {
 // For each node, the last marked header of the first column of the innermost cell that it is, or is
 // in.
 pub fn Columns.last_over(self, tree: Tree, marks: [Bool]) -> List<Size?> {
+  proved require @describes(tree) and marks.size == tree.size()
   claim terminates
 
   headers = @marked_headers(marks)
@@ -108,7 +169,12 @@ pub fn Columns.last_over(self, tree: Tree, marks: [Bool]) -> List<Size?> {
       next += 1
     }
 
-    while begun.peek() is some(header) and header.end <= cell.start { begun.pop(is_later) }
+    while begun.peek() is some(header) and header.end <= cell.start {
+      decreases begun.size
+
+      begun.pop(is_later)
+    }
+
     last[cell.at] = begun.peek()?.at
   }
 
@@ -123,6 +189,13 @@ fn is_later(a: Cell, b: Cell) -> Bool { a.at > b.at }
 
 // They're in the order of their first columns.
 fn Columns.marked_headers(self, marks: [Bool]) -> List<Cell> {
+  proved require every cell in @cells { cell.at < marks.size }
+  claim is_left_to_right(result)
+  claim every header in result { @cells.has(header) and header.is_header and marks[header.at] }
+  claim every cell in @cells {
+    if cell.is_header and marks[cell.at] { result.has(cell) }
+  }
+
   @cells.filter(cell => cell.is_header and marks[cell.at]).sorted_by(header => header.start)
 }
 

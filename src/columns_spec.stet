@@ -27,8 +27,10 @@ pub spec fn row_of(tree: Tree, at: Int) -> Int? {
 }
 
 // The table or grid in which a cell takes a place.
-spec fn table_of(tree: Tree, at: Int) -> Int? {
-  table = try part_around(tree, try row_of(tree, at))
+pub spec fn table_of(tree: Tree, at: Int) -> Int? { table_around(tree, try row_of(tree, at)) }
+
+spec fn table_around(tree: Tree, row: Int) -> Int? {
+  table = try part_around(tree, row)
   if role_of(tree, table) is some(:table | :grid) { table } else { none }
 }
 
@@ -57,6 +59,7 @@ spec fn span_of(tree: Tree, at: Int) -> Int {
 // The nearest cell, row, table or grid that a node is inside.
 spec fn part_around(tree: Tree, at: Int) -> Int? {
   decreases max(at, 0)
+  claim if result is some(outer) { 0 <= outer < at and tree.is_within(at, outer) }
 
   parent = try (try tree.entries.get(at)).parent
   if is_part(tree, parent) { parent } else { part_around(tree, parent) }

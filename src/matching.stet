@@ -38,17 +38,37 @@ fn Screen.which_meet(self, condition: Condition) -> List<Bool> {
     :state(state) => List.filled_by(@size(), at => @is_in_state(at, state))
     :not_state(state) => List.filled_by(@size(), at => not @is_in_state(at, state))
     :inside(container) => @tree.which_are_inside(@which_meet_all(container))
-    :under(wording) => @sections.last_over(@tree, proof_only(@names), @which_are_named(wording))
-      .map(heading => heading is not none)
-    :in_column(wording) => @tree.spread_down(@columns.which_are_headed(@which_are_named(wording)))
+    :under(wording) => @which_are_under(wording)
+    :in_column(wording) => @tree.spread_down(@which_cells_are_in(wording))
     :in_row_with(column, wording) => @tree.spread_down(@which_rows_show(column, wording))
   }
 }
 
+fn Screen.which_are_under(self, wording: Wording) -> List<Bool> {
+  claim result.size == @size()
+  claim every at in 0..@size() { result[at] == @is_under_heading(wording, at) }
+
+  headings = @sections.last_over(@tree, proof_only(@names), @which_are_named(wording))
+  headings.map(heading => heading is not none)
+}
+
+fn Screen.which_cells_are_in(self, column: Wording) -> List<Bool> {
+  claim result.size == @size()
+  claim every at in 0..@size() { result[at] == @is_cell_in_column(column, at) }
+
+  @columns.which_are_headed(@tree, @which_are_named(column))
+}
+
 fn Screen.which_rows_show(self, column: Wording, wording: Wording) -> List<Bool> {
-  is_in_column = @columns.which_are_headed(@which_are_named(column))
+  claim result.size == @size()
+  claim every at in 0..@size() { result[at] == @is_row_with(column, wording, at) }
+
+  is_in_column = @which_cells_are_in(column)
   is_showing = @text.look_for(@tree, wording).is_showing
-  @columns.which_rows_have(List.filled_by(@size(), at => is_in_column[at] and is_showing[at]))
+  @columns.which_rows_have(
+    @tree,
+    List.filled_by(@size(), at => is_in_column[at] and is_showing[at]),
+  )
 }
 
 fn Screen.which_are_named(self, wording: Wording) -> List<Bool> {
@@ -104,18 +124,27 @@ spec fn Screen.meets(self, condition: Condition, at: Int) -> Bool {
     :inside(container) => any outer in 0..@size() {
       @meets_all(container, outer) and @tree.is_inside(at, outer)
     }
-    :under(wording) => any heading in 0..@size() {
-      @has_name(wording, heading) and is_under(@tree, @names, at, heading)
-    }
+    :under(wording) => @is_under_heading(wording, at)
     :in_column(wording) => any cell in 0..@size() {
       @is_cell_in_column(wording, cell) and @tree.is_within(at, cell)
     }
-    :in_row_with(column, wording) => any cell in 0..@size() {
-      @is_cell_in_column(column, cell)
-        and @text.is_showing(@tree, wording, cell)
-        and row_of(@tree, cell) is some(row)
-        and @tree.is_within(at, row)
+    :in_row_with(column, wording) => any row in 0..@size() {
+      @is_row_with(column, wording, row) and @tree.is_within(at, row)
     }
+  }
+}
+
+spec fn Screen.is_under_heading(self, wording: Wording, at: Int) -> Bool {
+  any heading in 0..@size() {
+    @has_name(wording, heading) and is_under(@tree, @names, at, heading)
+  }
+}
+
+spec fn Screen.is_row_with(self, column: Wording, wording: Wording, at: Int) -> Bool {
+  any cell in 0..@size() {
+    row_of(@tree, cell) == at
+      and @is_cell_in_column(column, cell)
+      and @text.is_showing(@tree, wording, cell)
   }
 }
 

@@ -33,6 +33,7 @@ pub type Screen {
   claim @reach.describes(@tree)
   claim @text.describes(@tree)
   claim @sections.describes(@tree, @names)
+  claim @columns.describes(@tree)
   claim @is_disabled.size == @tree.size()
   claim every at, is_disabled in @is_disabled { is_disabled == @tree.inherits(at, :disabled) }
 
