@@ -3,7 +3,7 @@
 part columns_spec, columns_lemmas
 
 import ./node { Role }
-import ./tree { Tree }
+import ./tree { Tree, state_passes_down }
 
 // Only the cells that take a place in a table are listed, in reading order.
 pub type Columns { cells: List<Cell> }

@@ -30,3 +30,21 @@ spec fn is_left_to_right(cells: [Cell]) -> Bool {
     every earlier in 0..i { cells[earlier].start <= cells[i].start }
   }
 }
+
+// A hidden cell takes no place in a row that's on screen, so it moves no other cell.
+pub proof fn hidden_cells_stay_off_screen(tree: Tree, cell: Int) {
+  require tree.inherits(cell, :hidden)
+  claim if row_of(tree, cell) is some(row) { tree.inherits(row, :hidden) }
+}
+
+// A hidden header names the column of no cell that's on screen.
+pub proof fn hidden_headers_stay_off_screen(tree: Tree, header: Int, at: Int) {
+  require tree.inherits(header, :hidden) and is_headed_by(tree, at, header)
+  claim tree.inherits(at, :hidden)
+
+  hidden_cells_stay_off_screen(tree, header)
+  if row_of(tree, at) is some(row) and table_of(tree, at) is some(table) {
+    state_passes_down(tree, :hidden, row, table)
+    state_passes_down(tree, :hidden, at, row)
+  }
+}

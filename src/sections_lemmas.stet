@@ -90,3 +90,10 @@ proof fn sections_go_on(tree: Tree, names: [Name], scopes: [Size?], at: Int, lat
     }
   }
 }
+
+// Nothing on screen is under a hidden heading, or has a section ended by one.
+pub proof fn hidden_headings_stay_off_screen(tree: Tree, names: [Name], heading: Int, at: Int) {
+  require names.size == tree.size() and tree.inherits(heading, :hidden)
+  claim if is_under(tree, names, at, heading) { tree.inherits(at, :hidden) }
+  claim if has_effect_on(tree, names, heading, at) { tree.inherits(at, :hidden) }
+}
