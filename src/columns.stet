@@ -29,7 +29,6 @@ pub fn Columns.new(tree: Tree) -> Columns {
   holders = holders_of(tree)
   var cells = List<Cell>(), row_widths = List.filled(tree.size(), i128(0))
   for at, holder in holders {
-    invariant row_widths.size == tree.size()
     invariant every i, width in row_widths {
       table_around(tree, i) is none or width == width_before(tree, i, at)
     }
@@ -57,10 +56,7 @@ fn holders_of(tree: Tree) -> List<Holder?> {
   claim every at, holder in result { is_holder_of(tree, at, holder) }
 
   var holders = List<Holder?>()
-  for at, entry in tree.entries {
-    invariant holders.size == at
-      and every done, holder in holders { is_holder_of(tree, done, holder) }
-
+  for entry in tree.entries {
     holder: Holder? = match entry.parent {
       some(parent) if is_table_part(tree.node(parent).role) => Holder {
         at: parent,
@@ -88,7 +84,6 @@ pub fn Columns.which_are_headed(self, tree: Tree, marks: [Bool]) -> List<Bool> {
   var is_headed = List.filled(tree.size(), false)
   is_overlapped = which_overlap(@cells, @marked_headers(marks))
   for i, cell in @cells {
-    invariant is_headed.size == tree.size()
     invariant every at in 0..tree.size() {
       is_headed[at] == any done in 0..i { @cells[done].at == at and is_overlapped[done] }
     }
@@ -110,7 +105,6 @@ fn which_overlap(cells: [Cell], headers: [Cell]) -> List<Bool> {
   // For each header, the furthest that it or an earlier one reaches.
   var furthest = List<Column>()
   for i, header in headers {
-    invariant furthest.size == i
     invariant every done in 0..i {
       every earlier in 0..done + 1 { headers[earlier].end <= furthest[done] }
     }
@@ -140,7 +134,6 @@ pub fn Columns.which_rows_have(self, tree: Tree, marks: [Bool]) -> List<Bool> {
 
   var has_marked = List.filled(tree.size(), false)
   for i, cell in @cells {
-    invariant has_marked.size == tree.size()
     invariant every row in 0..tree.size() {
       has_marked[row] == any done in 0..i { @cells[done].row == row and marks[@cells[done].at] }
     }

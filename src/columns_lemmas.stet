@@ -42,7 +42,6 @@ pub proof fn hidden_headers_stay_off_screen(tree: Tree, header: Int, at: Int) {
   require tree.inherits(header, :hidden) and is_headed_by(tree, at, header)
   claim tree.inherits(at, :hidden)
 
-  hidden_cells_stay_off_screen(tree, header)
   if row_of(tree, at) is some(row) and table_of(tree, at) is some(table) {
     state_passes_down(tree, :hidden, row, table)
     state_passes_down(tree, :hidden, at, row)

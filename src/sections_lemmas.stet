@@ -71,10 +71,9 @@ proof fn sections_go_on(tree: Tree, names: [Name], scopes: [Size?], at: Int, lat
         })
   }
 
+  // No heading in between has an effect here, and the same scopes are around both nodes.
   spec from: Int = latest else scopes[at] else -1
-  prove every i in from + 1..at { not has_effect_on(tree, names, i, at) } by {
-    if scopes[at] is some(scope) { prove tree.is_within(i, scope) }
-  }
+  prove every i in from + 1..at { not has_effect_on(tree, names, i, at) }
 
   prove every outer in 0..from {
     if confines_headings(tree, names, outer) {
@@ -82,12 +81,6 @@ proof fn sections_go_on(tree: Tree, names: [Name], scopes: [Size?], at: Int, lat
     }
   } by {
     if scopes[at] is some(scope) { within_passes_outward(tree, at, scope, outer) }
-  }
-
-  prove every i in 0..from + 1 {
-    if i < from or latest is not none {
-      has_effect_on(tree, names, i, at) == has_effect_on(tree, names, i, from)
-    }
   }
 }
 

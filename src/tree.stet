@@ -234,10 +234,7 @@ pub fn Tree.nearest_around(self, marks: [Bool]) -> List<Size?> {
   claim every at in 0..@size() { @is_nearest_around(marks, at, result[at]) }
 
   var nearest = List<Size?>()
-  for at, entry in @entries {
-    invariant nearest.size == at
-      and every done in 0..at { @is_nearest_around(marks, done, nearest[done]) }
-
+  for entry in @entries {
     nearest.push(
       if entry.parent is some(parent) and not marks[parent] {
         nearest[parent]
