@@ -48,7 +48,7 @@ There are none.
 - Any number can be a `level` or a `column_span`. A span of less than 1 counts as 1.
 - A row's cells are those inside it with no cell, row, table or grid in between, and a table's or a grid's rows are found the same way. A cell with no row, or whose row has no table, is in no column.
 - A cell that's marked hidden, or is in a node so marked within its row, takes no place and is in none of that table's columns. The headers of a row that's hidden within its table name nothing, but its cells keep their places.
-- A column header is in the columns that it names. Its `column` is worked out like any cell's, so it may be the name of a header below it.
+- A column header's `column` is worked out like any cell's, so it may be the name of a header below it.
 - A table inside a cell is in that cell's columns too. But `in_row_with` goes by the headers of the row's own table, and an element's `column` by those of its innermost cell's.
 - For near misses, `under`, `in_column` and `in_row_with` count as `inside` does, so a heading or a header with a similar name brings a node no nearer.
 - An element's `heading` and `column` are cut as its container's name is. A message leaves the heading out only if it would print exactly as the container's name does, so a difference of case keeps it in.

@@ -61,6 +61,9 @@ nothing matches: role button, name "Save", pressed
 | `.showing("Ann")` | Keep those that show that text anywhere inside them, as a table's row does |
 | `.enabled()`, `.that_is(:checked)`, `.that_is_not(:expanded)` | Keep those that are in a state, or aren't. `hidden` and `disabled` cover all that's inside a node |
 | `.inside(query)` | Keep those inside a node that the other query describes, at any depth. If that asks for `that_is(:hidden)`, or its own container does, hidden nodes are included |
+| `.under("Pro")` | Keep those in the section of any heading with that name |
+| `.in_column("Owner")` | Keep the cells in any column that has a header with that name, and all that's inside them |
+| `.in_row_with("Owner", "Ann")` | Keep the rows where such a cell of their own shows that text, as `showing` means it, and all that's inside them. `:part` applies only to the text |
 | `.including(:hidden)`, `.including(:behind_modal)` | Also look at what's hidden, or behind an open modal dialog. Both are left out otherwise |
 
 Words have to be the whole name or text, unless you add `:part`, as in `by_text("saved", :part)`. For `showing`, that's the whole text of the node or of one inside it. Case, extra spaces, invisible characters and the encoding of accents make no difference, except that Turkish ı and İ don't match I and i.
@@ -70,6 +73,19 @@ Words have to be the whole name or text, unless you add `:part`, as in `by_text(
 | `screen.find(query)` | The only `Element` that fits. It fails with `NotFound`, which has the five nearest misses and their reasons (pass `max_near_misses` for more), or with `Ambiguous`, which has every match |
 | `screen.find_all(query)` | All that fit, in reading order. Use it to check that something is absent |
 | `screen.audit()` | A list of `Problem`s. Pass `[:hidden]`, `[:behind_modal]` or both to audit those parts too |
+
+## Headings and tables
+
+A heading's section starts after its contents, and runs in reading order until a heading with the same or a smaller `level`, which is 2 unless you give it. A heading starts and ends sections only within the nearest node around it, such as a list item or a sidebar, and after that node the earlier sections go on. Links, buttons, and unnamed plain nodes and groups don't count as that node. A dialog, an alert dialog or a node that's marked modal is under no heading outside it, and nor are its contents.
+
+Cells, which include row headers and column headers, fill the columns of a table or a grid in order. Give a cell a `column_span` if it covers several. It's then in all of them, and a column header names every column that it covers, whichever row it's in.
+
+An `Element`'s `heading` is the name of the last named heading that it's under. Its `column` is that of the last named header of the first column of the innermost cell that it is, or is in. It prints them after its container, as in `cell "Ann" in row "Report Ann" in column "Owner" under "Files"`.
+
+There are two limits:
+
+- **There are no row spans.** If a cell covers several rows, put a cell in its place in each of the later ones, or the cells after it will be in the wrong columns.
+- **What precedes a heading in a plain card belongs to the section before.** So a badge above a card's title is under the title of the card before. Convert each card to a list item or an article, or name it, to keep its section inside it.
 
 ## Names
 
@@ -101,6 +117,8 @@ Proved, for every screen and query:
 - Nothing hidden or inside a hidden node is a match, and while a modal dialog is open nothing outside the front one is, unless the query includes it. A near miss may be such a node, and then says so.
 - `by_text` and `showing` find the nodes that the tables above describe. A node that's on screen is never found by text that's hidden inside it.
 - `by_label` leaves out a picture or a plain node just when the words also fit the name of the control that it's in.
+- `under` keeps just the nodes in the sections of the headings with that name, and `in_column` and `in_row_with` just those in the columns and rows that are described above, whatever the levels and spans.
+- Nothing on screen is under a hidden heading, has a section ended by one, or is a cell in a hidden header's column. A hidden cell takes no place in a row that's on screen.
 - An `Element` has its node's id, role, value, name, text and states.
 - A near miss has a reason for each condition that it fails and each barrier that keeps it out of reach, and no other reasons. The role, id, name, text, state or other node that a reason gives is the true one.
 - An audit reports as unnamed exactly the controls within its reach that have no name.
@@ -111,8 +129,9 @@ Those proofs are about calls that return. They take as given each node's name, t
 - That private-use characters change no name and no audit, wherever they're put.
 - What each role means. Every role is tried against lists that are written out in [tests/roles.tests](tests/roles.tests).
 - That case, spacing and the like make no difference. Text beyond ASCII has examples only.
-- An `Element`'s container, and how its name is shortened.
-- Which nodes are near misses, their order, and the words that a `not_showing` reason quotes.
+- An `Element`'s container, heading and column, and how their names are shortened.
+- That adding hidden headings, headers and cells changes no answer about what's on screen.
+- Which nodes are near misses, their order, and the words that a reason quotes from `showing`, `under`, `in_column` or `in_row_with`.
 - An audit's broken links, and its siblings that sound identical.
 - That wrapping a widget in a plain container or an unnamed group changes no answer, message or audit, except in positions, and for a query that asks for the wrapper's role.
 - The wording of messages, which has examples only.
@@ -122,9 +141,11 @@ Nothing has been compared with a real browser or screen reader.
 
 ## Cost
 
-There's no limit on a screen's size or depth. A table of 100,000 nodes is named, queried and audited in about 0.2 s, and so are 100,000 levels of plain containers. An `Element` has only the first 60 characters of its container's name, so a page that's laid out in one table cell costs no more than any other.
+There's no limit on a screen's size or depth. A table of 100,000 nodes is named, queried and audited in about 0.2 s, and so are 100,000 levels of plain containers. A cell's span costs nothing, however large. An `Element` has only the first 60 characters of its container's, heading's and column's names, so a page that's laid out in one table cell costs no more than any other.
 
 Each name and each `Element` is worked out in full, so the cost grows with the square of the size where thousands of them cover the same thousands of nodes or words:
 
 - Making a screen, if thousands of labels, or of nodes that are named by their contents, are nested in each other, or if thousands of links lead to one huge or very deep label. 5,000 nested buttons take about 2 s.
 - A query or an audit that returns thousands of elements, if each is thousands of levels deep, or has a huge text or name of its own. A near miss's reasons hold elements too, such as the modal dialog that it's behind, which matters if you ask for thousands of near misses. 20,000 buttons, each a level deeper than the last, take about 4 s.
+
+Making a screen also slows down if sections are nested thousands of levels deep, and thousands of list items or the like within them each have a heading that ends them all. 20,000 of each take about 1 s.
