@@ -37,7 +37,7 @@ fn Screen.which_meet(self, condition: Condition) -> List<Bool> {
     :showing(wording) => @text.look_for(@tree, wording).is_showing
     :state(state) => List.filled_by(@size(), at => @is_in_state(at, state))
     :not_state(state) => List.filled_by(@size(), at => not @is_in_state(at, state))
-    :inside(container) => @tree.which_are_inside(@which_meet_all(container))
+    :inside(container) => @reach.popups.which_are_inside(@tree, @which_meet_all(container))
     :under(wording) => @which_are_under(wording)
     :in_column(wording) => @tree.spread_down(@which_cells_are_in(wording))
     :in_row_with(column, wording) => @tree.spread_down(@which_rows_show(column, wording))
@@ -122,7 +122,7 @@ spec fn Screen.meets(self, condition: Condition, at: Int) -> Bool {
     :state(state) => @has_state(at, state)
     :not_state(state) => not @has_state(at, state)
     :inside(container) => any outer in 0..@size() {
-      @meets_all(container, outer) and @tree.is_inside(at, outer)
+      @meets_all(container, outer) and counts_as_inside(@tree, at, outer)
     }
     :under(wording) => @is_under_heading(wording, at)
     :in_column(wording) => any cell in 0..@size() {

@@ -4,7 +4,7 @@
 pub data Node {
   role: Role = :generic,
 
-  // What label links refer to, and how to tell which widget a query found.
+  // What label links and `opened_by` refer to, and how to tell which widget a query found.
   id: Text? = none,
 
   // The text that the node itself shows. It's read before the children.
@@ -18,6 +18,10 @@ pub data Node {
 
   // The id of the node that this one is a label for.
   label_for: Text? = none,
+
+  // The id of the node that opened this one, such as a dropdown's combo box. This node then counts
+  // as inside that one, as well as where it's mounted.
+  opened_by: Text? = none,
 
   // A tooltip or a placeholder. It's the name only if nothing else gives one.
   hint: Text = "",

@@ -134,8 +134,8 @@ pub fn Query.enabled(take self) -> Query {
 }
 
 // Keeps the nodes that are inside one that `container` describes, at any depth. Several may fit
-// that description. A container that asks for `:hidden` ones, at any depth, includes hidden nodes
-// in this query. `including` has no effect on `container`.
+// that description, and a popup is inside its opener. A container that asks for `:hidden` ones, at
+// any depth, includes hidden nodes in this query. `including` has no effect on `container`.
 pub fn Query.inside(take self, container: Query) -> Query {
   claim result.added_to(old self) is some(:inside(wanted)) and wanted == container.conditions
   claim result.included.has(:hidden)

@@ -1,20 +1,27 @@
 // Which nodes a person can get to. Queries and audits leave out the rest unless they're asked.
 
+import ./popups { Popups }
 import ./tree { Tree }
 
 // What can keep a person from a node.
 pub type Barrier = hidden | behind_modal
 
-pub data Reach { is_hidden: List<Bool>, front_modal: Size?, is_behind_modal: List<Bool> }
+pub data Reach {
+  popups: Popups,
+  is_hidden: List<Bool>,
+  front_modal: Size?,
+  is_behind_modal: List<Bool>,
+}
 
 pub fn Reach.new(tree: Tree) -> Reach {
   claim result.describes(tree)
 
   is_hidden = tree.inherit(:hidden)
   front_modal = last_open_modal(tree, is_hidden)
+  popups = Popups(tree)
   is_in_front = tree.spread_down(List.filled_by(tree.size(), at => front_modal == at))
   is_behind_modal = is_in_front.map(in_front => front_modal is not none and not in_front)
-  Reach { is_hidden, front_modal, is_behind_modal }
+  Reach { popups, is_hidden, front_modal, is_behind_modal }
 }
 
 fn last_open_modal(tree: Tree, is_hidden: [Bool]) -> Size? {
@@ -39,7 +46,8 @@ pub fn Reach.allows(self, at: Size, included: [Barrier]) -> Bool {
 }
 
 pub spec fn Reach.describes(self, tree: Tree) -> Bool {
-  @is_hidden.size == tree.size()
+  @popups.describes(tree)
+    and @is_hidden.size == tree.size()
     and @is_behind_modal.size == tree.size()
     and @front_modal == front_modal_before(tree, tree.size())
     and (every at in 0..tree.size() { @is_hidden[at] == tree.inherits(at, :hidden) })

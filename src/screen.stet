@@ -7,6 +7,7 @@ import ./element { Ambiguous, Container, Element, NearMiss, NotFound, Reason, sh
 import ./links { Links }
 import ./names { Name, Namer, is_wrapper, name_all }
 import ./node { Node, Role, State }
+import ./popups { counts_as_inside }
 import ./problem { BrokenLink, LinkFault, LinkKind, Problem }
 import ./query { Condition, Query, asks_for_hidden }
 import ./reach { Barrier, Reach, is_open_modal, lies_behind_modal }

@@ -215,18 +215,6 @@ pub fn Tree.spread_up(self, take marks: List<Bool>) -> List<Bool> {
   marks
 }
 
-// For each node, whether it's inside a node that's marked. Its own mark doesn't count.
-pub fn Tree.which_are_inside(self, marks: [Bool]) -> List<Bool> {
-  require marks.size == @size()
-  claim result.size == @size()
-  claim every at in 0..@size() {
-    result[at] == any outer in 0..@size() { marks[outer] and @is_inside(at, outer) }
-  }
-
-  covered = @spread_down(marks)
-  @entries.map(entry => entry.parent is some(parent) and covered[parent])
-}
-
 // For each node, the nearest marked node that it's inside. Its own mark doesn't count.
 pub fn Tree.nearest_around(self, marks: [Bool]) -> List<Size?> {
   require marks.size == @size()

@@ -43,6 +43,19 @@ fn children(spot: Spot) -> List<Spot> {
 
 pub fn Model.with_id(self, id: Str) -> List<Spot> { @spots.filter(spot => spot.node.id == id) }
 
+fn Model.opener(self, spot: Spot) -> Spot? { @with_id(try spot.node.opened_by).first() }
+
+// The nodes that a node is mounted in, its opener, and all that any of those is inside.
+pub fn Model.surroundings(self, spot: Spot) -> List<Spot> {
+  var found = List<Spot>(), inner = copy spot, next = 0
+  loop {
+    for outer in @ancestors(inner) { found.push_unique(outer) }
+    if @opener(inner) is some(opener) { found.push_unique(opener) }
+    inner = found.get(next) else return found
+    next += 1
+  }
+}
+
 pub fn Model.has_state(self, spot: Spot, state: State) -> Bool {
   if state is not :hidden | :disabled { return spot.node.states.has(state) }
   @spots.any(outer => outer.holds(spot) and outer.node.states.has(state))
@@ -383,7 +396,7 @@ pub fn Model.meets_filter(self, spot: Spot, filter: Filter) -> Bool {
     :showing(text, extent) => @is_showing(spot, text, extent)
     :that_is(state) => @has_state(spot, state)
     :that_is_not(state) => not @has_state(spot, state)
-    :inside(container) => @ancestors(spot).any(outer => @meets(outer, container))
+    :inside(container) => @surroundings(spot).any(outer => @meets(outer, container))
     :under(text, extent) =>
       @headings_over(spot).any(heading => is_match(@name(heading), text, extent))
     :in_column(text, extent) =>

@@ -73,13 +73,15 @@ fn random_node(edit rng: Rng, depth: Int = 4) -> Node {
   node
 }
 
-// Labels tangle best with little around them, and sections and columns need plenty.
-pub type Theme = labels | layout
+// Labels tangle best with little around them, and sections and columns need plenty. Only the
+// last theme has any `opened_by`.
+pub type Theme = labels | layout | popups
 
 pub fn Theme.screen(self, edit rng: Rng, depth: Int = 4) -> Node {
   match self {
     :labels => random_node(edit rng, depth)
     :layout => Node { children: random_blocks(edit rng, depth - 1) }
+    :popups => with_openers(edit rng, Node { children: random_layers(edit rng, depth - 1) })
   }
 }
 
@@ -87,7 +89,50 @@ pub fn Theme.request(self, edit rng: Rng) -> Request {
   match self {
     :labels => random_request(edit rng)
     :layout => random_layout_request(edit rng)
+    :popups => random_popup_request(edit rng)
   }
+}
+
+const layer_roles: List<Role> = [:generic, :dialog, :menu, :menu_item, :button]
+
+fn random_layers(edit rng: Rng, depth: Int) -> List<Node> {
+  var layers = List<Node>()
+  for _ in 0..rng.below(2) + depth {
+    var node = random_node(edit rng, 0)
+    if rng.chance(0.8) { node.role = pick(edit rng, layer_roles) }
+    if rng.chance(0.7) { node.children = random_layers(edit rng, max(depth - 2, 0)) }
+    if node.role == :dialog and rng.chance(0.5) { node.states.push(:modal) }
+    layers.push(node)
+  }
+
+  layers
+}
+
+// Any node may be a popup. Its opener may be missing, have a shared id, or be inside it.
+pub fn with_openers(edit rng: Rng, node: Node) -> Node {
+  Node {
+    ..node,
+    opened_by: if rng.chance(0.35) { pick(edit rng, ids) } else { none },
+    children: node.children.map(child => with_openers(edit rng, child)),
+  }
+}
+
+fn random_popup_request(edit rng: Rng) -> Request {
+  var request = random_request(edit rng)
+  if rng.chance(0.2) { return request }
+  request.start = if rng.chance(0.6) {
+    :role(pick(edit rng, layer_roles))
+  } else {
+    :id(pick(edit rng, ids))
+  }
+
+  request.filters = match rng.below(8) {
+    0..=3 => [:inside(random_popup_request(edit rng))]
+    4 => [:that_is(:hidden)]
+    else => []
+  }
+
+  request
 }
 
 const titles: List<Text> = ["Save", "save  all", "Open", ""]

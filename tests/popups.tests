@@ -1,0 +1,72 @@
+// Finding what's in a popup by the node that opened it.
+
+import controls { Node, Query, Role, Screen, by_id, by_label, by_role }
+import ./helpers { button, heading, ids, screen_of }
+
+fn options() -> Query { by_role(:option) }
+
+fn items() -> Query { by_role(:menu_item) }
+
+fn item(id: Str, text: Str = "") -> Node { Node { role: :menu_item, id, text } }
+
+fn menu(opened_by: Str, take children: List<Node>) -> Node {
+  Node { role: :menu, opened_by, children }
+}
+
+fn file_row(name: Str, id: Str) -> Node {
+  Node {
+    role: :row,
+    children: [
+      Node { role: :cell, text: name },
+      Node { role: :cell, children: [button(id, "More")] },
+    ],
+  }
+}
+
+test "a menu is inside the row that opened it, but not in that row's section, column or text" {
+  headers = ["Name", "Actions"].map(text => Node { role: :column_header, text })
+  rows = [Node { role: :row, children: headers }, file_row("Report", "m1"), file_row("Notes", "m2")]
+  screen = screen_of([
+    heading("Files"),
+    Node { role: :table, children: rows },
+    heading("Help"),
+    menu("m2", [item("del", "Delete")]),
+  ])
+
+  expect ids(screen, items().inside(by_role(:row).in_row_with("Name", "Notes"))) == ["del"]
+  expect ids(screen, items().inside(by_role(:row).in_row_with("Name", "Report"))) == []
+  expect ids(screen, items().in_row_with("Name", "Notes")) == []
+  expect ids(screen, items().under("Files")) == []
+  expect ids(screen, by_role(:row).showing("Delete")) == []
+  expect screen.find(by_id("del")).heading == "Help"
+  expect screen.find(by_id("del")).column is none
+}
+
+test "the first node with the id is the opener, and its popup isn't disabled with it" {
+  oslo = Node { role: :option, id: "oslo", text: "Oslo" }
+  cities = Node { role: :list_box, label: "Cities", opened_by: "city", children: [oslo] }
+  screen = screen_of([
+    Node { role: :combo_box, id: "city", label: "From", states: [:disabled] },
+    Node { role: :combo_box, id: "city", label: "To" },
+    Node { role: :region, label: "Overlay", children: [cities] },
+  ])
+
+  expect ids(screen, options().enabled().inside(by_label("From"))) == ["oslo"]
+  expect ids(screen, options().inside(by_role(:region))) == ["oslo"]
+  expect ids(screen, options().inside(by_label("To"))) == []
+  expect screen.audit() == []
+}
+
+test "a popup of any role is inside its opener, and the opener isn't inside it" {
+  popup = Node { role: each(Role.all), id: "popup", opened_by: "more" }
+  screen = screen_of(each([popup, button("more", "More")], [button("more", "More"), popup]))
+  expect ids(screen, by_id("popup").inside(by_id("more"))) == ["popup"]
+  expect ids(screen, by_id("popup").inside(by_id("popup"))) == []
+  expect ids(screen, by_id("more").inside(by_id("popup"))) == []
+}
+
+test "popups that open each other, or themselves, are inside themselves" {
+  screen = screen_of([menu("b", [item("a")]), menu("a", [item("b")]), menu("c", [item("c")])])
+  expect ids(screen, items().inside(by_id(each("a", "b")))) == ["a", "b"]
+  expect ids(screen, items().inside(by_id("c"))) == ["c"]
+}
