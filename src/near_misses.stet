@@ -242,6 +242,6 @@ spec fn Screen.tells_of_modal(self, reason: Reason, at: Int) -> Bool {
   reason is :behind_modal(modal)
     and @describes(modal)
     and is_open_modal(@tree, modal.position)
-    and not @tree.is_within(at, modal.position)
+    and not counts_as_within(@tree, at, modal.position)
     and every later in modal.position + 1..@size() { not is_open_modal(@tree, later) }
 }

@@ -1,6 +1,6 @@
 // Which nodes a person can get to. Queries and audits leave out the rest unless they're asked.
 
-import ./popups { Popups }
+import ./popups { Popups, counts_as_within }
 import ./tree { Tree }
 
 // What can keep a person from a node.
@@ -19,8 +19,8 @@ pub fn Reach.new(tree: Tree) -> Reach {
   is_hidden = tree.inherit(:hidden)
   front_modal = last_open_modal(tree, is_hidden)
   popups = Popups(tree)
-  is_in_front = tree.spread_down(List.filled_by(tree.size(), at => front_modal == at))
-  is_behind_modal = is_in_front.map(in_front => front_modal is not none and not in_front)
+  modals = popups.spread(tree, List.filled_by(tree.size(), at => front_modal == at))
+  is_behind_modal = modals.map(modal => front_modal is not none and modal is none)
   Reach { popups, is_hidden, front_modal, is_behind_modal }
 }
 
@@ -62,7 +62,7 @@ pub spec fn is_open_modal(tree: Tree, at: Int) -> Bool {
 
 // Of several open modal dialogs, the last in reading order is in front.
 pub spec fn lies_behind_modal(tree: Tree, at: Int) -> Bool {
-  front_modal_before(tree, tree.size()) is some(modal) and not tree.is_within(at, modal)
+  front_modal_before(tree, tree.size()) is some(modal) and not counts_as_within(tree, at, modal)
 }
 
 spec fn front_modal_before(tree: Tree, end: Int) -> Int? {

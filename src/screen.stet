@@ -7,7 +7,7 @@ import ./element { Ambiguous, Container, Element, NearMiss, NotFound, Reason, sh
 import ./links { Links }
 import ./names { Name, Namer, is_wrapper, name_all }
 import ./node { Node, Role, State }
-import ./popups { counts_as_inside }
+import ./popups { counts_as_inside, counts_as_within }
 import ./problem { BrokenLink, LinkFault, LinkKind, Problem }
 import ./query { Condition, Query, asks_for_hidden }
 import ./reach { Barrier, Reach, is_open_modal, lies_behind_modal }
@@ -103,7 +103,7 @@ pub fn Screen.find_all(self, query: Query) -> List<Element> {
     every open in 0..@size() {
       if is_open_modal(@tree, open) {
         any modal in open..@size() {
-          is_open_modal(@tree, modal) and @tree.is_within(element.position, modal)
+          is_open_modal(@tree, modal) and counts_as_within(@tree, element.position, modal)
         }
       }
     }

@@ -55,7 +55,7 @@ fn is_true(reason: Reason, spot: Spot, model: Model, request: Request) -> Bool {
     :inherits_state(state, source) => model.spots[source.position].holds(spot)
       and model.spots[source.position].node.states.has(state)
     :behind_modal(modal) => model.front_modal() == model.spots[modal.position]
-      and not model.spots[modal.position].holds(spot)
+      and not model.is_within(spot, model.spots[modal.position])
     :not_showing(_) =>
       request.filters.any(filter => filter is :showing(..) and not model.meets_filter(spot, filter))
     :not_inside(_) =>

@@ -127,7 +127,7 @@ fn barrier_reasons(model: Model, spot: Spot, request: Request) -> List<Reason> {
   }
 
   if model.front_modal() is some(modal)
-      and not modal.holds(spot)
+      and not model.is_within(spot, modal)
       and not request.includes_behind_modal {
     reasons.push(:behind_modal(model.element(modal)))
   }

@@ -56,6 +56,10 @@ pub fn Model.surroundings(self, spot: Spot) -> List<Spot> {
   }
 }
 
+pub fn Model.is_within(self, spot: Spot, outer: Spot) -> Bool {
+  spot.path == outer.path or @surroundings(spot).has(outer)
+}
+
 pub fn Model.has_state(self, spot: Spot, state: State) -> Bool {
   if state is not :hidden | :disabled { return spot.node.states.has(state) }
   @spots.any(outer => outer.holds(spot) and outer.node.states.has(state))
@@ -75,7 +79,7 @@ pub fn Model.is_in_reach(
   includes_hidden: Bool,
   includes_behind_modal: Bool,
 ) -> Bool {
-  is_behind = @front_modal() is some(modal) and not modal.holds(spot)
+  is_behind = @front_modal() is some(modal) and not @is_within(spot, modal)
   (includes_hidden or not @has_state(spot, :hidden)) and (includes_behind_modal or not is_behind)
 }
 

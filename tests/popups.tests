@@ -1,7 +1,7 @@
 // Finding what's in a popup by the node that opened it.
 
 import controls { Node, Query, Role, Screen, by_id, by_label, by_role }
-import ./helpers { button, heading, ids, screen_of }
+import ./helpers { button, complaint, dialog, heading, ids, screen_of }
 
 fn options() -> Query { by_role(:option) }
 
@@ -11,6 +11,68 @@ fn item(id: Str, text: Str = "") -> Node { Node { role: :menu_item, id, text } }
 
 fn menu(opened_by: Str, take children: List<Node>) -> Node {
   Node { role: :menu, opened_by, children }
+}
+
+fn modal(label: Str, take children: List<Node>) -> Node {
+  Node { ..dialog(label, children), states: [:modal] }
+}
+
+fn nearest_miss(screen: Screen, query: Query) -> Text { complaint(screen, query).lines()[1].trim() }
+
+fn address() -> Node {
+  modal("Address", [Node { role: :combo_box, id: "country", label: "Country" }])
+}
+
+fn countries(opened_by: Str) -> Node {
+  Node {
+    role: :list_box,
+    label: "Countries",
+    opened_by,
+    children: [
+      Node { role: :option, id: "fr", text: "France" },
+      Node { role: :option, id: "es", text: "Spain" },
+    ],
+  }
+}
+
+test "a dialog's dropdown is in reach, whether it's mounted before the dialog or after" {
+  (save, list) = (button("save", "Save"), countries("country"))
+  screen = screen_of(each([save, address(), list], [save, list, address()]))
+  france = options().named("France")
+  expect "{screen.find(france)}" == `option "France" #fr in list_box "Countries"`
+  expect ids(screen, options().inside(by_label("Country"))) == ["fr", "es"]
+  expect ids(screen, options().inside(by_role(:dialog).named("Address"))) == ["fr", "es"]
+  expect ids(screen, by_role(:button)) == []
+  expect nearest_miss(screen, france.that_is(:selected))
+    == `option "France" #fr in list_box "Countries": it isn't selected`
+}
+
+test "a popup stays behind a dialog if its opener is missing, is behind too, or is in the popup" {
+  screen = screen_of([button("save", "Save"), address(), countries(each("nope", "save", "fr"))])
+  expect ids(screen, options()) == []
+  expect screen.audit(each([], [:behind_modal])) == []
+  expect nearest_miss(screen, options().named("France"))
+    == `option "France" #fr in list_box "Countries": it's behind the modal dialog "Address"`
+}
+
+test "queries and audits reach a submenu of a dialog's menu" {
+  screen = screen_of([
+    modal("Edit", [button("more", "More")]),
+    menu("more", [item("share", "Share")]),
+    menu("share", [item("email", "Email"), item("blank")]),
+  ])
+
+  expect ids(screen, each(items(), items().inside(by_id("more")))) == ["share", "email", "blank"]
+  expect ids(screen, items().inside(by_id("share"))) == ["email", "blank"]
+  expect screen.find(by_id("more")).name == "More"
+  expect screen.find(by_id("share")).name == "Share"
+  expect screen.audit().map(problem => "{problem}") == ["no name: menu_item #blank"]
+}
+
+test "a modal dialog that's a popup is inside its opener, which stays behind it" {
+  confirm = Node { ..modal("Confirm", [button("yes", "Yes")]), opened_by: "delete" }
+  screen = screen_of([modal("Edit", [button("delete", "Delete")]), confirm])
+  expect ids(screen, each(by_role(:button), by_role(:button).inside(by_label("Edit")))) == ["yes"]
 }
 
 fn file_row(name: Str, id: Str) -> Node {
