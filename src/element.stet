@@ -103,7 +103,7 @@ pub type Reason =
   | has_text(Text)
   | not_showing(Text)
   | in_state(State)
-  | inherits_state(State, Element)  // It's hidden or disabled because this ancestor is.
+  | inherits_state(State, Element)  // It's hidden or disabled because this node around it is.
   | not_in_state(State)
   | not_inside(Query)
   | not_under(Text)  // This and the next two hold their condition, as the query prints it.

@@ -39,8 +39,8 @@ pub data Node {
   children: List<Node> = [],
 }
 
-// `hidden` and `disabled` cover everything inside the node too. A node that's `modal` and isn't
-// hidden is an open modal dialog.
+// `hidden` and `disabled` cover everything inside the node too, and `hidden` also covers the popups
+// that those opened. A node that's `modal` and isn't hidden is an open modal dialog.
 pub type State =
   | hidden
   | modal

@@ -6,25 +6,30 @@ part popups_spec
 import ./tree { Tree }
 
 pub type Popups {
+  // This node, and those that it's mounted in, count as having no opener.
+  pub readonly detached: Size?,
+
   openers: List<Size?>,      // For each node, the one that opened it.
   opened: List<List<Size>>,  // For each node, the popups that it opened.
 }
 
-pub fn Popups.new(tree: Tree) -> Popups {
-  claim result.describes(tree)
+pub fn Popups.new(tree: Tree, detached: Size? = none) -> Popups {
+  proved require if detached is some(at) { at < tree.size() }
+  claim result.describes(tree) and result.detached == detached
 
-  openers = openers_of(tree)
+  openers = openers_of(tree, detached)
   var opened = List.filled(tree.size(), List<Size>())
   for popup, opener in openers {
     if opener is some(at) { opened[at].push(popup) }
   }
 
-  Popups { openers, opened }
+  Popups { detached, openers, opened }
 }
 
-fn openers_of(tree: Tree) -> List<Size?> {
+fn openers_of(tree: Tree, detached: Size?) -> List<Size?> {
+  proved require if detached is some(at) { at < tree.size() }
   claim result.size == tree.size()
-  claim every at, opener in result { opener == opener_of(tree, at) }
+  claim every at, opener in result { opener == opener_of(tree, detached, at) }
 
   // Most screens have no popup, and needn't have their ids looked at.
   if tree.entries.all(entry => entry.node.opened_by is none) {
@@ -36,7 +41,10 @@ fn openers_of(tree: Tree) -> List<Size?> {
     if entry.node.id is some(id) and not first_holders.has(id) { first_holders[id] = at }
   }
 
-  tree.entries.map(entry => first_holders.get(try entry.node.opened_by))
+  List.filled_by(tree.size(), at => {
+    id = try tree.node(at).opened_by
+    if detached is some(inner) and tree.holds(at, inner) { none } else { first_holders.get(id) }
+  })
 }
 
 // For each node, whether it counts as inside a node that's marked. Its own mark only counts if
@@ -45,7 +53,9 @@ pub fn Popups.which_are_inside(self, tree: Tree, marks: [Bool]) -> List<Bool> {
   proved require marks.size == tree.size() and @describes(tree)
   claim result.size == tree.size()
   claim every at in 0..tree.size() {
-    result[at] == any outer in 0..tree.size() { marks[outer] and counts_as_inside(tree, at, outer) }
+    result[at] == any outer in 0..tree.size() {
+      marks[outer] and counts_as_inside(tree, @detached, at, outer)
+    }
   }
 
   sources = @spread(tree, marks)
@@ -63,13 +73,13 @@ pub fn Popups.spread(self, tree: Tree, marks: [Bool]) -> List<Size?> {
   claim result.size == tree.size()
   claim every at, source in result {
     if source is some(outer) {
-      outer < tree.size() and marks[outer] and counts_as_within(tree, at, outer)
+      outer < tree.size() and marks[outer] and counts_as_within(tree, @detached, at, outer)
     }
   }
 
   claim every at, source in result {
     every outer in 0..tree.size() {
-      if marks[outer] and counts_as_within(tree, at, outer) { source is not none }
+      if marks[outer] and counts_as_within(tree, @detached, at, outer) { source is not none }
     }
   }
 

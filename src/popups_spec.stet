@@ -5,7 +5,7 @@ part of popups
 pub spec fn Popups.describes(self, tree: Tree) -> Bool {
   @openers.size == tree.size()
     and @opened.size == tree.size()
-    and (every at, opener in @openers { opener == opener_of(tree, at) })
+    and (every at, opener in @openers { opener == opener_of(tree, @detached, at) })
     and (every at, popups in @opened {
       every popup in popups { popup < tree.size() and @openers[popup] == at }
     })
@@ -14,31 +14,34 @@ pub spec fn Popups.describes(self, tree: Tree) -> Bool {
     })
 }
 
-spec fn opener_of(tree: Tree, at: Int) -> Int? {
+spec fn opener_of(tree: Tree, detached: Int?, at: Int) -> Int? {
+  if detached is some(inner) and tree.is_within(inner, at) { return none }
   id = try (try tree.entries.get(at)).node.opened_by
   tree.entries.find_where(entry => entry.node.id == id)
 }
 
 // Whether one or more steps lead from `at` to `outer`, each to a node's parent or its opener.
-pub spec fn counts_as_inside(tree: Tree, at: Int, outer: Int) -> Bool {
+pub spec fn counts_as_inside(tree: Tree, detached: Int?, at: Int, outer: Int) -> Bool {
   entry = tree.entries.get(at) else return false
-  (entry.parent is some(parent) and counts_as_within(tree, parent, outer))
-    or (opener_of(tree, at) is some(opener) and counts_as_within(tree, opener, outer))
+  (entry.parent is some(parent) and counts_as_within(tree, detached, parent, outer))
+    or (opener_of(tree, detached, at) is some(opener)
+      and counts_as_within(tree, detached, opener, outer))
 }
 
 // The same, but a node is also within itself.
-pub spec fn counts_as_within(tree: Tree, at: Int, outer: Int) -> Bool {
-  any steps: Steps { leads_to(tree, at, outer, steps.count) }
+pub spec fn counts_as_within(tree: Tree, detached: Int?, at: Int, outer: Int) -> Bool {
+  any steps: Steps { leads_to(tree, detached, at, outer, steps.count) }
 }
 
 spec data Steps { count: Int }
 
-spec fn leads_to(tree: Tree, at: Int, outer: Int, max_steps: Int) -> Bool {
+spec fn leads_to(tree: Tree, detached: Int?, at: Int, outer: Int, max_steps: Int) -> Bool {
   decreases max(max_steps, 0)
 
   entry = tree.entries.get(at) else return false
   if at == outer { return true }
   if max_steps <= 0 { return false }
-  (entry.parent is some(parent) and leads_to(tree, parent, outer, max_steps - 1))
-    or (opener_of(tree, at) is some(opener) and leads_to(tree, opener, outer, max_steps - 1))
+  (entry.parent is some(parent) and leads_to(tree, detached, parent, outer, max_steps - 1))
+    or (opener_of(tree, detached, at) is some(opener)
+      and leads_to(tree, detached, opener, outer, max_steps - 1))
 }

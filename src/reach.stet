@@ -8,7 +8,13 @@ pub type Barrier = hidden | behind_modal
 
 pub data Reach {
   popups: Popups,
-  is_hidden: List<Bool>,
+
+  // This leaves openers out, and is what names and visible text go by.
+  is_hidden_as_mounted: List<Bool>,
+
+  // For each node, the first one that's marked hidden that it is, or counts as inside.
+  hiders: List<Size?>,
+
   front_modal: Size?,
   is_behind_modal: List<Bool>,
 }
@@ -16,12 +22,20 @@ pub data Reach {
 pub fn Reach.new(tree: Tree) -> Reach {
   claim result.describes(tree)
 
-  is_hidden = tree.inherit(:hidden)
-  front_modal = last_open_modal(tree, is_hidden)
-  popups = Popups(tree)
+  is_marked_hidden = tree.entries.map(entry => entry.node.states.has(:hidden))
+  is_hidden_as_mounted = tree.spread_down(is_marked_hidden)
+  front_modal = last_open_modal(tree, is_hidden_as_mounted)
+  var popups = Popups(tree), hiders = popups.spread(tree, is_marked_hidden)
+
+  // A dialog outlives the menu that opened it. Hiding it too would leave nothing within reach.
+  if front_modal is some(modal) and hiders[modal] is not none {
+    popups = Popups(tree, detached: modal)
+    hiders = popups.spread(tree, is_marked_hidden)
+  }
+
   modals = popups.spread(tree, List.filled_by(tree.size(), at => front_modal == at))
   is_behind_modal = modals.map(modal => front_modal is not none and modal is none)
-  Reach { popups, is_hidden, front_modal, is_behind_modal }
+  Reach { popups, is_hidden_as_mounted, hiders, front_modal, is_behind_modal }
 }
 
 fn last_open_modal(tree: Tree, is_hidden: [Bool]) -> Size? {
@@ -39,19 +53,43 @@ fn last_open_modal(tree: Tree, is_hidden: [Bool]) -> Size? {
   none
 }
 
+pub fn Reach.is_hidden(self, at: Size) -> Bool { @hiders[at] is not none }
+
 // Whether a node is within reach, for someone who can pass the `included` barriers.
 pub fn Reach.allows(self, at: Size, included: [Barrier]) -> Bool {
-  (included.has(:hidden) or not @is_hidden[at])
+  (included.has(:hidden) or not @is_hidden(at))
     and (included.has(:behind_modal) or not @is_behind_modal[at])
 }
 
 pub spec fn Reach.describes(self, tree: Tree) -> Bool {
   @popups.describes(tree)
-    and @is_hidden.size == tree.size()
+    and @popups.detached == detached_modal(tree)
+    and @is_hidden_as_mounted.size == tree.size()
+    and @hiders.size == tree.size()
     and @is_behind_modal.size == tree.size()
     and @front_modal == front_modal_before(tree, tree.size())
-    and (every at in 0..tree.size() { @is_hidden[at] == tree.inherits(at, :hidden) })
+    and (every at in 0..tree.size() { @is_hidden_as_mounted[at] == tree.inherits(at, :hidden) })
+    and (every at in 0..tree.size() { (@hiders[at] is not none) == lies_hidden(tree, at) })
+    and (every at, hider in @hiders {
+      if hider is some(outer) { hides(tree, detached_modal(tree), outer, at) }
+    })
     and (every at in 0..tree.size() { @is_behind_modal[at] == lies_behind_modal(tree, at) })
+}
+
+pub spec fn lies_hidden(tree: Tree, at: Int) -> Bool {
+  any outer in 0..tree.size() { hides(tree, detached_modal(tree), outer, at) }
+}
+
+spec fn hides(tree: Tree, detached: Int?, outer: Int, at: Int) -> Bool {
+  tree.entries.get(outer) is some(entry)
+    and entry.node.states.has(:hidden)
+    and counts_as_within(tree, detached, at, outer)
+}
+
+// The front modal dialog, if openers would hide it.
+pub spec fn detached_modal(tree: Tree) -> Int? {
+  modal = try front_modal_before(tree, tree.size())
+  if any outer in 0..tree.size() { hides(tree, none, outer, modal) } { modal } else { none }
 }
 
 pub spec fn is_open_modal(tree: Tree, at: Int) -> Bool {
@@ -62,7 +100,8 @@ pub spec fn is_open_modal(tree: Tree, at: Int) -> Bool {
 
 // Of several open modal dialogs, the last in reading order is in front.
 pub spec fn lies_behind_modal(tree: Tree, at: Int) -> Bool {
-  front_modal_before(tree, tree.size()) is some(modal) and not counts_as_within(tree, at, modal)
+  front_modal_before(tree, tree.size()) is some(modal)
+    and not counts_as_within(tree, detached_modal(tree), at, modal)
 }
 
 spec fn front_modal_before(tree: Tree, end: Int) -> Int? {

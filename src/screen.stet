@@ -10,7 +10,7 @@ import ./node { Node, Role, State }
 import ./popups { counts_as_inside, counts_as_within }
 import ./problem { BrokenLink, LinkFault, LinkKind, Problem }
 import ./query { Condition, Query, asks_for_hidden }
-import ./reach { Barrier, Reach, is_open_modal, lies_behind_modal }
+import ./reach { Barrier, Reach, detached_modal, is_open_modal, lies_behind_modal, lies_hidden }
 import ./sections { Sections, is_under }
 import ./tree { Tree, parent_is_around, state_passes_down }
 import ./visible { VisibleText, control_around }
@@ -44,10 +44,10 @@ pub fn Screen.new(take root: Node) -> Screen {
 
   tree = Tree(root)
   reach = Reach(tree)
-  links = Links(tree, reach.is_hidden)
-  names = name_all(tree, reach.is_hidden, links)
+  links = Links(tree, reach.is_hidden_as_mounted)
+  names = name_all(tree, reach.is_hidden_as_mounted, links)
   is_disabled = tree.inherit(:disabled)
-  text = VisibleText(tree, reach.is_hidden)
+  text = VisibleText(tree, reach.is_hidden_as_mounted)
   is_named = names.map(name => not name.text.is_empty())
   sections = Sections(tree, names)
   headings = sections.last_over(tree, proof_only(names), is_named)
@@ -97,13 +97,14 @@ pub fn Screen.find_all(self, query: Query) -> List<Element> {
 
   // A test never gets a control that a person couldn't get to, unless it asks.
   claim query.included.has(:hidden)
-    or every element in result { not @tree.inherits(element.position, :hidden) }
+    or every element in result { not lies_hidden(@tree, element.position) }
 
   claim query.included.has(:behind_modal) or every element in result {
     every open in 0..@size() {
       if is_open_modal(@tree, open) {
         any modal in open..@size() {
-          is_open_modal(@tree, modal) and counts_as_within(@tree, element.position, modal)
+          is_open_modal(@tree, modal)
+            and counts_as_within(@tree, detached_modal(@tree), element.position, modal)
         }
       }
     }
@@ -147,7 +148,7 @@ fn Screen.size(self) -> Size { @tree.size() }
 
 fn Screen.is_in_state(self, at: Size, state: State) -> Bool {
   match state {
-    :hidden => @reach.is_hidden[at]
+    :hidden => @reach.is_hidden(at)
     :disabled => @is_disabled[at]
     else => @tree.node(at).states.has(state)
   }

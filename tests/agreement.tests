@@ -52,8 +52,9 @@ fn is_true(reason: Reason, spot: Spot, model: Model, request: Request) -> Bool {
     :has_text(text) => model.text(spot) == text
     :in_state(state) => spot.node.states.has(state)
     :not_in_state(state) => not model.has_state(spot, state)
-    :inherits_state(state, source) => model.spots[source.position].holds(spot)
-      and model.spots[source.position].node.states.has(state)
+    :inherits_state(state, source) => model.spots[source.position].node.states.has(state)
+      and (model.spots[source.position].holds(spot)
+        or (state == :hidden and model.is_within(spot, model.spots[source.position])))
     :behind_modal(modal) => model.front_modal() == model.spots[modal.position]
       and not model.is_within(spot, model.spots[modal.position])
     :not_showing(_) =>

@@ -43,17 +43,29 @@ fn children(spot: Spot) -> List<Spot> {
 
 pub fn Model.with_id(self, id: Str) -> List<Spot> { @spots.filter(spot => spot.node.id == id) }
 
-fn Model.opener(self, spot: Spot) -> Spot? { @with_id(try spot.node.opened_by).first() }
-
-// The nodes that a node is mounted in, its opener, and all that any of those is inside.
-pub fn Model.surroundings(self, spot: Spot) -> List<Spot> {
+// The nodes that a node is mounted in, its opener, and all that any of those is inside. The openers
+// of the `unopened` nodes are left out.
+fn Model.all_around(self, spot: Spot, unopened: [Spot]) -> List<Spot> {
   var found = List<Spot>(), inner = copy spot, next = 0
   loop {
     for outer in @ancestors(inner) { found.push_unique(outer) }
-    if @opener(inner) is some(opener) { found.push_unique(opener) }
+    if inner.node.opened_by is some(id) and not unopened.has(inner) {
+      for opener in @with_id(id).first_items(1) { found.push_unique(opener) }
+    }
+
     inner = found.get(next) else return found
     next += 1
   }
+}
+
+// No opener may hide the front modal dialog.
+pub fn Model.surroundings(self, spot: Spot) -> List<Spot> {
+  if @front_modal() is some(modal)
+      and @all_around(modal, []).any(outer => outer.node.states.has(:hidden)) {
+    return @all_around(spot, [modal] + @ancestors(modal))
+  }
+
+  @all_around(spot, [])
 }
 
 pub fn Model.is_within(self, spot: Spot, outer: Spot) -> Bool {
@@ -61,16 +73,23 @@ pub fn Model.is_within(self, spot: Spot, outer: Spot) -> Bool {
 }
 
 pub fn Model.has_state(self, spot: Spot, state: State) -> Bool {
-  if state is not :hidden | :disabled { return spot.node.states.has(state) }
+  spot.node.states.has(state) or match state {
+    :hidden => @surroundings(spot).any(outer => outer.node.states.has(state))
+    :disabled => @is_mounted_in(spot, state)
+    else => false
+  }
+}
+
+fn Model.is_mounted_in(self, spot: Spot, state: State) -> Bool {
   @spots.any(outer => outer.holds(spot) and outer.node.states.has(state))
 }
 
 fn Model.same_layer(self, a: Spot, b: Spot) -> Bool {
-  @has_state(a, :hidden) == @has_state(b, :hidden)
+  @is_mounted_in(a, :hidden) == @is_mounted_in(b, :hidden)
 }
 
 pub fn Model.front_modal(self) -> Spot? {
-  @spots.filter(spot => spot.node.states.has(:modal) and not @has_state(spot, :hidden)).last()
+  @spots.filter(spot => spot.node.states.has(:modal) and not @is_mounted_in(spot, :hidden)).last()
 }
 
 pub fn Model.is_in_reach(

@@ -1,7 +1,7 @@
 // Finding what's in a popup by the node that opened it.
 
 import controls { Node, Query, Role, Screen, by_id, by_label, by_role }
-import ./helpers { button, complaint, dialog, heading, ids, screen_of }
+import ./helpers { button, complaint, dialog, heading, hidden, ids, screen_of }
 
 fn options() -> Query { by_role(:option) }
 
@@ -131,4 +131,45 @@ test "popups that open each other, or themselves, are inside themselves" {
   screen = screen_of([menu("b", [item("a")]), menu("a", [item("b")]), menu("c", [item("c")])])
   expect ids(screen, items().inside(by_id(each("a", "b")))) == ["a", "b"]
   expect ids(screen, items().inside(by_id("c"))) == ["c"]
+}
+
+test "the dropdown of a closed dialog is hidden with it" {
+  screen = screen_of([hidden(address()), countries("country")])
+  dialogs = by_role(:dialog)
+  expect ids(screen, each(options(), options().inside(dialogs))) == []
+  expect ids(screen, options().including(:hidden).inside(dialogs)) == ["fr", "es"]
+  expect ids(screen, options().that_is(:hidden)) == ["fr", "es"]
+  expect ids(screen, options().inside(dialogs.that_is(:hidden))) == ["fr", "es"]
+  expect nearest_miss(screen, options().named("France"))
+    == `option "France" #fr in list_box "Countries": it's inside a hidden dialog "Address"`
+}
+
+test "a hidden opener hides its submenus from an audit too" {
+  screen = screen_of([
+    menu("share", [item("blank")]),
+    menu("more", [item("share", "Share")]),
+    modal("Edit", [hidden(button("more", "More"))]),
+  ])
+
+  expect screen.audit() == []
+  expect screen.audit([:hidden]).map(problem => "{problem}") == ["no name: menu_item #blank"]
+}
+
+test "a hidden popup stays hidden, and doesn't hide its opener" {
+  list = countries("country")
+  screen = screen_of([address(), each(hidden(list), hidden(Node { children: [list] }))])
+  expect ids(screen, options()) == []
+  expect ids(screen, options().including(:hidden)) == ["fr", "es"]
+  expect ids(screen, by_role(:combo_box)) == ["country"]
+}
+
+test "the front modal dialog and its dropdown stay in reach when the menu that opened it closes" {
+  closed = hidden(Node { role: :menu, children: [item("edit", "Edit")] })
+  front =
+    each(Node { ..address(), opened_by: "edit" }, Node { opened_by: "edit", children: [address()] })
+
+  screen = screen_of([button("save", "Save"), closed, front, countries("country")])
+  expect ids(screen, options().inside(by_role(:dialog))) == ["fr", "es"]
+  expect ids(screen, by_role(:button)) == []
+  expect ids(screen, options().inside(by_role(:menu).that_is(:hidden))) == []
 }
