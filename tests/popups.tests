@@ -1,7 +1,9 @@
 // Finding what's in a popup by the node that opened it.
 
-import controls { Node, Query, Role, Screen, by_id, by_label, by_role }
+import controls { Element, Node, Query, Role, Screen, by_id, by_label, by_role }
+import random
 import ./helpers { button, complaint, dialog, heading, hidden, ids, screen_of }
+import ./samples { Theme, with_openers }
 
 fn options() -> Query { by_role(:option) }
 
@@ -172,4 +174,33 @@ test "the front modal dialog and its dropdown stay in reach when the menu that o
   expect ids(screen, options().inside(by_role(:dialog))) == ["fr", "es"]
   expect ids(screen, by_role(:button)) == []
   expect ids(screen, options().inside(by_role(:menu).that_is(:hidden))) == []
+}
+
+fn everywhere(query: Query) -> Query { query.including(:hidden).including(:behind_modal) }
+
+// An opener can hide a popup, so that state is left out.
+fn as_mounted(screen: Screen, query: Query) -> List<Element> {
+  screen.find_all(everywhere(query))
+    .map(found => Element { ..found, states: found.states.filter(state => state != :hidden) })
+}
+
+test "openers change no name, text, container, section, column, row or audit" (seed: Int) {
+  set_time_limit(120s)
+  theme: Theme = each(:labels, :layout)
+  var rng = random.new(seed)
+  root = theme.screen(edit rng)
+  (bare, linked) = (Screen(root), Screen(with_openers(edit rng, root)))
+  var queries = Role.all.map(role => by_role(role))
+  for _ in 0..8 {
+    request = theme.request(edit rng)
+    if not request.filters.any(
+      filter => filter is :inside(_) | :that_is(:hidden) | :that_is_not(:hidden)
+    ) {
+      queries.push(request.query())
+    }
+  }
+
+  for query in queries { expect as_mounted(linked, query) == as_mounted(bare, query) }
+  expect linked.audit([:hidden, :behind_modal]).map(problem => "{problem}")
+    == bare.audit([:hidden, :behind_modal]).map(problem => "{problem}")
 }
