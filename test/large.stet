@@ -1,6 +1,8 @@
 // Runs the package on screens far larger, deeper and more tangled than real ones.
 
-import controls { Ambiguous, Container, Node, NotFound, Query, Screen, by_label, by_role, by_text }
+import controls {
+  Ambiguous, Container, Node, NotFound, Query, Screen, by_id, by_label, by_role, by_text,
+}
 
 const size = 100_000
 
@@ -175,6 +177,62 @@ fn ring_of_labels() {
   confirm("every link is circular", screen.audit().size == size)
 }
 
+// Each menu is opened by the item of the one that follows it, and the last by the node "i0".
+fn chain_of_menus(count: Size) -> List<Node> {
+  List.filled_by(count, i => {
+    n = count - i
+    item = Node { role: :menu_item, id: "i{n}", text: "Item {n}" }
+    Node { role: :menu, opened_by: "i{n - 1}", children: [item] }
+  })
+}
+
+fn menus_from_a_dialog() {
+  start = Clock.monotonic()
+  opener = Node { role: :button, id: "i0", text: "Start" }
+  dialog = Node { role: :dialog, states: [:modal], children: [opener] }
+  (screen, items) =
+    (Screen(Node { children: chain_of_menus(20_000) + [dialog] }), by_role(:menu_item))
+  confirm("every item", screen.find_all(items).size == 20_000)
+  confirm("all in the dialog", screen.find_all(items.inside(by_role(:dialog))).size == 20_000)
+  confirm("the last alone", screen.find(items.inside(by_id("i19999"))).id == "i20000")
+  took = Clock.monotonic() - start
+  confirm("it took {took}", took < 2s)
+}
+
+fn hidden_ring_of_menus() {
+  count = size / 2
+  opener = Node { role: :button, id: "i0", states: [:hidden] }
+  ring = Node { role: :menu, opened_by: "i{count}", children: [opener] }
+  (screen, items) = (Screen(Node { children: chain_of_menus(count) + [ring] }), by_role(:menu_item))
+  confirm("none in reach", screen.find_all(items).is_empty())
+  confirm(
+    "all in each",
+    screen.find_all(items.inside(by_id("i777").that_is(:hidden))).size == count,
+  )
+  _ = screen.find(items, count) catch NotFound(failure) {
+    return confirm(
+      "each blames the button",
+      failure.near_misses.count(
+        miss => miss.reasons is [:inherits_state(:hidden, source)] and source.id == "i0"
+      ) == count,
+    )
+  }
+
+  fail Wrong { what: "no item should be found" }
+}
+
+// The innermost popup is reached first, and each of the others holds all that came before.
+fn nested_popups() {
+  var node = Node { role: :option, id: "last" }
+  for n in 0..size {
+    node = Node { id: "{n + 1}", opened_by: "{n}", children: [node] }
+  }
+
+  dialog = Node { role: :dialog, id: "0", states: [:modal] }
+  screen = Screen(Node { children: [node, dialog] })
+  confirm("the option", screen.find(by_role(:option).inside(by_role(:dialog))).id == "last")
+}
+
 fn timed(title: Str, run: fn() fails Wrong | NotFound | Ambiguous) {
   start = Clock.monotonic()
   run()
@@ -190,4 +248,7 @@ fn main() {
   timed("deep nesting", deep_nesting)
   timed("deep search", deep_search)
   timed("ring of labels", ring_of_labels)
+  timed("menus from a dialog", menus_from_a_dialog)
+  timed("hidden ring of menus", hidden_ring_of_menus)
+  timed("nested popups", nested_popups)
 }
