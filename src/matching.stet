@@ -201,6 +201,6 @@ pub proof fn only_hidden_nodes_meet(screen: Screen, conditions: [Condition], at:
     }
   } by {
     if condition is :inside(container) { only_hidden_nodes_meet(screen, container, outer) }
-    state_passes_down(screen.tree, :hidden, at, outer)
+    hidden_passes_inward(screen.tree, at, outer)
   }
 }

@@ -156,6 +156,7 @@ fn Screen.reason_for_state(self, at: Size, state: State) -> Reason {
   claim @tells_of_state(result, state, at)
 
   if state == :hidden and not @reach.is_hidden_as_mounted[at] and @reach.hiders[at] is some(hider) {
+    proof within_is_inside(@tree, detached_modal(@tree), at, hider)
     return :inherits_state(state, @element(hider))
   }
 

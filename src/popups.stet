@@ -1,9 +1,9 @@
 // What each node counts as inside. A popup is inside the node that opened it, as well as where it's
 // mounted.
 
-part popups_spec
+part popups_spec, popups_lemmas
 
-import ./tree { Tree }
+import ./tree { Tree, within_passes_outward }
 
 pub type Popups {
   // This node, and those that it's mounted in, count as having no opener.
@@ -38,6 +38,11 @@ fn openers_of(tree: Tree, detached: Size?) -> List<Size?> {
 
   var first_holders = Map<Text, Size>()
   for at, entry in tree.entries {
+    invariant every id, holder in first_holders { first_with_id(tree, id) == holder }
+    invariant every done in 0..at {
+      if tree.entries[done].node.id is some(id) { first_holders.has(id) }
+    }
+
     if entry.node.id is some(id) and not first_holders.has(id) { first_holders[id] = at }
   }
 
@@ -85,20 +90,118 @@ pub fn Popups.spread(self, tree: Tree, marks: [Bool]) -> List<Size?> {
 
   var sources = List<Size?>.filled(tree.size(), none), pending = List<Size>()
   for source, is_marked in marks {
+    invariant pending.is_empty() and @is_partly_spread(tree, marks, sources, pending)
+    invariant every done in 0..source { not marks[done] or sources[done] is not none }
+
     if is_marked { pending.push(source) }
+    proof is_within_itself(tree, @detached, source)
     while pending.pop() is some(top) {
-      var at = top
-      while at < tree.end(top) {
-        if sources[at] is none {
-          sources[at] = source
-          pending.extend(@opened[at])
-          at += 1
-        } else {
-          at = tree.end(at)
-        }
+      decreases (sources.count(each => each is none), pending.size)
+      invariant @is_partly_spread(tree, marks, sources, pending)
+      invariant every done in 0..=source {
+        not marks[done] or sources[done] is not none or pending.has(done)
       }
+
+      invariant every next in pending {
+        next < tree.size() and is_marked and counts_as_within(tree, @detached, next, source)
+      }
+
+      pending += @cover(tree, edit sources, top, source)
     }
   }
 
+  prove every at in 0..tree.size() {
+    every outer in 0..tree.size() {
+      if marks[outer] and counts_as_within(tree, @detached, at, outer) { sources[at] is not none }
+    }
+  } by {
+    covers_all_within(tree, @detached, sources, at, outer)
+  }
+
   sources
+}
+
+// Gives a source to `top` and to all that's mounted in it, apart from the nodes that have one.
+// Returns the popups that the newly covered nodes opened.
+fn Popups.cover(
+  self,
+  tree: Tree,
+  edit sources: List<Size?>,
+  top: Size,
+  source: Size,
+) -> List<Size> {
+  proved require @describes(tree) and top < tree.size() and covers_descendants(tree, sources)
+  proved require counts_as_within(tree, @detached, top, source)
+  claim terminates
+  claim covers_descendants(tree, sources) and sources[top] is not none
+  claim every at, now in sources {
+    now == (old sources)[at]
+      or ((old sources)[at] is none
+        and now == source
+        and counts_as_within(tree, @detached, at, source))
+  }
+
+  claim every popup in result {
+    popup < tree.size() and counts_as_within(tree, @detached, popup, source)
+  }
+
+  claim every popup, opener in @openers {
+    if opener is some(at) and sources[at] != (old sources)[at] { result.has(popup) }
+  }
+
+  claim sources.count(each => each is none) + min(result.size, 1)
+    <= (old sources).count(each => each is none)
+
+  var popups = List<Size>(), at = top
+  end = tree.end(top)
+  while at < end {
+    decreases end - at
+    invariant sources.size == tree.size() and top <= at
+    invariant every i, now in sources {
+      now
+        == if top <= i < min(at, end) and (old sources)[i] is none {
+          source
+        } else {
+          (old sources)[i]
+        }
+    }
+
+    invariant every popup in popups {
+      popup < tree.size() and counts_as_within(tree, @detached, popup, source)
+    }
+
+    invariant every popup, opener in @openers {
+      if opener is some(i) and sources[i] != (old sources)[i] { popups.has(popup) }
+    }
+
+    invariant sources.count(each => each is none) + min(popups.size, 1)
+      <= (old sources).count(each => each is none)
+
+    if sources[at] is none {
+      proof mounted_counts_as_within(tree, @detached, at, top, source)
+      prove every popup in @opened[at] { counts_as_within(tree, @detached, popup, source) } by {
+        within_by_one_step(tree, @detached, popup, source)
+      }
+
+      sources[at] = source
+      popups.extend(@opened[at])
+      at += 1
+    } else {
+      at = tree.end(at)
+    }
+  }
+
+  prove every i in top..end { counts_as_within(tree, @detached, i, source) } by {
+    mounted_counts_as_within(tree, @detached, i, top, source)
+  }
+
+  prove every outer in top..end {
+    every i in 0..tree.size() {
+      if tree.is_within(i, outer) { tree.is_within(i, top) }
+    }
+  } by {
+    within_passes_outward(tree, i, outer, top)
+  }
+
+  popups
 }

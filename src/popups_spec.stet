@@ -16,7 +16,10 @@ pub spec fn Popups.describes(self, tree: Tree) -> Bool {
 
 spec fn opener_of(tree: Tree, detached: Int?, at: Int) -> Int? {
   if detached is some(inner) and tree.is_within(inner, at) { return none }
-  id = try (try tree.entries.get(at)).node.opened_by
+  first_with_id(tree, try (try tree.entries.get(at)).node.opened_by)
+}
+
+spec fn first_with_id(tree: Tree, id: Str) -> Int? {
   tree.entries.find_where(entry => entry.node.id == id)
 }
 

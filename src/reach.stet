@@ -1,6 +1,8 @@
 // Which nodes a person can get to. Queries and audits leave out the rest unless they're asked.
 
-import ./popups { Popups, counts_as_within }
+import ./popups {
+  Popups, counts_as_inside, counts_as_within, within_by_one_step, within_is_transitive,
+}
 import ./tree { Tree }
 
 // What can keep a person from a node.
@@ -112,4 +114,21 @@ spec fn front_modal_before(tree: Tree, end: Int) -> Int? {
 
   if end <= 0 { return none }
   if is_open_modal(tree, end - 1) { end - 1 } else { front_modal_before(tree, end - 1) }
+}
+
+// Whatever counts as inside a hidden node is hidden.
+pub proof fn hidden_passes_inward(tree: Tree, at: Int, outer: Int) {
+  claim if lies_hidden(tree, outer) and counts_as_inside(tree, detached_modal(tree), at, outer) {
+    lies_hidden(tree, at)
+  }
+
+  detached = detached_modal(tree)
+  within_by_one_step(tree, detached, at, outer)
+  prove every hider in 0..tree.size() {
+    if hides(tree, detached, hider, outer) and counts_as_within(tree, detached, at, outer) {
+      hides(tree, detached, hider, at)
+    }
+  } by {
+    within_is_transitive(tree, detached, at, outer, hider)
+  }
 }

@@ -7,12 +7,15 @@ import ./element { Ambiguous, Container, Element, NearMiss, NotFound, Reason, sh
 import ./links { Links }
 import ./names { Name, Namer, is_wrapper, name_all }
 import ./node { Node, Role, State }
-import ./popups { counts_as_inside, counts_as_within }
+import ./popups { counts_as_inside, counts_as_within, within_is_inside }
 import ./problem { BrokenLink, LinkFault, LinkKind, Problem }
 import ./query { Condition, Query, asks_for_hidden }
-import ./reach { Barrier, Reach, detached_modal, is_open_modal, lies_behind_modal, lies_hidden }
+import ./reach {
+  Barrier, Reach, detached_modal, is_open_modal, lies_behind_modal, lies_hidden,
+  hidden_passes_inward,
+}
 import ./sections { Sections, is_under }
-import ./tree { Tree, parent_is_around, state_passes_down }
+import ./tree { Tree, parent_is_around }
 import ./visible { VisibleText, control_around }
 import ./words { Wording, key, sound }
 

@@ -1,0 +1,184 @@
+// Why spreading marks gets to just the nodes that count as within them.
+
+part of popups
+
+spec fn covers_descendants(tree: Tree, sources: [Size?]) -> Bool {
+  sources.size == tree.size() and every outer in 0..tree.size() {
+    every at in 0..tree.size() {
+      if sources[outer] is not none and tree.is_within(at, outer) { sources[at] is not none }
+    }
+  }
+}
+
+// Each source is right, and only the `pending` popups are still to be covered from them.
+spec fn Popups.is_partly_spread(
+  self,
+  tree: Tree,
+  marks: [Bool],
+  sources: [Size?],
+  pending: [Size],
+) -> Bool {
+  covers_descendants(tree, sources)
+    and (every at, source in sources {
+      if source is some(outer) {
+        marks.get(outer) == true and counts_as_within(tree, @detached, at, outer)
+      }
+    })
+    and (every popup, opener in @openers {
+      if opener is some(at) and is_covered(sources, at) {
+        is_covered(sources, popup) or pending.has(popup)
+      }
+    })
+}
+
+spec fn is_covered(sources: [Size?], at: Int) -> Bool {
+  0 <= at < sources.size and sources[at] is not none
+}
+
+proof fn within_by_steps(tree: Tree, detached: Int?, at: Int, outer: Int, steps: Steps) {
+  claim if leads_to(tree, detached, at, outer, steps.count) {
+    counts_as_within(tree, detached, at, outer)
+  }
+}
+
+pub proof fn is_within_itself(tree: Tree, detached: Int?, at: Int) {
+  claim if 0 <= at < tree.size() { counts_as_within(tree, detached, at, at) }
+
+  within_by_steps(tree, detached, at, at, Steps { count: 0 })
+}
+
+pub proof fn within_by_one_step(tree: Tree, detached: Int?, at: Int, outer: Int) {
+  claim if counts_as_inside(tree, detached, at, outer) {
+    counts_as_within(tree, detached, at, outer)
+  }
+
+  prove every steps: Steps {
+    if tree.entries.get(at) is some(entry)
+        and ((entry.parent is some(parent) and leads_to(tree, detached, parent, outer, steps.count))
+          or (opener_of(tree, detached, at) is some(opener)
+            and leads_to(tree, detached, opener, outer, steps.count))) {
+      counts_as_within(tree, detached, at, outer)
+    }
+  } by {
+    within_by_steps(tree, detached, at, outer, Steps { count: max(steps.count, 0) + 1 })
+  }
+}
+
+pub proof fn within_is_inside(tree: Tree, detached: Int?, at: Int, outer: Int) {
+  claim if counts_as_within(tree, detached, at, outer) and at != outer {
+    counts_as_inside(tree, detached, at, outer)
+  }
+
+  prove every steps: Steps {
+    if leads_to(tree, detached, at, outer, steps.count) and at != outer {
+      counts_as_inside(tree, detached, at, outer)
+    }
+  } by {
+    fewer = Steps { count: steps.count - 1 }
+    if tree.entries.get(at) is some(entry) and entry.parent is some(parent) {
+      within_by_steps(tree, detached, parent, outer, fewer)
+    }
+
+    if opener_of(tree, detached, at) is some(opener) {
+      within_by_steps(tree, detached, opener, outer, fewer)
+    }
+  }
+}
+
+pub proof fn mounted_counts_as_within(tree: Tree, detached: Int?, at: Int, top: Int, outer: Int) {
+  decreases max(at, 0)
+  claim if tree.is_within(at, top) and counts_as_within(tree, detached, top, outer) {
+    counts_as_within(tree, detached, at, outer)
+  }
+
+  if tree.entries.get(at) is some(entry) and entry.parent is some(parent) {
+    mounted_counts_as_within(tree, detached, parent, top, outer)
+    within_by_one_step(tree, detached, at, outer)
+  }
+}
+
+// Whatever a covered node holds or opens is covered.
+spec fn is_fully_spread(tree: Tree, detached: Int?, sources: [Size?]) -> Bool {
+  covers_descendants(tree, sources) and every popup in 0..tree.size() {
+    if opener_of(tree, detached, popup) is some(at) and is_covered(sources, at) {
+      is_covered(sources, popup)
+    }
+  }
+}
+
+proof fn covers_all_within(tree: Tree, detached: Int?, sources: [Size?], at: Int, outer: Int) {
+  require is_fully_spread(tree, detached, sources) and is_covered(sources, outer)
+  claim if counts_as_within(tree, detached, at, outer) { is_covered(sources, at) }
+
+  prove every steps: Steps {
+    if leads_to(tree, detached, at, outer, steps.count) { is_covered(sources, at) }
+  } by {
+    covers_in_steps(tree, detached, sources, at, outer, steps.count)
+  }
+}
+
+proof fn covers_in_steps(
+  tree: Tree,
+  detached: Int?,
+  sources: [Size?],
+  at: Int,
+  outer: Int,
+  count: Int,
+) {
+  require is_fully_spread(tree, detached, sources) and is_covered(sources, outer)
+  decreases max(count, 0)
+  claim if leads_to(tree, detached, at, outer, count) { is_covered(sources, at) }
+
+  if count > 0 and tree.entries.get(at) is some(entry) {
+    if entry.parent is some(parent) {
+      covers_in_steps(tree, detached, sources, parent, outer, count - 1)
+      prove tree.is_within(at, parent)
+    }
+
+    if opener_of(tree, detached, at) is some(opener) {
+      covers_in_steps(tree, detached, sources, opener, outer, count - 1)
+    }
+  }
+}
+
+pub proof fn within_is_transitive(tree: Tree, detached: Int?, at: Int, middle: Int, outer: Int) {
+  require counts_as_within(tree, detached, middle, outer)
+  claim if counts_as_within(tree, detached, at, middle) {
+    counts_as_within(tree, detached, at, outer)
+  }
+
+  prove every steps: Steps {
+    if leads_to(tree, detached, at, middle, steps.count) {
+      counts_as_within(tree, detached, at, outer)
+    }
+  } by {
+    transitive_in_steps(tree, detached, at, middle, outer, steps.count)
+  }
+}
+
+proof fn transitive_in_steps(
+  tree: Tree,
+  detached: Int?,
+  at: Int,
+  middle: Int,
+  outer: Int,
+  count: Int,
+) {
+  require counts_as_within(tree, detached, middle, outer)
+  decreases max(count, 0)
+  claim if leads_to(tree, detached, at, middle, count) {
+    counts_as_within(tree, detached, at, outer)
+  }
+
+  if count > 0 and tree.entries.get(at) is some(entry) {
+    if entry.parent is some(parent) {
+      transitive_in_steps(tree, detached, parent, middle, outer, count - 1)
+    }
+
+    if opener_of(tree, detached, at) is some(opener) {
+      transitive_in_steps(tree, detached, opener, middle, outer, count - 1)
+    }
+
+    within_by_one_step(tree, detached, at, outer)
+  }
+}
