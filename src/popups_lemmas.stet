@@ -182,3 +182,23 @@ proof fn transitive_in_steps(
     within_by_one_step(tree, detached, at, outer)
   }
 }
+
+// From a node that has no opener, and is mounted in none that has one, every step is to a parent.
+pub proof fn only_mounting_counts(tree: Tree, detached: Int?, at: Int, outer: Int) {
+  require every around, entry in tree.entries {
+    if tree.is_within(at, around) {
+      entry.node.opened_by is none or (detached is some(inner) and tree.is_within(inner, around))
+    }
+  }
+
+  decreases max(at, 0)
+  claim counts_as_within(tree, detached, at, outer) == tree.is_within(at, outer)
+  claim counts_as_inside(tree, detached, at, outer) == tree.is_inside(at, outer)
+
+  is_within_itself(tree, detached, at)
+  within_is_inside(tree, detached, at, outer)
+  within_by_one_step(tree, detached, at, outer)
+  if tree.entries.get(at) is some(entry) and entry.parent is some(parent) {
+    only_mounting_counts(tree, detached, parent, outer)
+  }
+}

@@ -1,7 +1,8 @@
 // Which nodes a person can get to. Queries and audits leave out the rest unless they're asked.
 
 import ./popups {
-  Popups, counts_as_inside, counts_as_within, within_by_one_step, within_is_transitive,
+  Popups, counts_as_inside, counts_as_within, is_within_itself, mounted_counts_as_within,
+  only_mounting_counts, within_by_one_step, within_is_transitive,
 }
 import ./tree { Tree }
 
@@ -130,5 +131,53 @@ pub proof fn hidden_passes_inward(tree: Tree, at: Int, outer: Int) {
     }
   } by {
     within_is_transitive(tree, detached, at, outer, hider)
+  }
+}
+
+// No opener brings out what's mounted in a hidden node.
+pub proof fn mounted_in_hidden_is_hidden(tree: Tree, at: Int) {
+  claim if tree.inherits(at, :hidden) { lies_hidden(tree, at) }
+
+  detached = detached_modal(tree)
+  prove every outer in 0..tree.size() {
+    if tree.entries[outer].node.states.has(:hidden) and tree.is_within(at, outer) {
+      hides(tree, detached, outer, at)
+    }
+  } by {
+    is_within_itself(tree, detached, outer)
+    mounted_counts_as_within(tree, detached, at, outer, outer)
+  }
+}
+
+// While a modal dialog is open, openers never leave a screen with nothing within reach.
+pub proof fn front_modal_is_in_reach(tree: Tree, modal: Int) {
+  require is_open_modal(tree, modal)
+  require every later in modal + 1..tree.size() { not is_open_modal(tree, later) }
+  claim not lies_hidden(tree, modal) and not lies_behind_modal(tree, modal)
+
+  is_within_itself(tree, detached_modal(tree), modal)
+  prove every outer in 0..tree.size() { not hides(tree, modal, outer, modal) } by {
+    only_mounting_counts(tree, modal, modal, outer)
+  }
+}
+
+// With no `opened_by`, what's inside a node, hidden or behind a dialog goes by mounting alone.
+pub proof fn no_popups_change_nothing(tree: Tree, at: Int) {
+  require every entry in tree.entries { entry.node.opened_by is none }
+  claim every outer in 0..tree.size() {
+    counts_as_inside(tree, detached_modal(tree), at, outer) == tree.is_inside(at, outer)
+  }
+
+  claim lies_hidden(tree, at) == tree.inherits(at, :hidden)
+  claim lies_behind_modal(tree, at)
+    == (front_modal_before(tree, tree.size()) is some(modal) and not tree.is_within(at, modal))
+
+  detached = detached_modal(tree)
+  mounted_in_hidden_is_hidden(tree, at)
+  prove every outer in 0..tree.size() {
+    counts_as_within(tree, detached, at, outer) == tree.is_within(at, outer)
+      and counts_as_inside(tree, detached, at, outer) == tree.is_inside(at, outer)
+  } by {
+    only_mounting_counts(tree, detached, at, outer)
   }
 }
