@@ -91,7 +91,6 @@ pub fn Popups.spread(self, tree: Tree, marks: [Bool]) -> List<Size?> {
   var sources = List<Size?>.filled(tree.size(), none), pending = List<Size>()
   for source, is_marked in marks {
     invariant pending.is_empty() and @is_partly_spread(tree, marks, sources, pending)
-    invariant every done in 0..source { not marks[done] or sources[done] is not none }
 
     if is_marked { pending.push(source) }
     proof is_within_itself(tree, @detached, source)
@@ -156,7 +155,6 @@ fn Popups.cover(
   end = tree.end(top)
   while at < end {
     decreases end - at
-    invariant sources.size == tree.size() and top <= at
     invariant every i, now in sources {
       now
         == if top <= i < min(at, end) and (old sources)[i] is none {
@@ -165,17 +163,6 @@ fn Popups.cover(
           (old sources)[i]
         }
     }
-
-    invariant every popup in popups {
-      popup < tree.size() and counts_as_within(tree, @detached, popup, source)
-    }
-
-    invariant every popup, opener in @openers {
-      if opener is some(i) and sources[i] != (old sources)[i] { popups.has(popup) }
-    }
-
-    invariant sources.count(each => each is none) + min(popups.size, 1)
-      <= (old sources).count(each => each is none)
 
     if sources[at] is none {
       proof mounted_counts_as_within(tree, @detached, at, top, source)
@@ -189,10 +176,6 @@ fn Popups.cover(
     } else {
       at = tree.end(at)
     }
-  }
-
-  prove every i in top..end { counts_as_within(tree, @detached, i, source) } by {
-    mounted_counts_as_within(tree, @detached, i, top, source)
   }
 
   prove every outer in top..end {

@@ -41,10 +41,8 @@ proof fn within_by_steps(tree: Tree, detached: Int?, at: Int, outer: Int, steps:
   }
 }
 
-pub proof fn is_within_itself(tree: Tree, detached: Int?, at: Int) {
+proof fn is_within_itself(tree: Tree, detached: Int?, at: Int) {
   claim if 0 <= at < tree.size() { counts_as_within(tree, detached, at, at) }
-
-  within_by_steps(tree, detached, at, at, Steps { count: 0 })
 }
 
 pub proof fn within_by_one_step(tree: Tree, detached: Int?, at: Int, outer: Int) {
@@ -67,21 +65,6 @@ pub proof fn within_by_one_step(tree: Tree, detached: Int?, at: Int, outer: Int)
 pub proof fn within_is_inside(tree: Tree, detached: Int?, at: Int, outer: Int) {
   claim if counts_as_within(tree, detached, at, outer) and at != outer {
     counts_as_inside(tree, detached, at, outer)
-  }
-
-  prove every steps: Steps {
-    if leads_to(tree, detached, at, outer, steps.count) and at != outer {
-      counts_as_inside(tree, detached, at, outer)
-    }
-  } by {
-    fewer = Steps { count: steps.count - 1 }
-    if tree.entries.get(at) is some(entry) and entry.parent is some(parent) {
-      within_by_steps(tree, detached, parent, outer, fewer)
-    }
-
-    if opener_of(tree, detached, at) is some(opener) {
-      within_by_steps(tree, detached, opener, outer, fewer)
-    }
   }
 }
 
@@ -132,7 +115,6 @@ proof fn covers_in_steps(
   if count > 0 and tree.entries.get(at) is some(entry) {
     if entry.parent is some(parent) {
       covers_in_steps(tree, detached, sources, parent, outer, count - 1)
-      prove tree.is_within(at, parent)
     }
 
     if opener_of(tree, detached, at) is some(opener) {
@@ -195,8 +177,6 @@ pub proof fn only_mounting_counts(tree: Tree, detached: Int?, at: Int, outer: In
   claim counts_as_within(tree, detached, at, outer) == tree.is_within(at, outer)
   claim counts_as_inside(tree, detached, at, outer) == tree.is_inside(at, outer)
 
-  is_within_itself(tree, detached, at)
-  within_is_inside(tree, detached, at, outer)
   within_by_one_step(tree, detached, at, outer)
   if tree.entries.get(at) is some(entry) and entry.parent is some(parent) {
     only_mounting_counts(tree, detached, parent, outer)

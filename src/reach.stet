@@ -1,8 +1,8 @@
 // Which nodes a person can get to. Queries and audits leave out the rest unless they're asked.
 
 import ./popups {
-  Popups, counts_as_inside, counts_as_within, is_within_itself, mounted_counts_as_within,
-  only_mounting_counts, within_by_one_step, within_is_transitive,
+  Popups, counts_as_inside, counts_as_within, mounted_counts_as_within, only_mounting_counts,
+  within_by_one_step, within_is_transitive,
 }
 import ./tree { Tree }
 
@@ -144,7 +144,6 @@ pub proof fn mounted_in_hidden_is_hidden(tree: Tree, at: Int) {
       hides(tree, detached, outer, at)
     }
   } by {
-    is_within_itself(tree, detached, outer)
     mounted_counts_as_within(tree, detached, at, outer, outer)
   }
 }
@@ -155,7 +154,6 @@ pub proof fn front_modal_is_in_reach(tree: Tree, modal: Int) {
   require every later in modal + 1..tree.size() { not is_open_modal(tree, later) }
   claim not lies_hidden(tree, modal) and not lies_behind_modal(tree, modal)
 
-  is_within_itself(tree, detached_modal(tree), modal)
   prove every outer in 0..tree.size() { not hides(tree, modal, outer, modal) } by {
     only_mounting_counts(tree, modal, modal, outer)
   }
@@ -173,7 +171,6 @@ pub proof fn no_popups_change_nothing(tree: Tree, at: Int) {
     == (front_modal_before(tree, tree.size()) is some(modal) and not tree.is_within(at, modal))
 
   detached = detached_modal(tree)
-  mounted_in_hidden_is_hidden(tree, at)
   prove every outer in 0..tree.size() {
     counts_as_within(tree, detached, at, outer) == tree.is_within(at, outer)
       and counts_as_inside(tree, detached, at, outer) == tree.is_inside(at, outer)
