@@ -60,7 +60,7 @@ nothing matches: role button, name "Save", pressed
 | `.named("Save")` | Keep those with that spoken name |
 | `.showing("Ann")` | Keep those that show that text anywhere inside them, as a table's row does |
 | `.enabled()`, `.that_is(:checked)`, `.that_is_not(:expanded)` | Keep those that are in a state, or aren't. `hidden` and `disabled` cover all that's inside a node |
-| `.inside(query)` | Keep those inside a node that the other query describes, at any depth. If that asks for `that_is(:hidden)`, or its own container does, hidden nodes are included |
+| `.inside(query)` | Keep those inside a node that the other query describes, at any depth, or in a popup that it opened. If that query asks for `that_is(:hidden)`, or its own container does, hidden nodes are included |
 | `.under("Pro")` | Keep those in the section of any heading with that name |
 | `.in_column("Owner")` | Keep the cells in any column that has a header with that name, and all that's inside them |
 | `.in_row_with("Owner", "Ann")` | Keep the rows where such a cell of their own shows that text, as `showing` means it, and all that's inside them. `:part` applies only to the text |
@@ -73,6 +73,39 @@ Words have to be the whole name or text, unless you add `:part`, as in `by_text(
 | `screen.find(query)` | The only `Element` that fits. It fails with `NotFound`, which has the five nearest misses and their reasons (pass `max_near_misses` for more), or with `Ambiguous`, which has every match |
 | `screen.find_all(query)` | All that fit, in reading order. Use it to check that something is absent |
 | `screen.audit()` | A list of `Problem`s. Pass `[:hidden]`, `[:behind_modal]` or both to audit those parts too |
+
+## Dropdowns and menus
+
+Many toolkits mount a popup at the root, apart from the control that opened it. Put that control's id in the popup's `opened_by`. To find an option in a dialog's dropdown, with `find` as above:
+
+```stet
+test "a country can be picked" {
+  screen = Screen(Node {
+    children: [
+      Node {
+        role: :dialog,
+        label: "Address",
+        states: [:modal],
+        children: [Node { role: :combo_box, id: "country", label: "Country" }],
+      },
+      Node {
+        role: :list_box,
+        label: "Countries",
+        opened_by: "country",
+        children: [Node { role: :option, id: "fr", text: "France" }],
+      },
+    ],
+  })
+
+  expect find(screen, by_role(:option).named("France").inside(by_label("Country"))).id == "fr"
+}
+```
+
+A popup and its contents count as inside the opener, and inside all that the opener is inside, as well as where they're mounted. So `inside` finds them, and queries and audits reach them if they were opened from the front modal dialog. A popup may have any role, come before or after its opener, and open another, to any depth. If nodes share the id, the opener is the first, and if none has it, `opened_by` has no effect. An audit reports neither.
+
+**A popup whose opener is hidden is hidden too,** like anything else inside a hidden node. So leave out `opened_by` for a popup that stays on screen after its opener has gone. The front modal dialog needs no such care: if an opener would hide it, its `opened_by` has no effect, and nor has that of a node that it's mounted in.
+
+Names, visible text, reading order, `disabled`, sections, columns, rows, an audit's siblings, an element's container and which modal dialog is in front all go by where a popup is mounted. For those, a node is hidden only if it's marked so, or is mounted in one that is.
 
 ## Headings and tables
 
@@ -109,16 +142,18 @@ Names are worked out as if Unicode's private-use characters weren't there, since
 
 Proved, for every screen and query:
 
-- Making a `Screen`, which works out every name, comes to an end, whatever the labels refer to.
+- Making a `Screen`, which works out every name, comes to an end, whatever the labels and `opened_by` refer to.
 - A `Screen` has just the nodes that you gave it, in reading order, each inside the nodes that you put it in.
 - Each call that builds a query adds the one condition that it's named for, and keeps the others. `including` adds none. Only it and `that_is(:hidden)` widen a query's reach, and only by the barrier that they name. A container's `that_is(:hidden)` counts too, and only hidden nodes can then fit. That it counts at every depth is only tested.
 - `find` returns a node only if it's the only one that fits. It reports `NotFound` only if none fits, and `Ambiguous` only if at least two do.
 - `find_all` returns exactly the nodes that are within reach and meet every condition, once each and in order. `Ambiguous` has that same list.
 - Nothing hidden or inside a hidden node is a match, and while a modal dialog is open nothing outside the front one is, unless the query includes it. A near miss may be such a node, and then says so.
-- `by_text` and `showing` find the nodes that the tables above describe. A node that's on screen is never found by text that's hidden inside it.
+- For that and for `inside`, a node is inside just those that a chain of parents and openers leads to, however long it is, and even if it goes round in a circle. The opener is the first node with the id. The one exception is the front modal dialog's, which is described above.
+- No opener brings out what's mounted in a hidden node, or puts the front modal dialog out of reach. With no `opened_by`, what's inside, hidden or behind a dialog goes by mounting alone.
+- `by_text` and `showing` find the nodes that the tables above describe. A node that's on screen is never found by text that's mounted in a hidden node inside it.
 - `by_label` leaves out a picture or a plain node just when the words also fit the name of the control that it's in.
 - `under` keeps just the nodes in the sections of the headings with that name, and `in_column` and `in_row_with` just those in the columns and rows that are described above, whatever the levels and spans.
-- Nothing on screen is under a hidden heading, has a section ended by one, or is a cell in a hidden header's column. A hidden cell takes no place in a row that's on screen.
+- Nothing on screen is under a hidden heading, has a section ended by one, or is a cell in a hidden header's column. A hidden cell takes no place in a row that's on screen. Here too, what's hidden goes by mounting.
 - An `Element` has its node's id, role, value, name, text and states.
 - A near miss has a reason for each condition that it fails and each barrier that keeps it out of reach, and no other reasons. The role, id, name, text, state or other node that a reason gives is the true one.
 - An audit reports as unnamed exactly the controls within its reach that have no name.
@@ -127,11 +162,12 @@ Those proofs are about calls that return. They take as given each node's name, t
 
 - What each name is, and whether it counts as a label.
 - That private-use characters change no name and no audit, wherever they're put.
+- That `opened_by` changes no name, container, heading, column, broken link or set of siblings.
 - What each role means. Every role is tried against lists that are written out in [tests/roles.tests](tests/roles.tests).
 - That case, spacing and the like make no difference. Text beyond ASCII has examples only.
 - An `Element`'s container, heading and column, and how their names are shortened.
 - That adding hidden headings, headers and cells changes no answer about what's on screen.
-- Which nodes are near misses, their order, and the words that a reason quotes from `showing`, `under`, `in_column` or `in_row_with`.
+- Which nodes are near misses, their order, which of several hidden nodes a reason blames, and the words that a reason quotes from `showing`, `under`, `in_column` or `in_row_with`.
 - An audit's broken links, and its siblings that sound identical.
 - That wrapping a widget in a plain container or an unnamed group changes no answer, message or audit, except in positions, and for a query that asks for the wrapper's role.
 - The wording of messages, which has examples only.
@@ -141,7 +177,7 @@ Nothing has been compared with a real browser or screen reader.
 
 ## Cost
 
-There's no limit on a screen's size or depth. A table of 100,000 nodes is named, queried and audited in about 0.2 s, and so are 100,000 levels of plain containers. A cell's span costs nothing, however large. An `Element` has only the first 60 characters of its container's, heading's and column's names, so a page that's laid out in one table cell costs no more than any other.
+There's no limit on a screen's size or depth. A table of 100,000 nodes is named, queried and audited in about 0.2 s, and so are 100,000 levels of plain containers. A cell's span costs nothing, however large. A chain of 20,000 submenus is made and queried in about 0.05 s. An `Element` has only the first 60 characters of its container's, heading's and column's names, so a page that's laid out in one table cell costs no more than any other.
 
 Each name and each `Element` is worked out in full, so the cost grows with the square of the size where thousands of them cover the same thousands of nodes or words:
 
