@@ -157,6 +157,20 @@ test "a hidden opener hides its submenus from an audit too" {
   expect screen.audit([:hidden]).map(problem => "{problem}") == ["no name: menu_item #blank"]
 }
 
+test "a popup that its opener hides is still part of the name and the text where it's mounted" {
+  tip = Node { role: :tooltip, text: "now", opened_by: "gone" }
+  agree = Node { role: :checkbox, id: "agree", opened_by: "gone" }
+  screen = screen_of([
+    hidden(button("gone", "Gone")),
+    Node { ..button("save", "Save"), children: [tip] },
+    Node { role: :label, text: "Agree", children: [agree] },
+  ])
+
+  save = screen.find(by_id("save"))
+  expect (save.name, save.text) == ("Save now", "Save now")
+  expect screen.find(by_id("agree").that_is(:hidden)).name == "Agree"
+}
+
 test "a hidden popup stays hidden, and doesn't hide its opener" {
   list = countries("country")
   screen = screen_of([address(), each(hidden(list), hidden(Node { children: [list] }))])
