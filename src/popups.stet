@@ -9,8 +9,8 @@ pub type Popups {
   // This node, and those that it's mounted in, count as having no opener.
   pub readonly detached: Size?,
 
-  openers: List<Size?>,      // For each node, the one that opened it.
-  opened: List<List<Size>>,  // For each node, the popups that it opened.
+  openers: List<Size?>,           // For each node, the one that opened it.
+  opened: Map<Size, List<Size>>,  // For each opener, its popups.
 }
 
 pub fn Popups.new(tree: Tree, detached: Size? = none) -> Popups {
@@ -18,9 +18,9 @@ pub fn Popups.new(tree: Tree, detached: Size? = none) -> Popups {
   claim result.describes(tree) and result.detached == detached
 
   openers = openers_of(tree, detached)
-  var opened = List.filled(tree.size(), List<Size>())
+  var opened = Map<Size, List<Size>>()
   for popup, opener in openers {
-    if opener is some(at) { opened[at].push(popup) }
+    if opener is some(at) { opened.get_or_insert(at, []).push(popup) }
   }
 
   Popups { detached, openers, opened }
@@ -166,12 +166,15 @@ fn Popups.cover(
 
     if sources[at] is none {
       proof mounted_counts_as_within(tree, @detached, at, top, source)
-      prove every popup in @opened[at] { counts_as_within(tree, @detached, popup, source) } by {
-        within_by_one_step(tree, @detached, popup, source)
+      sources[at] = source
+      if @opened.get(at) is some(opened) {
+        prove every popup in opened { counts_as_within(tree, @detached, popup, source) } by {
+          within_by_one_step(tree, @detached, popup, source)
+        }
+
+        popups.extend(opened)
       }
 
-      sources[at] = source
-      popups.extend(@opened[at])
       at += 1
     } else {
       at = tree.end(at)

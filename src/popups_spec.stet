@@ -4,13 +4,14 @@ part of popups
 
 pub spec fn Popups.describes(self, tree: Tree) -> Bool {
   @openers.size == tree.size()
-    and @opened.size == tree.size()
     and (every at, opener in @openers { opener == opener_of(tree, @detached, at) })
     and (every at, popups in @opened {
       every popup in popups { popup < tree.size() and @openers[popup] == at }
     })
     and (every popup, opener in @openers {
-      if opener is some(at) { at < tree.size() and @opened[at].has(popup) }
+      if opener is some(at) {
+        at < tree.size() and @opened.get(at) is some(popups) and popups.has(popup)
+      }
     })
 }
 

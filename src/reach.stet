@@ -36,8 +36,12 @@ pub fn Reach.new(tree: Tree) -> Reach {
     hiders = popups.spread(tree, is_marked_hidden)
   }
 
-  modals = popups.spread(tree, List.filled_by(tree.size(), at => front_modal == at))
-  is_behind_modal = modals.map(modal => front_modal is not none and modal is none)
+  is_behind_modal = if front_modal is some(modal) {
+    popups.spread(tree, List.filled_by(tree.size(), at => at == modal)).map(found => found is none)
+  } else {
+    List.filled(tree.size(), false)
+  }
+
   Reach { popups, is_hidden_as_mounted, hiders, front_modal, is_behind_modal }
 }
 
