@@ -144,26 +144,30 @@ Proved, for every screen and query:
 
 - Making a `Screen`, which works out every name, comes to an end, whatever the labels and `opened_by` refer to.
 - A `Screen` has just the nodes that you gave it, in reading order, each inside the nodes that you put it in.
-- Each call that builds a query adds the one condition that it's named for, and keeps the others. `including` adds none. Only it and `that_is(:hidden)` widen a query's reach, and only by the barrier that they name. A container's `that_is(:hidden)` counts too, and only hidden nodes can then fit. That it counts at every depth is only tested.
+- Each call that builds a query adds the one condition that it's named for, and keeps the others. `including` adds none.
+- A query reaches behind a modal dialog only with `including(:behind_modal)`. It reaches hidden nodes only with `including(:hidden)`, or with a condition that only hidden nodes can meet, such as `that_is(:hidden)`.
 - `find` returns a node only if it's the only one that fits. It reports `NotFound` only if none fits, and `Ambiguous` only if at least two do.
 - `find_all` returns exactly the nodes that are within reach and meet every condition, once each and in order. `Ambiguous` has that same list.
 - Nothing hidden or inside a hidden node is a match, and while a modal dialog is open nothing outside the front one is, unless the query includes it. A near miss may be such a node, and then says so.
-- For that and for `inside`, a node is inside just those that a chain of parents and openers leads to, however long it is, and even if it goes round in a circle. The opener is the first node with the id. The one exception is the front modal dialog's, which is described above.
-- No opener brings out what's mounted in a hidden node, or puts the front modal dialog out of reach. With no `opened_by`, what's inside, hidden or behind a dialog goes by mounting alone.
-- `by_text` and `showing` find the nodes that the tables above describe. A node that's on screen is never found by text that's mounted in a hidden node inside it.
+- For that rule and for `inside`, a node is inside its parent, its opener and all that they're inside, and nothing else. The opener is the first node with the id. If an opener would hide the front modal dialog, that dialog and the nodes that it's mounted in count as having none.
+- No opener brings out what's mounted in a hidden node, or puts the front modal dialog itself out of reach. With no `opened_by`, what's inside, hidden or behind a dialog goes by mounting alone.
+- `by_text` and `showing` find the nodes that the tables above describe. Neither finds a node on screen by the text of a hidden node inside it.
 - `by_label` leaves out a picture or a plain node just when the words also fit the name of the control that it's in.
 - `under` keeps just the nodes in the sections of the headings with that name, and `in_column` and `in_row_with` just those in the columns and rows that are described above, whatever the levels and spans.
-- Nothing on screen is under a hidden heading, has a section ended by one, or is a cell in a hidden header's column. A hidden cell takes no place in a row that's on screen. Here too, what's hidden goes by mounting.
+- A hidden heading starts and ends no section on screen, and a hidden header names no column there. A hidden cell or header takes no place in a row that's on screen, so the next one gets its column.
 - An `Element` has its node's id, role, value, name, text and states.
 - A near miss has a reason for each condition that it fails and each barrier that keeps it out of reach, and no other reasons. The role, id, name, text, state or other node that a reason gives is the true one.
 - An audit reports as unnamed exactly the controls within its reach that have no name.
 
-Those proofs are about calls that return. They take as given each node's name, the kind of each role, and how text is tidied and made ready to compare. Those three, and the rest of this list, are only tested, by examples and by comparing random screens with a slow, plain model:
+**The rules above on text, headings and tables go by where a popup is mounted.** There, a popup doesn't count as hidden just because its opener is. And if a plain popup is mounted in a cell or a control, its text finds that node and not the popup. So `by_text` can find the text of a hidden popup, or miss that of one that the front dialog opened. [REVIEWS.md](REVIEWS.md) has examples.
+
+The proofs are about calls that return. They assume that three things are right: each node's name, what each role means, and how text is tidied before it's compared. Those and the rest of this list are only tested, by examples and by comparing random screens with a slow, plain model:
 
 - What each name is, and whether it counts as a label.
 - That private-use characters change no name and no audit, wherever they're put.
 - That `opened_by` changes no name, container, heading, column, broken link or set of siblings.
 - What each role means. Every role is tried against lists that are written out in [tests/roles.tests](tests/roles.tests).
+- That `that_is(:hidden)` on a container in `inside` includes hidden nodes.
 - That case, spacing and the like make no difference. Text beyond ASCII has examples only.
 - An `Element`'s container, heading and column, and how their names are shortened.
 - That adding hidden headings, headers and cells changes no answer about what's on screen.
