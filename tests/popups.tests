@@ -190,6 +190,29 @@ test "the front modal dialog and its dropdown stay in reach when the menu that o
   expect ids(screen, options().inside(by_role(:menu).that_is(:hidden))) == []
 }
 
+fn page_around_a_dialog(opened_by: Str) -> Screen {
+  page = Node {
+    opened_by,
+    children: [button("save", "Save"), modal("Address", [button("more", "More")])],
+  }
+
+  screen_of([button("edit", "Edit"), page])
+}
+
+test "the page around the front dialog stays behind it, even if that dialog opened it" {
+  screen = page_around_a_dialog("more")
+  expect ids(screen, by_role(:button)) == ["more"]
+  expect nearest_miss(screen, by_role(:button).named("Save"))
+    == `button "Save" #save: it's behind the modal dialog "Address"`
+}
+
+test "the page around the front dialog is still inside its opener" {
+  opener = each("edit", "more")
+  (screen, inside) = (page_around_a_dialog(opener), by_role(:button).inside(by_id(opener)))
+  expect ids(screen, inside) == ["more"]
+  expect ids(screen, inside.including(:behind_modal)) == ["save", "more"]
+}
+
 fn everywhere(query: Query) -> Query { query.including(:hidden).including(:behind_modal) }
 
 // An opener can hide a popup, so that state is left out.
