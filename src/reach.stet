@@ -163,6 +163,20 @@ pub proof fn front_modal_is_in_reach(tree: Tree, modal: Int) {
   }
 }
 
+// A node is in front only by being mounted in the front dialog, or in a popup that doesn't hold it.
+pub proof fn page_stays_behind_modal(tree: Tree, modal: Int, at: Int) {
+  require front_modal_before(tree, tree.size()) == modal
+  require every popup, entry in tree.entries {
+    if entry.node.opened_by is not none and tree.is_within(at, popup) {
+      tree.is_within(modal, popup)
+    }
+  }
+
+  claim lies_behind_modal(tree, at) == not tree.is_within(at, modal)
+
+  only_mounting_counts(tree, modal, at, modal)
+}
+
 // With no `opened_by`, what's inside a node, hidden or behind a dialog goes by mounting alone.
 pub proof fn no_popups_change_nothing(tree: Tree, at: Int) {
   require every entry in tree.entries { entry.node.opened_by is none }

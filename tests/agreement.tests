@@ -55,8 +55,8 @@ fn is_true(reason: Reason, spot: Spot, model: Model, request: Request) -> Bool {
     :inherits_state(state, source) => model.spots[source.position].node.states.has(state)
       and (model.spots[source.position].holds(spot)
         or (state == :hidden and model.is_within(spot, model.spots[source.position])))
-    :behind_modal(modal) => model.front_modal() == model.spots[modal.position]
-      and not model.is_within(spot, model.spots[modal.position])
+    :behind_modal(modal) =>
+      model.front_modal() == model.spots[modal.position] and model.is_behind_modal(spot)
     :not_showing(_) =>
       request.filters.any(filter => filter is :showing(..) and not model.meets_filter(spot, filter))
     :not_inside(_) =>

@@ -126,7 +126,7 @@ fn barrier_reasons(model: Model, spot: Spot, request: Request) -> List<Reason> {
   }
 
   if model.front_modal() is some(modal)
-      and not model.is_within(spot, modal)
+      and model.is_behind_modal(spot)
       and not request.includes_behind_modal {
     reasons.push(:behind_modal(model.element(modal)))
   }

@@ -92,14 +92,21 @@ pub fn Model.front_modal(self) -> Spot? {
   @spots.filter(spot => spot.node.states.has(:modal) and not @is_mounted_in(spot, :hidden)).last()
 }
 
+// The openers of the nodes that the front dialog is mounted in bring nothing out from behind it.
+pub fn Model.is_behind_modal(self, spot: Spot) -> Bool {
+  @front_modal() is some(modal)
+    and spot.path != modal.path
+    and not @all_around(spot, @ancestors(modal)).has(modal)
+}
+
 pub fn Model.is_in_reach(
   self,
   spot: Spot,
   includes_hidden: Bool,
   includes_behind_modal: Bool,
 ) -> Bool {
-  is_behind = @front_modal() is some(modal) and not @is_within(spot, modal)
-  (includes_hidden or not @has_state(spot, :hidden)) and (includes_behind_modal or not is_behind)
+  (includes_hidden or not @has_state(spot, :hidden))
+    and (includes_behind_modal or not @is_behind_modal(spot))
 }
 
 // Names.
