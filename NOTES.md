@@ -5,7 +5,7 @@
 
 ## Rules that must always hold
 1. When I ask for one control, I get it only if exactly one fits. None is a failure, and so are several.
-2. I never get anything that's inside a hidden node, or behind an open modal dialog, unless I asked for it. A popup is inside its opener for this too.
+2. I never get anything that's inside a hidden node, or behind an open modal dialog, unless I asked for it. A popup is inside its opener for this too, but `opened_by` on a node that the front dialog is mounted in brings nothing out from behind that dialog.
 3. Everything that I get fits all of my query, and nothing within reach that fits is left out.
 4. Making a screen always ends, even when labels refer to each other or popups open each other.
 5. Wrapping a widget in a container that means nothing changes no name, no answer and no audit.

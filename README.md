@@ -101,7 +101,7 @@ test "a country can be picked" {
 }
 ```
 
-A popup and its contents count as inside the opener, and inside all that the opener is inside, as well as where they're mounted. So `inside` finds them, and queries and audits reach them if they were opened from the front modal dialog. A popup may have any role, come before or after its opener, and open another, to any depth. If nodes share the id, the opener is the first, and if none has it, `opened_by` has no effect. An audit reports neither.
+A popup and its contents count as inside the opener, and inside all that the opener is inside, as well as where they're mounted. So `inside` finds them, and queries and audits reach them if they were opened from the front modal dialog. A popup may have any role, come before or after its opener, and open another, to any depth. If nodes share the id, the opener is the first, and if none has it, `opened_by` has no effect. An audit reports neither. On a node that the front modal dialog is mounted in, `opened_by` counts for `inside`, but brings nothing out from behind that dialog.
 
 **A popup whose opener is hidden is hidden too,** like anything else inside a hidden node. So leave out `opened_by` for a popup that stays on screen after its opener has gone. The front modal dialog needs no such care: if an opener would hide it, its `opened_by` has no effect, and nor has that of a node that it's mounted in.
 
@@ -150,6 +150,7 @@ Proved, for every screen and query:
 - `find_all` returns exactly the nodes that are within reach and meet every condition, once each and in order. `Ambiguous` has that same list.
 - Nothing hidden or inside a hidden node is a match, and while a modal dialog is open nothing outside the front one is, unless the query includes it. A near miss may be such a node, and then says so.
 - For that rule and for `inside`, a node is inside its parent, its opener and all that they're inside, and nothing else. The opener is the first node with the id. If an opener would hide the front modal dialog, that dialog and the nodes that it's mounted in count as having none.
+- What's outside the front modal dialog is behind it, unless it's mounted in a popup that doesn't hold that dialog.
 - No opener brings out what's mounted in a hidden node, or puts the front modal dialog itself out of reach. With no `opened_by`, what's inside, hidden or behind a dialog goes by mounting alone.
 - `by_text` and `showing` find the nodes that the tables above describe. Neither finds a node on screen by the text of a hidden node inside it.
 - `by_label` leaves out a picture or a plain node just when the words also fit the name of the control that it's in.

@@ -249,6 +249,6 @@ spec fn Screen.tells_of_modal(self, reason: Reason, at: Int) -> Bool {
   reason is :behind_modal(modal)
     and @describes(modal)
     and is_open_modal(@tree, modal.position)
-    and not counts_as_within(@tree, detached_modal(@tree), at, modal.position)
+    and not is_in_front(@tree, at, modal.position)
     and every later in modal.position + 1..@size() { not is_open_modal(@tree, later) }
 }

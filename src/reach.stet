@@ -37,7 +37,10 @@ pub fn Reach.new(tree: Tree) -> Reach {
   }
 
   is_behind_modal = if front_modal is some(modal) {
-    popups.spread(tree, List.filled_by(tree.size(), at => at == modal)).map(found => found is none)
+    // A node around the dialog may hold the whole page, so its opener doesn't bring it forward.
+    Popups(tree, detached: modal)
+      .spread(tree, List.filled_by(tree.size(), at => at == modal))
+      .map(found => found is none)
   } else {
     List.filled(tree.size(), false)
   }
@@ -107,8 +110,12 @@ pub spec fn is_open_modal(tree: Tree, at: Int) -> Bool {
 
 // Of several open modal dialogs, the last in reading order is in front.
 pub spec fn lies_behind_modal(tree: Tree, at: Int) -> Bool {
-  front_modal_before(tree, tree.size()) is some(modal)
-    and not counts_as_within(tree, detached_modal(tree), at, modal)
+  front_modal_before(tree, tree.size()) is some(modal) and not is_in_front(tree, at, modal)
+}
+
+// Whether a node counts as within a modal dialog, without the openers of the nodes around that.
+pub spec fn is_in_front(tree: Tree, at: Int, modal: Int) -> Bool {
+  counts_as_within(tree, modal, at, modal)
 }
 
 spec fn front_modal_before(tree: Tree, end: Int) -> Int? {
@@ -194,5 +201,9 @@ pub proof fn no_popups_change_nothing(tree: Tree, at: Int) {
       and counts_as_inside(tree, detached, at, outer) == tree.is_inside(at, outer)
   } by {
     only_mounting_counts(tree, detached, at, outer)
+  }
+
+  if front_modal_before(tree, tree.size()) is some(modal) {
+    page_stays_behind_modal(tree, modal, at)
   }
 }

@@ -7,11 +7,11 @@ import ./element { Ambiguous, Container, Element, NearMiss, NotFound, Reason, sh
 import ./links { Links }
 import ./names { Name, Namer, is_wrapper, name_all }
 import ./node { Node, Role, State }
-import ./popups { counts_as_inside, counts_as_within, within_is_inside }
+import ./popups { counts_as_inside, within_is_inside }
 import ./problem { BrokenLink, LinkFault, LinkKind, Problem }
 import ./query { Condition, Query, asks_for_hidden }
 import ./reach {
-  Barrier, Reach, detached_modal, is_open_modal, lies_behind_modal, lies_hidden,
+  Barrier, Reach, detached_modal, is_in_front, is_open_modal, lies_behind_modal, lies_hidden,
   hidden_passes_inward,
 }
 import ./sections { Sections, is_under }
@@ -106,8 +106,7 @@ pub fn Screen.find_all(self, query: Query) -> List<Element> {
     every open in 0..@size() {
       if is_open_modal(@tree, open) {
         any modal in open..@size() {
-          is_open_modal(@tree, modal)
-            and counts_as_within(@tree, detached_modal(@tree), element.position, modal)
+          is_open_modal(@tree, modal) and is_in_front(@tree, element.position, modal)
         }
       }
     }
