@@ -171,6 +171,47 @@ test "a popup that its opener hides is still part of the name and the text where
   expect screen.find(by_id("agree").that_is(:hidden)).name == "Agree"
 }
 
+fn closed_menu() -> Node {
+  hidden(Node { role: :menu, children: [item("open", "Filter")] })
+}
+
+fn filters() -> Node {
+  Node { ..dialog("Filters", [button("apply", "Apply"), button("blank", "")]), opened_by: "open" }
+}
+
+test "a panel stays on screen when the menu that opened it closes, and isn't inside that menu" {
+  (screen, buttons) = (screen_of([closed_menu(), filters()]), by_role(:button))
+  expect screen.find(by_role(:dialog)).name == "Filters"
+  expect ids(screen, buttons) == ["apply", "blank"]
+  expect screen.find_all(buttons).all(found => not found.states.has(:hidden))
+  expect screen.audit() is [:unnamed(control)] and control.id == "blank"
+  expect ids(screen, buttons.that_is(:hidden)) == []
+  expect ids(screen, buttons.inside(by_id("open")).including(:hidden)) == []
+}
+
+test "a panel that's marked hidden is still inside its hidden opener" {
+  (screen, buttons) = (screen_of([closed_menu(), hidden(filters())]), by_role(:button))
+  expect ids(screen, buttons) == []
+  expect screen.audit() == []
+  expect ids(screen, buttons.that_is(:hidden)) == ["apply", "blank"]
+  expect ids(screen, buttons.inside(by_id("open")).including(:hidden)) == ["apply", "blank"]
+}
+
+test "a heading whose opener is hidden is on screen, as the nodes under it are" {
+  form = Node {
+    opened_by: "rename",
+    children: [
+      Node { ..heading("New name"), id: "h" },
+      Node { role: :text_box, id: "name", label: "Name" },
+    ],
+  }
+
+  screen = screen_of([hidden(button("rename", "Rename")), form, button("next", "Next")])
+  expect ids(screen, by_role(:heading)) == ["h"]
+  expect ids(screen, by_label("Name")) == ["name"]
+  expect ids(screen, by_role(:button).under("New name")) == ["next"]
+}
+
 test "a hidden popup stays hidden, and doesn't hide its opener" {
   list = countries("country")
   screen = screen_of([address(), each(hidden(list), hidden(Node { children: [list] }))])
