@@ -158,6 +158,7 @@ fn Screen.is_in_state(self, at: Size, state: State) -> Bool {
 
 fn Screen.element(self, at: Size) -> Element {
   claim result.position == at and @describes(result)
+  claim result.states.has(:hidden) == @tree.inherits(at, :hidden)
 
   node = @tree.node(at)
   Element {

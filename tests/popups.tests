@@ -254,15 +254,11 @@ test "the page around the front dialog is still inside its opener" {
   expect ids(screen, inside.including(:behind_modal)) == ["save", "more"]
 }
 
-fn everywhere(query: Query) -> Query { query.including(:hidden).including(:behind_modal) }
-
-// An opener can hide a popup, so that state is left out.
-fn as_mounted(screen: Screen, query: Query) -> List<Element> {
-  screen.find_all(everywhere(query))
-    .map(found => Element { ..found, states: found.states.filter(state => state != :hidden) })
+fn past_any_modal(screen: Screen, query: Query) -> List<Element> {
+  screen.find_all(query.including(:behind_modal))
 }
 
-test "openers change no name, text, container, section, column, row or audit" (seed: Int) {
+test "openers change no state, name, text, container, section, column, row or audit" (seed: Int) {
   set_time_limit(120s)
   theme: Theme = each(:labels, :layout)
   var rng = random.new(seed)
@@ -271,14 +267,13 @@ test "openers change no name, text, container, section, column, row or audit" (s
   var queries = Role.all.map(role => by_role(role))
   for _ in 0..8 {
     request = theme.request(edit rng)
-    if not request.filters.any(
-      filter => filter is :inside(_) | :that_is(:hidden) | :that_is_not(:hidden)
-    ) {
-      queries.push(request.query())
-    }
+    if not request.filters.any(filter => filter is :inside(_)) { queries.push(request.query()) }
   }
 
-  for query in queries { expect as_mounted(linked, query) == as_mounted(bare, query) }
-  expect linked.audit([:hidden, :behind_modal]).map(problem => "{problem}")
-    == bare.audit([:hidden, :behind_modal]).map(problem => "{problem}")
+  for query in queries + queries.map(query => query.including(:hidden)) {
+    expect past_any_modal(linked, query) == past_any_modal(bare, query)
+  }
+
+  expect linked.audit([:behind_modal]) == bare.audit([:behind_modal])
+  expect linked.audit([:hidden, :behind_modal]) == bare.audit([:hidden, :behind_modal])
 }
