@@ -1,7 +1,7 @@
 # Notes
 
 ## Open questions
-- **Is a popup hidden when its opener is?** The ticket on popups says that a popup counts as inside its opener, and lists what still goes by where it's mounted. `hidden` is in neither of its lists. SPEC.md excludes anything inside a hidden node, so for now the answer is yes. The price is that a popup that stays on screen after its opener is hidden, such as a panel that a closed menu opened, is found only by including hidden nodes, or by leaving out its `opened_by`. The front modal dialog is the exception (rule 10).
+There are none.
 
 ## Rules that must always hold
 1. When I ask for one control, I get it only if exactly one fits. None is a failure, and so are several.
@@ -11,9 +11,8 @@
 5. Wrapping a widget in a container that means nothing changes no name, no answer and no audit.
 6. A failed query tells me what nearly fitted, and each reason that it gives is true.
 7. An audit reports every unnamed control, broken label link and set of siblings that sound the same, and nothing else.
-8. A hidden heading, header or cell never changes the section or the column of anything on screen, except by being a label. Here a node is hidden only by where it's mounted, since that's what sections and columns go by.
-9. Saying who opened a popup changes no name.
-10. Saying who opened a popup never changes which modal dialog is in front, and never hides that dialog.
+8. A hidden heading, header or cell never changes the section or the column of anything on screen, except by being a label.
+9. Saying who opened a popup never changes what's hidden, any name, or which modal dialog is in front.
 
 ## Other rules that a user would notice
 - Each node's text is read as words of its own, so "Hello", "Ann" and "!" read as "Hello Ann !". A converter has to join a word that's split over several nodes.
@@ -54,7 +53,7 @@
 - A table inside a cell is in that cell's columns too. But `in_row_with` goes by the headers of the row's own table, and an element's `column` by those of its innermost cell's.
 - For near misses, `under`, `in_column` and `in_row_with` count as `inside` does, so a heading or a header with a similar name brings a node no nearer.
 - An element's `heading` and `column` are cut as its container's name is. A message leaves the heading out only if it would print exactly as the container's name does, so a difference of case keeps it in.
-- A popup whose opener is hidden has the state `hidden`, and so do its contents. Names and visible text don't count it as hidden. A near miss blames the nearest hidden node that it's mounted in, or else the first in reading order that it's inside.
-- If an opener would hide the front modal dialog, as a menu item does once its menu has closed, `opened_by` has no effect on that dialog or on any node that it's mounted in.
+- A near miss that's hidden blames the nearest hidden node that it's mounted in.
+- A popup on screen whose opener is hidden is behind the front modal dialog unless it's mounted in that or in one of its popups, even if that opener is in the dialog.
 - Popups may open each other in a circle, or open themselves. Each is then inside itself, and the circle alone brings none out from behind a modal dialog.
 - A popup that the front modal dialog itself opened, and not a control in it, is in that dialog too. The opener of a dialog isn't in it.

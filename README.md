@@ -103,9 +103,9 @@ test "a country can be picked" {
 
 A popup and its contents count as inside the opener, and inside all that the opener is inside, as well as where they're mounted. So `inside` finds them, and queries and audits reach them if they were opened from the front modal dialog. A popup may have any role, come before or after its opener, and open another, to any depth. If nodes share the id, the opener is the first, and if none has it, `opened_by` has no effect. An audit reports neither. On a node that the front modal dialog is mounted in, `opened_by` counts for `inside`, but brings nothing out from behind that dialog.
 
-**A popup whose opener is hidden is hidden too,** like anything else inside a hidden node. So leave out `opened_by` for a popup that stays on screen after its opener has gone. The front modal dialog needs no such care: if an opener would hide it, its `opened_by` has no effect, and nor has that of a node that it's mounted in.
+**A converter must mark a closed popup as hidden.** The tree can't tell a popup that's left over from one that's still on screen, such as a panel that a closed menu opened. So a node is hidden only if it's marked so, or is mounted in one that is. If an opener is hidden and its popup isn't, `opened_by` has no effect.
 
-Names, visible text, reading order, `disabled`, sections, columns, rows, an audit's siblings, an element's container and which modal dialog is in front all go by where a popup is mounted. For those, a node is hidden only if it's marked so, or is mounted in one that is.
+Names, visible text, reading order, `hidden`, `disabled`, sections, columns, rows, an audit's siblings, an element's container and which modal dialog is in front all go by where a popup is mounted.
 
 ## Headings and tables
 
@@ -149,18 +149,18 @@ Proved, for every screen and query:
 - `find` returns a node only if it's the only one that fits. It reports `NotFound` only if none fits, and `Ambiguous` only if at least two do.
 - `find_all` returns exactly the nodes that are within reach and meet every condition, once each and in order. `Ambiguous` has that same list.
 - Nothing hidden or inside a hidden node is a match, and while a modal dialog is open nothing outside the front one is, unless the query includes it. A near miss may be such a node, and then says so.
-- For that rule and for `inside`, a node is inside its parent, its opener and all that they're inside, and nothing else. The opener is the first node with the id. If an opener would hide the front modal dialog, that dialog and the nodes that it's mounted in count as having none.
+- For that rule and for `inside`, a node is inside its parent, its opener and all that they're inside, and nothing else. The opener is the first node with the id. A node that isn't hidden has none if that one is hidden, and for being in front, nor has a node that the front modal dialog is mounted in.
 - What's outside the front modal dialog is behind it, unless it's mounted in a popup that doesn't hold that dialog.
-- No opener brings out what's mounted in a hidden node, or puts the front modal dialog itself out of reach. With no `opened_by`, what's inside, hidden or behind a dialog goes by mounting alone.
-- `by_text` and `showing` find the nodes that the tables above describe. Neither finds a node on screen by the text of a hidden node inside it.
+- A node is hidden just if it's marked so, or is mounted in one that is. So no opener changes what's hidden or which modal dialog is in front, and none puts that dialog out of reach. With no `opened_by`, what's inside a node or behind a dialog goes by mounting alone too.
+- `by_text` and `showing` find the nodes that the tables above describe. A node that's on screen is never found by text that's hidden inside it.
 - `by_label` leaves out a picture or a plain node just when the words also fit the name of the control that it's in.
 - `under` keeps just the nodes in the sections of the headings with that name, and `in_column` and `in_row_with` just those in the columns and rows that are described above, whatever the levels and spans.
-- A hidden heading starts and ends no section on screen, and a hidden header names no column there. A hidden cell or header takes no place in a row that's on screen, so the next one gets its column.
+- Nothing on screen is under a hidden heading, has a section ended by one, or is a cell in a hidden header's column. A hidden cell or header takes no place in a row that's on screen, so the next one gets its column.
 - An `Element` has its node's id, role, value, name, text and states.
 - A near miss has a reason for each condition that it fails and each barrier that keeps it out of reach, and no other reasons. The role, id, name, text, state or other node that a reason gives is the true one.
 - An audit reports as unnamed exactly the controls within its reach that have no name.
 
-**The rules above on text, headings and tables go by where a popup is mounted.** There, a popup doesn't count as hidden just because its opener is. And if a plain popup is mounted in a cell or a control, its text finds that node and not the popup. So `by_text` can find the text of a hidden popup, or miss that of one that the front dialog opened. [REVIEWS.md](REVIEWS.md) has examples.
+If a plain popup is mounted in a cell or a control, its text finds that node and not the popup. So `by_text` can miss the text of one that the front dialog opened.
 
 The proofs are about calls that return. They assume that three things are right: each node's name, what each role means, and how text is tidied before it's compared. Those and the rest of this list are only tested, by examples and by comparing random screens with a slow, plain model:
 

@@ -101,7 +101,7 @@ pub spec fn Screen.fits(self, query: Query, at: Int) -> Bool {
 }
 
 pub spec fn Screen.is_in_reach(self, at: Int, included: [Barrier]) -> Bool {
-  (included.has(:hidden) or not lies_hidden(@tree, at))
+  (included.has(:hidden) or not @tree.inherits(at, :hidden))
     and (included.has(:behind_modal) or not lies_behind_modal(@tree, at))
 }
 
@@ -122,7 +122,7 @@ spec fn Screen.meets(self, condition: Condition, at: Int) -> Bool {
     :state(state) => @has_state(at, state)
     :not_state(state) => not @has_state(at, state)
     :inside(container) => any outer in 0..@size() {
-      @meets_all(container, outer) and counts_as_inside(@tree, detached_modal(@tree), at, outer)
+      @meets_all(container, outer) and counts_as_inside(@tree, none, at, outer)
     }
     :under(wording) => @is_under_heading(wording, at)
     :in_column(wording) => any cell in 0..@size() {
@@ -174,11 +174,8 @@ spec fn Screen.control_of_part(self, at: Int) -> Int? {
 }
 
 spec fn Screen.has_state(self, at: Int, state: State) -> Bool {
-  match state {
-    :hidden => lies_hidden(@tree, at)
-    :disabled => @tree.inherits(at, state)
-    else => @has_own_state(at, state)
-  }
+  if state is :hidden | :disabled { return @tree.inherits(at, state) }
+  @has_own_state(at, state)
 }
 
 spec fn Screen.has_own_state(self, at: Int, state: State) -> Bool {
@@ -188,15 +185,15 @@ spec fn Screen.has_own_state(self, at: Int, state: State) -> Bool {
 // When a query asks for hidden nodes by its conditions, including them lets in nothing else.
 pub proof fn only_hidden_nodes_meet(screen: Screen, conditions: [Condition], at: Int) {
   require asks_for_hidden(conditions) and screen.meets_all(conditions, at)
-  claim lies_hidden(screen.tree, at)
+  claim screen.tree.inherits(at, :hidden)
 
   prove every condition in conditions {
     every outer in 0..screen.size() {
       if condition is :inside(container)
           and asks_for_hidden(container)
           and screen.meets_all(container, outer)
-          and counts_as_inside(screen.tree, detached_modal(screen.tree), at, outer) {
-        lies_hidden(screen.tree, at)
+          and counts_as_inside(screen.tree, none, at, outer) {
+        screen.tree.inherits(at, :hidden)
       }
     }
   } by {

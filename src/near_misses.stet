@@ -110,7 +110,7 @@ fn Screen.reasons(self, query: Query, verdicts: [List<Verdict>], at: Size) -> Li
     if verdicts[i][at] != :met { reasons.push_unique(@reason(condition, at)) }
   }
 
-  if @reach.is_hidden(at) and not query.included.has(:hidden) {
+  if @reach.is_hidden[at] and not query.included.has(:hidden) {
     reasons.push_unique(@reason_for_state(at, :hidden))
   }
 
@@ -155,11 +155,6 @@ fn Screen.reason_for_state(self, at: Size, state: State) -> Reason {
   claim terminates
   claim @tells_of_state(result, state, at)
 
-  if state == :hidden and not @reach.is_hidden_as_mounted[at] and @reach.hiders[at] is some(hider) {
-    proof within_is_inside(@tree, detached_modal(@tree), at, hider)
-    return :inherits_state(state, @element(hider))
-  }
-
   var source = at
   while not @tree.node(source).states.has(state) {
     decreases source
@@ -182,7 +177,7 @@ pub spec fn Screen.explains(self, failure: NotFound, query: Query) -> Bool {
 // Each reason is about a condition that the node fails or a barrier that keeps it out of reach, and
 // each of those has a reason.
 spec fn Screen.are_the_reasons(self, reasons: [Reason], query: Query, at: Int) -> Bool {
-  is_hidden = lies_hidden(@tree, at) and not query.included.has(:hidden)
+  is_hidden = @tree.inherits(at, :hidden) and not query.included.has(:hidden)
   is_behind = lies_behind_modal(@tree, at) and not query.included.has(:behind_modal)
   (every reason in reasons {
     @is_for_a_condition(reason, query, at)
@@ -238,9 +233,7 @@ spec fn Screen.tells_of_state(self, reason: Reason, state: State, at: Int) -> Bo
     :inherits_state(told, source) => told == state
       and @describes(source)
       and @has_own_state(source.position, state)
-      and (@tree.is_inside(at, source.position)
-        or (state == :hidden
-          and counts_as_inside(@tree, detached_modal(@tree), at, source.position)))
+      and @tree.is_inside(at, source.position)
     else => false
   }
 }

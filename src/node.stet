@@ -20,7 +20,8 @@ pub data Node {
   label_for: Text? = none,
 
   // The id of the node that opened this one, such as a dropdown's combo box. This node then counts
-  // as inside that one, as well as where it's mounted.
+  // as inside that one, as well as where it's mounted, unless that one is hidden and this one
+  // isn't.
   opened_by: Text? = none,
 
   // A tooltip or a placeholder. It's the name only if nothing else gives one.
@@ -39,8 +40,8 @@ pub data Node {
   children: List<Node> = [],
 }
 
-// `hidden` and `disabled` cover everything inside the node too, and `hidden` also covers the popups
-// that those opened. A node that's `modal` and isn't hidden is an open modal dialog.
+// `hidden` and `disabled` cover everything that's mounted in the node too, but not the popups that
+// it opened. A node that's `modal` and isn't hidden is an open modal dialog.
 pub type State =
   | hidden
   | modal

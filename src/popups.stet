@@ -3,7 +3,7 @@
 
 part popups_spec, popups_lemmas
 
-import ./tree { Tree, within_passes_outward }
+import ./tree { Tree, state_passes_down, within_passes_outward }
 
 pub type Popups {
   // This node, and those that it's mounted in, count as having no opener.
@@ -13,11 +13,13 @@ pub type Popups {
   opened: Map<Size, List<Size>>,  // For each opener, its popups.
 }
 
-pub fn Popups.new(tree: Tree, detached: Size? = none) -> Popups {
+pub fn Popups.new(tree: Tree, is_hidden: [Bool], detached: Size? = none) -> Popups {
+  proved require is_hidden.size == tree.size()
+  proved require every at in 0..tree.size() { is_hidden[at] == tree.inherits(at, :hidden) }
   proved require if detached is some(at) { at < tree.size() }
   claim result.describes(tree) and result.detached == detached
 
-  openers = openers_of(tree, detached)
+  openers = openers_of(tree, is_hidden, detached)
   var opened = Map<Size, List<Size>>()
   for popup, opener in openers {
     if opener is some(at) { opened.get_or_insert(at, []).push(popup) }
@@ -26,7 +28,9 @@ pub fn Popups.new(tree: Tree, detached: Size? = none) -> Popups {
   Popups { detached, openers, opened }
 }
 
-fn openers_of(tree: Tree, detached: Size?) -> List<Size?> {
+fn openers_of(tree: Tree, is_hidden: [Bool], detached: Size?) -> List<Size?> {
+  proved require is_hidden.size == tree.size()
+  proved require every at in 0..tree.size() { is_hidden[at] == tree.inherits(at, :hidden) }
   proved require if detached is some(at) { at < tree.size() }
   claim result.size == tree.size()
   claim every at, opener in result { opener == opener_of(tree, detached, at) }
@@ -47,8 +51,11 @@ fn openers_of(tree: Tree, detached: Size?) -> List<Size?> {
   }
 
   List.filled_by(tree.size(), at => {
-    id = try tree.node(at).opened_by
-    if detached is some(inner) and tree.holds(at, inner) { none } else { first_holders.get(id) }
+    opener = try first_holders.get(try tree.node(at).opened_by)
+    is_detached = detached is some(inner) and tree.holds(at, inner)
+
+    // A panel outlives the menu that opened it, and is then no longer inside that.
+    if is_detached or (is_hidden[opener] and not is_hidden[at]) { none } else { opener }
   })
 }
 

@@ -45,7 +45,7 @@ proof fn is_within_itself(tree: Tree, detached: Int?, at: Int) {
   claim if 0 <= at < tree.size() { counts_as_within(tree, detached, at, at) }
 }
 
-pub proof fn within_by_one_step(tree: Tree, detached: Int?, at: Int, outer: Int) {
+proof fn within_by_one_step(tree: Tree, detached: Int?, at: Int, outer: Int) {
   claim if counts_as_inside(tree, detached, at, outer) {
     counts_as_within(tree, detached, at, outer)
   }
@@ -62,13 +62,7 @@ pub proof fn within_by_one_step(tree: Tree, detached: Int?, at: Int, outer: Int)
   }
 }
 
-pub proof fn within_is_inside(tree: Tree, detached: Int?, at: Int, outer: Int) {
-  claim if counts_as_within(tree, detached, at, outer) and at != outer {
-    counts_as_inside(tree, detached, at, outer)
-  }
-}
-
-pub proof fn mounted_counts_as_within(tree: Tree, detached: Int?, at: Int, top: Int, outer: Int) {
+proof fn mounted_counts_as_within(tree: Tree, detached: Int?, at: Int, top: Int, outer: Int) {
   decreases max(at, 0)
   claim if tree.is_within(at, top) and counts_as_within(tree, detached, top, outer) {
     counts_as_within(tree, detached, at, outer)
@@ -123,45 +117,34 @@ proof fn covers_in_steps(
   }
 }
 
-pub proof fn within_is_transitive(tree: Tree, detached: Int?, at: Int, middle: Int, outer: Int) {
-  require counts_as_within(tree, detached, middle, outer)
-  claim if counts_as_within(tree, detached, at, middle) {
-    counts_as_within(tree, detached, at, outer)
+// Whatever counts as inside a hidden node is hidden.
+pub proof fn hidden_passes_inward(tree: Tree, at: Int, outer: Int) {
+  claim if tree.inherits(outer, :hidden) and counts_as_inside(tree, none, at, outer) {
+    tree.inherits(at, :hidden)
   }
 
+  within_by_one_step(tree, none, at, outer)
   prove every steps: Steps {
-    if leads_to(tree, detached, at, middle, steps.count) {
-      counts_as_within(tree, detached, at, outer)
+    if tree.inherits(outer, :hidden) and leads_to(tree, none, at, outer, steps.count) {
+      tree.inherits(at, :hidden)
     }
   } by {
-    transitive_in_steps(tree, detached, at, middle, outer, steps.count)
+    hidden_in_steps(tree, at, outer, steps.count)
   }
 }
 
-proof fn transitive_in_steps(
-  tree: Tree,
-  detached: Int?,
-  at: Int,
-  middle: Int,
-  outer: Int,
-  count: Int,
-) {
-  require counts_as_within(tree, detached, middle, outer)
+proof fn hidden_in_steps(tree: Tree, at: Int, outer: Int, count: Int) {
+  require tree.inherits(outer, :hidden)
   decreases max(count, 0)
-  claim if leads_to(tree, detached, at, middle, count) {
-    counts_as_within(tree, detached, at, outer)
-  }
+  claim if leads_to(tree, none, at, outer, count) { tree.inherits(at, :hidden) }
 
   if count > 0 and tree.entries.get(at) is some(entry) {
     if entry.parent is some(parent) {
-      transitive_in_steps(tree, detached, parent, middle, outer, count - 1)
+      hidden_in_steps(tree, parent, outer, count - 1)
+      state_passes_down(tree, :hidden, at, parent)
     }
 
-    if opener_of(tree, detached, at) is some(opener) {
-      transitive_in_steps(tree, detached, opener, middle, outer, count - 1)
-    }
-
-    within_by_one_step(tree, detached, at, outer)
+    if opener_of(tree, none, at) is some(opener) { hidden_in_steps(tree, opener, outer, count - 1) }
   }
 }
 

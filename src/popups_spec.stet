@@ -17,7 +17,8 @@ pub spec fn Popups.describes(self, tree: Tree) -> Bool {
 
 spec fn opener_of(tree: Tree, detached: Int?, at: Int) -> Int? {
   if detached is some(inner) and tree.is_within(inner, at) { return none }
-  first_with_id(tree, try (try tree.entries.get(at)).node.opened_by)
+  opener = try first_with_id(tree, try (try tree.entries.get(at)).node.opened_by)
+  if tree.inherits(opener, :hidden) and not tree.inherits(at, :hidden) { none } else { opener }
 }
 
 spec fn first_with_id(tree: Tree, id: Str) -> Int? {

@@ -7,13 +7,10 @@ import ./element { Ambiguous, Container, Element, NearMiss, NotFound, Reason, sh
 import ./links { Links }
 import ./names { Name, Namer, is_wrapper, name_all }
 import ./node { Node, Role, State }
-import ./popups { counts_as_inside, within_is_inside }
+import ./popups { counts_as_inside, hidden_passes_inward }
 import ./problem { BrokenLink, LinkFault, LinkKind, Problem }
 import ./query { Condition, Query, asks_for_hidden }
-import ./reach {
-  Barrier, Reach, detached_modal, is_in_front, is_open_modal, lies_behind_modal, lies_hidden,
-  hidden_passes_inward,
-}
+import ./reach { Barrier, Reach, is_in_front, is_open_modal, lies_behind_modal }
 import ./sections { Sections, is_under }
 import ./tree { Tree, parent_is_around }
 import ./visible { VisibleText, control_around }
@@ -47,10 +44,10 @@ pub fn Screen.new(take root: Node) -> Screen {
 
   tree = Tree(root)
   reach = Reach(tree)
-  links = Links(tree, reach.is_hidden_as_mounted)
-  names = name_all(tree, reach.is_hidden_as_mounted, links)
+  links = Links(tree, reach.is_hidden)
+  names = name_all(tree, reach.is_hidden, links)
   is_disabled = tree.inherit(:disabled)
-  text = VisibleText(tree, reach.is_hidden_as_mounted)
+  text = VisibleText(tree, reach.is_hidden)
   is_named = names.map(name => not name.text.is_empty())
   sections = Sections(tree, names)
   headings = sections.last_over(tree, proof_only(names), is_named)
@@ -100,7 +97,7 @@ pub fn Screen.find_all(self, query: Query) -> List<Element> {
 
   // A test never gets a control that a person couldn't get to, unless it asks.
   claim query.included.has(:hidden)
-    or every element in result { not lies_hidden(@tree, element.position) }
+    or every element in result { not @tree.inherits(element.position, :hidden) }
 
   claim query.included.has(:behind_modal) or every element in result {
     every open in 0..@size() {
@@ -150,7 +147,7 @@ fn Screen.size(self) -> Size { @tree.size() }
 
 fn Screen.is_in_state(self, at: Size, state: State) -> Bool {
   match state {
-    :hidden => @reach.is_hidden(at)
+    :hidden => @reach.is_hidden[at]
     :disabled => @is_disabled[at]
     else => @tree.node(at).states.has(state)
   }

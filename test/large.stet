@@ -199,11 +199,16 @@ fn menus_from_a_dialog() {
   confirm("it took {took}", took < 2s)
 }
 
+// The ring's only button is hidden.
+fn ring_of_menus(count: Size) -> List<Node> {
+  opener = Node { role: :button, id: "i0", states: [:hidden] }
+  chain_of_menus(count) + [Node { role: :menu, opened_by: "i{count}", children: [opener] }]
+}
+
 fn hidden_ring_of_menus() {
   count = size / 2
-  opener = Node { role: :button, id: "i0", states: [:hidden] }
-  ring = Node { role: :menu, opened_by: "i{count}", children: [opener] }
-  (screen, items) = (Screen(Node { children: chain_of_menus(count) + [ring] }), by_role(:menu_item))
+  closed = ring_of_menus(count).map(menu => Node { ..menu, states: [:hidden] })
+  (screen, items) = (Screen(Node { children: closed }), by_role(:menu_item))
   confirm("none in reach", screen.find_all(items).is_empty())
   confirm(
     "all in each",
@@ -211,14 +216,22 @@ fn hidden_ring_of_menus() {
   )
   _ = screen.find(items, count) catch NotFound(failure) {
     return confirm(
-      "each blames the button",
-      failure.near_misses.count(
-        miss => miss.reasons is [:inherits_state(:hidden, source)] and source.id == "i0"
-      ) == count,
+      "each blames its menu",
+      failure.near_misses.count(miss => {
+        miss.reasons is [:inherits_state(:hidden, menu)]
+          and menu.position == miss.element.position - 1
+      }) == count,
     )
   }
 
   fail Wrong { what: "no item should be found" }
+}
+
+fn broken_ring_of_menus() {
+  count = size / 2
+  (screen, items) = (Screen(Node { children: ring_of_menus(count) }), by_role(:menu_item))
+  confirm("all in reach", screen.find_all(items).size == count)
+  confirm("the later ones", screen.find_all(items.inside(by_id("i777"))).size == count - 777)
 }
 
 // The innermost popup is reached first, and each of the others holds all that came before.
@@ -250,5 +263,6 @@ fn main() {
   timed("ring of labels", ring_of_labels)
   timed("menus from a dialog", menus_from_a_dialog)
   timed("hidden ring of menus", hidden_ring_of_menus)
+  timed("broken ring of menus", broken_ring_of_menus)
   timed("nested popups", nested_popups)
 }

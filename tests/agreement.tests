@@ -53,8 +53,7 @@ fn is_true(reason: Reason, spot: Spot, model: Model, request: Request) -> Bool {
     :in_state(state) => spot.node.states.has(state)
     :not_in_state(state) => not model.has_state(spot, state)
     :inherits_state(state, source) => model.spots[source.position].node.states.has(state)
-      and (model.spots[source.position].holds(spot)
-        or (state == :hidden and model.is_within(spot, model.spots[source.position])))
+      and model.spots[source.position].holds(spot)
     :behind_modal(modal) =>
       model.front_modal() == model.spots[modal.position] and model.is_behind_modal(spot)
     :not_showing(_) =>

@@ -3,7 +3,7 @@
 import controls { Element, Node, Query, Role, Screen, by_role }
 import random { Rng }
 import ./helpers { heading, hidden }
-import ./samples { Theme }
+import ./samples { Theme, with_openers }
 
 // None of these has an id or a link, so none is a label.
 fn hidden_part(edit rng: Rng) -> Node {
@@ -41,7 +41,8 @@ fn on_screen(screen: Screen, query: Query) -> List<Element> {
 test "hidden headings, headers and cells change no answer about what's on screen" (seed: Int) {
   set_time_limit(120s)
   var rng = random.new(seed)
-  root = Theme.layout.screen(edit rng)
+  layout = Theme.layout.screen(edit rng)
+  root = each(layout, with_openers(edit rng, layout))
   (bare, padded) = (Screen(root), Screen(with_hidden_parts(edit rng, root)))
   var queries = Role.all.map(role => by_role(role).including(:behind_modal))
   for _ in 0..8 { queries.push(Theme.layout.request(edit rng).query()) }

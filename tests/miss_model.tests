@@ -114,7 +114,7 @@ fn filter_fault(model: Model, spot: Spot, filter: Filter) -> Fault {
 
 fn state_reason(model: Model, spot: Spot, state: State) -> Reason {
   if spot.node.states.has(state) { return :in_state(state) }
-  around = model.ancestors(spot) + model.spots.filter(outer => model.is_within(spot, outer))
+  around = model.ancestors(spot)
   source = around.first_where(outer => outer.node.states.has(state)) else panic("it has the state")
   :inherits_state(state, model.element(source))
 }

@@ -43,53 +43,34 @@ fn children(spot: Spot) -> List<Spot> {
 
 pub fn Model.with_id(self, id: Str) -> List<Spot> { @spots.filter(spot => spot.node.id == id) }
 
+fn Model.opener(self, spot: Spot) -> Spot? {
+  opener = try @with_id(try spot.node.opened_by).first()
+  if @has_state(opener, :hidden) and not @has_state(spot, :hidden) { none } else { opener }
+}
+
 // The nodes that a node is mounted in, its opener, and all that any of those is inside. The openers
 // of the `unopened` nodes are left out.
-fn Model.all_around(self, spot: Spot, unopened: [Spot]) -> List<Spot> {
+fn Model.all_around(self, spot: Spot, unopened: [Spot] = []) -> List<Spot> {
   var found = List<Spot>(), inner = copy spot, next = 0
   loop {
     for outer in @ancestors(inner) { found.push_unique(outer) }
-    if inner.node.opened_by is some(id) and not unopened.has(inner) {
-      for opener in @with_id(id).first_items(1) { found.push_unique(opener) }
-    }
-
+    if @opener(inner) is some(opener) and not unopened.has(inner) { found.push_unique(opener) }
     inner = found.get(next) else return found
     next += 1
   }
 }
 
-// No opener may hide the front modal dialog.
-pub fn Model.surroundings(self, spot: Spot) -> List<Spot> {
-  if @front_modal() is some(modal)
-      and @all_around(modal, []).any(outer => outer.node.states.has(:hidden)) {
-    return @all_around(spot, [modal] + @ancestors(modal))
-  }
-
-  @all_around(spot, [])
-}
-
-pub fn Model.is_within(self, spot: Spot, outer: Spot) -> Bool {
-  spot.path == outer.path or @surroundings(spot).has(outer)
-}
-
 pub fn Model.has_state(self, spot: Spot, state: State) -> Bool {
-  spot.node.states.has(state) or match state {
-    :hidden => @surroundings(spot).any(outer => outer.node.states.has(state))
-    :disabled => @is_mounted_in(spot, state)
-    else => false
-  }
-}
-
-fn Model.is_mounted_in(self, spot: Spot, state: State) -> Bool {
+  if state is not :hidden | :disabled { return spot.node.states.has(state) }
   @spots.any(outer => outer.holds(spot) and outer.node.states.has(state))
 }
 
 fn Model.same_layer(self, a: Spot, b: Spot) -> Bool {
-  @is_mounted_in(a, :hidden) == @is_mounted_in(b, :hidden)
+  @has_state(a, :hidden) == @has_state(b, :hidden)
 }
 
 pub fn Model.front_modal(self) -> Spot? {
-  @spots.filter(spot => spot.node.states.has(:modal) and not @is_mounted_in(spot, :hidden)).last()
+  @spots.filter(spot => spot.node.states.has(:modal) and not @has_state(spot, :hidden)).last()
 }
 
 // The openers of the nodes that the front dialog is mounted in bring nothing out from behind it.
@@ -426,7 +407,7 @@ pub fn Model.meets_filter(self, spot: Spot, filter: Filter) -> Bool {
     :showing(text, extent) => @is_showing(spot, text, extent)
     :that_is(state) => @has_state(spot, state)
     :that_is_not(state) => not @has_state(spot, state)
-    :inside(container) => @surroundings(spot).any(outer => @meets(outer, container))
+    :inside(container) => @all_around(spot).any(outer => @meets(outer, container))
     :under(text, extent) =>
       @headings_over(spot).any(heading => is_match(@name(heading), text, extent))
     :in_column(text, extent) =>

@@ -135,29 +135,29 @@ test "popups that open each other, or themselves, are inside themselves" {
   expect ids(screen, items().inside(by_id("c"))) == ["c"]
 }
 
-test "the dropdown of a closed dialog is hidden with it" {
-  screen = screen_of([hidden(address()), countries("country")])
+test "a closed dialog's closed dropdown is still inside it" {
+  screen = screen_of([hidden(address()), hidden(countries("country"))])
   dialogs = by_role(:dialog)
   expect ids(screen, each(options(), options().inside(dialogs))) == []
   expect ids(screen, options().including(:hidden).inside(dialogs)) == ["fr", "es"]
   expect ids(screen, options().that_is(:hidden)) == ["fr", "es"]
   expect ids(screen, options().inside(dialogs.that_is(:hidden))) == ["fr", "es"]
   expect nearest_miss(screen, options().named("France"))
-    == `option "France" #fr in list_box "Countries": it's inside a hidden dialog "Address"`
+    == `option "France" #fr in list_box "Countries": it's inside a hidden list_box "Countries"`
 }
 
-test "a hidden opener hides its submenus from an audit too" {
+test "a hidden opener in the front dialog leaves its submenus behind that dialog, and not hidden" {
   screen = screen_of([
     menu("share", [item("blank")]),
     menu("more", [item("share", "Share")]),
     modal("Edit", [hidden(button("more", "More"))]),
   ])
 
-  expect screen.audit() == []
-  expect screen.audit([:hidden]).map(problem => "{problem}") == ["no name: menu_item #blank"]
+  expect screen.audit(each([], [:hidden])) == []
+  expect screen.audit([:behind_modal]).map(problem => "{problem}") == ["no name: menu_item #blank"]
 }
 
-test "a popup that its opener hides is still part of the name and the text where it's mounted" {
+test "a node whose opener is hidden is still part of the name and the text where it's mounted" {
   tip = Node { role: :tooltip, text: "now", opened_by: "gone" }
   agree = Node { role: :checkbox, id: "agree", opened_by: "gone" }
   screen = screen_of([
@@ -168,7 +168,7 @@ test "a popup that its opener hides is still part of the name and the text where
 
   save = screen.find(by_id("save"))
   expect (save.name, save.text) == ("Save now", "Save now")
-  expect screen.find(by_id("agree").that_is(:hidden)).name == "Agree"
+  expect screen.find(by_id("agree")).name == "Agree"
 }
 
 fn closed_menu() -> Node {
