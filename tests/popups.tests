@@ -1,6 +1,6 @@
 // Finding what's in a popup by the node that opened it.
 
-import controls { Element, Node, Query, Role, Screen, by_id, by_label, by_role }
+import controls { Element, Node, Query, Role, Screen, by_id, by_label, by_role, by_text }
 import random
 import ./helpers { button, complaint, dialog, heading, hidden, ids, screen_of }
 import ./samples { Theme, with_openers }
@@ -252,6 +252,43 @@ test "the page around the front dialog is still inside its opener" {
   (screen, inside) = (page_around_a_dialog(opener), by_role(:button).inside(by_id(opener)))
   expect ids(screen, inside) == ["more"]
   expect ids(screen, inside.including(:behind_modal)) == ["save", "more"]
+}
+
+fn tip(opened_by: Str) -> Node {
+  Node { role: :paragraph, id: "tip", text: "Use 8 characters", opened_by }
+}
+
+fn in_one_cell(take children: List<Node>) -> Screen {
+  row = Node { role: :row, children: [Node { role: :cell, id: "cell", children }] }
+  screen_of([Node { role: :table, children: [row] }])
+}
+
+test "a popup that's mounted in a cell keeps its text, and the cell still shows it" {
+  help = button("help", "Help")
+  screen = in_one_cell([each(modal("Edit", [help]), help), tip("help")])
+  words = by_text("Use 8 characters")
+  expect ids(screen, each(words, words.inside(by_id("help")))) == ["tip"]
+  expect ids(screen, by_role(:cell).showing("Use 8 characters").including(:behind_modal))
+    == ["cell"]
+  expect screen.find(by_id("cell").including(:behind_modal)).text == "Help Use 8 characters"
+}
+
+test "a node whose opener is missing or hidden is no popup, so its text finds the cell" {
+  screen = in_one_cell([hidden(button("help", "Help")), tip(each("nope", "help"))])
+  expect ids(screen, by_text("Use 8 characters")) == ["cell"]
+}
+
+test "a popup's contents are no part of the control that it's mounted in" {
+  words = Node { role: :text, id: "words", text: "Saves all" }
+  picture = Node { role: :image, id: "picture", label: "Save" }
+  save = Node { ..button("save", ""), label: "Save" }
+  screen =
+    screen_of([Node { ..save, children: [Node { opened_by: "save", children: [picture, words] }] }])
+  expect ids(screen, by_text("Saves all")) == ["words"]
+  expect ids(screen, by_label("Save")) == ["save", "picture"]
+
+  alone = screen_of([Node { ..save, children: [Node { ..picture, opened_by: "save" }] }])
+  expect ids(alone, by_label("Save")) == ["save", "picture"]
 }
 
 fn past_any_modal(screen: Screen, query: Query) -> List<Element> {
