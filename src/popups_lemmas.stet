@@ -45,7 +45,7 @@ proof fn is_within_itself(tree: Tree, detached: Int?, at: Int) {
   claim if 0 <= at < tree.size() { counts_as_within(tree, detached, at, at) }
 }
 
-proof fn within_by_one_step(tree: Tree, detached: Int?, at: Int, outer: Int) {
+pub proof fn within_by_one_step(tree: Tree, detached: Int?, at: Int, outer: Int) {
   claim if counts_as_inside(tree, detached, at, outer) {
     counts_as_within(tree, detached, at, outer)
   }

@@ -2,6 +2,8 @@
 
 part visible_spec, visible_lemmas
 
+import ./popups { within_by_one_step }
+import ./reach { is_in_front, is_open_modal }
 import ./tree { Tree }
 import ./words { Wording, key, tidy }
 

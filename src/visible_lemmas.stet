@@ -71,3 +71,16 @@ proof fn next_decides(layers: Layers, start: Int, end: Int, part: [u8], next: Si
 
   spaced_is_slice(transcript, layers.texts, layers.is_hidden, layer, start, end)
 }
+
+// Text is never credited to a node on the other side of a modal dialog, so if a person can get to
+// it, so can `by_text`.
+pub proof fn text_stays_in_reach(tree: Tree, modal: Int, at: Int) {
+  require is_open_modal(tree, modal)
+  decreases max(at, 0)
+  claim is_in_front(tree, owner_of(tree, at), modal) == is_in_front(tree, at, modal)
+
+  if tree.entries.get(at) is some(entry) and entry.parent is some(parent) {
+    text_stays_in_reach(tree, modal, parent)
+    within_by_one_step(tree, modal, at, modal)
+  }
+}

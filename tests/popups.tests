@@ -3,6 +3,7 @@
 import controls { Element, Node, Query, Role, Screen, by_id, by_label, by_role, by_text }
 import random
 import ./helpers { button, complaint, dialog, heading, hidden, ids, screen_of }
+import ./model { Model }
 import ./samples { Theme, with_openers }
 
 fn options() -> Query { by_role(:option) }
@@ -289,6 +290,29 @@ test "a popup's contents are no part of the control that it's mounted in" {
 
   alone = screen_of([Node { ..save, children: [Node { ..picture, opened_by: "save" }] }])
   expect ids(alone, by_label("Save")) == ["save", "picture"]
+}
+
+test "a node's text is found wherever the node is: within reach, and inside its openers" (
+  seed: Int,
+) {
+  set_time_limit(120s)
+  var rng = random.new(seed)
+  root = Node { role: each(:generic, :cell), children: [Theme.popups.screen(edit rng)] }
+  (screen, spots) = (Screen(root), Model(root).spots)
+  for at, spot in spots {
+    if spot.node.text.is_blank() { continue }
+    var searches: List<(Query, Query)> = [(by_role(spot.node.role), by_text(spot.node.text))]
+    for id in Set.of(spots.filter_map(other => other.node.opened_by)) {
+      if spots.any(outer => outer.node.id == id and outer.holds(spot)) { continue }
+      searches.push((searches[0].0.inside(by_id(id)), searches[0].1.inside(by_id(id))))
+    }
+
+    for (for_node, for_text) in searches {
+      if screen.find_all(for_node).any(found => found.position == at) {
+        expect screen.find_all(for_text).any(found => spots[found.position].holds(spot))
+      }
+    }
+  }
 }
 
 fn past_any_modal(screen: Screen, query: Query) -> List<Element> {
