@@ -32,6 +32,7 @@ There are none.
 - A node may list itself in `labelled_by`, and then says its label or its contents, but not its hint. A link to an empty field isn't broken.
 - A node that a `labelled_by` lists says its label nodes, apart from what the same list has too. A node that's only among another's contents doesn't say its label nodes.
 - For `by_label`, a picture or a plain node is in a control just where `by_text` would credit a plain node's text to that control. `by_role`, `named` and `by_id` still find it, and as a near miss it says which control it's part of.
+- Words that run across the edge of a popup or a modal node belong to neither side, so `by_text` finds the innermost node that shows them all, which may be the cell that it's mounted in.
 - Labels, hints and values aren't visible text, and a node that shows nothing is never found by text.
 - Case is ignored by Unicode's default pairs, so the Turkish "ÇIKIŞ" isn't "çıkış".
 - An audit leaves out what's hidden, or behind a modal dialog, unless it's asked. It doesn't report an unnamed scroll bar, picture or dialog.

@@ -52,7 +52,7 @@ nothing matches: role button, name "Save", pressed
 |-|-|
 | `by_role(:button)` | Nodes with that role |
 | `by_label("Email")` | Controls with that spoken name, and other nodes that were given it as a label. A picture or a plain node is left out if the words also fit the control or field that it's in |
-| `by_text("Saved")` | The innermost nodes that show that text. Text inside a control, a heading or a cell finds that, if only plain nodes, groups and paragraphs are in between |
+| `by_text("Saved")` | The innermost nodes that show that text. Text inside a control, a heading or a cell finds that, if only plain nodes, groups and paragraphs are in between, and none is modal or a popup |
 | `by_id("save")` | Nodes with that id, for what nothing else can find |
 
 | Then add | To |
@@ -105,7 +105,7 @@ A popup and its contents count as inside the opener, and inside all that the ope
 
 **A converter must mark a closed popup as hidden.** The tree can't tell a popup that's left over from one that's still on screen, such as a panel that a closed menu opened. So a node is hidden only if it's marked so, or is mounted in one that is. If an opener is hidden and its popup isn't, `opened_by` has no effect.
 
-Names, visible text, reading order, `hidden`, `disabled`, sections, columns, rows, an audit's siblings, an element's container and which modal dialog is in front all go by where a popup is mounted.
+Names, visible text, reading order, `hidden`, `disabled`, sections, columns, rows, an audit's siblings, an element's container and which modal dialog is in front all go by where a popup is mounted. But a popup keeps its text and its contents' text, as a modal node does: `by_text` doesn't credit it to a cell, a heading or a control that the popup is mounted in, though `showing` and an element's text still have it. A node whose `opened_by` has no effect is no popup.
 
 ## Headings and tables
 
@@ -152,15 +152,13 @@ Proved, for every screen and query:
 - For that rule and for `inside`, a node is inside its parent, its opener and all that they're inside, and nothing else. The opener is the first node with the id. A node that isn't hidden has none if that one is hidden, and for being in front, nor has a node that the front modal dialog is mounted in.
 - What's outside the front modal dialog is behind it, unless it's mounted in a popup that doesn't hold that dialog.
 - A node is hidden just if it's marked so, or is mounted in one that is. So no opener changes what's hidden or which modal dialog is in front, and none puts that dialog out of reach. With no `opened_by`, what's inside a node or behind a dialog goes by mounting alone too.
-- `by_text` and `showing` find the nodes that the tables above describe. A node that's on screen is never found by text that's hidden inside it.
+- `by_text` and `showing` find the nodes that the tables above describe. A node that's on screen is never found by text that's hidden inside it, and text is never credited to a node on the other side of a modal dialog.
 - `by_label` leaves out a picture or a plain node just when the words also fit the name of the control that it's in.
 - `under` keeps just the nodes in the sections of the headings with that name, and `in_column` and `in_row_with` just those in the columns and rows that are described above, whatever the levels and spans.
 - Nothing on screen is under a hidden heading, has a section ended by one, or is a cell in a hidden header's column. A hidden cell or header takes no place in a row that's on screen, so the next one gets its column.
 - An `Element` has its node's id, role, value, name, text and states.
 - A near miss has a reason for each condition that it fails and each barrier that keeps it out of reach, and no other reasons. The role, id, name, text, state or other node that a reason gives is the true one.
 - An audit reports as unnamed exactly the controls within its reach that have no name.
-
-If a plain popup is mounted in a cell or a control, its text finds that node and not the popup. So `by_text` can miss the text of one that the front dialog opened.
 
 The proofs are about calls that return. They assume that three things are right: each node's name, what each role means, and how text is tidied before it's compared. Those and the rest of this list are only tested, by examples and by comparing random screens with a slow, plain model:
 

@@ -91,7 +91,8 @@ fn Screen.part_of(self, at: Size) -> Size? {
   proved require at < @size()
   claim result == @control_of_part(at)
 
-  if @tree.node(at).role.is_part_of_control() { @text.enclosing_control(@tree, at) } else { none }
+  if not @tree.node(at).role.is_part_of_control() { return none }
+  @text.enclosing_control(@tree, @reach.popups, at)
 }
 
 // What it means for one node to fit a query. The claims are written in these terms.

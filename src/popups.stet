@@ -59,6 +59,8 @@ fn openers_of(tree: Tree, is_hidden: [Bool], detached: Size?) -> List<Size?> {
   })
 }
 
+pub fn Popups.is_popup(self, at: Size) -> Bool { @openers[at] is not none }
+
 // For each node, whether it counts as inside a node that's marked. Its own mark only counts if
 // popups go round in a circle.
 pub fn Popups.which_are_inside(self, tree: Tree, marks: [Bool]) -> List<Bool> {

@@ -21,6 +21,9 @@ spec fn opener_of(tree: Tree, detached: Int?, at: Int) -> Int? {
   if tree.inherits(opener, :hidden) and not tree.inherits(at, :hidden) { none } else { opener }
 }
 
+// Whether a node has an `opened_by` that has some effect.
+pub spec fn has_opener(tree: Tree, at: Int) -> Bool { opener_of(tree, none, at) is not none }
+
 spec fn first_with_id(tree: Tree, id: Str) -> Int? {
   tree.entries.find_where(entry => entry.node.id == id)
 }

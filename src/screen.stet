@@ -47,7 +47,7 @@ pub fn Screen.new(take root: Node) -> Screen {
   links = Links(tree, reach.is_hidden)
   names = name_all(tree, reach.is_hidden, links)
   is_disabled = tree.inherit(:disabled)
-  text = VisibleText(tree, reach.is_hidden)
+  text = VisibleText(tree, reach.is_hidden, reach.popups)
   is_named = names.map(name => not name.text.is_empty())
   sections = Sections(tree, names)
   headings = sections.last_over(tree, proof_only(names), is_named)

@@ -2,7 +2,7 @@
 
 part visible_spec, visible_lemmas
 
-import ./popups { within_by_one_step }
+import ./popups { Popups, has_opener, within_by_one_step }
 import ./reach { is_in_front, is_open_modal }
 import ./tree { Tree }
 import ./words { Wording, key, tidy }
@@ -22,7 +22,8 @@ pub data Sightings {
   is_showing: List<Bool>,  // The words are in this node, or in one that's inside it.
 }
 
-pub fn VisibleText.new(tree: Tree, is_hidden: [Bool]) -> VisibleText {
+pub fn VisibleText.new(tree: Tree, is_hidden: [Bool], popups: Popups) -> VisibleText {
+  proved require popups.describes(tree) and popups.detached is none
   proved require is_hidden.size == tree.size()
   proved require every at in 0..tree.size() { is_hidden[at] == tree.inherits(at, :hidden) }
   claim result.describes(tree)
@@ -32,7 +33,7 @@ pub fn VisibleText.new(tree: Tree, is_hidden: [Bool]) -> VisibleText {
     invariant owners.size == at and every done, owner in owners { owner == owner_of(tree, done) }
 
     outer = if entry.node.role.is_layout() {
-      owner_around(tree, is_hidden, owners, at)
+      owner_around(tree, is_hidden, popups, owners, at)
     } else {
       none
     }
@@ -48,20 +49,22 @@ pub fn VisibleText.new(tree: Tree, is_hidden: [Bool]) -> VisibleText {
 }
 
 // The control, heading or cell that a plain node at `at` would have its text credited to.
-fn owner_around(tree: Tree, is_hidden: [Bool], owners: [Size], at: Size) -> Size? {
+fn owner_around(tree: Tree, is_hidden: [Bool], popups: Popups, owners: [Size], at: Size) -> Size? {
   parent = try tree.parent(at)
 
-  // A modal node is within reach when its parent isn't, so it has to keep its text.
-  is_apart = is_hidden[at] != is_hidden[parent] or tree.node(at).states.has(:modal)
+  // A modal node or a popup can be within reach when its parent isn't, so it has to keep its text.
+  is_apart =
+    is_hidden[at] != is_hidden[parent] or tree.node(at).states.has(:modal) or popups.is_popup(at)
   if not is_apart and tree.node(owners[parent]).role.owns_text() { owners[parent] } else { none }
 }
 
 // The control or field that a node is laid out in.
-pub fn VisibleText.enclosing_control(self, tree: Tree, at: Size) -> Size? {
+pub fn VisibleText.enclosing_control(self, tree: Tree, popups: Popups, at: Size) -> Size? {
   proved require @describes(tree) and at < tree.size()
+  proved require popups.describes(tree) and popups.detached is none
   claim result == control_around(tree, at)
 
-  owner = try owner_around(tree, @keys.is_hidden, @owners, at)
+  owner = try owner_around(tree, @keys.is_hidden, popups, @owners, at)
   if tree.node(owner).role.is_control() { owner } else { none }
 }
 

@@ -73,7 +73,7 @@ spec fn owner_of(tree: Tree, at: Int) -> Int { speaker_of(tree, at) else at }
 pub spec fn control_around(tree: Tree, at: Int) -> Int? {
   entry = try tree.entries.get(at)
   parent = try entry.parent
-  if entry.node.states.has(:modal) or not are_shown_together(tree, at, parent) { return none }
+  if keeps_its_text(tree, at) or not are_shown_together(tree, at, parent) { return none }
   speaker = try speaker_of(tree, parent)
   if tree.entries[speaker].node.role.kind is :control | :field { speaker } else { none }
 }
@@ -90,9 +90,13 @@ spec fn speaker_of(tree: Tree, at: Int) -> Int? {
   entry = try tree.entries.get(at)
   if entry.node.role.kind is :control | :field | :content { return at }
   is_layout = entry.node.role.kind == :plain or entry.node.role is :group | :paragraph
-  if not is_layout or entry.node.states.has(:modal) { return none }
+  if not is_layout or keeps_its_text(tree, at) { return none }
   parent = try entry.parent
   if parent < at and are_shown_together(tree, at, parent) { speaker_of(tree, parent) } else { none }
+}
+
+spec fn keeps_its_text(tree: Tree, at: Int) -> Bool {
+  has_opener(tree, at) or (tree.entries.get(at) is some(entry) and entry.node.states.has(:modal))
 }
 
 spec fn end_of(tree: Tree, at: Int) -> Int {

@@ -244,6 +244,7 @@ pub fn Model.owner(self, spot: Spot) -> Spot {
     if not @same_layer(spot, outer) { break }
     if owns_text(outer.node.role) { return outer }
     if not layout_roles.has(outer.node.role) or outer.node.states.has(:modal) { break }
+    if @opener(outer) is not none { break }
   }
 
   spot

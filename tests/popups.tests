@@ -4,6 +4,7 @@ import controls { Element, Node, Query, Role, Screen, by_id, by_label, by_role, 
 import random
 import ./helpers { button, complaint, dialog, heading, hidden, ids, screen_of }
 import ./model { Model }
+import ./roles { layout_roles }
 import ./samples { Theme, with_openers }
 
 fn options() -> Query { by_role(:option) }
@@ -319,20 +320,41 @@ fn past_any_modal(screen: Screen, query: Query) -> List<Element> {
   screen.find_all(query.including(:behind_modal))
 }
 
+// Being a popup changes what `by_text` and `by_label` find only for a picture or a layout node.
+fn without_layout_popups(node: Node) -> Node {
+  is_layout = layout_roles.has(node.role) or node.role == :image
+  Node {
+    ..node,
+    opened_by: if is_layout { none } else { node.opened_by },
+    children: node.children.map(without_layout_popups),
+  }
+}
+
 test "openers change no state, name, text, container, section, column, row or audit" (seed: Int) {
   set_time_limit(120s)
   theme: Theme = each(:labels, :layout)
   var rng = random.new(seed)
   root = theme.screen(edit rng)
-  (bare, linked) = (Screen(root), Screen(with_openers(edit rng, root)))
-  var queries = Role.all.map(role => by_role(role))
+  opened = with_openers(edit rng, root)
+  (bare, linked, partly_linked) =
+    (Screen(root), Screen(opened), Screen(without_layout_popups(opened)))
+  var queries = Role.all.map(role => by_role(role)), word_queries = List<Query>()
   for _ in 0..8 {
     request = theme.request(edit rng)
-    if not request.filters.any(filter => filter is :inside(_)) { queries.push(request.query()) }
+    if request.filters.any(filter => filter is :inside(_)) { continue }
+    if request.start is :text(..) | :label(..) {
+      word_queries.push(request.query())
+    } else {
+      queries.push(request.query())
+    }
   }
 
   for query in queries + queries.map(query => query.including(:hidden)) {
     expect past_any_modal(linked, query) == past_any_modal(bare, query)
+  }
+
+  for query in word_queries + word_queries.map(query => query.including(:hidden)) {
+    expect past_any_modal(partly_linked, query) == past_any_modal(bare, query)
   }
 
   expect linked.audit([:behind_modal]) == bare.audit([:behind_modal])
