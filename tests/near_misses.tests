@@ -1,4 +1,4 @@
-import controls { Node, NotFound, Query, by_id, by_label, by_role, by_text }
+import controls { Node, NotFound, Query, State, by_id, by_label, by_role, by_text }
 import random
 import ./helpers { button, complaint, dialog, screen_of, text }
 
@@ -106,6 +106,55 @@ test "a node that shows nearly the right text comes before one that doesn't" {
   items = ["Bo", "Anne"].map(person => Node { role: :list_item, children: [text(person)] })
   expect misses(items, by_role(:list_item).showing("Ann"))[0]
     == `list_item showing "Anne": it doesn't show text "Ann"`
+}
+
+// Row 17 and its button have the given states.
+fn customers(row_states: List<State>, button_states: List<State>) -> List<Node> {
+  headers = ["Name", "Actions"].map(text => Node { role: :column_header, text })
+  var rows: List<Node> = [Node { role: :row, children: headers }]
+  for n in 1..=20 {
+    delete = Node { ..button("d{n}", "Delete"), states: if n == 17 { button_states } else { [] } }
+    rows.push(Node {
+      role: :row,
+      id: "r{n}",
+      states: if n == 17 { row_states } else { [] },
+      children: [
+        Node { role: :cell, text: "Customer {n}" },
+        Node { role: :cell, children: [delete] },
+      ],
+    })
+  }
+
+  [Node { role: :table, children: rows }]
+}
+
+test "a hidden row that shows the text comes before rows that show something like it" {
+  others =
+    [1, 2, 3, 4].map(n => "row \"Customer {n} Delete\" #r{n}: it doesn't show text \"Customer 17\"")
+  expect misses(customers([:hidden], []), by_role(:row).showing("Customer 17"))
+    == [`row "Customer 17 Delete" #r17: it's hidden`] + others + ["and 16 more"]
+}
+
+test "a disabled button in the right row comes before those in other rows" {
+  query = by_role(:button).named("Delete").enabled().in_row_with("Name", "Customer 17")
+  lines = misses(customers([], [:disabled]), query)
+  expect lines[0]
+    == `button "Delete" #d17 in row "Customer 17 Delete" in column "Actions": it's disabled`
+  for n in 1..=4 {
+    expect lines[n].starts_with("button \"Delete\" #d{n} in row")
+  }
+}
+
+test "any number of wrong states come before a wrong place, and both before wrong text" {
+  ann = Node { role: :list_item, text: "Ann", states: [:disabled, :hidden] }
+  form = Node {
+    role: :form,
+    children: [Node { role: :list_item, id: "text", text: "Anne" }, Node { ..ann, id: "state" }],
+  }
+
+  query = by_role(:list_item).showing("Ann").enabled().inside(by_role(:form))
+  lines = misses([Node { ..ann, id: "place" }, form], query)
+  expect lines.map(line => line.cut('#').1?.cut(':').0) == ["state", "place", "text"]
 }
 
 test "five misses are listed unless the caller chooses, and the rest are counted" {
