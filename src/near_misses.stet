@@ -16,6 +16,7 @@ Gap is Ordered
 
 fn Screen.not_found(self, query: Query, limit: Size) -> NotFound {
   claim @explains(result, query)
+  claim @are_in_order(result.near_misses, query)
 
   verdicts = query.conditions.map(condition => @verdicts(condition))
   var near = List<(Gap, Size)>()
@@ -164,6 +165,46 @@ fn Screen.reason_for_state(self, at: Size, state: State) -> Reason {
   }
 
   if source == at { :in_state(state) } else { :inherits_state(state, @element(source)) }
+}
+
+// What it means for the likeliest misses to come first.
+
+// No node that fails only by its state or its reach is left out for one that fails in another way.
+// That holds if the query has a start, as each that's built by `by_role` and the like does.
+pub spec fn Screen.are_in_order(self, misses: [NearMiss], query: Query) -> Bool {
+  has_start = query.conditions.first() is some(:role(_) | :id(_) | :label(_) | :text(_))
+  (every later, miss in misses {
+    every earlier in 0..later {
+      @worst_fault(query, misses[earlier].element.position)
+        <= @worst_fault(query, miss.element.position)
+    }
+  })
+    and every at in 0..@size() {
+      if has_start and @worst_fault(query, at) == 0 {
+        (any miss in misses { miss.element.position == at })
+          or every miss in misses { @worst_fault(query, miss.element.position) == 0 }
+      }
+    }
+}
+
+// 0 if a node fails by nothing but its state or its reach, 1 if by nothing but those and its place,
+// and else 2.
+spec fn Screen.worst_fault(self, query: Query, at: Int) -> Int {
+  if every condition in query.conditions { @meets(condition, at) or is_state(condition) } {
+    return 0
+  }
+
+  is_only_misplaced = every condition in query.conditions {
+    @meets(condition, at) or is_state(condition) or is_place(condition)
+  }
+
+  if is_only_misplaced { 1 } else { 2 }
+}
+
+spec fn is_state(condition: Condition) -> Bool { condition is :state(_) | :not_state(_) }
+
+spec fn is_place(condition: Condition) -> Bool {
+  condition is :inside(_) | :under(_) | :in_column(_) | :in_row_with(..)
 }
 
 // What it means for a failure's reasons to be true and complete.

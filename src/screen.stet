@@ -74,6 +74,7 @@ pub fn Screen.find(self, query: Query, max_near_misses: Size = 5) -> Element
   }
 
   claim if fails NotFound(failure) { @explains(failure, query) }
+  claim if fails NotFound(failure) { @are_in_order(failure.near_misses, query) }
 
   claim if fails Ambiguous(_) {
     any second in 0..@size() {

@@ -134,8 +134,17 @@ fn barrier_reasons(model: Model, spot: Spot, request: Request) -> List<Reason> {
   reasons
 }
 
+fn is_state(reason: Reason) -> Bool {
+  reason is :in_state(_) | :inherits_state(..) | :not_in_state(_) | :behind_modal(_)
+}
+
+fn is_state_or_place(reason: Reason) -> Bool {
+  is_state(reason)
+    or reason is :not_inside(_) | :not_under(_) | :not_in_column(_) | :not_in_row_with(_)
+}
+
 // Misses are listed by their distance, and then in reading order.
-data Ranked { distance: (Int, Int, Int), miss: NearMiss }
+data Ranked { distance: (Int, Int, Int, Int), miss: NearMiss }
 
 fn rank(model: Model, spot: Spot, request: Request) -> Ranked? {
   var faults = List<Fault>()
@@ -163,6 +172,7 @@ fn rank(model: Model, spot: Spot, request: Request) -> Ranked? {
   for reason in faults.map(fault => fault.reason) + barriers { reasons.push_unique(reason) }
   Ranked {
     distance: (
+      if reasons.all(is_state) { 0 } else if reasons.all(is_state_or_place) { 1 } else { 2 },
       faults.count(fault => fault.words == :unlike),
       faults.count(fault => fault.is_identity),
       faults.count(fault => not fault.is_identity) + min(barriers.size, 1),
