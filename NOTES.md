@@ -13,6 +13,7 @@ There are none.
 7. An audit reports every unnamed control, broken label link and set of siblings that sound the same, and nothing else.
 8. A hidden heading, header or cell never changes the section or the column of anything on screen, except by being a label.
 9. Saying who opened a popup never changes what's hidden, any name, or which modal dialog is in front.
+10. A node that fails my query only by its state or reach comes before every near miss that fails in another way.
 
 ## Other rules that a user would notice
 - Each node's text is read as words of its own, so "Hello", "Ann" and "!" read as "Hello Ann !". A converter has to join a word that's split over several nodes.
@@ -38,7 +39,7 @@ There are none.
 - An audit leaves out what's hidden, or behind a modal dialog, unless it's asked. It doesn't report an unnamed scroll bar, picture or dialog.
 - Punctuation counts in a query, though an audit ignores it at the end of a name.
 - Cells, rows and headings that are named by their contents may sound the same. Any other named siblings, such as two dialogs, may not.
-- A near miss has the role, id, name or text that was asked for, or words like them. Those that are only in the wrong state or place come first, and those with quite different words come last. Having no name doesn't make a wrapper a near miss of `named("")`.
+- A near miss has the role, id, name or text that was asked for, or words like them. Within each of README.md's three groups, those with fewer faults come first, and those with quite different words come last. Having no name doesn't make a wrapper a near miss of `named("")`.
 - Text that's split over several nodes is compared as a whole too, and the smallest node that has it is the near miss.
 - Words are like those that were asked for if they contain them, are a third or more of them, or differ by one typo in three characters, up to three typos.
 - A message lists ten of an ambiguous query's matches, and 60 characters of a container's name or an unnamed node's text.

@@ -74,6 +74,8 @@ Words have to be the whole name or text, unless you add `:part`, as in `by_text(
 | `screen.find_all(query)` | All that fit, in reading order. Use it to check that something is absent |
 | `screen.audit()` | A list of `Problem`s. Pass `[:hidden]`, `[:behind_modal]` or both to audit those parts too |
 
+Near misses that fail only by their state, or by being hidden or behind a dialog, come first. Next come those that also, or only, fail `inside`, `under`, `in_column` or `in_row_with`, and then the rest.
+
 ## Dropdowns and menus
 
 Many toolkits mount a popup at the root, apart from the control that opened it. Put that control's id in the popup's `opened_by`. To find an option in a dialog's dropdown, with `find` as above:

@@ -10,7 +10,12 @@ type Verdict =
   | echoed  // The text is there, but it's another node that's found by it.
 
 // How far a node is from fitting. The fields are compared in this order.
-data Gap { unlike_words: Int = 0, wrong_identity: Int = 0, wrong_circumstances: Int = 0 }
+data Gap {
+  severity: Int = 0,  // That of the worst condition that it fails. Being out of reach adds nothing.
+  unlike_words: Int = 0,
+  wrong_identity: Int = 0,
+  wrong_circumstances: Int = 0,
+}
 
 Gap is Ordered
 
@@ -81,6 +86,7 @@ fn Screen.gap(self, query: Query, verdicts: [List<Verdict>], at: Size) -> Gap? {
     is_trivial = verdict == :met and condition is :name(_) and @is_wrapper(at)
     if verdict != :unmet and condition.is_about_identity() and not is_trivial { is_related = true }
     if verdict == :met { continue }
+    gap.severity = max(gap.severity, condition.severity())
     if condition.is_about_identity() {
       gap.wrong_identity += 1
     } else {

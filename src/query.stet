@@ -205,6 +205,15 @@ internal fn Condition.is_about_identity(self) -> Bool {
   }
 }
 
+// How strongly failing it suggests that a node isn't the one that was meant.
+internal fn Condition.severity(self) -> Int {
+  match self {
+    :state(_) | :not_state(_) => 0
+    :inside(_) | :under(_) | :in_column(_) | :in_row_with(..) => 1
+    :role(_) | :id(_) | :name(_) | :label(_) | :text(_) | :showing(_) => 2
+  }
+}
+
 internal fn Condition.asks_for_words(self) -> Bool {
   match self {
     :id(_) | :name(_) | :label(_) | :text(_) | :showing(_) => true
