@@ -157,3 +157,66 @@ test "text that a link leads to is said exactly once, whatever it's wrapped in" 
   control = Node { role: :button, id: "it", children: [icon, target] }
   expect name_in([control, caption("outside", "Other")]).count("Export") == 1
 }
+
+fn cell(take children: List<Node>) -> Node { Node { role: :cell, children } }
+
+fn row(take cells: List<Node>) -> Node { Node { role: :row, id: "it", children: cells } }
+
+fn checkbox(id: Str, take labelled_by: List<Text> = []) -> Node {
+  Node { role: :checkbox, id, labelled_by }
+}
+
+fn names_of(role: Role, take children: List<Node>) -> List<Text> {
+  screen_of(children).find_all(by_role(role)).map(found => found.name)
+}
+
+test "a link is followed to a control in the same contents, whose label isn't said there" {
+  delete = Node { ..button("del", "Delete"), labelled_by: ["del", "c"] }
+  nodes: List<Node> = [label_for("c", "Report"), row([cell([checkbox("c")]), cell([delete])])]
+  expect names_of(each(:row, :button), nodes) == ["Delete Report"]
+}
+
+test "an option whose picture is labelled by its checkbox has a name" {
+  icon = Node { role: :image, labelled_by: ["c"] }
+  option = Node { role: :option, id: "it", children: [icon, checkbox("c")] }
+  nodes: List<Node> = [label_for("c", "Wi-Fi"), option]
+  expect name_in(nodes) == "Wi-Fi"
+  expect screen_of(nodes).audit() == []
+}
+
+test "a link from inside a label back to its control doesn't repeat the label" {
+  help = Node { ..button("h", "Help"), labelled_by: ["h", "c"] }
+  nodes: List<Node> = [Node { ..label_for("c", "Sound"), children: [help] }, checkbox("c")]
+  expect names_of(:checkbox, nodes) == ["Sound Help"]
+  expect names_of(:button, nodes) == ["Help Sound"]
+}
+
+test "a link out of a node's contents and back in doesn't repeat them" {
+  nodes: List<Node> = [row([cell([checkbox("c", ["it"]), text("Report")]), cell([text("Ann")])])]
+  expect names_of(each(:row, :checkbox), nodes) == ["Report Ann"]
+  expect names_of(:cell, nodes) == ["Report Ann", "Ann"]
+}
+
+test "a node's words are said where they first come, and so are another's that are the same" {
+  title = Node { role: :cell, id: "title", text: "Report" }
+  expect name_in([row([cell([checkbox("c", ["title"])]), cell([text("1001")]), title])])
+    == "Report 1001"
+  expect name_in([row([cell([text("Report")]), cell([text("Report")])])]) == "Report Report"
+}
+
+test "a labelled_by or labels that cover a node twice say it once" {
+  newest = Node { ..button("it", "Newest"), labelled_by: ["l", "it"] }
+  expect name_in([Node { id: "l", text: "Sort", children: [newest] }]) == "Sort Newest"
+  expect name_in([caption("a", "Email"), field(["a", "a"])]) == "Email"
+  expect name_in([
+    Node { ..label_for("it", "Work"), children: [label_for("it", "email")] },
+    field([]),
+  ]) == "Work email"
+}
+
+test "a link to words that were already said still speaks in place of its holder" {
+  icon = Node { role: :image, label: "Disk", hint: "Hint", labelled_by: ["a"] }
+  holder = each(icon, Node { hint: "Outer", children: [icon] })
+  expect name_in([Node { role: :button, id: "it", children: [caption("a", "Save"), holder] }])
+    == "Save"
+}
