@@ -14,6 +14,7 @@ There are none.
 8. A hidden heading, header or cell never changes the section or the column of anything on screen, except by being a label.
 9. Saying who opened a popup never changes what's hidden, any name, or which modal dialog is in front.
 10. A node that fails my query only by its state or reach comes before every near miss that fails in another way.
+11. No name says one node's words twice.
 
 ## Other rules that a user would notice
 - Each node's text is read as words of its own, so "Hello", "Ann" and "!" read as "Hello Ann !". A converter has to join a word that's split over several nodes.
@@ -26,7 +27,7 @@ There are none.
 - A field inside a name or a label says its value, but a field's value is never part of its own name.
 - A menu, a dialog or a tree item that's nested in a node isn't part of that node's name.
 - A descendant's hint is part of a name only if that descendant says nothing else.
-- A `labelled_by` inside a node's contents isn't followed to text that's said elsewhere in those contents, which would be said twice.
+- Repeats are dropped from a name last. So a node whose `labelled_by` leads only to words that came earlier adds nothing, and doesn't fall back on its label, contents or hint.
 - A `:label` with no `label_for` names the first field, button, checkbox, radio or switch inside it that it doesn't hide.
 - If nodes share an id, a link leads to the first. An audit reports the link, and doesn't report a shared id that nothing links to.
 - An empty id is an id. If a converter writes `""` for a missing `id` and `label_for`, each such label names the first node with that id.

@@ -132,6 +132,8 @@ A node's name comes from the first of these that says anything, much as in a bro
 4. Its contents, if it's a button, a link, a heading, a cell or the like, and not a field or a container.
 5. Its `hint`.
 
+Every `labelled_by` in a node's contents and label nodes is followed too. Whatever the source, each node's words are then kept only where they first come. So a row whose checkbox is labelled by its last cell begins with that cell's words, and doesn't end with them. Two nodes with the same words are both said.
+
 Names are worked out as if Unicode's private-use characters weren't there, since a screen reader can't say an icon font's glyphs. So a source that has nothing else says nothing, and a link to it is blank. Visible text and values keep them, so `by_text` tells icons apart. A query's words keep them too, and then fit no name.
 
 ## Audits

@@ -4,7 +4,7 @@
 import ./links { Links }
 import ./node { Role }
 import ./tree { Tree }
-import ./words { key, say, spoken }
+import ./words { key, spoken }
 
 pub data Name {
   text: Text,  // It's empty if the node has no name.
@@ -43,6 +43,26 @@ data Reading {
 // labels refer to each other.
 type Purpose = contents | label_node | link_target
 
+// A name as far as it has been said. Only `add` puts words in it.
+type Speech {
+  text: Text = "",
+  speakers: Set<Size> = Set(),
+
+  // How often a node has had words to say. Repeats count, since what says only words that came
+  // earlier isn't silent, and so doesn't give way to a label or a hint.
+  turns: Int = 0,
+}
+
+// A node's words are kept only where they first come.
+fn Speech.add(edit self, speaker: Size, text: Str) {
+  words = spoken(text)
+  if words.is_empty() { return }
+  @turns += 1
+  if not @speakers.add(speaker) { return }
+  if not @text.is_empty() { @text.add(" ") }
+  @text.add(words)
+}
+
 // The first source that has something to say gives the name.
 fn Namer.name(self, at: Size) -> Name {
   node = @tree.node(at)
@@ -50,7 +70,7 @@ fn Namer.name(self, at: Size) -> Name {
   if text.is_empty() { text = spoken(node.label) }
   if text.is_empty() { text = @read_labels(@links.label_nodes[at], at) }
   if text.is_empty() and node.role.is_named_by_contents() {
-    text = @read(Reading { named: at, start: at, purpose: :contents })
+    text = @read_contents(at)
     is_label = text.is_empty() or node.role.is_control()
   }
 
@@ -58,100 +78,109 @@ fn Namer.name(self, at: Size) -> Name {
   Name { key: key(text), is_label: is_label and not text.is_empty(), text }
 }
 
-// What some label nodes say, one after another, as the name of the node at `named`.
-pub fn Namer.read_labels(self, labels: [Size], named: Size) -> Text {
-  var said = ""
-  for start in labels {
-    say(edit said, @read(Reading { named, start, purpose: :label_node }))
-  }
-
-  said
+fn Namer.read_contents(self, named: Size) -> Text {
+  var speech = Speech {}
+  @say(edit speech, Reading { named, start: named, purpose: :contents })
+  speech.text
 }
 
-// What the targets of one `labelled_by` say, one after another, in the name of the node at `named`.
-pub fn Namer.read_links(self, targets: [Size], named: Size) -> Text {
-  decreases (links_left(:link_target), 3)
-
-  var said = ""
-  for target in targets {
-    // allow(deep-input): a reading starts another only for a link's target, and that one starts none.
-    var text = @read_labels_of_target(target, targets, named)
-    if text.is_empty() {
-      text = @read(Reading { named, start: target, purpose: :link_target })
-    }
-
-    say(edit said, text)
+// What some label nodes say, one after another, as the name of the node at `named`.
+pub fn Namer.read_labels(self, labels: [Size], named: Size) -> Text {
+  var speech = Speech {}
+  for start in labels {
+    @say(edit speech, Reading { named, start, purpose: :label_node })
   }
 
-  said
+  speech.text
+}
+
+// What the targets of one `labelled_by` say, one after another, as the name of the node at `named`.
+pub fn Namer.read_links(self, targets: [Size], named: Size) -> Text {
+  var speech = Speech {}
+  @say_links(edit speech, targets, named)
+  speech.text
+}
+
+fn Namer.say_links(self, edit speech: Speech, targets: [Size], named: Size) {
+  decreases (links_left(:link_target), 3)
+
+  for target in targets {
+    turns_before = speech.turns
+
+    // allow(deep-input): a reading starts another only for a link's target, and that one starts none.
+    @say_labels_of_target(edit speech, target, targets, named)
+    if speech.turns == turns_before {
+      @say(edit speech, Reading { named, start: target, purpose: :link_target })
+    }
+  }
 }
 
 // A target's label nodes speak for it, unless it has a `label` or is a field that says its value.
-// They leave out whatever the same `labelled_by` lists, which would be said twice.
-fn Namer.read_labels_of_target(self, target: Size, targets: [Size], named: Size) -> Text {
+// They leave out whatever the same `labelled_by` lists, which has its own place in the name.
+fn Namer.say_labels_of_target(
+  self,
+  edit speech: Speech,
+  target: Size,
+  targets: [Size],
+  named: Size,
+) {
   decreases (links_left(:link_target), 2)
 
   node = @tree.node(target)
-  if not spoken(node.label).is_empty() or (node.role.kind is :field and target != named) {
-    return ""
-  }
+  if not spoken(node.label).is_empty() or (node.role.kind is :field and target != named) { return }
 
-  var said = ""
   for start in @links.label_nodes[target] {
     if targets.any(other => other != target and @tree.holds(other, start)) { continue }
-    say(edit said, @read(Reading { named, start, purpose: :link_target, skipped: targets }))
+    @say(edit speech, Reading { named, start, purpose: :link_target, skipped: targets })
   }
-
-  said
 }
 
-fn Namer.read(self, reading: Reading) -> Text {
+fn Namer.say(self, edit speech: Speech, reading: Reading) {
   claim terminates
   decreases (links_left(reading.purpose), 1)
 
-  var said = "", at = reading.start
+  var at = reading.start
   var hinted: Size? = none  // The innermost node that has a hint, and hasn't said anything yet.
   end = @tree.end(reading.start)
   while at < end {
     node = @tree.node(at)
-    size_before = said.size
+    turns_before = speech.turns
     if at != reading.start and @is_left_out(at, reading) {
       at = @tree.end(at)
-    } else if @stand_in(at, reading) is some(text) {
-      say(edit said, text)
+    } else if @say_stand_in(edit speech, at, reading) {
       at = @tree.end(at)
     } else {
-      say(edit said, node.text)
+      speech.add(at, node.text)
       if at != reading.named and not spoken(node.hint).is_empty() { hinted = at }
       at += 1
     }
 
-    if said.size > size_before { hinted = none }
+    if speech.turns > turns_before { hinted = none }
     if hinted is some(silent) and at >= @tree.end(silent) {
-      say(edit said, @tree.node(silent).hint)
+      speech.add(silent, @tree.node(silent).hint)
       hinted = none
     }
   }
-
-  said
 }
 
-// What a node says in place of its text and its descendants', if anything.
-fn Namer.stand_in(self, at: Size, reading: Reading) -> Text? {
+// Says what a node has in place of its text and its descendants'. Returns false if it has no such
+// thing.
+fn Namer.say_stand_in(self, edit speech: Speech, at: Size, reading: Reading) -> Bool {
   decreases (links_left(reading.purpose), 0)
 
   node = @tree.node(at)
   if node.role.kind is :field {
-    return if at == reading.named { node.label } else { node.value }
+    speech.add(at, if at == reading.named { node.label } else { node.value })
+    return true
   }
 
+  turns_before = speech.turns
   if reading.purpose != :link_target {
-    targets = @links.labelled_by[at].filter(target => not @is_read_anyway(target, at, reading))
-    linked = @read_links(targets, reading.named)
-    if not linked.is_empty() { return linked }
+    @say_links(edit speech, @links.labelled_by[at], reading.named)
   }
 
-  if spoken(node.label).is_empty() { none } else { node.label }
+  if speech.turns == turns_before { speech.add(at, node.label) }
+  speech.turns > turns_before
 }
 
 // Whether a descendant of the reading's start is no part of what that says.
@@ -164,34 +193,6 @@ fn Namer.is_left_out(self, at: Size, reading: Reading) -> Bool {
 
 // Toolkits nest these in the node that opens them, but they aren't part of its name.
 fn stands_alone(role: Role) -> Bool { role is :menu | :dialog | :alert_dialog | :tree_item }
-
-// Whether the target of a link at `holder` is elsewhere in what's being read, so that following the
-// link would say it twice.
-fn Namer.is_read_anyway(self, target: Size, holder: Size, reading: Reading) -> Bool {
-  if not @tree.holds(reading.start, target) or @tree.holds(holder, target) { return false }
-
-  // The reading has got to `holder`, so only the nodes that aren't around that can keep it out.
-  var step = target
-  while not @tree.holds(step, holder) {
-    decreases step
-
-    if @is_left_out(step, reading) or (step != target and @speaks_over(step, target)) {
-      return false
-    }
-
-    step = @tree.parent(step) else panic("the reading's start is around both")
-  }
-
-  true
-}
-
-// Whether a node says a value or a label in place of a descendant's words.
-fn Namer.speaks_over(self, at: Size, descendant: Size) -> Bool {
-  node = @tree.node(at)
-  targets = @links.labelled_by[at]
-  if node.role.kind is :field { return true }
-  if targets.is_empty() { not spoken(node.label).is_empty() } else { not targets.has(descendant) }
-}
 
 spec fn links_left(purpose: Purpose) -> Int {
   if purpose == :link_target { 0 } else { 1 }

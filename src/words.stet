@@ -22,13 +22,6 @@ pub fn spoken(text: Str) -> Text {
 // Most scripts come before the first of them, and need no lookup.
 fn is_private_use(c: Char) -> Bool { c >= '\u{e000}' and unicode.category(c) == :private_use }
 
-// Adds text to what has been said so far, as words of its own.
-pub fn say(edit said: Text, text: Str) {
-  words = spoken(text)
-  if not said.is_empty() and not words.is_empty() { said.add(" ") }
-  said.add(words)
-}
-
 // Two texts have the same key if they differ only in case, spacing, invisible characters, or how
 // their accents are encoded.
 pub fn key(text: Str) -> Text {

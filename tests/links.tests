@@ -51,7 +51,7 @@ test "a node can be part of its own name, but a field's value can't" {
     == "Rename a.pdf"
 }
 
-test "a link inside a control's contents is followed, unless that would repeat them" {
+test "a link inside a control's contents is followed, and doesn't repeat them" {
   icon = Node { role: :image, labelled_by: ["a"] }
   save = caption("a", "Save")
   expect name_in([save, Node { role: :button, id: "it", children: [icon] }]) == "Save"

@@ -118,91 +118,87 @@ pub fn Model.labels(self, control: Spot) -> List<Spot> {
   })
 }
 
+// Some words of a name, and the path of the node that they're from.
+data Said { path: List<Int>, words: Text }
+
+fn said_by(spot: Spot, text: Str) -> List<Said> {
+  if is_silent(text) { [] } else { [Said { path: spot.path, words: spoken([text]) }] }
+}
+
+fn first_said(sources: List<List<Said>>) -> List<Said> {
+  sources.first_where(source => not source.is_empty()) else []
+}
+
 // What the targets of one `labelled_by` say in the name of `named`.
-fn Model.links_say(self, targets: List<Spot>, named: Spot) -> Text {
-  joined(targets.map(target => {
+fn Model.links_say(self, targets: List<Spot>, named: Spot) -> List<Said> {
+  targets.flat_map(target => {
     others = targets.filter(other => other != target)
     labels = @labels(target).filter(label => not others.any(other => other.holds(label)))
     is_labelled = is_silent(target.node.label) and (target == named or not target.is_field())
     first_said([
       if is_labelled {
-        joined(labels.map(label => @says(label, label, named, true, targets)))
+        labels.flat_map(label => @says(label, label, named, true, targets))
       } else {
-        ""
+        []
       },
       @says(target, target, named, true),
     ])
-  }))
+  })
 }
 
-// What `spot` says, as `start` or a part of it, in the name of `named`.
-pub fn Model.says(
+// What `spot` says, as `start` or a part of it, in the name of `named`. It may have repeats.
+fn Model.says(
   self,
   spot: Spot,
   start: Spot,
   named: Spot,
   is_linked: Bool,
   skipped: [Spot] = [],
-) -> Text {
+) -> List<Said> {
   node = spot.node
   is_named = spot.path == named.path
   if spot.path != start.path {
-    if standalone_roles.has(node.role) or not @same_layer(spot, start) { return "" }
-    if (is_named and not is_linked) or skipped.has(spot) { return "" }
+    if standalone_roles.has(node.role) or not @same_layer(spot, start) { return [] }
+    if (is_named and not is_linked) or skipped.has(spot) { return [] }
   }
 
   if spot.is_field() {
-    return spoken([if is_named { node.label } else { node.value }])
+    return said_by(spot, if is_named { node.label } else { node.value })
   }
 
-  targets =
-    @targets(spot).filter(target => not is_linked and not @is_repeat(target, spot, start, named))
-
   first_said([
-    @links_say(targets, named),
-    node.label,
-    joined(
-      [node.text] + children(spot).map(child => @says(child, start, named, is_linked, skipped))
-    ),
-    if is_named { "" } else { node.hint },
+    if is_linked { [] } else { @links_say(@targets(spot), named) },
+    said_by(spot, node.label),
+    said_by(spot, node.text)
+      + children(spot).flat_map(child => @says(child, start, named, is_linked, skipped)),
+    if is_named { [] } else { said_by(spot, node.hint) },
   ])
 }
 
-// Whether reading `start` gets to the target of a link at `holder` without that link.
-fn Model.is_repeat(self, target: Spot, holder: Spot, start: Spot, named: Spot) -> Bool {
-  way_in = @spots.filter(outer => outer.holds(target) and not outer.holds(holder))
-  start.holds(target) and not holder.holds(target) and way_in.all(step => {
-    is_passed_over =
-      standalone_roles.has(step.node.role) or not @same_layer(step, start) or step == named
-    links = @targets(step)
-    speaks_for_contents = step.is_field() or not is_silent(step.node.label) or not links.is_empty()
-    not is_passed_over
-      and (step == target or not speaks_for_contents or (links.has(target) and not step.is_field()))
-  })
-}
-
-fn first_said(texts: List<Text>) -> Text {
-  spoken(copy texts.filter(text => not is_silent(text)).first_items(1))
-}
-
-fn Model.given_name(self, spot: Spot) -> Text {
+fn Model.given_name(self, spot: Spot) -> List<Said> {
   first_said([
     @links_say(@targets(spot), spot),
-    spot.node.label,
-    joined(@labels(spot).map(label => @says(label, label, spot, false))),
+    said_by(spot, spot.node.label),
+    @labels(spot).flat_map(label => @says(label, label, spot, false)),
   ])
 }
 
-fn Model.contents(self, spot: Spot) -> Text {
-  if spot.is_named_by_contents() { @says(spot, spot, spot, false) } else { "" }
+fn Model.contents(self, spot: Spot) -> List<Said> {
+  if spot.is_named_by_contents() { @says(spot, spot, spot, false) } else { [] }
 }
 
 pub fn Model.name(self, spot: Spot) -> Text {
-  first_said([@given_name(spot), @contents(spot), spot.node.hint])
+  var kept = List<Said>()
+  for said in first_said([@given_name(spot), @contents(spot), said_by(spot, spot.node.hint)]) {
+    kept.push_unique(said)
+  }
+
+  joined(kept.map(said => said.words))
 }
 
 pub fn Model.has_label(self, spot: Spot) -> Bool {
-  @name(spot) != "" and (spot.is_control() or @given_name(spot) != "" or @contents(spot) == "")
+  @name(spot) != ""
+    and (spot.is_control() or not @given_name(spot).is_empty() or @contents(spot).is_empty())
 }
 
 // Visible text.
@@ -449,9 +445,9 @@ pub fn Model.link_fault(self, holder: Spot, kind: LinkKind, id: Str) -> LinkFaul
 
   match kind {
     :labelled_by if target != holder and @leads_to(target, holder) => :circular
-    :labelled_by if not target.is_field() and @links_say([target], holder) == "" => :blank
+    :labelled_by if not target.is_field() and @links_say([target], holder).is_empty() => :blank
     :label_for if @leads_to(holder, target) => :circular
-    :label_for if @says(holder, holder, target, false) == "" => :blank
+    :label_for if @says(holder, holder, target, false).is_empty() => :blank
     else => none
   }
 }
