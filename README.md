@@ -162,11 +162,12 @@ Proved, for every screen and query:
 - Nothing on screen is under a hidden heading, has a section ended by one, or is a cell in a hidden header's column. A hidden cell or header takes no place in a row that's on screen, so the next one gets its column.
 - An `Element` has its node's id, role, value, name, text and states.
 - A near miss has a reason for each condition that it fails and each barrier that keeps it out of reach, and no other reasons. The role, id, name, text, state or other node that a reason gives is the true one.
+- The near misses that are listed come in the three groups above. A node that fails only by its state or reach is never left out for one that fails in another way.
 - An audit reports as unnamed exactly the controls within its reach that have no name.
 
 The proofs are about calls that return. They assume that three things are right: each node's name, what each role means, and how text is tidied before it's compared. Those and the rest of this list are only tested, by examples and by comparing random screens with a slow, plain model:
 
-- What each name is, and whether it counts as a label.
+- What each name is, that it has no node's words twice, and whether it counts as a label.
 - That private-use characters change no name and no audit, wherever they're put.
 - That `opened_by` changes no name, container, heading, column, broken link or set of siblings.
 - What each role means. Every role is tried against lists that are written out in [tests/roles.tests](tests/roles.tests).
@@ -174,7 +175,7 @@ The proofs are about calls that return. They assume that three things are right:
 - That case, spacing and the like make no difference. Text beyond ASCII has examples only.
 - An `Element`'s container, heading and column, and how their names are shortened.
 - That adding hidden headings, headers and cells changes no answer about what's on screen.
-- Which nodes are near misses, their order, which of several hidden nodes a reason blames, and the words that a reason quotes from `showing`, `under`, `in_column` or `in_row_with`.
+- Which other nodes are near misses, which of those are left out of a long list, the order within each group, which of several hidden nodes a reason blames, and the words that a reason quotes from `showing`, `under`, `in_column` or `in_row_with`.
 - An audit's broken links, and its siblings that sound identical.
 - That wrapping a widget in a plain container or an unnamed group changes no answer, message or audit, except in positions, and for a query that asks for the wrapper's role.
 - The wording of messages, which has examples only.

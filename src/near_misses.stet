@@ -24,22 +24,50 @@ fn Screen.not_found(self, query: Query, limit: Size) -> NotFound {
   claim @are_in_order(result.near_misses, query)
 
   verdicts = query.conditions.map(condition => @verdicts(condition))
-  var near = List<(Gap, Size)>()
-  for at in 0..@size() {
-    if @gap(query, verdicts, at) is some(gap) { near.push((gap, at)) }
-  }
-
-  near.sort()
-  near_misses = near.first_items(limit).map(((_, at)) => {
+  near = @nearest_first(query, verdicts)
+  near_misses = near.first_items(limit).map(at => {
     NearMiss { element: @element(at), reasons: @reasons(query, verdicts, at) }
   })
 
   NotFound { query, near_misses, unlisted_count: near.size - near_misses.size }
 }
 
+fn Screen.nearest_first(self, query: Query, verdicts: [List<Verdict>]) -> List<Size> {
+  proved require @are_the_verdicts(verdicts, query)
+  claim every at in result { at < @size() }
+  claim every later, at in result {
+    every earlier in 0..later {
+      @worst_fault(query, result[earlier]) <= @worst_fault(query, at)
+    }
+  }
+
+  claim every at in 0..@size() {
+    if has_start(query) and @worst_fault(query, at) == 0 { result.has(at) }
+  }
+
+  var near = List<(Gap, Size)>()
+  for at in 0..@size() {
+    invariant every each in near {
+      each.1 < at and each.0.severity == @worst_fault(query, each.1)
+    }
+
+    invariant every done in 0..at {
+      if has_start(query) and @worst_fault(query, done) == 0 {
+        any each in near { each.1 == done }
+      }
+    }
+
+    if @gap(query, verdicts, at) is some(gap) { near.push((gap, at)) }
+  }
+
+  near.sort()
+  near.map(((_, at)) => at)
+}
+
 fn Screen.verdicts(self, condition: Condition) -> List<Verdict> {
   claim result.size == @size()
   claim every at, verdict in result { (verdict == :met) == @meets(condition, at) }
+  claim condition is :text(_) or not result.has(:echoed)
 
   nowhere = List.filled(@size(), false)
   is_met = @which_meet(condition)
@@ -76,6 +104,10 @@ fn Screen.which_resemble(self, wording: Wording) -> List<Bool> {
 
 // Returns none unless something about the node's identity is, or is like, what was asked for.
 fn Screen.gap(self, query: Query, verdicts: [List<Verdict>], at: Size) -> Gap? {
+  proved require at < @size() and @are_the_verdicts(verdicts, query)
+  claim if result is some(gap) { gap.severity == @worst_fault(query, at) }
+  claim if has_start(query) and @worst_fault(query, at) == 0 { result is not none }
+
   var gap = Gap {}, is_related = false
   for i, condition in query.conditions {
     verdict = verdicts[i][at]
@@ -178,7 +210,6 @@ fn Screen.reason_for_state(self, at: Size, state: State) -> Reason {
 // No node that fails only by its state or its reach is left out for one that fails in another way.
 // That holds if the query has a start, as each that's built by `by_role` and the like does.
 pub spec fn Screen.are_in_order(self, misses: [NearMiss], query: Query) -> Bool {
-  has_start = query.conditions.first() is some(:role(_) | :id(_) | :label(_) | :text(_))
   (every later, miss in misses {
     every earlier in 0..later {
       @worst_fault(query, misses[earlier].element.position)
@@ -186,7 +217,7 @@ pub spec fn Screen.are_in_order(self, misses: [NearMiss], query: Query) -> Bool 
     }
   })
     and every at in 0..@size() {
-      if has_start and @worst_fault(query, at) == 0 {
+      if has_start(query) and @worst_fault(query, at) == 0 {
         (any miss in misses { miss.element.position == at })
           or every miss in misses { @worst_fault(query, miss.element.position) == 0 }
       }
@@ -205,6 +236,18 @@ spec fn Screen.worst_fault(self, query: Query, at: Int) -> Int {
   }
 
   if is_only_misplaced { 1 } else { 2 }
+}
+
+spec fn has_start(query: Query) -> Bool {
+  query.conditions.first() is some(:role(_) | :id(_) | :label(_) | :text(_))
+}
+
+spec fn Screen.are_the_verdicts(self, verdicts: [List<Verdict>], query: Query) -> Bool {
+  verdicts.size == query.conditions.size and every i, condition in query.conditions {
+    verdicts[i].size == @size() and every at, verdict in verdicts[i] {
+      (verdict == :met) == @meets(condition, at) and (verdict != :echoed or condition is :text(_))
+    }
+  }
 }
 
 spec fn is_state(condition: Condition) -> Bool { condition is :state(_) | :not_state(_) }
