@@ -72,81 +72,65 @@ pub fn Popups.which_are_inside(self, tree: Tree, marks: [Bool]) -> List<Bool> {
     }
   }
 
-  sources = @spread(tree, marks)
+  covered = @spread(tree, marks)
   List.filled_by(tree.size(), at => {
-    (tree.parent(at) is some(parent) and sources[parent] is not none)
-      or (@openers[at] is some(opener) and sources[opener] is not none)
+    (tree.parent(at) is some(parent) and covered[parent])
+      or (@openers[at] is some(opener) and covered[opener])
   })
 }
 
-// For each node, the first marked node that it is, or counts as inside. Each node is covered once,
-// however the popups are chained.
-pub fn Popups.spread(self, tree: Tree, marks: [Bool]) -> List<Size?> {
+// For each node, whether it's marked, or counts as inside a node that is. Each node is covered
+// once, however the popups are chained.
+pub fn Popups.spread(self, tree: Tree, marks: [Bool]) -> List<Bool> {
   proved require marks.size == tree.size() and @describes(tree)
   claim terminates
   claim result.size == tree.size()
-  claim every at, source in result {
-    if source is some(outer) {
-      outer < tree.size() and marks[outer] and counts_as_within(tree, @detached, at, outer)
-    }
-  }
+  claim every at in 0..tree.size() { result[at] == is_within_marked(tree, @detached, marks, at) }
 
-  claim every at, source in result {
-    every outer in 0..tree.size() {
-      if marks[outer] and counts_as_within(tree, @detached, at, outer) { source is not none }
-    }
-  }
-
-  var sources = List<Size?>.filled(tree.size(), none), pending = List<Size>()
+  var covered = List.filled(tree.size(), false), pending = List<Size>()
   for source, is_marked in marks {
-    invariant pending.is_empty() and @is_partly_spread(tree, marks, sources, pending)
+    invariant pending.is_empty() and @is_partly_spread(tree, marks, covered, pending)
 
     if is_marked { pending.push(source) }
     proof is_within_itself(tree, @detached, source)
     while pending.pop() is some(top) {
-      decreases (sources.count(each => each is none), pending.size)
-      invariant @is_partly_spread(tree, marks, sources, pending)
-      invariant every done in 0..=source {
-        not marks[done] or sources[done] is not none or pending.has(done)
-      }
-
+      decreases (covered.count(each => not each), pending.size)
+      invariant @is_partly_spread(tree, marks, covered, pending)
+      invariant every done in 0..=source { not marks[done] or covered[done] or pending.has(done) }
       invariant every next in pending {
         next < tree.size() and is_marked and counts_as_within(tree, @detached, next, source)
       }
 
-      pending += @cover(tree, edit sources, top, source)
+      pending += @cover(tree, edit covered, top, proof_only(source))
     }
   }
 
   prove every at in 0..tree.size() {
     every outer in 0..tree.size() {
-      if marks[outer] and counts_as_within(tree, @detached, at, outer) { sources[at] is not none }
+      if marks[outer] and counts_as_within(tree, @detached, at, outer) { covered[at] }
     }
   } by {
-    covers_all_within(tree, @detached, sources, at, outer)
+    covers_all_within(tree, @detached, covered, at, outer)
   }
 
-  sources
+  covered
 }
 
-// Gives a source to `top` and to all that's mounted in it, apart from the nodes that have one.
-// Returns the popups that the newly covered nodes opened.
+// Covers `top` and all that's mounted in it, which count as within `source`. Returns the popups
+// that the newly covered nodes opened.
 fn Popups.cover(
   self,
   tree: Tree,
-  edit sources: List<Size?>,
+  edit covered: List<Bool>,
   top: Size,
-  source: Size,
+  source: ProofOnly<Size>,
 ) -> List<Size> {
-  proved require @describes(tree) and top < tree.size() and covers_descendants(tree, sources)
+  proved require @describes(tree) and top < tree.size() and covers_descendants(tree, covered)
   proved require counts_as_within(tree, @detached, top, source)
   claim terminates
-  claim covers_descendants(tree, sources) and sources[top] is not none
-  claim every at, now in sources {
-    now == (old sources)[at]
-      or ((old sources)[at] is none
-        and now == source
-        and counts_as_within(tree, @detached, at, source))
+  claim covers_descendants(tree, covered) and covered[top]
+  claim every at, now in covered {
+    now == (old covered)[at] or (now and counts_as_within(tree, @detached, at, source))
   }
 
   claim every popup in result {
@@ -154,28 +138,21 @@ fn Popups.cover(
   }
 
   claim every popup, opener in @openers {
-    if opener is some(at) and sources[at] != (old sources)[at] { result.has(popup) }
+    if opener is some(at) and covered[at] != (old covered)[at] { result.has(popup) }
   }
 
-  claim sources.count(each => each is none) + min(result.size, 1)
-    <= (old sources).count(each => each is none)
+  claim covered.count(each => not each) + min(result.size, 1)
+    <= (old covered).count(each => not each)
 
   var popups = List<Size>(), at = top
   end = tree.end(top)
   while at < end {
     decreases end - at
-    invariant every i, now in sources {
-      now
-        == if top <= i < min(at, end) and (old sources)[i] is none {
-          source
-        } else {
-          (old sources)[i]
-        }
-    }
+    invariant every i, now in covered { now == (top <= i < min(at, end) or (old covered)[i]) }
 
-    if sources[at] is none {
+    if not covered[at] {
       proof mounted_counts_as_within(tree, @detached, at, top, source)
-      sources[at] = source
+      covered[at] = true
       if @opened.get(at) is some(opened) {
         prove every popup in opened { counts_as_within(tree, @detached, popup, source) } by {
           within_by_one_step(tree, @detached, popup, source)

@@ -2,38 +2,34 @@
 
 part of popups
 
-spec fn covers_descendants(tree: Tree, sources: [Size?]) -> Bool {
-  sources.size == tree.size() and every outer in 0..tree.size() {
+spec fn covers_descendants(tree: Tree, covered: [Bool]) -> Bool {
+  covered.size == tree.size() and every outer in 0..tree.size() {
     every at in 0..tree.size() {
-      if sources[outer] is not none and tree.is_within(at, outer) { sources[at] is not none }
+      if covered[outer] and tree.is_within(at, outer) { covered[at] }
     }
   }
 }
 
-// Each source is right, and only the `pending` popups are still to be covered from them.
+// Each covered node should be, and only the `pending` popups are still to be covered from them.
 spec fn Popups.is_partly_spread(
   self,
   tree: Tree,
   marks: [Bool],
-  sources: [Size?],
+  covered: [Bool],
   pending: [Size],
 ) -> Bool {
-  covers_descendants(tree, sources)
-    and (every at, source in sources {
-      if source is some(outer) {
-        marks.get(outer) == true and counts_as_within(tree, @detached, at, outer)
-      }
+  covers_descendants(tree, covered)
+    and (every at in 0..tree.size() {
+      not covered[at] or is_within_marked(tree, @detached, marks, at)
     })
     and (every popup, opener in @openers {
-      if opener is some(at) and is_covered(sources, at) {
-        is_covered(sources, popup) or pending.has(popup)
+      if opener is some(at) and is_covered(covered, at) {
+        is_covered(covered, popup) or pending.has(popup)
       }
     })
 }
 
-spec fn is_covered(sources: [Size?], at: Int) -> Bool {
-  0 <= at < sources.size and sources[at] is not none
-}
+spec fn is_covered(covered: [Bool], at: Int) -> Bool { 0 <= at < covered.size and covered[at] }
 
 proof fn within_by_steps(tree: Tree, detached: Int?, at: Int, outer: Int, steps: Steps) {
   claim if leads_to(tree, detached, at, outer, steps.count) {
@@ -75,44 +71,44 @@ proof fn mounted_counts_as_within(tree: Tree, detached: Int?, at: Int, top: Int,
 }
 
 // Whatever a covered node holds or opens is covered.
-spec fn is_fully_spread(tree: Tree, detached: Int?, sources: [Size?]) -> Bool {
-  covers_descendants(tree, sources) and every popup in 0..tree.size() {
-    if opener_of(tree, detached, popup) is some(at) and is_covered(sources, at) {
-      is_covered(sources, popup)
+spec fn is_fully_spread(tree: Tree, detached: Int?, covered: [Bool]) -> Bool {
+  covers_descendants(tree, covered) and every popup in 0..tree.size() {
+    if opener_of(tree, detached, popup) is some(at) and is_covered(covered, at) {
+      is_covered(covered, popup)
     }
   }
 }
 
-proof fn covers_all_within(tree: Tree, detached: Int?, sources: [Size?], at: Int, outer: Int) {
-  require is_fully_spread(tree, detached, sources) and is_covered(sources, outer)
-  claim if counts_as_within(tree, detached, at, outer) { is_covered(sources, at) }
+proof fn covers_all_within(tree: Tree, detached: Int?, covered: [Bool], at: Int, outer: Int) {
+  require is_fully_spread(tree, detached, covered) and is_covered(covered, outer)
+  claim if counts_as_within(tree, detached, at, outer) { is_covered(covered, at) }
 
   prove every steps: Steps {
-    if leads_to(tree, detached, at, outer, steps.count) { is_covered(sources, at) }
+    if leads_to(tree, detached, at, outer, steps.count) { is_covered(covered, at) }
   } by {
-    covers_in_steps(tree, detached, sources, at, outer, steps.count)
+    covers_in_steps(tree, detached, covered, at, outer, steps.count)
   }
 }
 
 proof fn covers_in_steps(
   tree: Tree,
   detached: Int?,
-  sources: [Size?],
+  covered: [Bool],
   at: Int,
   outer: Int,
   count: Int,
 ) {
-  require is_fully_spread(tree, detached, sources) and is_covered(sources, outer)
+  require is_fully_spread(tree, detached, covered) and is_covered(covered, outer)
   decreases max(count, 0)
-  claim if leads_to(tree, detached, at, outer, count) { is_covered(sources, at) }
+  claim if leads_to(tree, detached, at, outer, count) { is_covered(covered, at) }
 
   if count > 0 and tree.entries.get(at) is some(entry) {
     if entry.parent is some(parent) {
-      covers_in_steps(tree, detached, sources, parent, outer, count - 1)
+      covers_in_steps(tree, detached, covered, parent, outer, count - 1)
     }
 
     if opener_of(tree, detached, at) is some(opener) {
-      covers_in_steps(tree, detached, sources, opener, outer, count - 1)
+      covers_in_steps(tree, detached, covered, opener, outer, count - 1)
     }
   }
 }

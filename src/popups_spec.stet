@@ -41,6 +41,12 @@ pub spec fn counts_as_within(tree: Tree, detached: Int?, at: Int, outer: Int) ->
   any steps: Steps { leads_to(tree, detached, at, outer, steps.count) }
 }
 
+pub spec fn is_within_marked(tree: Tree, detached: Int?, marks: [Bool], at: Int) -> Bool {
+  any outer in 0..tree.size() {
+    marks.get(outer) == true and counts_as_within(tree, detached, at, outer)
+  }
+}
+
 spec data Steps { count: Int }
 
 spec fn leads_to(tree: Tree, detached: Int?, at: Int, outer: Int, max_steps: Int) -> Bool {

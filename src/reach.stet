@@ -22,7 +22,7 @@ pub fn Reach.new(tree: Tree) -> Reach {
     // A node around the dialog may hold the whole page, so its opener doesn't bring it forward.
     Popups(tree, is_hidden, detached: modal)
       .spread(tree, List.filled_by(tree.size(), at => at == modal))
-      .map(found => found is none)
+      .map(is_covered => not is_covered)
   } else {
     List.filled(tree.size(), false)
   }
