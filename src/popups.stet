@@ -3,7 +3,7 @@
 
 part popups_spec, popups_lemmas
 
-import ./tree { Tree, state_passes_down, within_passes_outward }
+import ./tree { Tree, within_passes_outward }
 
 pub type Popups {
   // This node, and those that it's mounted in, count as having no opener.

@@ -119,7 +119,6 @@ pub proof fn hidden_passes_inward(tree: Tree, at: Int, outer: Int) {
     tree.inherits(at, :hidden)
   }
 
-  within_by_one_step(tree, none, at, outer)
   prove every steps: Steps {
     if tree.inherits(outer, :hidden) and leads_to(tree, none, at, outer, steps.count) {
       tree.inherits(at, :hidden)
@@ -135,10 +134,7 @@ proof fn hidden_in_steps(tree: Tree, at: Int, outer: Int, count: Int) {
   claim if leads_to(tree, none, at, outer, count) { tree.inherits(at, :hidden) }
 
   if count > 0 and tree.entries.get(at) is some(entry) {
-    if entry.parent is some(parent) {
-      hidden_in_steps(tree, parent, outer, count - 1)
-      state_passes_down(tree, :hidden, at, parent)
-    }
+    if entry.parent is some(parent) { hidden_in_steps(tree, parent, outer, count - 1) }
 
     if opener_of(tree, none, at) is some(opener) { hidden_in_steps(tree, opener, outer, count - 1) }
   }
