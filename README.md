@@ -189,7 +189,7 @@ There's no limit on a screen's size or depth. A table of 100,000 nodes is named,
 
 Each name and each `Element` is worked out in full, so the cost grows with the square of the size where thousands of them cover the same thousands of nodes or words:
 
-- Making a screen, if thousands of labels, or of nodes that are named by their contents, are nested in each other, or if thousands of links lead to one huge or very deep label. 5,000 nested buttons take about 2 s.
+- Making a screen, if thousands of labels, or of nodes that are named by their contents, are nested in each other, or if thousands of links lead to one huge or very deep label. Each cell, row or control around those links follows them again. 5,000 nested buttons take about 2 s.
 - A query or an audit that returns thousands of elements, if each is thousands of levels deep, or has a huge text or name of its own. A near miss's reasons hold elements too, such as the modal dialog that it's behind, which matters if you ask for thousands of near misses. 20,000 buttons, each a level deeper than the last, take about 4 s.
 
 Making a screen also slows down if sections are nested thousands of levels deep, and thousands of list items or the like within them each have a heading that ends them all. 20,000 of each take about 1 s.

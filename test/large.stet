@@ -177,6 +177,23 @@ fn ring_of_labels() {
   confirm("every link is circular", screen.audit().size == size)
 }
 
+// One cell holds all the rows, and each row's checkbox is labelled by that row.
+fn rows_that_label_their_checkboxes() {
+  rows = List.filled_by(size / 4, n => Node {
+    role: :row,
+    id: "{n}",
+    children: [
+      Node { role: :cell, children: [Node { role: :checkbox, labelled_by: ["{n}"] }] },
+      Node { role: :cell, text: "Customer {n}" },
+    ],
+  })
+
+  screen = Screen(Node { role: :cell, id: "page", children: rows })
+  confirm("one row", screen.find(by_role(:row).named("Customer 777")).id == "777")
+  page = screen.find(by_id("page"))
+  confirm("each customer once", page.name == page.text)
+}
+
 // Each menu is opened by the item of the one that follows it, and the last by the node "i0".
 fn chain_of_menus(count: Size) -> List<Node> {
   List.filled_by(count, i => {
@@ -261,6 +278,7 @@ fn main() {
   timed("deep nesting", deep_nesting)
   timed("deep search", deep_search)
   timed("ring of labels", ring_of_labels)
+  timed("rows that label their checkboxes", rows_that_label_their_checkboxes)
   timed("menus from a dialog", menus_from_a_dialog)
   timed("hidden ring of menus", hidden_ring_of_menus)
   timed("broken ring of menus", broken_ring_of_menus)
