@@ -40,7 +40,7 @@ There are none.
 - An audit leaves out what's hidden, or behind a modal dialog, unless it's asked. It doesn't report an unnamed scroll bar, picture or dialog.
 - Punctuation counts in a query, though an audit ignores it at the end of a name.
 - Cells, rows and headings that are named by their contents may sound the same. Any other named siblings, such as two dialogs, may not.
-- A near miss has the role, id, name or text that was asked for, or words like them. Within each of README.md's three groups, those with fewer faults come first, and those with quite different words come last. Having no name doesn't make a wrapper a near miss of `named("")`.
+- A near miss has the role, id, name or text that was asked for, or words like them. Within each of README.md's three groups, those that are wrong in role, id, name or text come after the others, and those with quite different words come last. Fewer faults break a tie, and then reading order. Having no name doesn't make a wrapper a near miss of `named("")`.
 - Text that's split over several nodes is compared as a whole too, and the smallest node that has it is the near miss.
 - Words are like those that were asked for if they contain them, are a third or more of them, or differ by one typo in three characters, up to three typos.
 - A message lists ten of an ambiguous query's matches, and 60 characters of a container's name or an unnamed node's text.

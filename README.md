@@ -107,7 +107,9 @@ A popup and its contents count as inside the opener, and inside all that the ope
 
 **A converter must mark a closed popup as hidden.** The tree can't tell a popup that's left over from one that's still on screen, such as a panel that a closed menu opened. So a node is hidden only if it's marked so, or is mounted in one that is. If an opener is hidden and its popup isn't, `opened_by` has no effect.
 
-Names, visible text, reading order, `hidden`, `disabled`, sections, columns, rows, an audit's siblings, an element's container and which modal dialog is in front all go by where a popup is mounted. But a popup keeps its text and its contents' text, as a modal node does: `by_text` doesn't credit it to a cell, a heading or a control that the popup is mounted in, though `showing` and an element's text still have it. A node whose `opened_by` has no effect is no popup.
+Names, visible text, reading order, `hidden`, `disabled`, sections, columns, rows, an audit's siblings, an element's container and which modal dialog is in front all go by where a popup is mounted.
+
+A popup keeps its text and its contents' text, as a modal node does: `by_text` doesn't credit it to a cell, a heading or a control that the popup is mounted in, though `showing` and an element's text still have it. A node whose `opened_by` has no effect is no popup.
 
 ## Headings and tables
 
@@ -153,8 +155,8 @@ Proved, for every screen and query:
 - `find` returns a node only if it's the only one that fits. It reports `NotFound` only if none fits, and `Ambiguous` only if at least two do.
 - `find_all` returns exactly the nodes that are within reach and meet every condition, once each and in order. `Ambiguous` has that same list.
 - Nothing hidden or inside a hidden node is a match, and while a modal dialog is open nothing outside the front one is, unless the query includes it. A near miss may be such a node, and then says so.
-- For that rule and for `inside`, a node is inside its parent, its opener and all that they're inside, and nothing else. The opener is the first node with the id. A node that isn't hidden has none if that one is hidden, and for being in front, nor has a node that the front modal dialog is mounted in.
-- What's outside the front modal dialog is behind it, unless it's mounted in a popup that doesn't hold that dialog.
+- For that rule and for `inside`, a node is inside its parent, its opener and all that they're inside, and nothing else. The opener is the first node with the id. It doesn't count if it's hidden and the popup isn't.
+- `opened_by` on a node that the front modal dialog is mounted in brings nothing out from behind that dialog.
 - A node is hidden just if it's marked so, or is mounted in one that is. So no opener changes what's hidden or which modal dialog is in front, and none puts that dialog out of reach. With no `opened_by`, what's inside a node or behind a dialog goes by mounting alone too.
 - `by_text` and `showing` find the nodes that the tables above describe. A node that's on screen is never found by text that's hidden inside it, and text is never credited to a node on the other side of a modal dialog.
 - `by_label` leaves out a picture or a plain node just when the words also fit the name of the control that it's in.

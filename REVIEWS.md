@@ -1,5 +1,7 @@
 # Reviews
 
+Each review describes the commit that it names. Of their bugs, only the flags of England and Scotland and the Greek semicolon are still there. README.md now answers the questions on a dialog whose menu has closed, a hidden popup's text, a control that lists itself and a node around it, and the button in the right row.
+
 ## 2027-01-07, at 83e9390
 
 I read the code and its claims, and tried the package through a caller. That covered popups with dialogs, hidden openers, shared ids and cells; labels that wrap, repeat or list their own control; hidden headers; and case, accents, emoji and invisible characters in several scripts. I also timed screens of 50,000 rows, columns, menus, links or shared ids, and made one that's a million levels deep. Nothing panicked, and nothing was slow beyond what README.md says.

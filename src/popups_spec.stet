@@ -15,6 +15,7 @@ pub spec fn Popups.describes(self, tree: Tree) -> Bool {
     })
 }
 
+// `detached` is the front modal dialog when asking what's in front, and is otherwise none.
 spec fn opener_of(tree: Tree, detached: Int?, at: Int) -> Int? {
   if detached is some(inner) and tree.is_within(inner, at) { return none }
   opener = try first_with_id(tree, try (try tree.entries.get(at)).node.opened_by)

@@ -1,6 +1,6 @@
 // Which nodes a person can get to. Queries and audits leave out the rest unless they're asked.
 
-import ./popups { Popups, counts_as_within, only_mounting_counts, counts_as_inside }
+import ./popups { Popups, counts_as_inside, counts_as_within, only_mounting_counts }
 import ./tree { Tree }
 
 // What can keep a person from a node.
