@@ -25,11 +25,15 @@ fn Screen.not_found(self, query: Query, limit: Size) -> NotFound {
 
   verdicts = query.conditions.map(condition => @verdicts(condition))
   near = @nearest_first(query, verdicts)
-  near_misses = near.first_items(limit).map(at => {
-    NearMiss { element: @element(at), reasons: @reasons(query, verdicts, at) }
-  })
-
+  near_misses = near.first_items(limit).map(at => @near_miss(query, verdicts, at))
   NotFound { query, near_misses, unlisted_count: near.size - near_misses.size }
+}
+
+fn Screen.near_miss(self, query: Query, verdicts: [List<Verdict>], at: Size) -> NearMiss {
+  proved require at < @size() and @are_the_verdicts(verdicts, query)
+  claim result.element.position == at and @is_explained(result, query)
+
+  NearMiss { element: @element(at), reasons: @reasons(query, verdicts, at) }
 }
 
 fn Screen.nearest_first(self, query: Query, verdicts: [List<Verdict>]) -> List<Size> {
@@ -131,11 +135,7 @@ fn Screen.gap(self, query: Query, verdicts: [List<Verdict>], at: Size) -> Gap? {
 }
 
 fn Screen.reasons(self, query: Query, verdicts: [List<Verdict>], at: Size) -> List<Reason> {
-  proved require at < @size() and verdicts.size == query.conditions.size
-  proved require every i, condition in query.conditions {
-    (verdicts[i].get(at) == :met) == @meets(condition, at)
-  }
-
+  proved require at < @size() and @are_the_verdicts(verdicts, query)
   claim @are_the_reasons(result, query, at)
 
   var reasons = List<Reason>()
@@ -259,9 +259,11 @@ spec fn is_place(condition: Condition) -> Bool {
 // What it means for a failure's reasons to be true and complete.
 
 pub spec fn Screen.explains(self, failure: NotFound, query: Query) -> Bool {
-  failure.query == query and every miss in failure.near_misses {
-    @describes(miss.element) and @are_the_reasons(miss.reasons, query, miss.element.position)
-  }
+  failure.query == query and every miss in failure.near_misses { @is_explained(miss, query) }
+}
+
+spec fn Screen.is_explained(self, miss: NearMiss, query: Query) -> Bool {
+  @describes(miss.element) and @are_the_reasons(miss.reasons, query, miss.element.position)
 }
 
 // Each reason is about a condition that the node fails or a barrier that keeps it out of reach, and
