@@ -1,8 +1,5 @@
 # Notes
 
-## Open questions
-There are none.
-
 ## Rules that must always hold
 1. When I ask for one control, I get it only if exactly one fits. None is a failure, and so are several.
 2. I never get anything that's inside a hidden node, or behind an open modal dialog, unless I asked for it. A popup is inside its opener for this too, but `opened_by` on a node that the front dialog is mounted in brings nothing out from behind that dialog.
@@ -17,46 +14,50 @@ There are none.
 11. No name says one node's words twice.
 
 ## Other rules that a user would notice
+These are the ones that neither SPEC.md nor README.md gives.
+
+### Reach and popups
+- A node of any role can be modal. Of several open ones, the last in reading order is in front, so a toolkit that stacks them in another order has to mark only its front one. The nodes around it are behind it, but can still be the container in `inside`.
+- A node that's both hidden and behind a modal dialog is found only by including both. `that_is(:hidden)` includes only the first, and the query then prints with "including hidden".
+- A container in `inside` needn't be unique, and `including` on its query has no effect.
+- A popup is in front if it's mounted in the front dialog or in one of its popups, or was opened by any of those or by a node in them. That goes for an earlier modal dialog too. A hidden opener brings no popup that's on screen to the front, and the opener of a dialog isn't in that dialog.
+- Popups may open each other in a circle, or open themselves. Each is then inside itself, and the circle alone brings none out from behind a modal dialog.
+
+### Text
 - Each node's text is read as words of its own, so "Hello", "Ann" and "!" read as "Hello Ann !". A converter has to join a word that's split over several nodes.
-- A node of any role can be modal. The nodes around an open one count as behind it, but can still be the container in `inside`.
-- Of several open modal dialogs, the last in reading order is in front, so one that's nested in another wins. A toolkit that stacks them in another order has to mark only its front one as modal.
-- A container in `inside` needn't be unique. Two dialogs with one name are a problem only if both have the control that's looked for.
-- `that_is(:hidden)` counts as asking for hidden nodes, in the query or in a container at any depth of `inside`, and the query then prints with "including hidden". It doesn't ask for what's behind a modal dialog. `including` on a container's query has no effect.
-- A node that's both hidden and behind a modal dialog is found only by including both.
-- A hidden node can be a label. Hidden contents are no part of a name or a text, unless the node that's being read is hidden too. So in a closed dialog, a Save button that has a hidden spinner of its own is "Save Loading".
+- Labels, hints and values aren't visible text, and a node that shows nothing is never found by text. Punctuation counts in a query.
+- Hidden contents are no part of a name or a text, unless the node that's being read is hidden too. So in a closed dialog, a Save button that has a hidden spinner of its own is "Save Loading".
+- Words that run across the edge of a popup or a modal node belong to neither side, so `by_text` finds the innermost node that shows them all, which may be the cell that it's mounted in.
+- For `by_label`, a picture or a plain node is in a control just where `by_text` would credit a plain node's text to that control. As a near miss, it says which control it's part of.
+
+### Names
+- A hidden node can be a label. If nodes share an id, even an empty one, a link leads to the first.
+- A `:label` with no `label_for` names the first field, button, checkbox, radio or switch inside it that it doesn't hide. If the label is hidden itself, it names the first of them all.
 - A field inside a name or a label says its value, but a field's value is never part of its own name.
 - A menu, a dialog or a tree item that's nested in a node isn't part of that node's name.
 - A descendant's hint is part of a name only if that descendant says nothing else.
-- Repeats are dropped from a name last. So a node whose `labelled_by` leads only to words that came earlier adds nothing, and doesn't fall back on its label, contents or hint.
-- A `:label` with no `label_for` names the first field, button, checkbox, radio or switch inside it that it doesn't hide.
-- If nodes share an id, a link leads to the first. An audit reports the link, and doesn't report a shared id that nothing links to.
-- An empty id is an id. If a converter writes `""` for a missing `id` and `label_for`, each such label names the first node with that id.
-- A node may list itself in `labelled_by`, and then says its label or its contents, but not its hint. A link to an empty field isn't broken.
 - A node that a `labelled_by` lists says its label nodes, apart from what the same list has too. A node that's only among another's contents doesn't say its label nodes.
-- For `by_label`, a picture or a plain node is in a control just where `by_text` would credit a plain node's text to that control. `by_role`, `named` and `by_id` still find it, and as a near miss it says which control it's part of.
-- Words that run across the edge of a popup or a modal node belong to neither side, so `by_text` finds the innermost node that shows them all, which may be the cell that it's mounted in.
-- Labels, hints and values aren't visible text, and a node that shows nothing is never found by text.
-- Case is ignored by Unicode's default pairs, so the Turkish "ÇIKIŞ" isn't "çıkış".
-- An audit leaves out what's hidden, or behind a modal dialog, unless it's asked. It doesn't report an unnamed scroll bar, picture or dialog.
-- Punctuation counts in a query, though an audit ignores it at the end of a name.
-- Cells, rows and headings that are named by their contents may sound the same. Any other named siblings, such as two dialogs, may not.
-- A near miss has the role, id, name or text that was asked for, or words like them. Within each of README.md's three groups, those that are wrong in role, id, name or text come after the others, and those with quite different words come last. Fewer faults break a tie, and then reading order. Having no name doesn't make a wrapper a near miss of `named("")`.
-- Text that's split over several nodes is compared as a whole too, and the smallest node that has it is the near miss.
-- Words are like those that were asked for if they contain them, are a third or more of them, or differ by one typo in three characters, up to three typos.
-- A message lists ten of an ambiguous query's matches, and 60 characters of a container's name or an unnamed node's text.
-- An element's container has its name as a message shows it: whole up to 60 characters, and else the first 60 and "…". A letter with its accents, or an emoji, is one character.
+- A node may list itself in `labelled_by`, and then says its label or its contents, but not its hint.
+- Repeats are dropped from a name last. So a node whose `labelled_by` leads only to words that came earlier adds nothing, and doesn't fall back on its label, contents or hint.
+
+### Headings and tables
 - A heading isn't in its own section, or in one that it ends, and nor are its contents. A link or a button around a heading comes before it, so it's in the section before.
-- A heading that's itself marked hidden starts and ends nothing. One that's only inside a hidden node has a section within that node.
-- A link, a button, or an unnamed plain node or group that's marked hidden or modal keeps its headings to itself, as any other node does.
-- A heading with no name starts and ends sections like any other. `under("")` finds its section, and an element's `heading` passes over it.
+- A heading that's itself marked hidden starts and ends nothing. A node of any role that's marked hidden or modal keeps the sections of its headings inside it.
+- A heading with no name starts and ends sections like any other, and `under("")` finds its section.
 - Any number can be a `level` or a `column_span`. A span of less than 1 counts as 1.
 - A row's cells are those inside it with no cell, row, table or grid in between, and a table's or a grid's rows are found the same way. A cell with no row, or whose row has no table, is in no column.
 - A cell that's marked hidden, or is in a node so marked within its row, takes no place and is in none of that table's columns. The headers of a row that's hidden within its table name nothing, but its cells keep their places.
+- A table inside a cell is in that cell's columns too, but `in_row_with` goes by the headers of the row's own table.
 - A column header's `column` is worked out like any cell's, so it may be the name of a header below it.
-- A table inside a cell is in that cell's columns too. But `in_row_with` goes by the headers of the row's own table, and an element's `column` by those of its innermost cell's.
-- For near misses, `under`, `in_column` and `in_row_with` count as `inside` does, so a heading or a header with a similar name brings a node no nearer.
-- An element's `heading` and `column` are cut as its container's name is. A message leaves the heading out only if it would print exactly as the container's name does, so a difference of case keeps it in.
+
+### Near misses and messages
+- A near miss has the role, id, name or text that was asked for, or words like them. A container, a heading or a header with a similar name brings a node no nearer, and having no name doesn't make a wrapper a near miss of `named("")`.
+- Words are like those that were asked for if they contain them, are a third or more of them, or differ by one typo in three characters, up to three typos. Text that's split over several nodes is compared as a whole too, and the smallest node that has it is the near miss.
+- Within each of README.md's three groups, those that are wrong in role, id, name or text come after the others, and those with quite different words come last. Fewer faults break a tie, and then reading order.
 - A near miss that's hidden blames the nearest hidden node that it's mounted in.
-- A popup on screen whose opener is hidden is behind the front modal dialog unless it's mounted in that or in one of its popups, even if that opener is in the dialog.
-- Popups may open each other in a circle, or open themselves. Each is then inside itself, and the circle alone brings none out from behind a modal dialog.
-- A popup that the front modal dialog itself opened, and not a control in it, is in that dialog too. The opener of a dialog isn't in it.
+- The names in an element's `container`, `heading` and `column`, and an unnamed node's text in a message, are whole up to 60 characters, and else are the first 60 and "…". A letter with its accents, or an emoji, is one character.
+- A message lists ten of an ambiguous query's matches. It leaves an element's heading out only if that would print exactly as the container's name does, so a difference of case keeps it in.
+
+### Audits
+- Cells, rows, headers, headings and tooltips that are named by their contents may sound the same. Any other named siblings, such as two dialogs, may not.
+- A link to an empty field isn't broken, and a shared id that nothing links to isn't reported.
