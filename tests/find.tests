@@ -1,5 +1,5 @@
 import controls { Ambiguous, Container, Element, Node, NotFound, by_id, by_role, by_text }
-import ./helpers { button, complaint, dialog, ids, screen_of }
+import ./helpers { button, complaint, dialog, ids, row_with_control, screen_of }
 
 test "find returns the only node that fits, however it's nested" {
   screen = screen_of([Node { role: :link }, Node { children: [button("save", "Save")] }])
@@ -78,15 +78,8 @@ test "a message repeats every part of the query" {
 }
 
 test "a message says where each match is" {
-  row = Node {
-    role: :row,
-    children: [
-      Node { role: :cell, text: "Ann" },
-      Node { role: :cell, children: [button("b", "Save")] },
-    ],
-  }
-
-  screen = screen_of([dialog("Settings", [Node { children: [button("a", "Save")] }]), row])
+  ann = row_with_control("Ann", button("b", "Save"))
+  screen = screen_of([dialog("Settings", [Node { children: [button("a", "Save")] }]), ann])
   expect complaint(screen, by_role(:button)) == """
     2 nodes match: role button
       button "Save" #a in dialog "Settings"

@@ -1,3 +1,5 @@
+// Builders for screens, and ways to read answers, that several test files share.
+
 import controls { Node, Query, Screen, by_id }
 
 pub fn screen_of(take children: List<Node>) -> Screen { Screen(Node { children }) }
@@ -8,11 +10,41 @@ pub fn dialog(label: Str, take children: List<Node>) -> Node {
   Node { role: :dialog, label, children }
 }
 
+pub fn modal(label: Str, take children: List<Node>) -> Node {
+  Node { ..dialog(label, children), states: [:modal] }
+}
+
 pub fn heading(text: Str, level: Int = 2) -> Node { Node { role: :heading, text, level } }
 
-pub fn hidden(take node: Node) -> Node { Node { ..node, states: [:hidden] } }
-
 pub fn text(text: Str) -> Node { Node { role: :text, text } }
+
+// Marks the node itself, and leaves its other states.
+pub fn hidden(take node: Node) -> Node { Node { ..node, states: node.states + [:hidden] } }
+
+pub fn in_wrapper(take node: Node) -> Node { Node { children: [node] } }
+
+// Tables.
+
+pub fn table_of(take rows: List<Node>) -> Node { Node { role: :table, children: rows } }
+
+pub fn row(take cells: List<Node>) -> Node { Node { role: :row, children: cells } }
+
+pub fn header(text: Str, column_span: Int = 1) -> Node {
+  Node { role: :column_header, text, column_span }
+}
+
+pub fn cell(id: Text? = none, text: Str = "", column_span: Int = 1) -> Node {
+  Node { role: :cell, id, text, column_span }
+}
+
+pub fn cell_of(take children: List<Node>) -> Node { Node { role: :cell, children } }
+
+// One cell shows the text, and the next holds the control.
+pub fn row_with_control(text: Str, take control: Node) -> Node {
+  row([cell(text: text), cell_of([control])])
+}
+
+// Answers.
 
 // The spoken name of the node whose id is "it".
 pub fn name_in(take children: List<Node>) -> Text {

@@ -1,5 +1,5 @@
 import controls { Node, Role, by_role }
-import ./helpers { button, name_in, screen_of, text }
+import ./helpers { button, cell, cell_of, name_in, row, screen_of, text }
 import ./roles { field_roles, form_roles }
 
 fn caption(id: Str, text: Str) -> Node { Node { role: :text, id, text } }
@@ -158,10 +158,6 @@ test "text that a link leads to is said exactly once, whatever it's wrapped in" 
   expect name_in([control, caption("outside", "Other")]).count("Export") == 1
 }
 
-fn cell(take children: List<Node>) -> Node { Node { role: :cell, children } }
-
-fn row(take cells: List<Node>) -> Node { Node { role: :row, id: "it", children: cells } }
-
 fn checkbox(id: Str, take labelled_by: List<Text> = []) -> Node {
   Node { role: :checkbox, id, labelled_by }
 }
@@ -172,7 +168,7 @@ fn names_of(role: Role, take children: List<Node>) -> List<Text> {
 
 test "a link is followed to a control in the same contents, whose label isn't said there" {
   delete = Node { ..button("del", "Delete"), labelled_by: ["del", "c"] }
-  nodes: List<Node> = [label_for("c", "Report"), row([cell([checkbox("c")]), cell([delete])])]
+  nodes: List<Node> = [label_for("c", "Report"), row([cell_of([checkbox("c")]), cell_of([delete])])]
   expect names_of(each(:row, :button), nodes) == ["Delete Report"]
 }
 
@@ -192,16 +188,17 @@ test "a link from inside a label back to its control doesn't repeat the label" {
 }
 
 test "a link out of a node's contents and back in doesn't repeat them" {
-  nodes: List<Node> = [row([cell([checkbox("c", ["it"]), text("Report")]), cell([text("Ann")])])]
+  cells: List<Node> = [cell_of([checkbox("c", ["row"]), text("Report")]), cell_of([text("Ann")])]
+  nodes: List<Node> = [Node { ..row(cells), id: "row" }]
   expect names_of(each(:row, :checkbox), nodes) == ["Report Ann"]
   expect names_of(:cell, nodes) == ["Report Ann", "Ann"]
 }
 
 test "a node's words are said where they first come, and so are another's that are the same" {
-  title = Node { role: :cell, id: "title", text: "Report" }
-  expect name_in([row([cell([checkbox("c", ["title"])]), cell([text("1001")]), title])])
-    == "Report 1001"
-  expect name_in([row([cell([text("Report")]), cell([text("Report")])])]) == "Report Report"
+  (pick, report) = (cell_of([checkbox("c", ["title"])]), cell_of([text("Report")]))
+  expect names_of(:row, [row([pick, cell_of([text("1001")]), cell("title", "Report")])])
+    == ["Report 1001"]
+  expect names_of(:row, [row([report, report])]) == ["Report Report"]
 }
 
 test "a labelled_by or labels that cover a node twice say it once" {

@@ -1,6 +1,8 @@
 import controls { Node, NotFound, Query, State, by_id, by_label, by_role, by_text }
 import random
-import ./helpers { button, complaint, dialog, screen_of, text }
+import ./helpers {
+  button, cell_of, complaint, header, modal, row, row_with_control, screen_of, table_of, text,
+}
 
 fn save() -> Query { by_role(:button).named("Save") }
 
@@ -31,7 +33,7 @@ test "the nearest misses come first, and nodes with nothing in common aren't lis
 
 test "a reason names the node that hides, disables or blocks a control" {
   group = Node { role: :group, label: "Advanced", children: [button("a", "Save")] }
-  confirm = Node { ..dialog("Sure?", []), states: [:modal] }
+  confirm = modal("Sure?", [])
   expect misses([Node { ..group, states: [:hidden] }], save())
     == [`button "Save" #a in group "Advanced": it's inside a hidden group "Advanced"`]
   expect misses([Node { ..group, states: [:disabled] }], save().enabled())
@@ -87,12 +89,8 @@ test "a name that's taken for text, or text for a name, is pointed out" {
 }
 
 test "the nodes around a text, and inside its control, aren't misses of their own" {
-  cell = Node {
-    role: :cell,
-    children: [Node { role: :button, states: [:disabled], children: [text("Go")] }],
-  }
-
-  expect misses([cell], by_text("Go").enabled()) == [`button "Go": it's disabled`]
+  go = Node { role: :button, states: [:disabled], children: [text("Go")] }
+  expect misses([cell_of([go])], by_text("Go").enabled()) == [`button "Go": it's disabled`]
 }
 
 test "wrappers aren't misses of a query for a control with no name" {
@@ -110,22 +108,17 @@ test "a node that shows nearly the right text comes before one that doesn't" {
 
 // Row 17 and its button have the given states.
 fn customers(row_states: List<State>, button_states: List<State>) -> List<Node> {
-  headers = ["Name", "Actions"].map(text => Node { role: :column_header, text })
-  var rows: List<Node> = [Node { role: :row, children: headers }]
+  var rows: List<Node> = [row([header("Name"), header("Actions")])]
   for n in 1..=20 {
     delete = Node { ..button("d{n}", "Delete"), states: if n == 17 { button_states } else { [] } }
     rows.push(Node {
-      role: :row,
+      ..row_with_control("Customer {n}", delete),
       id: "r{n}",
       states: if n == 17 { row_states } else { [] },
-      children: [
-        Node { role: :cell, text: "Customer {n}" },
-        Node { role: :cell, children: [delete] },
-      ],
     })
   }
 
-  [Node { role: :table, children: rows }]
+  [table_of(rows)]
 }
 
 test "a hidden row that shows the text comes before rows that show something like it" {

@@ -2,7 +2,10 @@
 
 import controls { Element, Node, Query, Role, Screen, by_id, by_label, by_role, by_text }
 import random
-import ./helpers { button, complaint, dialog, heading, hidden, ids, screen_of }
+import ./helpers {
+  button, cell, complaint, dialog, header, heading, hidden, ids, modal, row, row_with_control,
+  screen_of, table_of,
+}
 import ./model { Model }
 import ./roles { layout_roles }
 import ./samples { Theme, with_openers }
@@ -15,10 +18,6 @@ fn item(id: Str, text: Str = "") -> Node { Node { role: :menu_item, id, text } }
 
 fn menu(opened_by: Str, take children: List<Node>) -> Node {
   Node { role: :menu, opened_by, children }
-}
-
-fn modal(label: Str, take children: List<Node>) -> Node {
-  Node { ..dialog(label, children), states: [:modal] }
 }
 
 fn nearest_miss(screen: Screen, query: Query) -> Text { complaint(screen, query).lines()[1].trim() }
@@ -79,25 +78,15 @@ test "a modal dialog that's a popup is inside its opener, which stays behind it"
   expect ids(screen, each(by_role(:button), by_role(:button).inside(by_label("Edit")))) == ["yes"]
 }
 
-fn file_row(name: Str, id: Str) -> Node {
-  Node {
-    role: :row,
-    children: [
-      Node { role: :cell, text: name },
-      Node { role: :cell, children: [button(id, "More")] },
-    ],
-  }
-}
-
 test "a menu is inside the row that opened it, but not in that row's section, column or text" {
-  headers = ["Name", "Actions"].map(text => Node { role: :column_header, text })
-  rows = [Node { role: :row, children: headers }, file_row("Report", "m1"), file_row("Notes", "m2")]
-  screen = screen_of([
-    heading("Files"),
-    Node { role: :table, children: rows },
-    heading("Help"),
-    menu("m2", [item("del", "Delete")]),
+  files = table_of([
+    row([header("Name"), header("Actions")]),
+    row_with_control("Report", button("m1", "More")),
+    row_with_control("Notes", button("m2", "More")),
   ])
+
+  screen =
+    screen_of([heading("Files"), files, heading("Help"), menu("m2", [item("del", "Delete")])])
 
   expect ids(screen, items().inside(by_role(:row).in_row_with("Name", "Notes"))) == ["del"]
   expect ids(screen, items().inside(by_role(:row).in_row_with("Name", "Report"))) == []
@@ -261,8 +250,7 @@ fn tip(opened_by: Str) -> Node {
 }
 
 fn in_one_cell(take children: List<Node>) -> Screen {
-  row = Node { role: :row, children: [Node { role: :cell, id: "cell", children }] }
-  screen_of([Node { role: :table, children: [row] }])
+  screen_of([table_of([row([Node { ..cell("cell"), children }])])])
 }
 
 test "a popup that's mounted in a cell keeps its text, and the cell still shows it" {

@@ -1,19 +1,15 @@
 import controls { Node, NotFound, Query, State, by_role }
-import ./helpers { button, complaint, ids, screen_of }
-
-fn hidden(take child: Node) -> Node { Node { states: [:hidden], children: [child] } }
-
-fn modal(take children: List<Node>) -> Node { Node { role: :dialog, states: [:modal], children } }
+import ./helpers { button, complaint, hidden, ids, in_wrapper, modal, screen_of }
 
 test "what's inside a hidden node is left out unless the query asks for it" {
-  screen = screen_of([hidden(Node { children: [button("a", "Save")] }), button("b", "Save")])
+  screen = screen_of([hidden(in_wrapper(in_wrapper(button("a", "Save")))), button("b", "Save")])
   expect screen.find(by_role(:button)).id == "b"
   expect ids(screen, by_role(:button).including(:hidden)) == ["a", "b"]
   expect ids(screen, by_role(:button).including(:behind_modal)) == ["b"]
 }
 
 test "what's behind an open modal dialog is left out unless the query asks for it" {
-  screen = screen_of([button("a", "Save"), modal([button("b", "Save")]), button("c", "Save")])
+  screen = screen_of([button("a", "Save"), modal("", [button("b", "Save")]), button("c", "Save")])
   expect screen.find(by_role(:button)).id == "b"
   expect screen.find(by_role(:dialog)) succeeds
   expect ids(screen, by_role(:button).including(:behind_modal)) == ["a", "b", "c"]
@@ -21,17 +17,18 @@ test "what's behind an open modal dialog is left out unless the query asks for i
 }
 
 test "a modal dialog that's hidden, or a dialog that isn't modal, blocks nothing" {
-  screen = screen_of([button("a", "Save"), hidden(modal([])), Node { role: :dialog }])
+  screen =
+    screen_of([button("a", "Save"), hidden(in_wrapper(modal("", []))), Node { role: :dialog }])
   expect ids(screen, by_role(:button)) == ["a"]
 }
 
 test "the last open modal dialog is in front, whether it follows the others or is inside one" {
-  confirm = modal([button("yes", "Yes")])
-  closed = hidden(modal([button("no", "No")]))
+  confirm = modal("", [button("yes", "Yes")])
+  closed = hidden(in_wrapper(modal("", [button("no", "No")])))
   screen = screen_of(
     each(
-      [modal([button("save", "Save")]), confirm, closed],
-      [modal([confirm, button("save", "Save")]), closed],
+      [modal("", [button("save", "Save")]), confirm, closed],
+      [modal("", [confirm, button("save", "Save")]), closed],
     )
   )
 
@@ -39,7 +36,7 @@ test "the last open modal dialog is in front, whether it follows the others or i
 }
 
 test "a node that's both hidden and behind a dialog needs the query to ask for both" {
-  screen = screen_of([hidden(button("a", "Save")), modal([])])
+  screen = screen_of([hidden(in_wrapper(button("a", "Save"))), modal("", [])])
   expect ids(screen, by_role(:button).including(each(:hidden, :behind_modal))) == []
   expect ids(screen, by_role(:button).including(:hidden).including(:behind_modal)) == ["a"]
 }
@@ -48,7 +45,7 @@ fn two_dialogs() -> List<Node> {
   group = Node { role: :group, children: [button("s", "Save")] }
   [
     Node { role: :dialog, states: [:hidden], children: [group] },
-    Node { role: :dialog, children: [Node { ..button("h", "Help"), states: [:hidden] }] },
+    Node { role: :dialog, children: [hidden(button("h", "Help"))] },
   ]
 }
 
@@ -62,7 +59,7 @@ test "asking for a hidden container asks for what's in it, and including doesn't
 }
 
 test "asking for a hidden container doesn't ask for what's behind a modal dialog" {
-  screen = screen_of(two_dialogs() + [modal([])])
+  screen = screen_of(two_dialogs() + [modal("", [])])
   query = by_role(:button).inside(closed())
   expect ids(screen, query) == []
   expect complaint(screen, query).lines()[1] == `  button "Save" #s: it's behind the modal dialog`
@@ -78,7 +75,7 @@ test "a hidden container is asked for at any depth of inside, and only by that_i
     (by_role(:dialog).including(:hidden), false),
   )
 
-  var container = outermost, contents = hidden(button("a", "Save"))
+  var container = outermost, contents = hidden(in_wrapper(button("a", "Save")))
   for _ in 0..depth {
     container = by_role(:group).inside(container)
     contents = Node { role: :group, children: [contents] }

@@ -1,36 +1,25 @@
 // Finding a control by the column and the row that it's in.
 
 import controls { Node, Query, Screen, by_id, by_role }
-import ./helpers { button, complaint, heading, hidden, ids, screen_of, text }
+import ./helpers {
+  button, cell, cell_of, complaint, header, heading, hidden, ids, in_wrapper, row, screen_of,
+  table_of, text,
+}
 
 fn cells() -> Query { by_role(:cell) }
 
 fn buttons() -> Query { by_role(:button) }
 
-fn table_of(take children: List<Node>) -> Node { Node { role: :table, children } }
-
-fn row(take children: List<Node>) -> Node { Node { role: :row, children } }
-
-fn header(text: Str, column_span: Int = 1) -> Node {
-  Node { role: :column_header, text, column_span }
-}
-
-fn cell(id: Str, text: Str = "", column_span: Int = 1) -> Node {
-  Node { role: :cell, id, text, column_span }
-}
-
-fn plain(take node: Node) -> Node { Node { children: [node] } }
-
-fn delete(id: Str) -> Node { Node { role: :cell, children: [button(id, "Delete")] } }
+fn delete(id: Str) -> Node { cell_of([button(id, "Delete")]) }
 
 fn files() -> Node {
-  first = [Node { role: :cell, text: "Report" }, Node { role: :cell, text: "Ann" }, delete("d1")]
-  second = [Node { role: :cell, text: "Ann" }, Node { role: :cell, text: "Bob" }, delete("d2")]
+  first = [cell(text: "Report"), cell(text: "Ann"), delete("d1")]
+  second = [cell(text: "Ann"), cell(text: "Bob"), delete("d2")]
   table_of([
     row([header("Name"), header("Owner"), header("Actions")]),
     Node {
       role: :group,
-      children: [Node { ..row(first), id: "r1" }, Node { ..row(second.map(plain)), id: "r2" }],
+      children: [Node { ..row(first), id: "r1" }, Node { ..row(second.map(in_wrapper)), id: "r2" }],
     },
   ])
 }
@@ -106,12 +95,12 @@ test "a nested table's cell is in its own column and in the outer one" {
 
 test "hiding a node around a cell or a row is like hiding that, but a hidden table keeps its columns" {
   table = table_of([
-    hidden(plain(row([header("Old")]))),
+    hidden(in_wrapper(row([header("Old")]))),
     row([header("Name")]),
-    row([hidden(plain(cell("a"))), cell("b")]),
+    row([hidden(in_wrapper(cell("a"))), cell("b")]),
   ])
 
-  screen = screen_of([each(table, hidden(table), hidden(plain(table)))])
+  screen = screen_of([each(table, hidden(table), hidden(in_wrapper(table)))])
   expect ids(screen, cells().including(:hidden).in_column("Name")) == ["b"]
   expect ids(screen, cells().including(:hidden).in_column("Old")) == []
 }

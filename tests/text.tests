@@ -1,15 +1,5 @@
 import controls { Node, by_id, by_role, by_text }
-import ./helpers { button, ids, screen_of, text }
-
-fn row(id: Str, person: Str) -> Node {
-  Node {
-    role: :row,
-    children: [
-      Node { role: :cell, text: person },
-      Node { role: :cell, children: [button(id, "Delete")] },
-    ],
-  }
-}
+import ./helpers { button, ids, row_with_control, screen_of, text }
 
 test "text is found where it is, and not in the nodes around it" {
   screen = screen_of([Node { children: [Node { id: "a", text: "Saved  at noon" }] }])
@@ -74,7 +64,10 @@ test "a modal node keeps its text, even inside a control" {
 }
 
 test "a row is picked out by what it shows" {
-  screen = screen_of([row("joanna", "Joanna"), row("ann", "Ann")])
+  screen = screen_of([
+    row_with_control("Joanna", button("joanna", "Delete")),
+    row_with_control("Ann", button("ann", "Delete")),
+  ])
   expect ids(screen, by_role(:button).inside(by_role(:row).showing("Ann"))) == ["ann"]
   expect ids(screen, by_role(:button).inside(by_role(:row).showing("Ann", :part)))
     == ["joanna", "ann"]
