@@ -1,5 +1,5 @@
 import controls { Ambiguous, Container, Element, Node, NotFound, by_id, by_role, by_text }
-import ./helpers { button, complaint, dialog, ids, row_with_control, screen_of }
+import ./helpers { ambiguous, button, complaint, dialog, ids, row_with_control, screen_of }
 
 test "find returns the only node that fits, however it's nested" {
   screen = screen_of([Node { role: :link }, Node { children: [button("save", "Save")] }])
@@ -46,12 +46,8 @@ test "an element has each field from the right place" {
 
 test "an ambiguous query's failure has every match, however many there are" {
   screen = screen_of(List.filled_by(300, n => button("b{n}", "")))
-  _ = screen.find(by_role(:button)) catch Ambiguous(failure) {
-    expect failure.matches.map(found => found.position) == List<Size>.filled_by(300, n => n + 1)
-    return
-  }
-
-  expect false
+  expect ambiguous(screen, by_role(:button)).matches.map(found => found.position)
+    == List<Size>.filled_by(300, n => n + 1)
 }
 
 test "a message lists the first ten matches, and counts the rest" {

@@ -1,6 +1,6 @@
 // Builders for screens, and ways to read answers, that several test files share.
 
-import controls { Node, Query, Screen, by_id }
+import controls { Ambiguous, Node, NotFound, Query, Screen, by_id }
 
 pub fn screen_of(take children: List<Node>) -> Screen { Screen(Node { children }) }
 
@@ -60,4 +60,23 @@ pub fn ids(screen: Screen, query: Query) -> List<Text> {
 pub fn complaint(screen: Screen, query: Query) -> Text {
   element = screen.find(query) catch failure { return "{failure}" }
   "found {element}"
+}
+
+// The lines of that message that follow the query, without their indent.
+pub fn miss_lines(screen: Screen, query: Query) -> List<Text> {
+  complaint(screen, query).lines()[1..].map(line => {
+    Text(line.strip_prefix("  ") else panic("a miss should be indented: {line}"))
+  })
+}
+
+// The failure of a query that should fit nothing.
+pub fn not_found(screen: Screen, query: Query, max_near_misses: Size) -> NotFound {
+  element = screen.find(query, max_near_misses) catch NotFound(failure) { return failure }
+  panic("nothing should fit {query}, but found {element}")
+}
+
+// The failure of a query that should fit several nodes.
+pub fn ambiguous(screen: Screen, query: Query) -> Ambiguous {
+  element = screen.find(query) catch Ambiguous(failure) { return failure }
+  panic("several nodes should fit {query}, but found {element}")
 }

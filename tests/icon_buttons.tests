@@ -1,7 +1,7 @@
 // A listener hears a control and the picture inside it as one thing.
 
 import controls { Node, Role, Screen, State, by_id, by_label, by_role, by_text }
-import ./helpers { button, complaint, ids, screen_of, text }
+import ./helpers { button, complaint, ids, miss_lines, screen_of, text }
 import ./roles { is_operated, plain_roles }
 
 fn picture(id: Str, label: Str) -> Node { Node { role: :image, id, label } }
@@ -37,7 +37,7 @@ test "a picture that's left out says which control it's part of" {
       button "Save" #save: it isn't pressed
       image "Save" #p: it's part of the button "Save" #save; it isn't pressed
     """
-  expect complaint(screen, by_label("Sale")).ends_with(`image "Save" #p: its name is "Save"`)
+  expect miss_lines(screen, by_label("Sale")).last() == `image "Save" #p: its name is "Save"`
 }
 
 test "a field that has no name doesn't stand for its picture, even if any words will do" {

@@ -1,8 +1,9 @@
 // Works out a failed query's near misses from the model, and compares the package's with them.
 
-import controls { Extent, NearMiss, NotFound, Query, Reason, Screen, State }
+import controls { Extent, NearMiss, Query, Reason, Screen, State }
 import random
 import ../src/typos { is_within_typos }
+import ./helpers { not_found }
 import ./model { Model, Spot, is_match, joined }
 import ./samples { Filter, Request, Start, Theme }
 
@@ -206,13 +207,9 @@ test "near misses, their order and all of their reasons agree with the model" (s
     ranked = model.spots.filter_map(spot => rank(model, spot, request))
     expected = ranked.sorted_by(each => each.distance).map(each => each.miss)
     limit = if rng.chance(0.5) { model.spots.size } else { rng.below(4) }
-    _ = screen.find(request.query(), limit) catch NotFound(failure) {
-      expect failure.query == request.query()
-      expect failure.near_misses.map(comparable) == expected.first_items(limit)
-      expect failure.unlisted_count == max(expected.size - limit, 0)
-      continue
-    }
-
-    expect false
+    failure = not_found(screen, request.query(), limit)
+    expect failure.query == request.query()
+    expect failure.near_misses.map(comparable) == expected.first_items(limit)
+    expect failure.unlisted_count == max(expected.size - limit, 0)
   }
 }

@@ -3,7 +3,7 @@
 import controls { Element, Node, Query, Role, Screen, by_id, by_label, by_role, by_text }
 import random
 import ./helpers {
-  button, cell, complaint, dialog, header, heading, hidden, ids, modal, row, row_with_control,
+  button, cell, dialog, header, heading, hidden, ids, miss_lines, modal, row, row_with_control,
   screen_of, table_of,
 }
 import ./model { Model }
@@ -19,8 +19,6 @@ fn item(id: Str, text: Str = "") -> Node { Node { role: :menu_item, id, text } }
 fn menu(opened_by: Str, take children: List<Node>) -> Node {
   Node { role: :menu, opened_by, children }
 }
-
-fn nearest_miss(screen: Screen, query: Query) -> Text { complaint(screen, query).lines()[1].trim() }
 
 fn address() -> Node {
   modal("Address", [Node { role: :combo_box, id: "country", label: "Country" }])
@@ -46,7 +44,7 @@ test "a dialog's dropdown is in reach, whether it's mounted before the dialog or
   expect ids(screen, options().inside(by_label("Country"))) == ["fr", "es"]
   expect ids(screen, options().inside(by_role(:dialog).named("Address"))) == ["fr", "es"]
   expect ids(screen, by_role(:button)) == []
-  expect nearest_miss(screen, france.that_is(:selected))
+  expect miss_lines(screen, france.that_is(:selected))[0]
     == `option "France" #fr in list_box "Countries": it isn't selected`
 }
 
@@ -54,7 +52,7 @@ test "a popup stays behind a dialog if its opener is missing, is behind too, or 
   screen = screen_of([button("save", "Save"), address(), countries(each("nope", "save", "fr"))])
   expect ids(screen, options()) == []
   expect screen.audit(each([], [:behind_modal])) == []
-  expect nearest_miss(screen, options().named("France"))
+  expect miss_lines(screen, options().named("France"))[0]
     == `option "France" #fr in list_box "Countries": it's behind the modal dialog "Address"`
 }
 
@@ -133,7 +131,7 @@ test "a closed dialog's closed dropdown is still inside it" {
   expect ids(screen, options().including(:hidden).inside(dialogs)) == ["fr", "es"]
   expect ids(screen, options().that_is(:hidden)) == ["fr", "es"]
   expect ids(screen, options().inside(dialogs.that_is(:hidden))) == ["fr", "es"]
-  expect nearest_miss(screen, options().named("France"))
+  expect miss_lines(screen, options().named("France"))[0]
     == `option "France" #fr in list_box "Countries": it's inside a hidden list_box "Countries"`
 }
 
@@ -234,7 +232,7 @@ fn page_around_a_dialog(opened_by: Str) -> Screen {
 test "the page around the front dialog stays behind it, even if that dialog opened it" {
   screen = page_around_a_dialog("more")
   expect ids(screen, by_role(:button)) == ["more"]
-  expect nearest_miss(screen, by_role(:button).named("Save"))
+  expect miss_lines(screen, by_role(:button).named("Save"))[0]
     == `button "Save" #save: it's behind the modal dialog "Address"`
 }
 

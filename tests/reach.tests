@@ -1,5 +1,7 @@
-import controls { Node, NotFound, Query, State, by_role }
-import ./helpers { button, complaint, hidden, ids, in_wrapper, modal, screen_of }
+import controls { Node, Query, State, by_role }
+import ./helpers {
+  button, complaint, hidden, ids, in_wrapper, miss_lines, modal, not_found, screen_of,
+}
 
 test "what's inside a hidden node is left out unless the query asks for it" {
   screen = screen_of([hidden(in_wrapper(in_wrapper(button("a", "Save")))), button("b", "Save")])
@@ -62,7 +64,7 @@ test "asking for a hidden container doesn't ask for what's behind a modal dialog
   screen = screen_of(two_dialogs() + [modal("", [])])
   query = by_role(:button).inside(closed())
   expect ids(screen, query) == []
-  expect complaint(screen, query).lines()[1] == `  button "Save" #s: it's behind the modal dialog`
+  expect miss_lines(screen, query)[0] == `button "Save" #s: it's behind the modal dialog`
   expect ids(screen, query.including(:behind_modal)) == ["s"]
 }
 
@@ -93,11 +95,7 @@ test "the container that a reason names can be looked for" {
   screen = screen_of(two_dialogs())
   query = by_role(:button).named("Help").inside(closed())
   expect complaint(screen, query).contains("it isn't inside (role dialog, hidden)")
-  _ = screen.find(query) catch NotFound(failure) {
-    expect failure.near_misses[0].reasons is [:not_inside(container)]
-      and screen.find_all(container) == [screen.find(closed())]
-    return
-  }
-
-  expect false
+  expect not_found(screen, query, max_near_misses: 1).near_misses[0].reasons
+      is [:not_inside(container)]
+    and screen.find_all(container) == [screen.find(closed())]
 }
