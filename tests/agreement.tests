@@ -1,12 +1,12 @@
 // Compares the package with the model, on random screens.
 
 import controls {
-  Ambiguous, Barrier, BrokenLink, Element, Node, NotFound, Problem, Reason, Role, Screen, by_role,
+  Ambiguous, Barrier, BrokenLink, Element, Node, NotFound, Problem, Role, Screen, by_role,
 }
 import random
 import ./helpers { complaint }
-import ./model { Model, Spot }
-import ./samples { Request, Theme }
+import ./model { Model }
+import ./samples { Theme }
 
 test "every field of every element agrees with the model" (seed: Int) {
   set_time_limit(120s)
@@ -37,62 +37,6 @@ test "queries agree with the model" (seed: Int) {
       [] => expect screen.find(query) fails NotFound { .. }
       [only] => expect screen.find(query) == only
       else => expect screen.find(query) fails Ambiguous { query, matches: expected }
-    }
-  }
-}
-
-fn is_true(reason: Reason, spot: Spot, model: Model, request: Request) -> Bool {
-  match reason {
-    :has_role(role) => spot.node.role == role and request.start != :role(role)
-    :has_id(id) => spot.node.id == id and request.start is :id(wanted) and id != wanted
-    :has_name(name) => model.name(spot) == name
-    :has_no_label => not model.has_label(spot)
-    :part_of(control) => request.start is :label(text, extent)
-      and model.control_called(spot, text, extent) == model.spots[control.position]
-    :has_text(text) => model.text(spot) == text
-    :in_state(state) => spot.node.states.has(state)
-    :not_in_state(state) => not model.has_state(spot, state)
-    :inherits_state(state, source) => model.spots[source.position].node.states.has(state)
-      and model.spots[source.position].holds(spot)
-    :behind_modal(modal) =>
-      model.front_modal() == model.spots[modal.position] and model.is_behind_modal(spot)
-    :not_showing(_) =>
-      request.filters.any(filter => filter is :showing(..) and not model.meets_filter(spot, filter))
-    :not_inside(_) =>
-      request.filters.any(filter => filter is :inside(_) and not model.meets_filter(spot, filter))
-    :not_under(_) =>
-      request.filters.any(filter => filter is :under(..) and not model.meets_filter(spot, filter))
-    :not_in_row_with(_) => request.filters.any(
-      filter => filter is :in_row_with(..) and not model.meets_filter(spot, filter)
-    )
-    :not_in_column(_) => request.filters.any(
-      filter => filter is :in_column(..) and not model.meets_filter(spot, filter)
-    )
-  }
-}
-
-test "every near miss has true reasons, and none that's only out of reach is overlooked" (
-  seed: Int,
-) {
-  set_time_limit(120s)
-  theme = each(Theme.all)
-  var rng = random.new(seed)
-  root = theme.screen(edit rng)
-  (screen, model) = (Screen(root), Model(root))
-  for _ in 0..8 {
-    request = theme.request(edit rng)
-    if screen.find_all(request.query()).size > 0 { continue }
-    _ = screen.find(request.query(), model.spots.size) catch NotFound(failure) {
-      for miss in failure.near_misses {
-        expect not miss.reasons.is_empty()
-        expect miss.reasons.all(
-          reason => is_true(reason, model.spots[miss.element.position], model, request)
-        )
-      }
-
-      out_of_reach = model.positions(spot => model.meets(spot, request))
-      expect out_of_reach.all(at => failure.near_misses.any(miss => miss.element.position == at))
-      continue
     }
   }
 }

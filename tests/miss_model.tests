@@ -195,21 +195,30 @@ fn comparable(miss: NearMiss) -> NearMiss {
   NearMiss { ..miss, reasons }
 }
 
-test "near misses, their order and all of their reasons agree with the model" (seed: Int) {
-  set_time_limit(120s)
-  theme = each(Theme.all)
-  var rng = random.new(seed)
-  root = theme.screen(edit rng, depth: 3)
+// Tries some random queries on one random screen.
+fn compare_near_misses(edit rng: random.Rng, theme: Theme, depth: Int) {
+  root = theme.screen(edit rng, depth)
   (screen, model) = (Screen(root), Model(root))
   for _ in 0..8 {
     request = theme.request(edit rng)
     if model.spots.any(spot => model.fits(spot, request)) { continue }
     ranked = model.spots.filter_map(spot => rank(model, spot, request))
     expected = ranked.sorted_by(each => each.distance).map(each => each.miss)
-    limit = if rng.chance(0.5) { model.spots.size } else { rng.below(4) }
-    failure = not_found(screen, request.query(), limit)
-    expect failure.query == request.query()
-    expect failure.near_misses.map(comparable) == expected.first_items(limit)
-    expect failure.unlisted_count == max(expected.size - limit, 0)
+    for limit in [model.spots.size, rng.below(4)] {
+      failure = not_found(screen, request.query(), limit)
+      expect failure.query == request.query()
+      expect failure.near_misses.all(miss => not miss.reasons.is_empty())
+      expect failure.near_misses.map(comparable) == expected.first_items(limit)
+      expect failure.unlisted_count == max(expected.size - limit, 0)
+    }
   }
+}
+
+test "near misses, their order and all of their reasons agree with the model" (seed: Int) {
+  set_time_limit(120s)
+  theme = each(Theme.all)
+  var rng = random.new(seed)
+
+  // A slow test is given fewer seeds, so each seed makes several screens.
+  for depth in [3, 3, 4, 4, 4] { compare_near_misses(edit rng, theme, depth) }
 }
