@@ -82,9 +82,3 @@ test "a message says where each match is" {
       button "Save" #b in row "Ann Save"
     """
 }
-
-test "a message gives only the start of a long text" {
-  found = screen_of([Node { role: :article, text: "é".repeat(61) }]).find(by_role(:article))
-  expect "{found}" == "article showing \"{"é".repeat(60)}…\""
-  expect found.text.char_count() == 61
-}

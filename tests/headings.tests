@@ -169,11 +169,3 @@ test "a message leaves the heading out if it would repeat the container's name" 
   screen = screen_of([dialog("Confirm", [heading("CONFIRM"), go("a")])])
   expect "{screen.find(buttons())}" == `button "Go" #a in dialog "Confirm" under "CONFIRM"`
 }
-
-test "a heading is cut as a container's name is, and queries go by all of it" {
-  start = "é".repeat(60)
-  screen = screen_of([heading(start), go("a"), dialog("{start}1", [heading("{start}2"), go("b")])])
-  expect screen.find_all(buttons()).map(found => found.heading) == [start, "{start}…"]
-  expect complaint(screen, buttons().under("{start}2"))
-    == "found button \"Go\" #b in dialog \"{start}…\""
-}

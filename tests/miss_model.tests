@@ -2,43 +2,10 @@
 
 import controls { Extent, NearMiss, Query, Reason, Screen, State }
 import random
-import ../src/typos { is_within_typos }
 import ./helpers { not_found }
 import ./model { Model, Spot, is_match, joined }
 import ./samples { Filter, Request, Start, Theme }
-
-// The fewest letters to add, drop, change or swap with a neighbor.
-fn typo_count(typed: Str, meant: Str) -> Int {
-  (a, b) = (typed.char_list(), meant.char_list())
-  var counts = List.filled_by(a.size + 1, i => List.filled_by(b.size + 1, j => i + j))
-  for i in 1..=a.size {
-    for j in 1..=b.size {
-      changed = counts[i - 1][j - 1] + if a[i - 1] == b[j - 1] { 0 } else { 1 }
-      counts[i][j] = min(changed, min(counts[i - 1][j], counts[i][j - 1]) + 1)
-      if i > 1 and j > 1 and a[i - 1] == b[j - 2] and a[i - 2] == b[j - 1] {
-        counts[i][j] = min(counts[i][j], counts[i - 2][j - 2] + 1)
-      }
-    }
-  }
-
-  counts[a.size][b.size]
-}
-
-test "typos are counted as the model counts them, for all short words" {
-  set_time_limit(120s)
-  var words: List<Text> = [""]
-  for _ in 0..4 {
-    words = [""] + words.flat_map(word => ["a", "b", "c"].map(letter => word + letter))
-  }
-
-  for typed in words {
-    for meant in words {
-      count = typo_count(typed, meant)
-      expect is_within_typos(typed, meant, count)
-      expect count == 0 or not is_within_typos(typed, meant, count - 1)
-    }
-  }
-}
+import ./typo_model { typo_count }
 
 fn is_like(text: Str, wanted: Str) -> Bool {
   (seen, sought) = (joined([text]).lower_ascii(), joined([wanted]).lower_ascii())

@@ -203,11 +203,3 @@ test "an element's column is that of the innermost cell, even if that has none" 
   expect screen.find(by_id("p").in_column("Owner")).column is none
   expect screen.find(by_id("k1").including(:hidden)).column is none
 }
-
-test "a column's name is cut as a container's is, and queries go by all of it" {
-  start = "é".repeat(60)
-  screen =
-    screen_of([table_of([row([header(start), header("{start}1")]), row([cell("a"), cell("b")])])])
-  expect screen.find_all(cells()).map(found => found.column) == [start, "{start}…"]
-  expect complaint(screen, cells().in_column("{start}1")) == "found cell #b in column \"{start}…\""
-}

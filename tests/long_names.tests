@@ -1,7 +1,8 @@
-// A container's name may be a whole page, and every element inside it refers to it.
+// Long names and texts are cut at 60 characters. A container's name may be a whole page, and every
+// element inside it refers to it.
 
 import controls { Element, Node, Problem, Role, by_id, by_role }
-import ./helpers { button, complaint, dialog, screen_of }
+import ./helpers { button, cell, complaint, dialog, header, heading, row, screen_of, table_of }
 
 test "a container's name is whole up to 60 characters, as it is in a message" {
   (letter, count) = (each("a", "é", "e\u{301}", "👩‍👩‍👧", "🇫🇷"), each(59, 60, 61, 62, 500))
@@ -19,6 +20,33 @@ test "which node is the container goes by whole names" {
   group = Node { role: :group, label: "{start}1", children: [button("a", "{start}1")] }
   screen = screen_of([dialog("{start}2", [group])])
   expect complaint(screen, by_id("a")) == "found button \"{start}1\" #a in dialog \"{start}…\""
+}
+
+test "a heading is cut as a container's name is, and queries go by all of it" {
+  start = "é".repeat(60)
+  screen = screen_of([
+    heading(start),
+    button("a", "Go"),
+    dialog("{start}1", [heading("{start}2"), button("b", "Go")]),
+  ])
+  expect screen.find_all(by_role(:button)).map(found => found.heading) == [start, "{start}…"]
+  expect complaint(screen, by_role(:button).under("{start}2"))
+    == "found button \"Go\" #b in dialog \"{start}…\""
+}
+
+test "a column's name is cut as a container's is, and queries go by all of it" {
+  start = "é".repeat(60)
+  screen =
+    screen_of([table_of([row([header(start), header("{start}1")]), row([cell("a"), cell("b")])])])
+  expect screen.find_all(by_role(:cell)).map(found => found.column) == [start, "{start}…"]
+  expect complaint(screen, by_role(:cell).in_column("{start}1"))
+    == "found cell #b in column \"{start}…\""
+}
+
+test "a message gives only the start of a long text" {
+  found = screen_of([Node { role: :article, text: "é".repeat(61) }]).find(by_role(:article))
+  expect "{found}" == "article showing \"{"é".repeat(60)}…\""
+  expect found.text.char_count() == 61
 }
 
 // Each way to put `count` links in a container whose name grows with them.
