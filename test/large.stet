@@ -12,9 +12,13 @@ fn confirm(what: Str, holds: Bool) {
   if not holds { fail Wrong { what } }
 }
 
-fn nearest_miss(screen: Screen, query: Query) -> Text {
-  _ = screen.find(query) catch NotFound(failure) { return failure.near_misses[0].element.name }
+fn not_found(screen: Screen, query: Query, max_near_misses: Size = 5) -> NotFound {
+  _ = screen.find(query, max_near_misses) catch NotFound(failure) { return failure }
   fail Wrong { what: "nothing should match {query}" }
+}
+
+fn nearest_miss(screen: Screen, query: Query) -> Text {
+  not_found(screen, query).near_misses[0].element.name
 }
 
 fn long_table() {
@@ -43,7 +47,6 @@ fn long_table() {
 fn header(text: Str) -> Node { Node { role: :column_header, text } }
 
 fn table_and_sections() {
-  start = Clock.monotonic()
   rows = List.filled_by(20_000, n => Node {
     role: :row,
     children: [
@@ -63,11 +66,9 @@ fn table_and_sections() {
   confirm("by row", screen.find(buttons.in_row_with("Name", "Customer 777")).id == "delete 777")
   confirm("by heading", screen.find(buttons.under("Part 777")).id == "buy 777")
   all = screen.find_all(buttons)
-  took = Clock.monotonic() - start
   confirm("every button", all.size == 40_000)
   confirm("each has its column", all[..20_000].all(found => found.column == "Actions"))
   confirm("the last has its heading", all[39_999].heading == "Part 19999")
-  confirm("it took {took}", took < 2s)
 }
 
 // One table has a header in every row, and the other has one in every column.
@@ -135,35 +136,6 @@ fn deep_nesting() {
   confirm("a clean audit", screen.audit().is_empty())
 }
 
-fn best_time(run: fn()) -> Duration {
-  var best = 1h
-  for _ in 0..3 {
-    start = Clock.monotonic()
-    run()
-    best = min(best, Clock.monotonic() - start)
-  }
-
-  best
-}
-
-// A search that reads each node's text once takes a small part of the time to make the screen. One
-// that reads it again for each ancestor takes over ten times as long as that.
-fn deep_search() {
-  screen = deep_screen()
-  making = best_time(() => { _ = deep_screen() })
-  for query in [by_text("Quit", :part), by_role(:link).showing("level x", :part)] {
-    searching = best_time(() => { _ = screen.find_all(query) })
-    confirm("{query} took {searching}, and making the screen {making}", searching < making * 2)
-  }
-
-  // Looking for near misses makes several such passes.
-  failing = best_time(() => {
-    _ = screen.find(by_text("Quit")) catch _ { return }
-  })
-
-  confirm("failing took {failing}, and making the screen {making}", failing < making * 4)
-}
-
 fn ring_of_labels() {
   buttons = List.filled_by(size, n => Node {
     role: :button,
@@ -204,7 +176,6 @@ fn chain_of_menus(count: Size) -> List<Node> {
 }
 
 fn menus_from_a_dialog() {
-  start = Clock.monotonic()
   opener = Node { role: :button, id: "i0", text: "Start" }
   dialog = Node { role: :dialog, states: [:modal], children: [opener] }
   (screen, items) =
@@ -212,8 +183,6 @@ fn menus_from_a_dialog() {
   confirm("every item", screen.find_all(items).size == 20_000)
   confirm("all in the dialog", screen.find_all(items.inside(by_role(:dialog))).size == 20_000)
   confirm("the last alone", screen.find(items.inside(by_id("i19999"))).id == "i20000")
-  took = Clock.monotonic() - start
-  confirm("it took {took}", took < 2s)
 }
 
 // The ring's only button is hidden.
@@ -231,17 +200,11 @@ fn hidden_ring_of_menus() {
     "all in each",
     screen.find_all(items.inside(by_id("i777").that_is(:hidden))).size == count,
   )
-  _ = screen.find(items, count) catch NotFound(failure) {
-    return confirm(
-      "each blames its menu",
-      failure.near_misses.count(miss => {
-        miss.reasons is [:inherits_state(:hidden, menu)]
-          and menu.position == miss.element.position - 1
-      }) == count,
-    )
-  }
+  blaming_count = not_found(screen, items, count).near_misses.count(miss => {
+    miss.reasons is [:inherits_state(:hidden, menu)] and menu.position == miss.element.position - 1
+  })
 
-  fail Wrong { what: "no item should be found" }
+  confirm("each blames its menu", blaming_count == count)
 }
 
 fn broken_ring_of_menus() {
@@ -263,23 +226,63 @@ fn nested_popups() {
   confirm("the option", screen.find(by_role(:option).inside(by_role(:dialog))).id == "last")
 }
 
-fn timed(title: Str, run: fn() fails Wrong | NotFound | Ambiguous) {
+// Prints how long something took, and fails if it has a limit and reached that.
+fn report(title: Str, took: Duration, limit: Duration? = none) {
+  most = limit else return Console.print("{title}: {took.ms()} ms")
+  Console.print("{title}: {took.ms()} ms, with a limit of {most.ms()} ms")
+  confirm("{title} took {took}, and its limit is {most}", took < most)
+}
+
+fn timed(title: Str, run: fn() fails Wrong | NotFound | Ambiguous, limit: Duration? = none) {
   start = Clock.monotonic()
   run()
-  Console.print("{title}: {(Clock.monotonic() - start).ms()} ms")
+  report(title, Clock.monotonic() - start, limit)
+}
+
+fn best_time(run: fn()) -> Duration {
+  var best = 1h
+  for _ in 0..3 {
+    start = Clock.monotonic()
+    run()
+    best = min(best, Clock.monotonic() - start)
+  }
+
+  best
+}
+
+// A search that reads each node's text once takes a small part of the time to make the screen. One
+// that reads it again for each ancestor takes over ten times as long as that.
+fn time_deep_searches() {
+  screen = deep_screen()
+  making = best_time(() => { _ = deep_screen() })
+  report("making a deep screen", making)
+  for query in [by_text("Quit", :part), by_role(:link).showing("level x", :part)] {
+    searching = best_time(() => { _ = screen.find_all(query) })
+    report("deep search for {query}", searching, limit: making * 2)
+  }
+
+  // Looking for near misses makes several such passes.
+  failing = best_time(() => {
+    _ = screen.find(by_text("Quit")) catch _ { return }
+  })
+
+  report("deep search that fails", failing, limit: making * 4)
 }
 
 fn main() {
+  // These fail if they're slow.
+  timed("table and sections", table_and_sections, limit: 2s)
+  timed("menus from a dialog", menus_from_a_dialog, limit: 2s)
+  time_deep_searches()
+
+  // These fail only by a wrong answer, and just print their time.
   timed("long table", long_table)
-  timed("table and sections", table_and_sections)
   timed("many headers", many_headers)
   timed("deep sections", deep_sections)
   timed("page in one cell", page_in_one_cell)
   timed("deep nesting", deep_nesting)
-  timed("deep search", deep_search)
   timed("ring of labels", ring_of_labels)
   timed("rows that label their checkboxes", rows_that_label_their_checkboxes)
-  timed("menus from a dialog", menus_from_a_dialog)
   timed("hidden ring of menus", hidden_ring_of_menus)
   timed("broken ring of menus", broken_ring_of_menus)
   timed("nested popups", nested_popups)
