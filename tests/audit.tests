@@ -1,4 +1,4 @@
-import controls { Node, by_role }
+import controls { Node, by_label, by_role }
 import ./helpers { button, dialog, ids, screen_of, text }
 
 fn audit(take children: List<Node>) -> List<Text> {
@@ -42,6 +42,16 @@ test "a link is broken if its id is missing or shared, or its label is blank" {
       `broken link: label showing "Email" has label_for "gone", but no node has that id`,
       `broken link: label has label_for "a", but the label says nothing`,
     ]
+}
+
+test "an empty id is an id, so a link to it leads to the first node that has it" {
+  box = Node { role: :text_box, id: "" }
+  screen = screen_of([Node { role: :label, text: "Email", label_for: "" }, box, box])
+  expect screen.find(by_label("Email")).position == 2
+  expect screen.audit() is [:unnamed(second), link]
+    and second.position == 3
+    and "{link}"
+      == `broken link: label showing "Email" has label_for "", but several nodes have that id`
 }
 
 test "each link on a cycle is broken, and one that only leads into the cycle isn't" {
@@ -107,6 +117,13 @@ test "repeated data doesn't count, and nor does a hidden twin, but repeated labe
   expect audit([button("a", "Save"), Node { ..button("b", "Save"), states: [:hidden] }]) == []
   expect audit([dialog("Edit", []), dialog("Edit", [])])
     == [`sound alike: dialog "Edit", dialog "Edit"`]
+}
+
+test "tooltips may sound the same, unless they have labels" {
+  tips = ["a", "b"].map(id => Node { role: :tooltip, id, text: "Copy" })
+  expect audit(tips) == []
+  expect audit(tips.map(tip => Node { ..tip, label: "Copy" }))
+    == [`sound alike: tooltip "Copy" #a, tooltip "Copy" #b`]
 }
 
 test "closing punctuation is silent in other scripts too" {

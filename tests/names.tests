@@ -55,6 +55,13 @@ test "a query gives the whole name, in any case, unless it asks for a part" {
   expect ids(screen, by_role(:button).named("")) == ["c"]
 }
 
+test "case is ignored by Unicode's default pairs, and not by Turkish ones" {
+  screen = screen_of([button("a", "çıkış"), button("b", "Straße")])
+  expect ids(screen, by_label("Çıkış")) == ["a"]
+  expect ids(screen, by_label("ÇIKIŞ")) == []
+  expect ids(screen, by_label("STRASSE")) == ["b"]
+}
+
 test "by_label finds a control, and not the cell or the heading that says the same" {
   screen = screen_of([
     Node { role: :heading, text: "Save" },

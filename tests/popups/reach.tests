@@ -66,3 +66,16 @@ test "the page around the front dialog is still inside its opener" {
   expect ids(screen, inside) == ["more"]
   expect ids(screen, inside.including(:behind_modal)) == ["save", "more"]
 }
+
+test "a popup that the front dialog opened is in front, and one that its opener opened isn't" {
+  screen = screen_of([
+    button("edit", "Edit"),
+    Node { ..modal("", []), id: "address", opened_by: "edit" },
+    Node { opened_by: "address", children: [button("undo", "Undo")] },
+    Node { opened_by: "edit", children: [button("tips", "Tips")] },
+  ])
+
+  expect ids(screen, by_role(:button)) == ["undo"]
+  expect ids(screen, by_role(:button).inside(by_id("edit")).including(:behind_modal))
+    == ["undo", "tips"]
+}

@@ -21,6 +21,12 @@ test "a popup that's mounted in a cell keeps its text, and the cell still shows 
   expect screen.find(by_id("cell").including(:behind_modal)).text == "Help Use 8 characters"
 }
 
+test "words that run across a popup's edge find the cell around both sides" {
+  screen = in_one_cell([button("help", "Help"), tip("help")])
+  expect ids(screen, by_text("Use 8", :part)) == ["tip"]
+  expect ids(screen, by_text("Help Use", :part)) == ["cell"]
+}
+
 test "a node whose opener is missing or hidden is no popup, so its text finds the cell" {
   screen = in_one_cell([hidden(button("help", "Help")), tip(each("nope", "help"))])
   expect ids(screen, by_text("Use 8 characters")) == ["cell"]
