@@ -24,7 +24,7 @@ pub fn Screen.audit(self, including: [Barrier] = []) -> List<Problem> {
       not @is_in_reach(earlier, including) or audited.has(earlier)
     }
 
-    if @reach.allows(at, including) { audited.push(at) }
+    if @reach.allows(@tree, at, including) { audited.push(at) }
   }
 
   @unnamed_controls(audited) + @broken_links(audited) + @sound_alikes(audited)
@@ -84,7 +84,7 @@ fn Screen.link_fault(self, holder: Size, kind: LinkKind, id: Str, cycles: [Int?]
   is_on_cycle = cycles[holder] is not none and cycles[holder] == cycles[target]
   if is_on_cycle and not (kind == :labelled_by and target == holder) { return :circular }
 
-  namer = Namer { tree: @tree, is_hidden: @reach.is_hidden, links: @links }
+  namer = Namer { tree: @tree, links: @links }
   is_blank = match kind {
     // A field says its value, and may just not have been filled in yet.
     :labelled_by =>

@@ -14,7 +14,7 @@ pub type Links {
   pub readonly label_nodes: List<List<Size>>,
 }
 
-pub fn Links.new(tree: Tree, is_hidden: [Bool]) -> Links {
+pub fn Links.new(tree: Tree) -> Links {
   var holders = Map<Text, List<Size>>()
   for at, entry in tree.entries {
     if entry.node.id is some(id) { holders.get_or_insert(id, []).push(at) }
@@ -25,7 +25,7 @@ pub fn Links.new(tree: Tree, is_hidden: [Bool]) -> Links {
     labelled_by.push(entry.node.labelled_by.filter_map(id => first_holder(holders, id)))
     labelled = match entry.node.label_for {
       some(id) => first_holder(holders, id)
-      none => wrapped_control(tree, is_hidden, at)
+      none => wrapped_control(tree, at)
     }
 
     if labelled is some(control) { label_nodes[control].push(at) }
@@ -53,10 +53,12 @@ pub fn Links.cycles(self) -> List<Int?> {
 fn first_holder(holders: Map<Text, List<Size>>, id: Str) -> Size? { (try holders.get(id)).first() }
 
 // A label with no `label_for` is for the first form control inside it.
-fn wrapped_control(tree: Tree, is_hidden: [Bool], label: Size) -> Size? {
+fn wrapped_control(tree: Tree, label: Size) -> Size? {
   if tree.node(label).role != :label { return none }
   for at in label + 1..tree.end(label) {
-    if is_form_control(tree.node(at).role) and is_hidden[at] == is_hidden[label] { return at }
+    if is_form_control(tree.node(at).role) and tree.is_hidden(at) == tree.is_hidden(label) {
+      return at
+    }
   }
 
   none

@@ -8,7 +8,7 @@ fn Screen.which_fit(self, query: Query) -> List<Bool> {
   claim every at in 0..@size() { result[at] == @fits(query, at) }
 
   meet_all = @which_meet_all(query.conditions)
-  List.filled_by(@size(), at => meet_all[at] and @reach.allows(at, query.included))
+  List.filled_by(@size(), at => meet_all[at] and @reach.allows(@tree, at, query.included))
 }
 
 fn Screen.which_meet_all(self, conditions: [Condition]) -> List<Bool> {

@@ -20,16 +20,16 @@ pub fn is_wrapper(role: Role, name: Name) -> Bool {
   (role.kind == :plain or role == :group) and name.text.is_empty()
 }
 
-pub fn name_all(tree: Tree, is_hidden: [Bool], links: Links) -> List<Name> {
+pub fn name_all(tree: Tree, links: Links) -> List<Name> {
   claim terminates
   claim result.size == tree.size()
   claim every name in result { name.key == key(name.text) }
 
-  namer = Namer { tree, is_hidden, links }
+  namer = Namer { tree, links }
   List.filled_by(tree.size(), at => namer.name(at))
 }
 
-pub data Namer { tree: read Tree, is_hidden: [Bool], links: read Links }
+pub data Namer { tree: read Tree, links: read Links }
 
 // One pass over `start` and its descendants, for the name of the node at `named`.
 data Reading {
@@ -186,7 +186,7 @@ fn Namer.say_stand_in(self, edit speech: Speech, at: Size, reading: Reading) -> 
 // Whether a descendant of the reading's start is no part of what that says.
 fn Namer.is_left_out(self, at: Size, reading: Reading) -> Bool {
   stands_alone(@tree.node(at).role)
-    or @is_hidden[at] != @is_hidden[reading.start]
+    or @tree.is_hidden(at) != @tree.is_hidden(reading.start)
     or (at == reading.named and reading.purpose == :label_node)
     or reading.skipped.has(at)
 }

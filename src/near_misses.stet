@@ -130,7 +130,7 @@ fn Screen.gap(self, query: Query, verdicts: [List<Verdict>], at: Size) -> Gap? {
     }
   }
 
-  if not @reach.allows(at, query.included) { gap.wrong_circumstances += 1 }
+  if not @reach.allows(@tree, at, query.included) { gap.wrong_circumstances += 1 }
   if is_related { gap } else { none }
 }
 
@@ -149,7 +149,7 @@ fn Screen.reasons(self, query: Query, verdicts: [List<Verdict>], at: Size) -> Li
     if verdicts[i][at] != :met { reasons.push_unique(@reason(condition, at)) }
   }
 
-  if @reach.is_hidden[at] and not query.included.has(:hidden) {
+  if @tree.is_hidden(at) and not query.included.has(:hidden) {
     reasons.push_unique(@reason_for_state(at, :hidden))
   }
 

@@ -13,13 +13,11 @@ pub type Popups {
   opened: Map<Size, List<Size>>,  // For each opener, its popups.
 }
 
-pub fn Popups.new(tree: Tree, is_hidden: [Bool], detached: Size? = none) -> Popups {
-  proved require is_hidden.size == tree.size()
-  proved require every at in 0..tree.size() { is_hidden[at] == tree.inherits(at, :hidden) }
+pub fn Popups.new(tree: Tree, detached: Size? = none) -> Popups {
   proved require if detached is some(at) { at < tree.size() }
   claim result.describes(tree) and result.detached == detached
 
-  openers = openers_of(tree, is_hidden, detached)
+  openers = openers_of(tree, detached)
   var opened = Map<Size, List<Size>>()
   for popup, opener in openers {
     if opener is some(at) { opened.get_or_insert(at, []).push(popup) }
@@ -28,9 +26,7 @@ pub fn Popups.new(tree: Tree, is_hidden: [Bool], detached: Size? = none) -> Popu
   Popups { detached, openers, opened }
 }
 
-fn openers_of(tree: Tree, is_hidden: [Bool], detached: Size?) -> List<Size?> {
-  proved require is_hidden.size == tree.size()
-  proved require every at in 0..tree.size() { is_hidden[at] == tree.inherits(at, :hidden) }
+fn openers_of(tree: Tree, detached: Size?) -> List<Size?> {
   proved require if detached is some(at) { at < tree.size() }
   claim result.size == tree.size()
   claim every at, opener in result { opener == opener_of(tree, detached, at) }
@@ -55,7 +51,7 @@ fn openers_of(tree: Tree, is_hidden: [Bool], detached: Size?) -> List<Size?> {
     is_detached = detached is some(inner) and tree.holds(at, inner)
 
     // A panel outlives the menu that opened it, and is then no longer inside that.
-    if is_detached or (is_hidden[opener] and not is_hidden[at]) { none } else { opener }
+    if is_detached or (tree.is_hidden(opener) and not tree.is_hidden(at)) { none } else { opener }
   })
 }
 

@@ -6,58 +6,48 @@ import ./tree { Tree }
 // What can keep a person from a node.
 pub type Barrier = hidden | behind_modal
 
-pub data Reach {
-  popups: Popups,
-  is_hidden: List<Bool>,
-  front_modal: Size?,
-  is_behind_modal: List<Bool>,
-}
+pub data Reach { popups: Popups, front_modal: Size?, is_behind_modal: List<Bool> }
 
 pub fn Reach.new(tree: Tree) -> Reach {
   claim result.describes(tree)
 
-  is_hidden = tree.inherit(:hidden)
-  front_modal = last_open_modal(tree, is_hidden)
+  front_modal = last_open_modal(tree)
   is_behind_modal = if front_modal is some(modal) {
     // A node around the dialog may hold the whole page, so its opener doesn't bring it forward.
-    Popups(tree, is_hidden, detached: modal)
+    Popups(tree, detached: modal)
       .spread(tree, List.filled_by(tree.size(), at => at == modal))
       .map(is_covered => not is_covered)
   } else {
     List.filled(tree.size(), false)
   }
 
-  Reach { popups: Popups(tree, is_hidden), is_hidden, front_modal, is_behind_modal }
+  Reach { popups: Popups(tree), front_modal, is_behind_modal }
 }
 
-fn last_open_modal(tree: Tree, is_hidden: [Bool]) -> Size? {
-  proved require is_hidden.size == tree.size()
-  proved require every at in 0..tree.size() { is_hidden[at] == tree.inherits(at, :hidden) }
+fn last_open_modal(tree: Tree) -> Size? {
   claim if result is some(modal) { is_open_modal(tree, modal) }
   claim every at in 0..tree.size() {
     if is_open_modal(tree, at) { result is some(modal) and at <= modal }
   }
 
   for at in reverse 0..tree.size() {
-    if tree.node(at).states.has(:modal) and not is_hidden[at] { return at }
+    if tree.node(at).states.has(:modal) and not tree.is_hidden(at) { return at }
   }
 
   none
 }
 
 // Whether a node is within reach, for someone who can pass the `included` barriers.
-pub fn Reach.allows(self, at: Size, included: [Barrier]) -> Bool {
-  (included.has(:hidden) or not @is_hidden[at])
+pub fn Reach.allows(self, tree: Tree, at: Size, included: [Barrier]) -> Bool {
+  (included.has(:hidden) or not tree.is_hidden(at))
     and (included.has(:behind_modal) or not @is_behind_modal[at])
 }
 
 pub spec fn Reach.describes(self, tree: Tree) -> Bool {
   @popups.describes(tree)
     and @popups.detached is none
-    and @is_hidden.size == tree.size()
     and @is_behind_modal.size == tree.size()
     and @front_modal == front_modal_before(tree, tree.size())
-    and (every at in 0..tree.size() { @is_hidden[at] == tree.inherits(at, :hidden) })
     and (every at in 0..tree.size() { @is_behind_modal[at] == lies_behind_modal(tree, at) })
 }
 

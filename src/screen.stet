@@ -44,10 +44,10 @@ pub fn Screen.new(take root: Node) -> Screen {
 
   tree = Tree(root)
   reach = Reach(tree)
-  links = Links(tree, reach.is_hidden)
-  names = name_all(tree, reach.is_hidden, links)
+  links = Links(tree)
+  names = name_all(tree, links)
   is_disabled = tree.inherit(:disabled)
-  text = VisibleText(tree, reach.is_hidden, reach.popups)
+  text = VisibleText(tree, reach.popups)
   is_named = names.map(name => not name.text.is_empty())
   sections = Sections(tree, names)
   headings = sections.last_over(tree, proof_only(names), is_named)
@@ -148,7 +148,7 @@ fn Screen.size(self) -> Size { @tree.size() }
 
 fn Screen.is_in_state(self, at: Size, state: State) -> Bool {
   match state {
-    :hidden => @reach.is_hidden[at]
+    :hidden => @tree.is_hidden(at)
     :disabled => @is_disabled[at]
     else => @tree.node(at).states.has(state)
   }

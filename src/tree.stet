@@ -11,9 +11,14 @@ pub data Entry {
   descendant_count: Size = 0,  // A node's descendants come straight after it.
 }
 
-pub type Tree { pub readonly entries: List<Entry> }
+pub type Tree {
+  pub readonly entries: List<Entry>,
+  hidden: List<Bool>,  // For each node, whether it's marked hidden or is inside one that is.
+}
   claim parents_come_first(@entries)
   claim descendants_come_next(@entries)
+  claim @hidden.size == @entries.size
+  claim every at, is_hidden in @hidden { is_hidden == inherits_state(@entries, at, :hidden) }
 
 spec fn parents_come_first(entries: [Entry]) -> Bool {
   every at, entry in entries {
@@ -48,7 +53,8 @@ pub fn Tree.new(take root: Node) -> Tree {
     parents_agree_with_ends(entries, places, at, outer)
   }
 
-  Tree { entries }
+  hidden = spread_down(entries, entries.map(entry => entry.node.states.has(:hidden)))
+  Tree { entries, hidden }
 }
 
 // Lists the nodes with their parents, and leaves their descendants uncounted.
@@ -173,6 +179,13 @@ pub fn Tree.node(self, at: Size) -> read Node { @entries[at].node }
 
 pub fn Tree.parent(self, at: Size) -> Size? { @entries[at].parent }
 
+// Whether a node is marked hidden, or is mounted in one that is.
+pub fn Tree.is_hidden(self, at: Size) -> Bool {
+  claim result == @inherits(at, :hidden)
+
+  @hidden[at]
+}
+
 // The position that follows a node's last descendant.
 pub fn Tree.end(self, at: Size) -> Size {
   claim at < result <= @size()
@@ -196,8 +209,18 @@ pub fn Tree.spread_down(self, marks: [Bool]) -> List<Bool> {
     result[at] == any outer in 0..@size() { marks[outer] and @is_within(at, outer) }
   }
 
+  spread_down(@entries, marks)
+}
+
+fn spread_down(entries: [Entry], marks: [Bool]) -> List<Bool> {
+  proved require marks.size == entries.size and parents_come_first(entries)
+  claim result.size == entries.size
+  claim every at in 0..entries.size {
+    result[at] == any outer in 0..entries.size { marks[outer] and lies_within(entries, at, outer) }
+  }
+
   var covered = List<Bool>()
-  for at, entry in @entries {
+  for at, entry in entries {
     covered.push(marks[at] or (entry.parent is some(parent) and covered[parent]))
   }
 
@@ -271,7 +294,11 @@ pub fn Tree.inherit(self, state: State) -> List<Bool> {
 }
 
 pub spec fn Tree.inherits(self, at: Int, state: State) -> Bool {
-  any outer in 0..@entries.size {
-    @entries[outer].node.states.has(state) and @is_within(at, outer)
+  inherits_state(@entries, at, state)
+}
+
+spec fn inherits_state(entries: [Entry], at: Int, state: State) -> Bool {
+  any outer in 0..entries.size {
+    entries[outer].node.states.has(state) and lies_within(entries, at, outer)
   }
 }

@@ -24,3 +24,8 @@ test "the nearest mark around a node is an ancestor's, and never its own" {
   expect sample().nearest_around([true, true, true, false, false]) == [none, 0, 1, 1, 0]
   expect sample().nearest_around([true, false, false, false, true]) == [none, 0, 0, 0, 0]
 }
+
+test "a node is hidden if it's marked so, or is inside one that is" {
+  tree = Tree(Node { children: [Node { states: [:hidden], children: [Node {}] }, Node {}] })
+  expect List.filled_by(4, at => tree.is_hidden(at)) == [false, true, true, false]
+}

@@ -22,39 +22,34 @@ pub data Sightings {
   is_showing: List<Bool>,  // The words are in this node, or in one that's inside it.
 }
 
-pub fn VisibleText.new(tree: Tree, is_hidden: [Bool], popups: Popups) -> VisibleText {
+pub fn VisibleText.new(tree: Tree, popups: Popups) -> VisibleText {
   proved require popups.describes(tree) and popups.detached is none
-  proved require is_hidden.size == tree.size()
-  proved require every at in 0..tree.size() { is_hidden[at] == tree.inherits(at, :hidden) }
   claim result.describes(tree)
 
   var owners = List<Size>()
   for at, entry in tree.entries {
     invariant owners.size == at and every done, owner in owners { owner == owner_of(tree, done) }
 
-    outer = if entry.node.role.is_layout() {
-      owner_around(tree, is_hidden, popups, owners, at)
-    } else {
-      none
-    }
+    outer = if entry.node.role.is_layout() { owner_around(tree, popups, owners, at) } else { none }
 
     owners.push(outer else at)
   }
 
   VisibleText {
-    written: Layers(tree.entries.map(entry => tidy(entry.node.text)), is_hidden),
-    keys: Layers(tree.entries.map(entry => key(entry.node.text)), is_hidden),
+    written: Layers(tree, tree.entries.map(entry => tidy(entry.node.text))),
+    keys: Layers(tree, tree.entries.map(entry => key(entry.node.text))),
     owners,
   }
 }
 
 // The control, heading or cell that a plain node at `at` would have its text credited to.
-fn owner_around(tree: Tree, is_hidden: [Bool], popups: Popups, owners: [Size], at: Size) -> Size? {
+fn owner_around(tree: Tree, popups: Popups, owners: [Size], at: Size) -> Size? {
   parent = try tree.parent(at)
 
   // A modal node or a popup can be within reach when its parent isn't, so it has to keep its text.
-  is_apart =
-    is_hidden[at] != is_hidden[parent] or tree.node(at).states.has(:modal) or popups.is_popup(at)
+  is_apart = tree.is_hidden(at) != tree.is_hidden(parent)
+    or tree.node(at).states.has(:modal)
+    or popups.is_popup(at)
   if not is_apart and tree.node(owners[parent]).role.owns_text() { owners[parent] } else { none }
 }
 
@@ -64,7 +59,7 @@ pub fn VisibleText.enclosing_control(self, tree: Tree, popups: Popups, at: Size)
   proved require popups.describes(tree) and popups.detached is none
   claim result == control_around(tree, at)
 
-  owner = try owner_around(tree, @keys.is_hidden, popups, @owners, at)
+  owner = try owner_around(tree, popups, @owners, at)
   if tree.node(owner).role.is_control() { owner } else { none }
 }
 
@@ -74,7 +69,7 @@ pub fn VisibleText.of(self, tree: Tree, at: Size) -> Str {
   proved require @describes(tree) and at < tree.size()
   claim result.bytes == @as_written(tree, at)
 
-  @written.span(at, tree.end(at))
+  @written.span(tree, at, tree.end(at))
 }
 
 // Words are seen in a node whose own text matches, and in the innermost nodes whose whole text
@@ -99,14 +94,15 @@ pub fn VisibleText.look_for(self, tree: Tree, wording: Wording) -> Sightings {
       }
     }
 
-    if shows(wording, @keys.span(at, at + 1)) or (not is_showing[at] and matches_in_full[at]) {
+    if shows(wording, @keys.span(tree, at, at + 1))
+        or (not is_showing[at] and matches_in_full[at]) {
       is_place[@owners[at]] = true
       is_showing[at] = true
     }
 
     if is_showing[at]
         and tree.parent(at) is some(parent)
-        and @keys.is_hidden[parent] == @keys.is_hidden[at] {
+        and tree.is_hidden(parent) == tree.is_hidden(at) {
       is_showing[parent] = true
     }
   }
@@ -124,13 +120,15 @@ pub fn VisibleText.which_resemble(self, tree: Tree, wording: Wording) -> List<Bo
 
   has_words = @keys.which_match_in_full(tree, wording.as_part())
   for at in reverse 0..tree.size() {
-    whole = @keys.span(at, tree.end(at))
+    whole = @keys.span(tree, at, tree.end(at))
     is_whole_alike = not is_left_to_child[at] and (has_words[at] or wording.is_close_to(whole))
-    if is_whole_alike or wording.resembles(@keys.span(at, at + 1)) { is_alike[@owners[at]] = true }
+    if is_whole_alike or wording.resembles(@keys.span(tree, at, at + 1)) {
+      is_alike[@owners[at]] = true
+    }
 
     parent = tree.parent(at) else continue
-    is_all_of_parent = whole.size == @keys.span(parent, tree.end(parent)).size
-    if @keys.is_hidden[parent] == @keys.is_hidden[at] and (has_words[at] or is_all_of_parent) {
+    is_all_of_parent = whole.size == @keys.span(tree, parent, tree.end(parent)).size
+    if tree.is_hidden(parent) == tree.is_hidden(at) and (has_words[at] or is_all_of_parent) {
       is_left_to_child[parent] = true
     }
   }
@@ -142,54 +140,50 @@ fn shows(wording: Wording, key: Str) -> Bool { not key.is_empty() and wording.ma
 
 // A node that's on screen shows nothing of its hidden descendants. A hidden node is taken to show
 // all of them, as it is for names.
-type Layers {
-  is_hidden: List<Bool>,
-  texts: ProofOnly<[Text]>,
-  on_screen: Transcript,
-  off_screen: Transcript,
-}
-  claim @is_hidden.size == @texts.size
-  claim @on_screen.records(@texts, @is_hidden, false, @texts.size)
-  claim @off_screen.records(@texts, @is_hidden, true, @texts.size)
+type Layers { texts: ProofOnly<[Text]>, on_screen: Transcript, off_screen: Transcript }
 
-fn Layers.new(texts: [Text], is_hidden: [Bool]) -> Layers {
-  proved require texts.size == is_hidden.size
-  claim result.texts == texts and result.is_hidden == is_hidden
+fn Layers.new(tree: Tree, texts: [Text]) -> Layers {
+  proved require texts.size == tree.size()
+  claim result.texts == texts and result.is_of(tree)
 
   var on_screen = Transcript {}, off_screen = Transcript {}
   for at, text in texts {
-    on_screen.add(if is_hidden[at] { "" } else { text })
-    off_screen.add(if is_hidden[at] { text } else { "" })
+    on_screen.add(if tree.is_hidden(at) { "" } else { text })
+    off_screen.add(if tree.is_hidden(at) { text } else { "" })
   }
 
-  Layers { is_hidden: copy is_hidden, texts: proof_only(texts), on_screen, off_screen }
+  Layers { texts: proof_only(texts), on_screen, off_screen }
 }
 
 // The text of the nodes from `start` up to `end`, as the node at `start` shows it.
-fn Layers.span(self, start: Size, end: Size) -> Str {
-  claim if start < end <= @texts.size { result.bytes == @shown(start, end) }
+fn Layers.span(self, tree: Tree, start: Size, end: Size) -> Str {
+  from self
+  proved require @is_of(tree)
+  claim if start < end <= @texts.size { result.bytes == @shown(tree, start, end) }
 
-  proof spaced_is_slice(@on_screen, @texts, @is_hidden, false, start, end)
-  proof spaced_is_slice(@off_screen, @texts, @is_hidden, true, start, end)
-  if @is_hidden[start] { @off_screen.span(start, end) } else { @on_screen.span(start, end) }
+  proof spaced_is_slice(@on_screen, tree, @texts, false, start, end)
+  proof spaced_is_slice(@off_screen, tree, @texts, true, start, end)
+  if tree.is_hidden(start) { @off_screen.span(start, end) } else { @on_screen.span(start, end) }
 }
 
 // For each node, whether the text that it and its descendants show matches the words.
 fn Layers.which_match_in_full(self, tree: Tree, wording: Wording) -> List<Bool> {
-  proved require @texts.size == tree.size()
+  proved require @is_of(tree)
   claim result.size == tree.size()
-  claim every at in 0..tree.size() { result[at] == @has_words(wording, at, end_of(tree, at)) }
+  claim every at in 0..tree.size() {
+    result[at] == @has_words(tree, wording, at, end_of(tree, at))
+  }
 
   part = wording.part()
-    else return List.filled_by(tree.size(), at => shows(wording, @span(at, tree.end(at))))
+    else return List.filled_by(tree.size(), at => shows(wording, @span(tree, at, tree.end(at))))
 
   // Searching each node's text would read a deep node's again for each of its ancestors.
   on_screen = @on_screen.distances_to(part)
   off_screen = @off_screen.distances_to(part)
   List.filled_by(tree.size(), at => {
-    size = @span(at, tree.end(at)).size
-    next = if @is_hidden[at] { off_screen[at] } else { on_screen[at] }
-    proof next_decides(self, at, end_of(tree, at), part, next)
+    size = @span(tree, at, tree.end(at)).size
+    next = if tree.is_hidden(at) { off_screen[at] } else { on_screen[at] }
+    proof next_decides(self, tree, at, end_of(tree, at), part, next)
     size > 0 and next is some(distance) and distance <= size - part.size
   })
 }

@@ -3,48 +3,42 @@
 part of visible
 
 // Whether this has the first `count` texts that are in a layer.
-spec fn Transcript.records(
-  self,
-  texts: [Text],
-  is_hidden: [Bool],
-  layer: Bool,
-  count: Int,
-) -> Bool {
+spec fn Transcript.records(self, tree: Tree, texts: [Text], layer: Bool, count: Int) -> Bool {
   @offsets.size == count + 1
-    and @text.bytes == spaced(texts, is_hidden, layer, 0, count)
+    and @text.bytes == spaced(tree, texts, layer, 0, count)
     and @offsets.is_sorted()
     and every at, offset in @offsets {
-      offset <= @text.size and offset == spaced(texts, is_hidden, layer, 0, at).size
+      offset <= @text.size and offset == spaced(tree, texts, layer, 0, at).size
     }
 }
 
-proof fn spaced_splits(texts: [Text], is_hidden: [Bool], layer: Bool, middle: Int, end: Int) {
+proof fn spaced_splits(tree: Tree, texts: [Text], layer: Bool, middle: Int, end: Int) {
   require 0 <= middle <= end
   decreases end
-  claim spaced(texts, is_hidden, layer, 0, end)
-    == spaced(texts, is_hidden, layer, 0, middle) + spaced(texts, is_hidden, layer, middle, end)
+  claim spaced(tree, texts, layer, 0, end)
+    == spaced(tree, texts, layer, 0, middle) + spaced(tree, texts, layer, middle, end)
 
-  if middle < end { spaced_splits(texts, is_hidden, layer, middle, end - 1) }
+  if middle < end { spaced_splits(tree, texts, layer, middle, end - 1) }
 }
 
 proof fn spaced_is_slice(
   transcript: Transcript,
+  tree: Tree,
   texts: [Text],
-  is_hidden: [Bool],
   layer: Bool,
   start: Int,
   end: Int,
 ) {
-  require transcript.records(texts, is_hidden, layer, texts.size)
+  require transcript.records(tree, texts, layer, texts.size)
   claim if 0 <= start <= end <= texts.size {
     transcript.text.bytes[transcript.offsets[start]..transcript.offsets[end]]
-      == spaced(texts, is_hidden, layer, start, end)
+      == spaced(tree, texts, layer, start, end)
   }
 
   if 0 <= start <= end <= texts.size {
     // The transcript is what comes before `start`, then the slice, and then the rest.
-    spaced_splits(texts, is_hidden, layer, start, end)
-    spaced_splits(texts, is_hidden, layer, end, texts.size)
+    spaced_splits(tree, texts, layer, start, end)
+    spaced_splits(tree, texts, layer, end, texts.size)
   }
 }
 
@@ -59,17 +53,17 @@ spec fn is_next(text: [u8], part: [u8], start: Int, distance: Size?) -> Bool {
 }
 
 // Some nodes' text has `part` in it just if the next place where that appears is soon enough.
-proof fn next_decides(layers: Layers, start: Int, end: Int, part: [u8], next: Size?) {
-  spec layer = layers.is_hidden.get(start) == true
+proof fn next_decides(layers: Layers, tree: Tree, start: Int, end: Int, part: [u8], next: Size?) {
+  spec layer = tree.inherits(start, :hidden)
   spec transcript = if layer { layers.off_screen } else { layers.on_screen }
-  spec shown = layers.shown(start, end)
+  spec shown = layers.shown(tree, start, end)
 
-  require 0 <= start < end <= layers.texts.size
+  require layers.is_of(tree) and 0 <= start < end <= layers.texts.size
   require is_next(transcript.text, part, transcript.offsets[start], next)
 
   claim shown.contains(part) == (next is some(distance) and distance <= shown.size - part.size)
 
-  spaced_is_slice(transcript, layers.texts, layers.is_hidden, layer, start, end)
+  spaced_is_slice(transcript, tree, layers.texts, layer, start, end)
 }
 
 // Text is never credited to a node on the other side of a modal dialog, so if a person can get to

@@ -2,7 +2,7 @@
 
 part of visible
 
-// Whether this holds the text of the tree's nodes, and knows which are hidden and who owns each.
+// Whether this holds the text of the tree's nodes, and knows who owns each.
 pub spec fn VisibleText.describes(self, tree: Tree) -> Bool {
   @written.is_of(tree)
     and @keys.is_of(tree)
@@ -14,12 +14,13 @@ pub spec fn VisibleText.describes(self, tree: Tree) -> Bool {
 
 spec fn Layers.is_of(self, tree: Tree) -> Bool {
   @texts.size == tree.size()
-    and every at, is_hidden in @is_hidden { is_hidden == tree.inherits(at, :hidden) }
+    and @on_screen.records(tree, @texts, false, @texts.size)
+    and @off_screen.records(tree, @texts, true, @texts.size)
 }
 
 // All that a node and its descendants show.
 pub spec fn VisibleText.as_written(self, tree: Tree, at: Int) -> [u8] {
-  @written.shown(at, end_of(tree, at))
+  @written.shown(tree, at, end_of(tree, at))
 }
 
 // Whether `by_text` finds this node.
@@ -30,8 +31,8 @@ pub spec fn VisibleText.is_place(self, tree: Tree, wording: Wording, at: Int) ->
 }
 
 spec fn VisibleText.is_innermost(self, tree: Tree, wording: Wording, at: Int) -> Bool {
-  @keys.has_words(wording, at, at + 1)
-    or (@keys.has_words(wording, at, end_of(tree, at))
+  @keys.has_words(tree, wording, at, at + 1)
+    or (@keys.has_words(tree, wording, at, end_of(tree, at))
       and not @has_child_showing(tree, wording, at, at + 1))
 }
 
@@ -40,8 +41,8 @@ pub spec fn VisibleText.is_showing(self, tree: Tree, wording: Wording, at: Int) 
   decreases (max(tree.size() - at, 0), 0)
 
   if not (0 <= at < tree.size()) { return false }
-  @keys.has_words(wording, at, at + 1)
-    or @keys.has_words(wording, at, end_of(tree, at))
+  @keys.has_words(tree, wording, at, at + 1)
+    or @keys.has_words(tree, wording, at, end_of(tree, at))
     or @has_child_showing(tree, wording, at, at + 1)
 }
 
@@ -104,23 +105,23 @@ spec fn end_of(tree: Tree, at: Int) -> Int {
   at + 1 + entry.descendant_count
 }
 
-spec fn Layers.has_words(self, wording: Wording, start: Int, end: Int) -> Bool {
-  @shown(start, end).size > 0 and wording.accepts(@shown(start, end))
+spec fn Layers.has_words(self, tree: Tree, wording: Wording, start: Int, end: Int) -> Bool {
+  @shown(tree, start, end).size > 0 and wording.accepts(@shown(tree, start, end))
 }
 
 // The texts from `start` up to `end` that are hidden just if the first is, with spaces between.
-spec fn Layers.shown(self, start: Int, end: Int) -> [u8] {
-  text = spaced(@texts, @is_hidden, @is_hidden.get(start) == true, start, end)
+spec fn Layers.shown(self, tree: Tree, start: Int, end: Int) -> [u8] {
+  text = spaced(tree, @texts, tree.inherits(start, :hidden), start, end)
   text[..max(text.size - 1, 0)]
 }
 
-spec fn spaced(texts: [Text], is_hidden: [Bool], layer: Bool, start: Int, end: Int) -> [u8] {
+spec fn spaced(tree: Tree, texts: [Text], layer: Bool, start: Int, end: Int) -> [u8] {
   decreases max(end - start, 0)
 
   if end <= start { return [] }
-  earlier = spaced(texts, is_hidden, layer, start, end - 1)
+  earlier = spaced(tree, texts, layer, start, end - 1)
   last = texts.get(end - 1) else return earlier
-  if last.size > 0 and is_hidden.get(end - 1) == layer {
+  if last.size > 0 and tree.inherits(end - 1, :hidden) == layer {
     earlier + last.bytes + [' ']
   } else {
     earlier
