@@ -76,9 +76,8 @@ fn Screen.broken_links(self, audited: [Size]) -> List<Problem> {
 }
 
 fn Screen.link_fault(self, holder: Size, kind: LinkKind, id: Str, cycles: [Int?]) -> LinkFault? {
-  candidates = @links.nodes_with_id(id)
-  target = candidates.first() else return :missing
-  if candidates.size > 1 { return :duplicated }
+  target = @ids.first(id) else return :missing
+  if @ids.is_shared(id) { return :duplicated }
 
   // A node's `labelled_by` may list the node itself, to add to what it would say anyway.
   is_on_cycle = cycles[holder] is not none and cycles[holder] == cycles[target]

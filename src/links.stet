@@ -1,12 +1,11 @@
 // Turns the ids in label links into positions.
 
 import graph { Graph }
+import ./ids { Ids }
 import ./node { Role }
 import ./tree { Tree }
 
 pub type Links {
-  holders: Map<Text, List<Size>>,  // For each id, the nodes that have it.
-
   // For each node, the nodes that its `labelled_by` leads to.
   pub readonly labelled_by: List<List<Size>>,
 
@@ -14,30 +13,19 @@ pub type Links {
   pub readonly label_nodes: List<List<Size>>,
 }
 
-pub fn Links.new(tree: Tree) -> Links {
-  var holders = Map<Text, List<Size>>()
-  for at, entry in tree.entries {
-    if entry.node.id is some(id) { holders.get_or_insert(id, []).push(at) }
-  }
-
+pub fn Links.new(tree: Tree, ids: Ids) -> Links {
   var labelled_by = List<List<Size>>(), label_nodes = List.filled(tree.size(), List<Size>())
   for at, entry in tree.entries {
-    labelled_by.push(entry.node.labelled_by.filter_map(id => first_holder(holders, id)))
+    labelled_by.push(entry.node.labelled_by.filter_map(id => ids.first(id)))
     labelled = match entry.node.label_for {
-      some(id) => first_holder(holders, id)
+      some(id) => ids.first(id)
       none => wrapped_control(tree, at)
     }
 
     if labelled is some(control) { label_nodes[control].push(at) }
   }
 
-  Links { holders, labelled_by, label_nodes }
-}
-
-pub fn Links.nodes_with_id(self, id: Str) -> [Size] {
-  from self
-
-  @holders.get(id) else []
+  Links { labelled_by, label_nodes }
 }
 
 // For each node whose labels lead back to it, a number that it shares with the others on the way.
@@ -48,9 +36,6 @@ pub fn Links.cycles(self) -> List<Int?> {
     })
     .cycles()
 }
-
-// If nodes share an id, a link leads to the first, as it does in a browser.
-fn first_holder(holders: Map<Text, List<Size>>, id: Str) -> Size? { (try holders.get(id)).first() }
 
 // A label with no `label_for` is for the first form control inside it.
 fn wrapped_control(tree: Tree, label: Size) -> Size? {

@@ -3,6 +3,7 @@
 
 part popups_spec, popups_lemmas
 
+import ./ids { Ids, first_with_id }
 import ./tree { Tree, within_passes_outward }
 
 pub type Popups {
@@ -13,11 +14,12 @@ pub type Popups {
   opened: Map<Size, List<Size>>,  // For each opener, its popups.
 }
 
-pub fn Popups.new(tree: Tree, detached: Size? = none) -> Popups {
+pub fn Popups.new(tree: Tree, ids: Ids, detached: Size? = none) -> Popups {
+  proved require ids.describes(tree)
   proved require if detached is some(at) { at < tree.size() }
   claim result.describes(tree) and result.detached == detached
 
-  openers = openers_of(tree, detached)
+  openers = openers_of(tree, ids, detached)
   var opened = Map<Size, List<Size>>()
   for popup, opener in openers {
     if opener is some(at) { opened.get_or_insert(at, []).push(popup) }
@@ -26,28 +28,14 @@ pub fn Popups.new(tree: Tree, detached: Size? = none) -> Popups {
   Popups { detached, openers, opened }
 }
 
-fn openers_of(tree: Tree, detached: Size?) -> List<Size?> {
+fn openers_of(tree: Tree, ids: Ids, detached: Size?) -> List<Size?> {
+  proved require ids.describes(tree)
   proved require if detached is some(at) { at < tree.size() }
   claim result.size == tree.size()
   claim every at, opener in result { opener == opener_of(tree, detached, at) }
 
-  // Most screens have no popup, and needn't have their ids looked at.
-  if tree.entries.all(entry => entry.node.opened_by is none) {
-    return List.filled(tree.size(), none)
-  }
-
-  var first_holders = Map<Text, Size>()
-  for at, entry in tree.entries {
-    invariant every id, holder in first_holders { first_with_id(tree, id) == holder }
-    invariant every done in 0..at {
-      if tree.entries[done].node.id is some(id) { first_holders.has(id) }
-    }
-
-    if entry.node.id is some(id) and not first_holders.has(id) { first_holders[id] = at }
-  }
-
   List.filled_by(tree.size(), at => {
-    opener = try first_holders.get(try tree.node(at).opened_by)
+    opener = try ids.first(try tree.node(at).opened_by)
     is_detached = detached is some(inner) and tree.holds(at, inner)
 
     // A panel outlives the menu that opened it, and is then no longer inside that.

@@ -25,10 +25,6 @@ spec fn opener_of(tree: Tree, detached: Int?, at: Int) -> Int? {
 // Whether a node has an `opened_by` that has some effect.
 pub spec fn has_opener(tree: Tree, at: Int) -> Bool { opener_of(tree, none, at) is not none }
 
-spec fn first_with_id(tree: Tree, id: Str) -> Int? {
-  tree.entries.find_where(entry => entry.node.id == id)
-}
-
 // Whether one or more steps lead from `at` to `outer`, each to a node's parent or its opener.
 pub spec fn counts_as_inside(tree: Tree, detached: Int?, at: Int, outer: Int) -> Bool {
   entry = tree.entries.get(at) else return false

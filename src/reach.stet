@@ -1,5 +1,6 @@
 // Which nodes a person can get to. Queries and audits leave out the rest unless they're asked.
 
+import ./ids { Ids }
 import ./popups { Popups, counts_as_inside, counts_as_within, only_mounting_counts }
 import ./tree { Tree }
 
@@ -8,20 +9,21 @@ pub type Barrier = hidden | behind_modal
 
 pub data Reach { popups: Popups, front_modal: Size?, is_behind_modal: List<Bool> }
 
-pub fn Reach.new(tree: Tree) -> Reach {
+pub fn Reach.new(tree: Tree, ids: Ids) -> Reach {
+  proved require ids.describes(tree)
   claim result.describes(tree)
 
   front_modal = last_open_modal(tree)
   is_behind_modal = if front_modal is some(modal) {
     // A node around the dialog may hold the whole page, so its opener doesn't bring it forward.
-    Popups(tree, detached: modal)
+    Popups(tree, ids, detached: modal)
       .spread(tree, List.filled_by(tree.size(), at => at == modal))
       .map(is_covered => not is_covered)
   } else {
     List.filled(tree.size(), false)
   }
 
-  Reach { popups: Popups(tree), front_modal, is_behind_modal }
+  Reach { popups: Popups(tree, ids), front_modal, is_behind_modal }
 }
 
 fn last_open_modal(tree: Tree) -> Size? {

@@ -4,6 +4,7 @@ part matching, near_misses, audit
 
 import ./columns { Columns, is_headed_by, row_of }
 import ./element { Ambiguous, Container, Element, NearMiss, NotFound, Reason, shorten }
+import ./ids { Ids }
 import ./links { Links }
 import ./names { Name, Namer, is_wrapper, name_all }
 import ./node { Node, Role, State }
@@ -19,6 +20,7 @@ import ./words { Wording, key, sound }
 // A snapshot of an interface. Make a new one after the interface changes.
 pub type Screen {
   tree: Tree,
+  ids: Ids,
   reach: Reach,
   is_disabled: List<Bool>,
   links: Links,
@@ -43,8 +45,9 @@ pub fn Screen.new(take root: Node) -> Screen {
   claim result.is_of(old root)
 
   tree = Tree(root)
-  reach = Reach(tree)
-  links = Links(tree)
+  ids = Ids(tree)
+  reach = Reach(tree, ids)
+  links = Links(tree, ids)
   names = name_all(tree, links)
   is_disabled = tree.inherit(:disabled)
   text = VisibleText(tree, reach.popups)
@@ -53,7 +56,7 @@ pub fn Screen.new(take root: Node) -> Screen {
   headings = sections.last_over(tree, proof_only(names), is_named)
   columns = Columns(tree)
   headers = columns.last_over(tree, is_named)
-  Screen { tree, reach, is_disabled, links, names, text, sections, headings, columns, headers }
+  Screen { tree, ids, reach, is_disabled, links, names, text, sections, headings, columns, headers }
 }
 
 // Whether the nodes that the other claims speak of are the ones that the user gave.
