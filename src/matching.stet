@@ -123,7 +123,7 @@ spec fn Screen.meets(self, condition: Condition, at: Int) -> Bool {
     :state(state) => @has_state(at, state)
     :not_state(state) => not @has_state(at, state)
     :inside(container) => any outer in 0..@size() {
-      @meets_all(container, outer) and counts_as_inside(@tree, none, at, outer)
+      @meets_all(container, outer) and counts_as_inside(@tree, at, outer)
     }
     :under(wording) => @is_under_heading(wording, at)
     :in_column(wording) => any cell in 0..@size() {
@@ -193,7 +193,7 @@ pub proof fn only_hidden_nodes_meet(screen: Screen, conditions: [Condition], at:
       if condition is :inside(container)
           and asks_for_hidden(container)
           and screen.meets_all(container, outer)
-          and counts_as_inside(screen.tree, none, at, outer) {
+          and counts_as_inside(screen.tree, at, outer) {
         screen.tree.inherits(at, :hidden)
       }
     }

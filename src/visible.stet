@@ -2,8 +2,8 @@
 
 part visible_spec, visible_lemmas
 
-import ./popups { Popups, has_opener, within_by_one_step }
-import ./reach { is_in_front, is_open_modal }
+import ./popups { Popups, has_opener }
+import ./reach { front_follows_parent, is_in_front, is_open_modal }
 import ./tree { Tree }
 import ./words { Wording, key, tidy }
 
@@ -23,7 +23,7 @@ pub data Sightings {
 }
 
 pub fn VisibleText.new(tree: Tree, popups: Popups) -> VisibleText {
-  proved require popups.describes(tree) and popups.detached is none
+  proved require popups.describes(tree)
   claim result.describes(tree)
 
   var owners = List<Size>()
@@ -56,7 +56,7 @@ fn owner_around(tree: Tree, popups: Popups, owners: [Size], at: Size) -> Size? {
 // The control or field that a node is laid out in.
 pub fn VisibleText.enclosing_control(self, tree: Tree, popups: Popups, at: Size) -> Size? {
   proved require @describes(tree) and at < tree.size()
-  proved require popups.describes(tree) and popups.detached is none
+  proved require popups.describes(tree)
   claim result == control_around(tree, at)
 
   owner = try owner_around(tree, popups, @owners, at)

@@ -75,6 +75,6 @@ pub proof fn text_stays_in_reach(tree: Tree, modal: Int, at: Int) {
 
   if tree.entries.get(at) is some(entry) and entry.parent is some(parent) {
     text_stays_in_reach(tree, modal, parent)
-    within_by_one_step(tree, modal, at, modal)
+    front_follows_parent(tree, modal, at)
   }
 }
