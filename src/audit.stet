@@ -83,12 +83,11 @@ fn Screen.link_fault(self, holder: Size, kind: LinkKind, id: Str, cycles: [Int?]
   is_on_cycle = cycles[holder] is not none and cycles[holder] == cycles[target]
   if is_on_cycle and not (kind == :labelled_by and target == holder) { return :circular }
 
-  namer = Namer { tree: @tree, links: @links }
   is_blank = match kind {
     // A field says its value, and may just not have been filled in yet.
     :labelled_by =>
-      @tree.node(target).role.kind != :field and namer.read_links([target], holder).is_empty()
-    :label_for => namer.read_labels([holder], target).is_empty()
+      @tree.node(target).role.kind != :field and is_blank_target(@tree, @links, target, holder)
+    :label_for => is_blank_label(@tree, @links, holder, target)
   }
 
   if is_blank { :blank } else { none }

@@ -6,7 +6,7 @@ import ./columns { Columns, is_headed_by, row_of }
 import ./element { Ambiguous, Container, Element, NearMiss, NotFound, Reason, shorten }
 import ./ids { Ids }
 import ./links { Links }
-import ./names { Name, Namer, is_wrapper, name_all }
+import ./names { Name, is_blank_label, is_blank_target, is_wrapper, name_all }
 import ./node { Node, Role, State }
 import ./popups { counts_as_inside, hidden_passes_inward }
 import ./problem { BrokenLink, LinkFault, LinkKind, Problem }
