@@ -33,7 +33,7 @@ fn Screen.which_meet(self, condition: Condition) -> List<Bool> {
     :id(id) => @tree.entries.map(entry => entry.node.id == id)
     :name(wording) => @which_are_named(wording)
     :label(wording) => @which_are_labelled(wording)
-    :text(wording) => @text.look_for(@tree, wording).is_place
+    :text(wording) => @text.look_for(@tree, wording).is_found
     :showing(wording) => @text.look_for(@tree, wording).is_showing
     :state(state) => List.filled_by(@size(), at => @is_in_state(at, state))
     :not_state(state) => List.filled_by(@size(), at => not @is_in_state(at, state))
@@ -118,7 +118,7 @@ spec fn Screen.meets(self, condition: Condition, at: Int) -> Bool {
     :id(id) => entry.node.id == id
     :name(wording) => wording.accepts(name.key)
     :label(wording) => @is_found_by_label(wording, at)
-    :text(wording) => @text.is_place(@tree, wording, at)
+    :text(wording) => @text.is_found(@tree, wording, at)
     :showing(wording) => @text.is_showing(@tree, wording, at)
     :state(state) => @has_state(at, state)
     :not_state(state) => not @has_state(at, state)

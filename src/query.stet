@@ -196,32 +196,6 @@ pub Query is Shown {
   }
 }
 
-// Whether it's about what a node is, and not about where it is or what state it's in.
-internal fn Condition.is_about_identity(self) -> Bool {
-  match self {
-    :role(_) | :id(_) | :name(_) | :label(_) | :text(_) => true
-    :showing(_) | :state(_) | :not_state(_) => false
-    :inside(_) | :under(_) | :in_column(_) | :in_row_with(..) => false
-  }
-}
-
-// How strongly failing it suggests that a node isn't the one that was meant.
-internal fn Condition.severity(self) -> Int {
-  match self {
-    :state(_) | :not_state(_) => 0
-    :inside(_) | :under(_) | :in_column(_) | :in_row_with(..) => 1
-    :role(_) | :id(_) | :name(_) | :label(_) | :text(_) | :showing(_) => 2
-  }
-}
-
-internal fn Condition.asks_for_words(self) -> Bool {
-  match self {
-    :id(_) | :name(_) | :label(_) | :text(_) | :showing(_) => true
-    :role(_) | :state(_) | :not_state(_) => false
-    :inside(_) | :under(_) | :in_column(_) | :in_row_with(..) => false
-  }
-}
-
 internal fn describe_all(conditions: [Condition]) -> Text {
   conditions.map(condition => condition.describe()).join(", ")
 }

@@ -1,6 +1,6 @@
 // A screen as a screen reader presents it, and the queries that it answers.
 
-part matching, near_misses, audit
+part matching, near_misses, near_miss_order, near_miss_reasons, near_misses_spec, audit
 
 import ./columns { Columns, is_headed_by, row_of }
 import ./element { Ambiguous, Container, Element, NearMiss, NotFound, Reason, shorten }

@@ -18,7 +18,7 @@ pub type VisibleText {
 
 // Where some words are seen, with a Bool for each position.
 pub data Sightings {
-  is_place: List<Bool>,    // The words are in this node, and not just in one that's inside it.
+  is_found: List<Bool>,    // The words are in this node, and not just in one that's inside it.
   is_showing: List<Bool>,  // The words are in this node, or in one that's inside it.
 }
 
@@ -76,27 +76,27 @@ pub fn VisibleText.of(self, tree: Tree, at: Size) -> Str {
 // does.
 pub fn VisibleText.look_for(self, tree: Tree, wording: Wording) -> Sightings {
   proved require @describes(tree)
-  claim result.is_place.size == tree.size() and result.is_showing.size == tree.size()
-  claim every at in 0..tree.size() { result.is_place[at] == @is_place(tree, wording, at) }
+  claim result.is_found.size == tree.size() and result.is_showing.size == tree.size()
+  claim every at in 0..tree.size() { result.is_found[at] == @is_found(tree, wording, at) }
   claim every at in 0..tree.size() { result.is_showing[at] == @is_showing(tree, wording, at) }
 
   matches_in_full = @keys.which_match_in_full(tree, wording)
-  var is_place = List.filled(tree.size(), false), is_showing = List.filled(tree.size(), false)
+  var is_found = List.filled(tree.size(), false), is_showing = List.filled(tree.size(), false)
 
   // Going backward, a node's descendants have all reported to it by the time it's reached.
   for at in reverse 0..tree.size() {
-    invariant is_place.size == tree.size() and is_showing.size == tree.size()
+    invariant is_found.size == tree.size() and is_showing.size == tree.size()
     invariant every i in at..tree.size() { is_showing[i] == @is_showing(tree, wording, i) }
     invariant every i in 0..at { is_showing[i] == @has_child_showing(tree, wording, i, at) }
     invariant every i in 0..tree.size() {
-      is_place[i] == any inner in at..tree.size() {
+      is_found[i] == any inner in at..tree.size() {
         owner_of(tree, inner) == i and @is_innermost(tree, wording, inner)
       }
     }
 
     if shows(wording, @keys.span(tree, at, at + 1))
         or (not is_showing[at] and matches_in_full[at]) {
-      is_place[@owners[at]] = true
+      is_found[@owners[at]] = true
       is_showing[at] = true
     }
 
@@ -107,7 +107,7 @@ pub fn VisibleText.look_for(self, tree: Tree, wording: Wording) -> Sightings {
     }
   }
 
-  Sightings { is_place, is_showing }
+  Sightings { is_found, is_showing }
 }
 
 // For each node, whether some text that's credited to it resembles the words. That's a node's own

@@ -24,7 +24,7 @@ pub spec fn VisibleText.as_written(self, tree: Tree, at: Int) -> [u8] {
 }
 
 // Whether `by_text` finds this node.
-pub spec fn VisibleText.is_place(self, tree: Tree, wording: Wording, at: Int) -> Bool {
+pub spec fn VisibleText.is_found(self, tree: Tree, wording: Wording, at: Int) -> Bool {
   any inner in 0..tree.size() {
     owner_of(tree, inner) == at and @is_innermost(tree, wording, inner)
   }
