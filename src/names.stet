@@ -60,22 +60,25 @@ data Reading {
 // labels refer to each other.
 type Purpose = contents | label_node | link_target
 
-// A name as far as it has been said. Only `add` puts words in it.
-//
-// `add` and each of the `say` functions return whether they had any words to say. Repeats count,
-// since what says only words that came earlier isn't silent, and so doesn't give way to a label or
-// a hint.
+// A name as far as it has been said. Its methods, and each of the `say` functions, return whether
+// they had any words to say. Repeats count, since what says only words that came earlier isn't
+// silent, and so doesn't give way to a label or a hint.
 type Speech { text: Text = "", speakers: Set<Size> = Set() }
 
 // A node's words are kept only where they first come.
 fn Speech.add(edit self, speaker: Size, text: Str) -> Bool {
   words = spoken(text)
   if words.is_empty() { return false }
-  if @speakers.add(speaker) {
-    if @text.is_empty() { @text = words } else { @text.add(" {words}") }
-  }
-
+  if not @speakers.add(speaker) { return true }
+  if not @text.is_empty() { @text.add(" ") }
+  @text.add(words)
   true
+}
+
+// Gives a silent speech its only words. Nothing follows them, so no speaker has to be recorded.
+fn Speech.set(edit self, text: Str) -> Bool {
+  @text = spoken(text)
+  not @text.is_empty()
 }
 
 // The first source that has something to say gives the name.
@@ -83,12 +86,12 @@ fn Namer.name(self, at: Size) -> Name {
   node = @tree.node(at)
   var speech = Speech {}
   is_given = @say_links(edit speech, @links.labelled_by[at], at)
-    or speech.add(at, node.label)
+    or speech.set(node.label)
     or @say_labels(edit speech, @links.label_nodes[at], at)
   is_from_contents = not is_given
     and node.role.is_named_by_contents()
     and @say(edit speech, Reading { named: at, start: at, purpose: :contents })
-  has_name = is_given or is_from_contents or speech.add(at, node.hint)
+  has_name = is_given or is_from_contents or speech.set(node.hint)
   is_label = if is_from_contents { node.role.is_control() } else { has_name }
   Name { key: key(speech.text), is_label, text: speech.text }
 }
