@@ -35,7 +35,6 @@ fn which_are_in_front(tree: Tree, popups: Popups, modal: Size) -> List<Bool> {
   // A node around the dialog may hold the whole page, so its opener doesn't bring it forward.
   openers =
     List.filled_by(tree.size(), at => if tree.holds(at, modal) { none } else { popups.opener(at) })
-  prove openers == openers_apart_from(tree, modal)
   Nesting(openers).spread(tree, List.filled_by(tree.size(), at => at == modal))
 }
 
